@@ -1,0 +1,3 @@
+// Advises vehicles on a loop how long to hold at each stop, so that they don't bunch.
+
+pub module
