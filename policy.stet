@@ -1,0 +1,45 @@
+// Decides how long to hold one vehicle, given the gaps on either side of it.
+
+// About 35,000 years. It has room for any Unix time, and keeps sums of times from overflowing.
+pub const max_seconds = 1 << 40
+
+// A length of time, or a time on the caller's clock.
+pub type Seconds = Int where 0 <= it <= max_seconds
+
+// A gap ahead is negative while the vehicle ahead has yet to leave.
+pub type Gap = Int where -max_seconds <= it <= max_seconds
+
+// How a vehicle that's ready to leave a stop is placed among the others.
+pub data Spacing {
+  // The time since the vehicle ahead left this stop.
+  ahead: Gap,
+  // The time until the follower is expected to arrive here.
+  behind: Seconds,
+  // How long the follower is then expected to stop.
+  follower_stop: Seconds,
+  // The time between vehicles when they're evenly spaced.
+  target: Seconds,
+}
+
+pub fn choose_hold(spacing: Spacing, limit: Seconds) -> Seconds {
+  claim result <= limit
+  claim if spacing.ahead > spacing.target and spacing.ahead > spacing.behind { result == 0 }
+
+  // The vehicle is gone before its follower is due.
+  claim result == 0 or result < spacing.behind
+
+  // A vehicle that's closing on the one ahead, and has room behind it, is held.
+  claim if limit > 0 and spacing.behind > max(spacing.ahead, 0) + 1 { result > 0 }
+
+  if is_late(spacing) { return 0 }
+
+  // Each second of holding moves a second from the gap behind to the gap ahead, so this much puts
+  // the departure halfway between those of the two neighbors.
+  to_midpoint = (spacing.behind + spacing.follower_stop - spacing.ahead) / 2
+  longest = min(limit, spacing.behind - 1)
+  max(min(to_midpoint, longest), 0)
+}
+
+fn is_late(spacing: Spacing) -> Bool {
+  spacing.ahead > spacing.target and spacing.ahead > spacing.behind
+}
