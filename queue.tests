@@ -1,0 +1,38 @@
+// Three vehicles have arrived a second apart, at a stop whose limit is 60 s.
+fn bunch() -> Queue {
+  var queue = Queue.new(60)
+  for arrived, vehicle in ["a", "b", "c"] { queue.enter(vehicle, arrived) }
+  queue
+}
+
+test "a late report takes its place by the time of arrival, and a tie goes behind" {
+  var queue = bunch()
+  queue.enter("d", 1)
+  expect queue.visits.map(visit => visit.vehicle) == ["a", "b", "d", "c"]
+}
+
+test "only the last of a bunch gets the hold that it wants" {
+  var queue = bunch()
+  expect queue.give_hold(0, now: 10, wanted: 30).seconds == 0
+  expect queue.give_hold(1, now: 10, wanted: 30).seconds == 0
+  expect queue.give_hold(2, now: 10, wanted: 30).seconds == 30
+}
+
+test "vehicles that catch up with a held one wait their turn, whichever is ready first" {
+  var queue = Queue.new(60)
+  queue.enter("a", 0)
+  expect queue.give_hold(0, now: 10, wanted: 60).until() == 70
+  queue.enter("b", 20)
+  queue.enter("c", 21)
+  expect queue.give_hold(2, now: 25, wanted: 0).until() == 70
+  expect queue.give_hold(1, now: 30, wanted: 60).until() == 70
+  queue.remove(0)
+  expect queue.visits.map(visit => visit.vehicle) == ["b", "c"]
+}
+
+test "a hold is never counted from before another that was given here" {
+  var queue = bunch()
+  _ = queue.give_hold(0, now: 10, wanted: 0)
+  expect queue.present_time(8) == 10
+  expect queue.present_time(12) == 12
+}
