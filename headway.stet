@@ -1,3 +1,150 @@
 // Advises vehicles on a loop how long to hold at each stop, so that they don't bunch.
 
 pub module
+
+import ./policy
+import ./queue { Queue }
+import ./station { Spot, Station }
+
+// A length of time, or a time on any clock that the whole fleet shares, such as Unix time.
+pub type Seconds = policy.Seconds
+
+pub data Stop {
+  name: Text,
+  // A first guess at the time from leaving this stop to reaching the next.
+  travel: Seconds,
+  // A first guess at how long the work here takes.
+  stop_time: Seconds = 0,
+  // The longest hold that may be given here. A stop is a control stop if this is above zero.
+  hold_limit: Seconds = 0,
+}
+
+// Why a call was refused. A call that's refused changes nothing.
+pub type Problem =
+  | no_stops
+  | repeated_stop(Text)
+  | unknown_stop(Text)
+  | unknown_vehicle(Text)
+  | already_joined(Text)
+  | repeated_report
+  | stale_report
+
+Problem is Shown {
+  fn text(self) -> Text {
+    match self {
+      :no_stops => "a loop needs at least one stop"
+      :repeated_stop(name) => "two stops are called {name}"
+      :unknown_stop(name) => "there's no stop called {name}"
+      :unknown_vehicle(name) => "vehicle {name} isn't in service"
+      :already_joined(name) => "vehicle {name} is already in service"
+      :repeated_report => "the vehicle has already reported that"
+      :stale_report => "the report is older than the vehicle's last one"
+    }
+  }
+}
+
+// A loop, and the vehicles that are on it. Each stop has the station with the same index.
+pub type Route { pub readonly stops: List<Stop>, stations: List<Station> }
+  where stations.size == stops.size and stops.size > 0
+  claim every i in 0..@stops.size { @stations[i].queue.limit == @stops[i].hold_limit }
+  claim every pub method { @stops == old @stops }
+
+// Where a vehicle is.
+data Position { station: Size, spot: Spot }
+
+// The stops are in the order that they're visited, and the last leads back to the first.
+pub fn Route.new(take stops: List<Stop>) -> Route fails Problem {
+  claim if succeeds { result.stops == old stops }
+
+  if stops.is_empty() { fail :no_stops }
+
+  var names = Set<Text>()
+  for stop in stops {
+    if names.has(stop.name) { fail :repeated_stop(stop.name) }
+    names.add(stop.name)
+  }
+
+  stations = stops.map(stop => Station { queue: Queue.new(stop.hold_limit) })
+  Route { stops, stations }
+}
+
+// Puts a vehicle into service at a stop. This stands for its arrival there.
+pub fn Route.join(edit self, vehicle: Str, stop: Str, at: Seconds) fails Problem {
+  claim if fails { identical(self, old self) }
+
+  here = @index_of(stop)
+  if @find(vehicle) is not none { fail :already_joined(vehicle) }
+  @stations[here].queue.enter(vehicle, at)
+}
+
+// Takes a vehicle out of service, wherever it is.
+pub fn Route.leave(edit self, vehicle: Str) fails Problem {
+  claim if fails { identical(self, old self) }
+
+  position = @find(vehicle) else fail :unknown_vehicle(vehicle)
+  @stations[position.station].remove(position.spot)
+}
+
+// Reports that a vehicle has reached a stop. It needn't be the next one, since a stop may be
+// skipped or a report lost.
+pub fn Route.arrive(edit self, vehicle: Str, stop: Str, at: Seconds) fails Problem {
+  claim if fails { identical(self, old self) }
+
+  here = @index_of(stop)
+  from = @position_before(vehicle, at)
+
+  // Unless it has had time to go round, this is the arrival that's already known.
+  has_been_away = from.spot is :on_road(_) and @last_report(from) < at
+  if from.station == here and not has_been_away { fail :repeated_report }
+
+  @stations[from.station].remove(from.spot)
+  @stations[here].queue.enter(vehicle, at)
+}
+
+// Reports that a vehicle has left a stop, even if its arrival there was never reported.
+pub fn Route.depart(edit self, vehicle: Str, stop: Str, at: Seconds) fails Problem {
+  claim if fails { identical(self, old self) }
+
+  here = @index_of(stop)
+  from = @position_before(vehicle, at)
+  if from.station == here and from.spot is :on_road(_) { fail :repeated_report }
+
+  @stations[from.station].remove(from.spot)
+  @stations[here].send_off(vehicle, at)
+}
+
+// The vehicles in service, starting with the one that's furthest past the first stop. Each is
+// followed by the next, and the last by the first.
+pub fn Route.vehicles(self) -> List<Text> {
+  var names = List<Text>()
+  for station in reverse @stations {
+    for departure in station.road { names.push(departure.vehicle) }
+    for visit in station.queue.visits { names.push(visit.vehicle) }
+  }
+
+  names
+}
+
+fn Route.index_of(self, name: Str) -> Size fails Problem {
+  @stops.find_where(stop => stop.name == name) else fail :unknown_stop(name)
+}
+
+fn Route.find(self, vehicle: Str) -> Position? {
+  for index, station in @stations {
+    if station.find(vehicle) is some(spot) { return Position { station: index, spot } }
+  }
+
+  none
+}
+
+// Where a vehicle was before a report that it makes at `at`. Only its own reports have to be in
+// order, since those of different vehicles may be delayed by different amounts.
+fn Route.position_before(self, vehicle: Str, at: Seconds) -> Position fails Problem {
+  position = @find(vehicle) else fail :unknown_vehicle(vehicle)
+  if at < @last_report(position) { fail :stale_report }
+  position
+}
+
+fn Route.last_report(self, position: Position) -> Seconds {
+  @stations[position.station].last_report(position.spot)
+}
