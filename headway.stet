@@ -2,7 +2,8 @@
 
 pub module
 
-import ./policy
+import ./forecast
+import ./policy { Spacing }
 import ./queue { Queue }
 import ./station { Spot, Station }
 
@@ -19,6 +20,20 @@ pub data Stop {
   hold_limit: Seconds = 0,
 }
 
+// What a vehicle should do now that its work at a stop is done, and why.
+pub data Advice {
+  hold: Seconds,
+  // When the hold ends. Vehicles that are given the same time leave in the order that they came.
+  until: Int,
+  // The time since the vehicle ahead left this stop, which is negative if it has yet to. It's none
+  // if no vehicle that's in service has left here.
+  gap_ahead: Int?,
+  // The time until the follower is expected here. It's none if there's no other vehicle.
+  gap_behind: Seconds?,
+  // The time between vehicles when they're evenly spaced.
+  target: Seconds,
+}
+
 // Why a call was refused. A call that's refused changes nothing.
 pub type Problem =
   | no_stops
@@ -26,6 +41,7 @@ pub type Problem =
   | unknown_stop(Text)
   | unknown_vehicle(Text)
   | already_joined(Text)
+  | not_at_stop
   | repeated_report
   | stale_report
 
@@ -37,6 +53,7 @@ Problem is Shown {
       :unknown_stop(name) => "there's no stop called {name}"
       :unknown_vehicle(name) => "vehicle {name} isn't in service"
       :already_joined(name) => "vehicle {name} is already in service"
+      :not_at_stop => "the vehicle isn't known to be at that stop"
       :repeated_report => "the vehicle has already reported that"
       :stale_report => "the report is older than the vehicle's last one"
     }
@@ -64,7 +81,12 @@ pub fn Route.new(take stops: List<Stop>) -> Route fails Problem {
     names.add(stop.name)
   }
 
-  stations = stops.map(stop => Station { queue: Queue.new(stop.hold_limit) })
+  stations = stops.map(stop => Station {
+    queue: Queue.new(stop.hold_limit),
+    travel: F64(stop.travel),
+    stop_time: F64(stop.stop_time),
+  })
+
   Route { stops, stations }
 }
 
@@ -83,6 +105,9 @@ pub fn Route.leave(edit self, vehicle: Str) fails Problem {
 
   position = @find(vehicle) else fail :unknown_vehicle(vehicle)
   @stations[position.station].remove(position.spot)
+
+  // Its follower's gap now reaches to the vehicle that was ahead of it.
+  for edit station in @stations { station.forget(vehicle) }
 }
 
 // Reports that a vehicle has reached a stop. It needn't be the next one, since a stop may be
@@ -101,6 +126,45 @@ pub fn Route.arrive(edit self, vehicle: Str, stop: Str, at: Seconds) fails Probl
   @stations[here].queue.enter(vehicle, at)
 }
 
+// Reports that a vehicle has finished its work at a stop, and returns how long it should hold
+// there. Ask once for each visit. It's only needed at control stops, and elsewhere the hold is 0.
+pub fn Route.ready(edit self, vehicle: Str, stop: Str, at: Seconds) -> Advice fails Problem {
+  claim if fails { identical(self, old self) }
+
+  // The hold is within this stop's limit, which is 0 if it isn't a control stop.
+  claim if succeeds {
+    @stops.first_where(each => each.name == stop) is some(found)
+      and 0 <= result.hold <= found.hold_limit
+  }
+
+  // A late vehicle is never held.
+  claim if succeeds and result.gap_ahead is some(ahead) and result.gap_behind is some(behind) {
+    if ahead > result.target and ahead > behind { result.hold == 0 }
+  }
+
+  here = @index_of(stop)
+  position = @position_before(vehicle, at)
+  :in_queue(place) = position.spot else fail :not_at_stop
+  if position.station != here { fail :not_at_stop }
+  if @stations[here].queue.visits[place].hold is not none { fail :repeated_report }
+
+  now = @stations[here].queue.present_time(at)
+  gap_ahead = forecast.gap_ahead(@stations[here], place, now)
+  gap_behind = forecast.gap_behind(@stations, here, place, now)
+  target = @target() else panic("this vehicle is in service")
+
+  // With a gap missing, there's nothing to even out.
+  var wanted: Seconds = 0
+  if gap_ahead is some(ahead) and gap_behind is some(behind) {
+    follower_stop = forecast.whole_seconds(@stations[here].stop_time)
+    spacing = Spacing { ahead, behind, follower_stop, target }
+    wanted = policy.choose_hold(spacing, @stops[here].hold_limit)
+  }
+
+  hold = @stations[here].queue.give_hold(place, now, wanted)
+  Advice { hold: hold.seconds, until: hold.until(), gap_ahead, gap_behind, target }
+}
+
 // Reports that a vehicle has left a stop, even if its arrival there was never reported.
 pub fn Route.depart(edit self, vehicle: Str, stop: Str, at: Seconds) fails Problem {
   claim if fails { identical(self, old self) }
@@ -111,6 +175,12 @@ pub fn Route.depart(edit self, vehicle: Str, stop: Str, at: Seconds) fails Probl
 
   @stations[from.station].remove(from.spot)
   @stations[here].send_off(vehicle, at)
+}
+
+// The time between vehicles when they're evenly spaced, or none if there are none in service.
+pub fn Route.target(self) -> Seconds? {
+  fleet_size = @stations.sum(station => station.queue.visits.size + station.road.size)
+  if fleet_size == 0 { none } else { forecast.even_gap(@stations, fleet_size) }
 }
 
 // The vehicles in service, starting with the one that's furthest past the first stop. Each is

@@ -1,7 +1,7 @@
 // What's known about one stop, and the road from there to the next.
 
 import ./policy { Seconds }
-import ./queue { Queue }
+import ./queue { Queue, Visit }
 
 pub data Departure { vehicle: Text, at: Seconds }
 
@@ -9,6 +9,10 @@ pub data Station {
   queue: Queue,
   // The vehicles on their way to the next stop, in the order that they left.
   road: List<Departure> = [],
+  // When each vehicle that's in service last left, with the most recent at the end.
+  departures: List<Departure> = [],
+  travel: F64,
+  stop_time: F64,
 }
 
 // A position in a station's queue or on its road.
@@ -37,7 +41,24 @@ pub fn Station.remove(edit self, spot: Spot) {
 }
 
 pub fn Station.send_off(edit self, vehicle: Str, at: Seconds) {
+  @forget(vehicle)
+  insert_by_time(edit @departures, Departure { vehicle, at })
   insert_by_time(edit @road, Departure { vehicle, at })
+}
+
+pub fn Station.forget(edit self, vehicle: Str) {
+  @departures.retain(departure => departure.vehicle != vehicle)
+}
+
+// How much longer a vehicle is expected to stay. One that's overdue may go at any moment.
+pub fn Station.time_left(self, visit: Visit, now: Seconds) -> F64 {
+  left = if visit.hold is some(hold) {
+    F64(hold.until() - now)
+  } else {
+    F64(visit.arrived - now) + @stop_time
+  }
+
+  max(left, 0.0)
 }
 
 fn insert_by_time(edit departures: List<Departure>, take departure: Departure) {

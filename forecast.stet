@@ -1,0 +1,66 @@
+// Works out the gaps around a vehicle, from where the others are and how long things take.
+
+import ./policy { Gap, Seconds, max_seconds }
+import ./station { Station }
+
+// The time since the vehicle in front of `place` left the station, which is none if no vehicle
+// that's in service has been there. If it's still there, this counts back from when it should go.
+pub fn gap_ahead(station: Station, place: Size, now: Seconds) -> Gap? {
+  require place < station.queue.visits.size
+
+  claim if place > 0 { result is some(gap) and gap <= 0 }
+
+  if place == 0 { return now - (try station.departures.last()).at }
+
+  var wait = 0.0
+  for visit in station.queue.visits[..place] { wait = max(wait, station.time_left(visit, now)) }
+  -whole_seconds(wait)
+}
+
+// The time until another vehicle reaches station `here`, which is none if there's no other.
+//
+// This goes once round the loop, keeping the soonest time at which any vehicle can reach each stop.
+// It assumes no holds beyond those already given, so it errs toward an early follower.
+pub fn gap_behind(stations: [Station], here: Size, place: Size, now: Seconds) -> Seconds? {
+  require here < stations.size and place < stations[here].queue.visits.size
+
+  visits = stations[here].queue.visits
+  if place < visits.size - 1 { return 0 }
+
+  // Those in front are a lap behind as well, which matters when there's nobody else.
+  var soonest = visits[..place].map(visit => stations[here].time_left(visit, now)).min()
+  soonest = next_arrival(stations[here], soonest, now)
+  for step in 1..stations.size {
+    station = stations[(here + step) % stations.size]
+    soonest = next_arrival(station, next_departure(station, soonest, now), now)
+  }
+
+  whole_seconds(try soonest)
+}
+
+// The time until a vehicle leaves the station, counting one that's `arrival` seconds from it.
+fn next_departure(station: Station, arrival: F64?, now: Seconds) -> F64? {
+  var soonest = arrival.map(wait => wait + station.stop_time)
+  for visit in station.queue.visits { soonest = sooner(soonest, station.time_left(visit, now)) }
+  soonest
+}
+
+// The time until a vehicle reaches the end of the station's road, counting one that sets off in
+// `departure` seconds. One that's overdue is expected at any moment.
+fn next_arrival(station: Station, departure: F64?, now: Seconds) -> F64? {
+  var start = departure
+  if station.road.first() is some(leader) { start = sooner(start, F64(leader.at - now)) }
+  max((try start) + station.travel, 0.0)
+}
+
+fn sooner(a: F64?, b: F64) -> F64 { min(a else b, b) }
+
+// The time between vehicles if a fleet of this size is evenly spaced and never held.
+pub fn even_gap(stations: [Station], fleet_size: Size) -> Seconds {
+  require fleet_size > 0
+
+  whole_seconds(stations.sum(station => station.travel + station.stop_time) / F64(fleet_size))
+}
+
+// A prediction that's past the end of the clock is as good as never.
+pub fn whole_seconds(time: F64) -> Seconds { time.round().to_int_clamped(0, max_seconds) }

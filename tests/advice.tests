@@ -1,0 +1,111 @@
+import headway { Advice, Route }
+import ./loops { square }
+
+// Vehicle a left north at 10, and b arrives there at 50. The follower, c, isn't in service yet.
+fn close_pair() -> Route {
+  var route = square()
+  route.join("a", "north", 0)
+  route.depart("a", "north", 10)
+  route.join("b", "north", 50)
+  route
+}
+
+test "an early vehicle is held, by a prediction of its follower's arrival" {
+  var route = close_pair()
+  route.join("c", "west", 40)
+  route.depart("c", "west", 70)
+
+  // c is due at 160, and would leave at 170. Halfway from 10 to 170 is 90.
+  expected = Advice { hold: 30, until: 90, gap_ahead: 50, gap_behind: 100, target: 133 }
+  expect route.ready("b", "north", 60) == expected
+}
+
+test "the prediction adds up the stops and roads in between" {
+  var route = close_pair()
+  route.join("c", "south", 55)
+  advice = route.ready("b", "north", 60)
+  expect advice.gap_behind == 5 + 90 + 10 + 90
+  expect advice.hold == 60
+}
+
+test "with two vehicles, the one ahead is also the follower" {
+  var route = close_pair()
+  expect route.ready("b", "north", 60).gap_behind == 40 + 3 * 100
+}
+
+test "nobody is held for a follower that's overdue" {
+  var route = close_pair()
+  route.join("c", "west", 0)
+  route.depart("c", "west", 0)
+  advice = route.ready("b", "north", 95)
+  expect advice.gap_behind == 0 and advice.hold == 0
+}
+
+test "nobody is held at an ordinary stop" {
+  var route = square()
+  route.join("a", "east", 0)
+  route.depart("a", "east", 10)
+  route.join("b", "east", 11)
+  expect route.ready("b", "east", 12).hold == 0
+}
+
+test "a vehicle isn't held if it's alone, or the first at the stop" {
+  var route = square()
+  route.join("a", "north", 0)
+  route.depart("a", "north", 0)
+  route.arrive("a", "north", 100)
+  advice = route.ready("a", "north", 100)
+  expect advice.gap_behind is none and advice.hold == 0
+
+  route = square()
+  route.join("a", "north", 0)
+  route.join("b", "east", 0)
+  first = route.ready("a", "north", 0)
+  expect first.gap_ahead is none and first.hold == 0
+}
+
+test "a follower that comes sooner than predicted waits for the held vehicle" {
+  var route = close_pair()
+  expect route.ready("b", "north", 60).until == 120
+  route.join("c", "north", 61)
+  route.join("d", "north", 62)
+  advice = route.ready("c", "north", 65)
+  expect advice.gap_ahead == -55 and advice.gap_behind == 0 and advice.until == 120
+}
+
+test "a delayed request still waits its turn, within the limit" {
+  var route = close_pair()
+  expect route.ready("b", "north", 60).until == 120
+  route.join("c", "north", 51)
+  advice = route.ready("c", "north", 55)
+  expect advice.hold == 60 and advice.until == 120
+}
+
+test "the target follows the size of the fleet" {
+  var route = square()
+  expect route.target() is none
+  route.join("a", "north", 0)
+  expect route.target() == 400
+  route.join("b", "south", 0)
+  expect route.target() == 200
+  route.leave("a")
+  expect route.target() == 400
+}
+
+test "a vehicle that has left service no longer counts as the one ahead" {
+  var route = close_pair()
+  route.depart("b", "north", 60)
+  route.join("c", "north", 70)
+  route.leave("b")
+  expect route.ready("c", "north", 80).gap_ahead == 70
+}
+
+test "advice is given once for each visit, to a vehicle that's at the stop" {
+  var route = close_pair()
+  expect route.ready("a", "north", 60) fails :not_at_stop
+  expect route.ready("b", "east", 60) fails :not_at_stop
+  expect route.ready("b", "north", 49) fails :stale_report
+  _ = route.ready("b", "north", 60)
+  expect route.ready("b", "north", 61) fails :repeated_report
+  expect route.depart("b", "north", 59) fails :stale_report
+}
