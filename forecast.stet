@@ -50,7 +50,7 @@ fn next_departure(station: Station, arrival: F64?, now: Seconds) -> F64? {
 fn next_arrival(station: Station, departure: F64?, now: Seconds) -> F64? {
   var start = departure
   if station.road.first() is some(leader) { start = sooner(start, F64(leader.at - now)) }
-  max((try start) + station.travel, 0.0)
+  max((try start) + station.travel.expected, 0.0)
 }
 
 fn sooner(a: F64?, b: F64) -> F64 { min(a else b, b) }
@@ -59,7 +59,9 @@ fn sooner(a: F64?, b: F64) -> F64 { min(a else b, b) }
 pub fn even_gap(stations: [Station], fleet_size: Size) -> Seconds {
   require fleet_size > 0
 
-  whole_seconds(stations.sum(station => station.travel + station.stop_time) / F64(fleet_size))
+  whole_seconds(
+    stations.sum(station => station.travel.expected + station.stop_time) / F64(fleet_size)
+  )
 }
 
 // A prediction that's past the end of the clock is as good as never.

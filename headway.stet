@@ -6,6 +6,7 @@ import ./forecast
 import ./policy { Spacing }
 import ./queue { Queue }
 import ./station { Spot, Station }
+import ./travel { TravelTime }
 
 // A length of time, or a time on any clock that the whole fleet shares, such as Unix time.
 pub type Seconds = policy.Seconds
@@ -32,6 +33,12 @@ pub data Advice {
   gap_behind: Seconds?,
   // The time between vehicles when they're evenly spaced.
   target: Seconds,
+}
+
+// What has been learned about a stop, in seconds.
+pub data Estimate {
+  // The time from leaving this stop to reaching the next.
+  travel: F64,
 }
 
 // Why a call was refused. A call that's refused changes nothing.
@@ -83,7 +90,7 @@ pub fn Route.new(take stops: List<Stop>) -> Route fails Problem {
 
   stations = stops.map(stop => Station {
     queue: Queue.new(stop.hold_limit),
-    travel: F64(stop.travel),
+    travel: TravelTime.new(stop.travel),
     stop_time: F64(stop.stop_time),
   })
 
@@ -119,8 +126,13 @@ pub fn Route.arrive(edit self, vehicle: Str, stop: Str, at: Seconds) fails Probl
   from = @position_before(vehicle, at)
 
   // Unless it has had time to go round, this is the arrival that's already known.
-  has_been_away = from.spot is :on_road(_) and @last_report(from) < at
-  if from.station == here and not has_been_away { fail :repeated_report }
+  was_moving = from.spot is :on_road(_)
+  elapsed = at - @last_report(from)
+  if from.station == here and not (was_moving and elapsed > 0) { fail :repeated_report }
+
+  if was_moving and here == (from.station + 1) % @stops.size {
+    @stations[from.station].travel.learn(elapsed)
+  }
 
   @stations[from.station].remove(from.spot)
   @stations[here].queue.enter(vehicle, at)
@@ -181,6 +193,11 @@ pub fn Route.depart(edit self, vehicle: Str, stop: Str, at: Seconds) fails Probl
 pub fn Route.target(self) -> Seconds? {
   fleet_size = @stations.sum(station => station.queue.visits.size + station.road.size)
   if fleet_size == 0 { none } else { forecast.even_gap(@stations, fleet_size) }
+}
+
+pub fn Route.estimate(self, stop: Str) -> Estimate fails Problem {
+  station = @stations[@index_of(stop)]
+  Estimate { travel: station.travel.expected }
 }
 
 // The vehicles in service, starting with the one that's furthest past the first stop. Each is

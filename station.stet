@@ -2,6 +2,7 @@
 
 import ./policy { Seconds }
 import ./queue { Queue, Visit }
+import ./travel { TravelTime }
 
 pub data Departure { vehicle: Text, at: Seconds }
 
@@ -11,7 +12,7 @@ pub data Station {
   road: List<Departure> = [],
   // When each vehicle that's in service last left, with the most recent at the end.
   departures: List<Departure> = [],
-  travel: F64,
+  travel: TravelTime,
   stop_time: F64,
 }
 
