@@ -3,6 +3,9 @@
 import ./policy { Gap, Seconds, max_seconds }
 import ./station { Station }
 
+// Enough to find the target to within 1% when vehicles spend three quarters of a lap at work.
+const settling_rounds = 16
+
 // The time since the vehicle in front of `place` left the station, which is none if no vehicle
 // that's in service has been there. If it's still there, this counts back from when it should go.
 pub fn gap_ahead(station: Station, place: Size, now: Seconds) -> Gap? {
@@ -40,7 +43,11 @@ pub fn gap_behind(stations: [Station], here: Size, place: Size, now: Seconds) ->
 
 // The time until a vehicle leaves the station, counting one that's `arrival` seconds from it.
 fn next_departure(station: Station, arrival: F64?, now: Seconds) -> F64? {
-  var soonest = arrival.map(wait => wait + station.stop_time)
+  var soonest = arrival.map(wait => {
+    gap = station.gap_before(whole_seconds(F64(now) + wait))
+    wait + station.stop_time.expected(gap)
+  })
+
   for visit in station.queue.visits { soonest = sooner(soonest, station.time_left(visit, now)) }
   soonest
 }
@@ -59,9 +66,17 @@ fn sooner(a: F64?, b: F64) -> F64 { min(a else b, b) }
 pub fn even_gap(stations: [Station], fleet_size: Size) -> Seconds {
   require fleet_size > 0
 
-  whole_seconds(
-    stations.sum(station => station.travel.expected + station.stop_time) / F64(fleet_size)
-  )
+  // Stops take longer when vehicles are further apart, which spreads them further still. Each
+  // round adds the next echo of that. If the fleet can't keep up with its work, it never settles,
+  // so the number of rounds is fixed.
+  travel = stations.sum(station => station.travel.expected)
+  var headway = 0.0
+  for _ in 0..settling_rounds {
+    stopping = stations.sum(station => station.stop_time.when_even(headway))
+    headway = (travel + stopping) / F64(fleet_size)
+  }
+
+  whole_seconds(headway)
 }
 
 // A prediction that's past the end of the clock is as good as never.

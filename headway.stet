@@ -6,6 +6,7 @@ import ./forecast
 import ./policy { Spacing }
 import ./queue { Queue }
 import ./station { Spot, Station }
+import ./stopping { StopTime }
 import ./travel { TravelTime }
 
 // A length of time, or a time on any clock that the whole fleet shares, such as Unix time.
@@ -39,6 +40,9 @@ pub data Advice {
 pub data Estimate {
   // The time from leaving this stop to reaching the next.
   travel: F64,
+  // The work here takes `base + growth * gap`, if the stop has gone unserved for `gap` seconds.
+  base: F64,
+  growth: F64,
 }
 
 // Why a call was refused. A call that's refused changes nothing.
@@ -91,13 +95,14 @@ pub fn Route.new(take stops: List<Stop>) -> Route fails Problem {
   stations = stops.map(stop => Station {
     queue: Queue.new(stop.hold_limit),
     travel: TravelTime.new(stop.travel),
-    stop_time: F64(stop.stop_time),
+    stop_time: StopTime.new(stop.stop_time),
   })
 
   Route { stops, stations }
 }
 
-// Puts a vehicle into service at a stop. This stands for its arrival there.
+// Puts a vehicle into service at a stop. This stands for its arrival there, but nothing is learned
+// from the visit, since the vehicle may be waiting to start.
 pub fn Route.join(edit self, vehicle: Str, stop: Str, at: Seconds) fails Problem {
   claim if fails { identical(self, old self) }
 
@@ -135,7 +140,7 @@ pub fn Route.arrive(edit self, vehicle: Str, stop: Str, at: Seconds) fails Probl
   }
 
   @stations[from.station].remove(from.spot)
-  @stations[here].queue.enter(vehicle, at)
+  @stations[here].queue.enter(vehicle, at, @stations[here].gap_before(at))
 }
 
 // Reports that a vehicle has finished its work at a stop, and returns how long it should hold
@@ -168,7 +173,7 @@ pub fn Route.ready(edit self, vehicle: Str, stop: Str, at: Seconds) -> Advice fa
   // With a gap missing, there's nothing to even out.
   var wanted: Seconds = 0
   if gap_ahead is some(ahead) and gap_behind is some(behind) {
-    follower_stop = forecast.whole_seconds(@stations[here].stop_time)
+    follower_stop = forecast.whole_seconds(@stations[here].stop_time.expected(behind))
     spacing = Spacing { ahead, behind, follower_stop, target }
     wanted = policy.choose_hold(spacing, @stops[here].hold_limit)
   }
@@ -183,7 +188,10 @@ pub fn Route.depart(edit self, vehicle: Str, stop: Str, at: Seconds) fails Probl
 
   here = @index_of(stop)
   from = @position_before(vehicle, at)
-  if from.station == here and from.spot is :on_road(_) { fail :repeated_report }
+  if from.station == here {
+    :in_queue(place) = from.spot else fail :repeated_report
+    @stations[here].learn_from_visit(place, at)
+  }
 
   @stations[from.station].remove(from.spot)
   @stations[here].send_off(vehicle, at)
@@ -197,7 +205,11 @@ pub fn Route.target(self) -> Seconds? {
 
 pub fn Route.estimate(self, stop: Str) -> Estimate fails Problem {
   station = @stations[@index_of(stop)]
-  Estimate { travel: station.travel.expected }
+  Estimate {
+    travel: station.travel.expected,
+    base: station.stop_time.base,
+    growth: station.stop_time.growth,
+  }
 }
 
 // The vehicles in service, starting with the one that's furthest past the first stop. Each is

@@ -7,8 +7,14 @@ pub data Hold { from: Seconds, seconds: Seconds }
 
 pub fn Hold.until(self) -> Int { @from + @seconds }
 
-// A vehicle has no hold until its work at the stop is done.
-pub data Visit { vehicle: Text, arrived: Seconds, hold: Hold? = none }
+pub data Visit {
+  vehicle: Text,
+  arrived: Seconds,
+  // How long the stop had gone unserved when the vehicle arrived, if that's known.
+  gap: Seconds? = none,
+  // A vehicle has no hold until its work at the stop is done.
+  hold: Hold? = none,
+}
 
 // The visits are in order of arrival, and those in the same second are in the order reported.
 pub type Queue { pub readonly limit: Seconds, pub readonly visits: List<Visit> }
@@ -33,9 +39,9 @@ spec fn keeps_order(front: Visit, back: Visit) -> Bool {
 pub fn Queue.new(limit: Seconds) -> Queue { Queue { limit, visits: [] } }
 
 // A report may come late, so the newcomer doesn't always go last.
-pub fn Queue.enter(edit self, vehicle: Str, arrived: Seconds) {
+pub fn Queue.enter(edit self, vehicle: Str, arrived: Seconds, gap: Seconds? = none) {
   place = @visits.find_where(visit => visit.arrived > arrived) else @visits.size
-  @visits.insert(place, Visit { vehicle, arrived })
+  @visits.insert(place, Visit { vehicle, arrived, gap })
 }
 
 pub fn Queue.remove(edit self, place: Size) {

@@ -17,3 +17,20 @@ pub fn typical(values: [F64]) -> F64 {
   middle = values.sorted_by(value => value)[dropped..values.size - dropped]
   middle.sum() / F64(middle.size)
 }
+
+pub data Point { x: F64, y: F64 }
+
+// How much y grows for each unit of x. This is Theil's method: each point in the lower half of x is
+// paired with one in the upper half, and the slopes between them vote. It's none if x never varies.
+pub fn slope(points: [Point]) -> F64? {
+  sorted = points.sorted_by(point => point.x)
+  half = (sorted.size + 1) / 2
+  var slopes = List<F64>()
+  for index in half..sorted.size {
+    low = sorted[index - half]
+    high = sorted[index]
+    if high.x > low.x { slopes.push((high.y - low.y) / (high.x - low.x)) }
+  }
+
+  if slopes.is_empty() { none } else { typical(slopes) }
+}

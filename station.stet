@@ -2,6 +2,7 @@
 
 import ./policy { Seconds }
 import ./queue { Queue, Visit }
+import ./stopping { StopTime }
 import ./travel { TravelTime }
 
 pub data Departure { vehicle: Text, at: Seconds }
@@ -13,7 +14,7 @@ pub data Station {
   // When each vehicle that's in service last left, with the most recent at the end.
   departures: List<Departure> = [],
   travel: TravelTime,
-  stop_time: F64,
+  stop_time: StopTime,
 }
 
 // A position in a station's queue or on its road.
@@ -41,6 +42,21 @@ pub fn Station.remove(edit self, spot: Spot) {
   }
 }
 
+// How long work will have been piling up for a vehicle that arrives at `at`. It's none if no
+// vehicle that's in service has been here.
+pub fn Station.gap_before(self, at: Seconds) -> Seconds? {
+  if @queue.visits.first() is some(front) and front.arrived <= at { return 0 }
+  max(at - (try @departures.last()).at, 0)
+}
+
+// Learns from the visit of a vehicle that's leaving at `at`. Time spent holding isn't work, and if
+// it were counted, each hold would lengthen the target and so call for longer holds.
+pub fn Station.learn_from_visit(edit self, place: Size, at: Seconds) {
+  visit = @queue.visits[place]
+  gap = visit.gap else return
+  @stop_time.learn(gap, (visit.hold?.from else at) - visit.arrived)
+}
+
 pub fn Station.send_off(edit self, vehicle: Str, at: Seconds) {
   @forget(vehicle)
   insert_by_time(edit @departures, Departure { vehicle, at })
@@ -56,7 +72,7 @@ pub fn Station.time_left(self, visit: Visit, now: Seconds) -> F64 {
   left = if visit.hold is some(hold) {
     F64(hold.until() - now)
   } else {
-    F64(visit.arrived - now) + @stop_time
+    F64(visit.arrived - now) + @stop_time.expected(visit.gap)
   }
 
   max(left, 0.0)

@@ -44,3 +44,87 @@ test "a loop of one stop learns its lap" {
   route.arrive("a", "gate", 75)
   expect route.target() == 75
 }
+
+// A vehicle on the square that only reports at south, and last left there at `now`.
+data Rounds { route: Route, now: Seconds = 0 }
+
+fn Rounds.new() -> Rounds {
+  var route = square()
+  route.join("a", "south", 0)
+  route.depart("a", "south", 0)
+  Rounds { route }
+}
+
+fn Rounds.visit(edit self, gap: Seconds, time: Seconds) {
+  @route.arrive("a", "south", @now + gap)
+  @now += gap + time
+  @route.depart("a", "south", @now)
+}
+
+// Each stop at south takes 5 s, and a quarter of the gap.
+fn busy_south() -> Rounds {
+  var rounds = Rounds.new()
+  for gap in [200, 400, 100, 300, 500, 240, 360, 160] { rounds.visit(gap, 5 + gap / 4) }
+  rounds
+}
+
+test "it learns how stopping time grows with the gap, in spite of a night's parking" {
+  var rounds = busy_south()
+  rounds.visit(gap: 300, time: 30_000)
+  rounds.visit(gap: 30_000, time: 20)
+  estimate = rounds.route.estimate("south")
+  expect estimate.base == 5.0 and estimate.growth == 0.25
+}
+
+test "a follower is expected to lose more time, the later it is" {
+  for (gap, stop) in [(200, 55), (400, 105)] {
+    rounds = busy_south()
+    var route = rounds.route
+    route.arrive("a", "west", rounds.now + 90)
+
+    // b will reach south `gap` seconds after a left it.
+    now = rounds.now + gap - 90
+    route.join("b", "east", now)
+    route.depart("b", "east", now)
+    advice = route.ready("a", "west", now)
+    expect advice.gap_behind == 90 + stop + 90
+  }
+}
+
+test "the target allows for the longer stops of a smaller fleet" {
+  var route = busy_south().route
+
+  // Alone, it's away from south for 390 s, and then stops for 5 + 390 / 4.
+  expect route.target() == 492
+
+  // With two, each is 219 s behind the other, and stops for 5 + 171 / 4.
+  route.join("b", "north", 0)
+  expect route.target() == 219
+}
+
+test "noise never teaches a negative growth, or one that outgrows the stop" {
+  var falling = Rounds.new(), steep = Rounds.new()
+  falling.visit(gap: 100, time: 30)
+  falling.visit(gap: 200, time: 10)
+  expect falling.route.estimate("south").growth == 0.0
+  expect falling.route.estimate("south").base == 20.0
+
+  steep.visit(gap: 199, time: 10)
+  steep.visit(gap: 201, time: 30)
+  expect steep.route.estimate("south").growth == 0.1
+}
+
+test "a hold isn't learned as work, and nor is a wait to start" {
+  var route = square()
+  route.join("a", "north", 0)
+  route.depart("a", "north", 0)
+  route.join("b", "north", 0)
+  route.depart("b", "north", 500)
+  expect route.estimate("north").base == 10.0
+
+  route.arrive("a", "north", 510)
+  advice = route.ready("a", "north", 517)
+  expect advice.hold == 60
+  route.depart("a", "north", advice.until)
+  expect route.estimate("north").base == 7.0
+}
