@@ -182,15 +182,17 @@ pub fn Route.ready(edit self, vehicle: Str, stop: Str, at: Seconds) -> Advice fa
   Advice { hold: hold.seconds, until: hold.until(), gap_ahead, gap_behind, target }
 }
 
-// Reports that a vehicle has left a stop, even if its arrival there was never reported.
-pub fn Route.depart(edit self, vehicle: Str, stop: Str, at: Seconds) fails Problem {
+// Reports that a vehicle has left a stop, even if its arrival there was never reported. The load
+// is how many waiting items it took on here, such as riders or parcels, if they were counted.
+pub fn Route.depart(edit self, vehicle: Str, stop: Str, at: Seconds, load: Size? = none)
+    fails Problem {
   claim if fails { identical(self, old self) }
 
   here = @index_of(stop)
   from = @position_before(vehicle, at)
   if from.station == here {
     :in_queue(place) = from.spot else fail :repeated_report
-    @stations[here].learn_from_visit(place, at)
+    @stations[here].learn_from_visit(place, at, load)
   }
 
   @stations[from.station].remove(from.spot)

@@ -51,10 +51,10 @@ pub fn Station.gap_before(self, at: Seconds) -> Seconds? {
 
 // Learns from the visit of a vehicle that's leaving at `at`. Time spent holding isn't work, and if
 // it were counted, each hold would lengthen the target and so call for longer holds.
-pub fn Station.learn_from_visit(edit self, place: Size, at: Seconds) {
+pub fn Station.learn_from_visit(edit self, place: Size, at: Seconds, load: Size?) {
   visit = @queue.visits[place]
   gap = visit.gap else return
-  @stop_time.learn(gap, (visit.hold?.from else at) - visit.arrived)
+  @stop_time.learn(gap, (visit.hold?.from else at) - visit.arrived, load)
 }
 
 pub fn Station.send_off(edit self, vehicle: Str, at: Seconds) {

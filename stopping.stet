@@ -6,7 +6,7 @@
 import ./policy { Seconds }
 import ./samples { Point, remember, slope, typical }
 
-data Sample { gap: F64, time: F64 }
+data Sample { gap: F64, time: F64, load: Size? }
 
 pub type StopTime {
   samples: List<Sample>,
@@ -20,12 +20,12 @@ pub fn StopTime.new(guess: Seconds) -> StopTime {
   StopTime { samples: [], usual: F64(guess), base: F64(guess), growth: 0.0 }
 }
 
-pub fn StopTime.learn(edit self, gap: Seconds, time: Seconds) {
-  remember(edit @samples, Sample { gap: F64(gap), time: F64(time) })
+pub fn StopTime.learn(edit self, gap: Seconds, time: Seconds, load: Size?) {
+  remember(edit @samples, Sample { gap: F64(gap), time: F64(time), load })
   @usual = typical(@samples.map(sample => sample.time))
 
   // Noise can tilt the line either way, but a longer gap never leaves less work.
-  measured = slope(@samples.map(sample => Point { x: sample.gap, y: sample.time })) else 0.0
+  measured = growth_by_load(@samples) else growth_by_gap(@samples) else 0.0
   growth = max(measured, 0.0)
   @growth = growth
   @base = typical(@samples.map(sample => sample.time - growth * sample.gap))
@@ -36,6 +36,21 @@ pub fn StopTime.learn(edit self, gap: Seconds, time: Seconds) {
     @base = 0.0
     @growth = @usual / typical(@samples.map(sample => sample.gap))
   }
+}
+
+fn growth_by_gap(samples: [Sample]) -> F64? {
+  slope(samples.map(sample => Point { x: sample.gap, y: sample.time }))
+}
+
+// The better the holds work, the less the gaps vary, and the less they say about growth. Loads vary
+// anyway, so this multiplies the time that each item takes by the rate at which items turn up.
+fn growth_by_load(samples: [Sample]) -> F64? {
+  points = samples.filter_map(sample => Point { x: F64(try sample.load), y: sample.time })
+  if points.size * 2 < samples.size { return none }
+  time_per_item = try slope(points)
+  gap = typical(samples.filter(sample => sample.load is not none).map(sample => sample.gap))
+  if gap == 0.0 { return none }
+  time_per_item * typical(points.map(point => point.x)) / gap
 }
 
 // The stopping time after this gap, or the usual one if the gap isn't known.

@@ -55,10 +55,10 @@ fn Rounds.new() -> Rounds {
   Rounds { route }
 }
 
-fn Rounds.visit(edit self, gap: Seconds, time: Seconds) {
+fn Rounds.visit(edit self, gap: Seconds, time: Seconds, load: Size? = none) {
   @route.arrive("a", "south", @now + gap)
   @now += gap + time
-  @route.depart("a", "south", @now)
+  @route.depart("a", "south", @now, load)
 }
 
 // Each stop at south takes 5 s, and a quarter of the gap.
@@ -127,4 +127,30 @@ test "a hold isn't learned as work, and nor is a wait to start" {
   expect advice.hold == 60
   route.depart("a", "north", advice.until)
   expect route.estimate("north").base == 7.0
+}
+
+test "loads show the growth even when the gaps never vary" {
+  var counted = Rounds.new(), uncounted = Rounds.new()
+  for load in [8, 12, 10, 7, 13, 10] {
+    counted.visit(gap: 240, time: 4 + 3 * load, load: load)
+    uncounted.visit(gap: 240, time: 4 + 3 * load)
+  }
+
+  // An item turns up every 24 s, and takes 3 s.
+  estimate = counted.route.estimate("south")
+  expect estimate.base == 4.0 and estimate.growth == 0.125
+  expect uncounted.route.estimate("south").growth == 0.0
+}
+
+test "a few loads don't outweigh many visits without them" {
+  var rounds = busy_south()
+  rounds.visit(gap: 200, time: 55, load: 9)
+  rounds.visit(gap: 400, time: 105, load: 10)
+  expect rounds.route.estimate("south").growth == 0.25
+}
+
+test "a counter that's stuck at zero leaves the gaps to show the growth" {
+  var rounds = Rounds.new()
+  for gap in [200, 400, 100, 300] { rounds.visit(gap, 5 + gap / 4, load: 0) }
+  expect rounds.route.estimate("south").growth == 0.25
 }
