@@ -1,0 +1,64 @@
+// These run whole fleets in the simulated town. The seeds are fixed, since what's expected of a
+// fleet is likely and not certain.
+
+fn town_with_six(seed: Int, follows_advice: Bool, apart: Int, hold_limit: Seconds = 180) -> Town {
+  var town = Town.new(seed, follows_advice, hold_limit)
+  for n in 0..6 { town.add_shuttle("shuttle {n}", stop: apart * n) }
+  town
+}
+
+// Gives the fleet three hours to settle, and checks the two after that.
+fn expect_to_even_out(edit town: Town) {
+  settling = town.run(3h)
+  settled = town.run(2h)
+  expect settling.passed_while_held == 0 and settled.passed_while_held == 0
+  expect settled.unevenness() < 0.3
+
+  // The holds add little to the lap that the target is a share of.
+  target = town.route.target() else panic("the fleet is in service")
+  expect 0.95 < settled.mean_gap() / F64(target) < 1.2
+}
+
+test "without the advice, an even fleet bunches" {
+  var town = town_with_six(each(0..3), follows_advice: false, apart: 2)
+  _ = town.run(3h)
+  expect town.run(2h).unevenness() > 1.5
+}
+
+test "with the advice, a fleet evens out, whether it starts spread out or in one bunch" {
+  var town = town_with_six(each(0..3), follows_advice: true, apart: each(0, 2))
+  expect_to_even_out(edit town)
+}
+
+test "the fleet is respaced when a shuttle leaves, and when two join" {
+  var town = town_with_six(each(0..3), follows_advice: true, apart: 2)
+  _ = town.run(2h)
+  town.remove_shuttle("shuttle 2")
+  expect_to_even_out(edit town)
+  town.add_shuttle("shuttle 6", stop: 0)
+  town.add_shuttle("shuttle 7", stop: 0)
+  expect_to_even_out(edit town)
+}
+
+// The head of a bunch takes all the riders, and so loses more time between two control stops than
+// a hold of 90 s can give back. The bunch may then never break up.
+test "with limits too short to break up a bunch, the advice still helps, and keeps the order" {
+  seed = each(0..3)
+  var advised = town_with_six(seed, follows_advice: true, apart: 0, hold_limit: 90)
+  var unadvised = town_with_six(seed, follows_advice: false, apart: 0, hold_limit: 90)
+  record = advised.run(5h)
+  expect record.mean_wait() < unadvised.run(5h).mean_wait()
+  expect record.passed_while_held == 0 and record.holds.max() == 90
+}
+
+test "what's learned is close to how the town really works" {
+  var town = town_with_six(each(0..3), follows_advice: true, apart: 2)
+  _ = town.run(5h)
+  estimates = town.route.stops.map(stop => town.route.estimate(stop.name))
+  for stop, estimate in estimates { expect (estimate.travel - F64(road_time(stop))).abs() < 8.0 }
+
+  // Riders keep coming while others board.
+  busy = riders_per_second * F64(boarding_time)
+  growth = estimates.sum(estimate => estimate.growth) / F64(stop_count)
+  expect (growth - busy / (1.0 - busy)).abs() < 0.015
+}
