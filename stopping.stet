@@ -8,21 +8,15 @@ import ./samples { Point, remember, slope, typical }
 
 data Sample { gap: F64, time: F64, load: Size? }
 
-pub type StopTime {
-  samples: List<Sample>,
-  usual: F64,
-  pub readonly base: F64,
-  pub readonly growth: F64,
-}
+pub type StopTime { samples: List<Sample>, pub readonly base: F64, pub readonly growth: F64 }
 
 // The guess is only used until the first visit has been measured.
 pub fn StopTime.new(guess: Seconds) -> StopTime {
-  StopTime { samples: [], usual: F64(guess), base: F64(guess), growth: 0.0 }
+  StopTime { samples: [], base: F64(guess), growth: 0.0 }
 }
 
 pub fn StopTime.learn(edit self, gap: Seconds, time: Seconds, load: Size?) {
   remember(edit @samples, Sample { gap: F64(gap), time: F64(time), load })
-  @usual = typical(@samples.map(sample => sample.time))
 
   // Noise can tilt the line either way, but a longer gap never leaves less work.
   measured = growth_by_load(@samples) else growth_by_gap(@samples) else 0.0
@@ -34,7 +28,8 @@ pub fn StopTime.learn(edit self, gap: Seconds, time: Seconds, load: Size?) {
   // the base would be made of plain stopping times.
   if @base < 0.0 {
     @base = 0.0
-    @growth = @usual / typical(@samples.map(sample => sample.gap))
+    @growth =
+      typical(@samples.map(sample => sample.time)) / typical(@samples.map(sample => sample.gap))
   }
 }
 
@@ -53,9 +48,9 @@ fn growth_by_load(samples: [Sample]) -> F64? {
   time_per_item * typical(points.map(point => point.x)) / gap
 }
 
-// The stopping time after this gap, or the usual one if the gap isn't known.
+// The stopping time after this gap, or the shortest if the gap isn't known.
 pub fn StopTime.expected(self, gap: Seconds?) -> F64 {
-  known = gap else return @usual
+  known = gap else return @base
   @base + @growth * F64(known)
 }
 
