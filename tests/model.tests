@@ -1,0 +1,244 @@
+// Runs generated reports, sensible or not, against a plain account of where each vehicle is.
+
+import headway { Advice, Problem, Route, Seconds, Stop }
+
+type Vehicle = a | b | c | d
+type Place = Int where 0 <= it < 3
+
+type Step =
+  | join(Vehicle, Place)
+  | leave(Vehicle)
+  | arrive(Vehicle, Place)
+  | ready(Vehicle, Place)
+  | depart(Vehicle, Place, u8?)
+  | proceed(Vehicle, u8?)  // Whichever report would normally come next.
+
+const stops: List<Stop> = [
+  Stop { name: "0", travel: 100, stop_time: 10, hold_limit: 200 },
+  Stop { name: "1", travel: 50 },
+  Stop { name: "2", travel: 0, stop_time: 30, hold_limit: 15 },
+]
+
+type State = working | holding(Int) | moving
+
+data Tracked {
+  stop: Place,
+  state: State,
+  last_report: Int,
+  // The time of its arrival, and then the number of the step, which settles a tie.
+  turn: (Int, Int),
+  gap: Int? = none,
+}
+
+data Model {
+  route: Route,
+  fleet: Map<Vehicle, Tracked> = Map(),
+  departures: Map<(Vehicle, Place), Int> = Map(),
+  steps: Int = 0,
+}
+
+// Three vehicles are in service, so that most steps have something to act on.
+fn Model.new() -> Model {
+  var model = Model { route: Route.new(stops) }
+  for vehicle in [Vehicle.a, :b, :c] { _ = model.apply(:join(vehicle, 0), 0) }
+  model
+}
+
+fn Model.resolve(self, step: Step) -> Step {
+  :proceed(vehicle, load) = step else return step
+  tracked = @fleet.get(vehicle) else return :join(vehicle, 0)
+  match tracked.state {
+    :working => :ready(vehicle, tracked.stop)
+    :holding(_) => :depart(vehicle, tracked.stop, load)
+    :moving => :arrive(vehicle, (tracked.stop + 1) % 3)
+  }
+}
+
+fn Model.refusal(self, step: Step, at: Int) -> Problem? {
+  match step {
+    :join(vehicle, _) => if @fleet.has(vehicle) { :already_joined(vehicle.name) } else { none }
+    :leave(vehicle) => if @fleet.has(vehicle) { none } else { :unknown_vehicle(vehicle.name) }
+    :arrive(vehicle, stop) | :ready(vehicle, stop) | :depart(vehicle, stop, _) => {
+      tracked = @fleet.get(vehicle) else return :unknown_vehicle(vehicle.name)
+      if at < tracked.last_report { return :stale_report }
+      is_there = tracked.stop == stop and tracked.state != :moving
+      has_left = tracked.stop == stop and tracked.state == :moving
+      if step is :ready(_, _) and not is_there { return :not_at_stop }
+      is_repeat = match step {
+        :arrive(_, _) => is_there or (has_left and at == tracked.last_report)
+        :ready(_, _) => tracked.state != :working
+        else => has_left
+      }
+
+      if is_repeat { :repeated_report } else { none }
+    }
+    :proceed(_, _) => panic("the step has been resolved")
+  }
+}
+
+fn send(edit route: Route, step: Step, at: Seconds) -> Advice? {
+  match step {
+    :join(vehicle, stop) => route.join(vehicle.name, "{stop}", at)
+    :leave(vehicle) => route.leave(vehicle.name)
+    :arrive(vehicle, stop) => route.arrive(vehicle.name, "{stop}", at)
+    :ready(vehicle, stop) => return route.ready(vehicle.name, "{stop}", at)
+    :depart(vehicle, stop, load) => route.depart(vehicle.name, "{stop}", at, load.map(n => Int(n)))
+    :proceed(_, _) => panic("the step has been resolved")
+  }
+
+  none
+}
+
+// Takes a step in both the route and the model, and returns the advice if there was any.
+fn Model.apply(edit self, step: Step, at: Seconds) -> Advice? {
+  refusal = @refusal(step, at)
+  advice = send(edit @route, step, at) catch problem {
+    expect refusal == problem
+    return none
+  }
+
+  expect refusal is none
+  @steps += 1
+  turn = (Int(at), @steps)
+  match step {
+    :join(vehicle, stop) => @fleet[vehicle] = Tracked {
+      stop,
+      state: :working,
+      last_report: at,
+      turn,
+    }
+    :leave(vehicle) => {
+      _ = @fleet.swap_remove(vehicle)
+      @departures.retain((key, _) => key.0 != vehicle)
+    }
+    :arrive(vehicle, stop) => {
+      gap = @unserved(stop, at)
+      @fleet[vehicle] = Tracked { stop, state: :working, last_report: at, turn, gap }
+    }
+    :ready(vehicle, _) => {
+      given = advice else panic("ready returns advice")
+      edit tracked = @fleet.get(vehicle) else panic("it wasn't refused")
+      tracked.state = :holding(given.until)
+      tracked.last_report = given.until - given.hold
+      @expect_rules(vehicle, given)
+    }
+    :depart(vehicle, stop, _) => {
+      @fleet[vehicle] = Tracked { stop, state: :moving, last_report: at, turn }
+      @departures[(vehicle, stop)] = at
+    }
+    :proceed(_, _) => panic("the step has been resolved")
+  }
+
+  expect @route.vehicles().sorted() == @fleet.map((vehicle, _) => Text(vehicle.name)).sorted()
+  for stop in stops {
+    estimate = @route.estimate(stop.name)
+    expect [estimate.travel, estimate.base, estimate.growth].all(x => x.is_finite() and x >= 0.0)
+  }
+
+  advice
+}
+
+fn Model.standing_at(self, stop: Place) -> List<Tracked> {
+  @fleet.values().filter(tracked => tracked.stop == stop and tracked.state != :moving)
+}
+
+fn Model.last_departure(self, stop: Place) -> Int? {
+  @departures.filter_map((key, at) => if key.1 == stop { at } else { none }).max()
+}
+
+fn Model.unserved(self, stop: Place, at: Int) -> Int? {
+  if @standing_at(stop).any(tracked => tracked.turn.0 <= at) { return 0 }
+  max(at - (try @last_departure(stop)), 0)
+}
+
+fn Model.expect_rules(self, vehicle: Vehicle, advice: Advice) {
+  me = @fleet.get(vehicle) else panic("it has just been advised")
+  expect 0 <= advice.hold <= stops[me.stop].hold_limit
+  expect (advice.gap_behind is none) == (@fleet.size == 1)
+  if advice.gap_ahead is some(ahead) and advice.gap_behind is some(behind) {
+    if ahead > advice.target and ahead > behind { expect advice.hold == 0 }
+  }
+
+  others = @standing_at(me.stop)
+  for other in others {
+    :holding(until) = other.state else continue
+    if other.turn < me.turn { expect until <= advice.until }
+    if other.turn > me.turn { expect advice.hold == 0 or advice.until <= until }
+  }
+
+  if others.any(other => other.turn < me.turn) {
+    expect advice.gap_ahead is some(ahead) and ahead <= 0
+  } else {
+    expect advice.gap_ahead == @last_departure(me.stop).map(at => me.last_report - at)
+  }
+}
+
+fn Model.stop_time(self, stop: Place, gap: Int?) -> F64 {
+  estimate = @route.estimate("{stop}")
+  estimate.base + estimate.growth * F64(gap else 0)
+}
+
+// Follows one vehicle by itself, until it next reaches `goal`.
+fn Model.time_to_reach(self, tracked: Tracked, goal: Place, now: Int) -> F64 {
+  var time = match tracked.state {
+    :working => max(F64(tracked.turn.0 - now) + @stop_time(tracked.stop, tracked.gap), 0.0)
+    :holding(until) => max(F64(until - now), 0.0)
+    :moving => F64(tracked.last_report - now)
+  }
+
+  var stop = tracked.stop
+  loop {
+    time = max(time + @route.estimate("{stop}").travel, 0.0)
+    stop = (stop + 1) % 3
+    if stop == goal { return time }
+    arrival = (F64(now) + time).round().to_int() else panic("times are small")
+    time += @stop_time(stop, @unserved(stop, arrival))
+  }
+}
+
+fn Model.gap_behind(self, vehicle: Vehicle, now: Int) -> Int? {
+  me = @fleet.get(vehicle) else panic("it has just been advised")
+  if @standing_at(me.stop).any(other => other.turn > me.turn) { return 0 }
+  others = @fleet.values().filter(other => other.turn != me.turn)
+  (try others.map(other => @time_to_reach(other, me.stop, now)).min()).round().to_int()
+}
+
+// Each step is followed by a few ordinary ones, so that vehicles get round the loop.
+fn with_progress(step: Step, movers: [Vehicle]) -> List<Step> {
+  var steps: List<Step> = [step]
+  for vehicle in movers { steps.push(:proceed(vehicle, none)) }
+  steps
+}
+
+test "the gap behind is the soonest that any other vehicle could come" (
+  script: [(Step, u8, List<Vehicle>)],
+) {
+  var model = Model.new(), now = 0
+  for (first, pause, movers) in script {
+    for planned in with_progress(first, movers) {
+      now += pause
+      step = model.resolve(planned)
+      if model.apply(step, now) is some(advice) and step is :ready(vehicle, _) {
+        expect advice.until == now + advice.hold
+        expect advice.gap_behind == model.gap_behind(vehicle, now)
+      }
+    }
+  }
+}
+
+test "the rules hold when the vehicles' clocks disagree" (script: [(Step, u8, List<Vehicle>)]) {
+  var model = Model.new(), now = 0
+  for (first, skew, movers) in script {
+    for planned in with_progress(first, movers) {
+      now += 5
+      _ = model.apply(model.resolve(planned), now + skew)
+    }
+  }
+}
+
+test "the rules hold for any times at all" (script: [(Step, Seconds, List<Vehicle>)]) {
+  var model = Model.new()
+  for (first, at, movers) in script {
+    for planned in with_progress(first, movers) { _ = model.apply(model.resolve(planned), at) }
+  }
+}
