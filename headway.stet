@@ -2,6 +2,9 @@
 
 pub module
 
+// No report, however odd, should be able to crash a dispatcher.
+must only panic explicitly
+
 import ./forecast
 import ./policy { Spacing }
 import ./queue { Queue }
@@ -159,6 +162,38 @@ pub fn Route.ready(edit self, vehicle: Str, stop: Str, at: Seconds) -> Advice fa
     if ahead > result.target and ahead > behind { result.hold == 0 }
   }
 
+  // The advice is the hold that the stop's queue has on record, so the queue's order applies to it.
+  claim if succeeds {
+    (old self).find(vehicle) is some(was)
+      and was.spot is :in_queue(turn)
+      and @stops[was.station].name == stop
+      and @stations[was.station].queue.visits[turn].vehicle == vehicle
+      and @stations[was.station].queue.visits[turn].hold is some(given)
+      and given.seconds == result.hold
+      and given.until() == result.until
+  }
+
+  // A vehicle is never told to leave before one that came first has finished holding, nor held past
+  // the time at which one that came later has been told to leave.
+  claim if succeeds and (old self).find(vehicle) is some(was) and was.spot is :in_queue(turn) {
+    every index, other in old @stations[was.station].queue.visits {
+      if other.hold is some(theirs) {
+        if index < turn {
+          theirs.until() <= result.until
+        } else {
+          result.hold == 0 or result.until <= theirs.until()
+        }
+      }
+    }
+  }
+
+  // A vehicle with more room behind it than ahead is held, if this is a control stop.
+  claim if succeeds and result.gap_ahead is some(ahead) and result.gap_behind is some(behind) {
+    if behind > max(ahead, 0) + 1 and @stops.first_where(each => each.name == stop) is some(found) {
+      found.hold_limit == 0 or result.hold > 0
+    }
+  }
+
   here = @index_of(stop)
   position = @position_before(vehicle, at)
   :in_queue(place) = position.spot else fail :not_at_stop
@@ -201,7 +236,7 @@ pub fn Route.depart(edit self, vehicle: Str, stop: Str, at: Seconds, load: Size?
 
 // The time between vehicles when they're evenly spaced, or none if there are none in service.
 pub fn Route.target(self) -> Seconds? {
-  fleet_size = @stations.sum(station => station.queue.visits.size + station.road.size)
+  fleet_size = @vehicles().size
   if fleet_size == 0 { none } else { forecast.even_gap(@stations, fleet_size) }
 }
 
@@ -247,5 +282,7 @@ fn Route.position_before(self, vehicle: Str, at: Seconds) -> Position fails Prob
 }
 
 fn Route.last_report(self, position: Position) -> Seconds {
+  require position.station < @stations.size and @stations[position.station].has(position.spot)
+
   @stations[position.station].last_report(position.spot)
 }

@@ -19,7 +19,7 @@ pub data Visit {
 // The visits are in order of arrival, and those in the same second are in the order reported.
 pub type Queue { pub readonly limit: Seconds, pub readonly visits: List<Visit> }
   claim every visit in @visits {
-    if visit.hold is some(hold) { hold.seconds <= @limit }
+    if visit.hold is some(hold) { hold.seconds <= @limit and hold.from >= visit.arrived }
   }
   claim every j in 0..@visits.size {
     every i in 0..j { @visits[i].arrived <= @visits[j].arrived }
@@ -107,7 +107,7 @@ pub fn Queue.wait_for_turn(self, place: Size, now: Seconds) -> Seconds {
 // Gives a vehicle the hold that's nearest to the one wanted and keeps it in its turn. It waits for
 // those that are holding in front of it, and no longer if another has arrived behind it.
 pub fn Queue.give_hold(edit self, place: Size, now: Seconds, wanted: Seconds) -> Hold {
-  require place < @visits.size and wanted <= @limit
+  require place < @visits.size and @visits[place].arrived <= now and wanted <= @limit
   proved require @has_reached(now) and @visits[place].hold is none
 
   wait = @wait_for_turn(place, now)

@@ -20,6 +20,13 @@ pub data Station {
 // A position in a station's queue or on its road.
 pub type Spot = in_queue(Size) | on_road(Size)
 
+pub fn Station.has(self, spot: Spot) -> Bool {
+  match spot {
+    :in_queue(place) => place < @queue.visits.size
+    :on_road(place) => place < @road.size
+  }
+}
+
 pub fn Station.find(self, vehicle: Str) -> Spot? {
   if @queue.visits.find_where(visit => visit.vehicle == vehicle) is some(place) {
     return :in_queue(place)
@@ -29,6 +36,8 @@ pub fn Station.find(self, vehicle: Str) -> Spot? {
 }
 
 pub fn Station.last_report(self, spot: Spot) -> Seconds {
+  require @has(spot)
+
   match spot {
     :in_queue(place) => @queue.visits[place].hold?.from else @queue.visits[place].arrived
     :on_road(place) => @road[place].at
@@ -36,6 +45,8 @@ pub fn Station.last_report(self, spot: Spot) -> Seconds {
 }
 
 pub fn Station.remove(edit self, spot: Spot) {
+  require @has(spot)
+
   match spot {
     :in_queue(place) => @queue.remove(place)
     :on_road(place) => _ = @road.remove(place)
@@ -52,6 +63,8 @@ pub fn Station.gap_before(self, at: Seconds) -> Seconds? {
 // Learns from the visit of a vehicle that's leaving at `at`. Time spent holding isn't work, and if
 // it were counted, each hold would lengthen the target and so call for longer holds.
 pub fn Station.learn_from_visit(edit self, place: Size, at: Seconds, load: Size?) {
+  require place < @queue.visits.size and @last_report(:in_queue(place)) <= at
+
   visit = @queue.visits[place]
   gap = visit.gap else return
   @stop_time.learn(gap, (visit.hold?.from else at) - visit.arrived, load)
