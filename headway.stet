@@ -58,6 +58,7 @@ pub type Problem =
   | not_at_stop
   | repeated_report
   | stale_report
+  | stale_request
 
 Problem is Shown {
   fn text(self) -> Text {
@@ -70,6 +71,7 @@ Problem is Shown {
       :not_at_stop => "the vehicle isn't known to be at that stop"
       :repeated_report => "the vehicle has already reported that"
       :stale_report => "the report is older than the vehicle's last one"
+      :stale_request => "the request is older than the hold of the vehicle in front, so ask again"
     }
   }
 }
@@ -155,6 +157,7 @@ pub fn Route.ready(edit self, vehicle: Str, stop: Str, at: Seconds) -> Advice fa
   claim if succeeds {
     @stops.first_where(each => each.name == stop) is some(found)
       and 0 <= result.hold <= found.hold_limit
+      and result.until == at + result.hold
   }
 
   // A late vehicle is never held.
@@ -179,7 +182,7 @@ pub fn Route.ready(edit self, vehicle: Str, stop: Str, at: Seconds) -> Advice fa
     every index, other in old @stations[was.station].queue.visits {
       if other.hold is some(theirs) {
         if index < turn {
-          theirs.until() <= result.until
+          theirs.seconds == 0 or theirs.until() <= result.until
         } else {
           result.hold == 0 or result.until <= theirs.until()
         }
@@ -200,9 +203,11 @@ pub fn Route.ready(edit self, vehicle: Str, stop: Str, at: Seconds) -> Advice fa
   if position.station != here { fail :not_at_stop }
   if @stations[here].queue.visits[place].hold is not none { fail :repeated_report }
 
-  now = @stations[here].queue.present_time(at)
-  gap_ahead = forecast.gap_ahead(@stations[here], place, now)
-  gap_behind = forecast.gap_behind(@stations, here, place, now)
+  // Any answer would break either the limit or the order.
+  if not @stations[here].queue.can_wait_for_turn(place, at) { fail :stale_request }
+
+  gap_ahead = forecast.gap_ahead(@stations[here], place, at)
+  gap_behind = forecast.gap_behind(@stations, here, place, at)
   target = @target() else panic("this vehicle is in service")
 
   // With a gap missing, there's nothing to even out.
@@ -213,7 +218,7 @@ pub fn Route.ready(edit self, vehicle: Str, stop: Str, at: Seconds) -> Advice fa
     wanted = policy.choose_hold(spacing, @stops[here].hold_limit)
   }
 
-  hold = @stations[here].queue.give_hold(place, now, wanted)
+  hold = @stations[here].queue.give_hold(place, at, wanted)
   Advice { hold: hold.seconds, until: hold.until(), gap_ahead, gap_behind, target }
 }
 

@@ -16,6 +16,11 @@ pub data Visit {
   hold: Hold? = none,
 }
 
+// When the vehicle's hold ends, or 0 if it isn't being held.
+fn Visit.held_until(self) -> Int {
+  if @hold is some(hold) and hold.seconds > 0 { hold.until() } else { 0 }
+}
+
 // The visits are in order of arrival, and those in the same second are in the order reported.
 pub type Queue { pub readonly limit: Seconds, pub readonly visits: List<Visit> }
   claim every visit in @visits {
@@ -50,67 +55,32 @@ pub fn Queue.remove(edit self, place: Size) {
   _ = @visits.remove(place)
 }
 
-// The time from which to count a hold that's asked for at `at`. It's later than `at` only if
-// another vehicle here has already reported a later time, which shows that `at` has passed.
-pub fn Queue.present_time(self, at: Seconds) -> Seconds {
-  claim result >= at and @has_reached(result)
-
-  var now = at
-  for index, visit in @visits {
-    invariant now >= at
-    invariant every done in @visits[..index] {
-      if done.hold is some(hold) { hold.from <= now }
-    }
-
-    if visit.hold is some(hold) { now = max(now, hold.from) }
-  }
-
-  now
-}
-
-pub spec fn Queue.has_reached(self, now: Int) -> Bool {
-  every visit in @visits {
-    if visit.hold is some(hold) { hold.from <= now }
-  }
-}
-
-// The longest that any vehicle in front of `place` still has to hold.
-pub fn Queue.wait_for_turn(self, place: Size, now: Seconds) -> Seconds {
+// When the last of the holds in front of `place` ends, or 0 if nobody there is being held.
+pub fn Queue.turn_time(self, place: Size) -> Int {
   require place < @visits.size
-  proved require @has_reached(now)
 
-  claim result <= @limit
-  claim every i in 0..place {
-    if @visits[i].hold is some(hold) { hold.until() <= now + result }
-  }
+  claim every i in 0..place { @visits[i].held_until() <= result }
+  claim result == 0 or any i in 0..place { @visits[i].held_until() == result }
 
-  claim result == 0 or any i in 0..place {
-    @visits[i].hold is some(hold) and hold.until() == now + result
-  }
+  @visits[..place].map(visit => visit.held_until()).max() else 0
+}
 
-  var wait: Seconds = 0
-  for index in 0..place {
-    invariant wait <= @limit
-    invariant every i in 0..index {
-      if @visits[i].hold is some(hold) { hold.until() <= now + wait }
-    }
+// This is only false if a vehicle in front was given its hold at a later time than `now`.
+pub fn Queue.can_wait_for_turn(self, place: Size, now: Seconds) -> Bool {
+  require place < @visits.size
 
-    invariant wait == 0
-      or any i in 0..index { @visits[i].hold is some(hold) and hold.until() == now + wait }
+  claim result or any i in 0..place { @visits[i].hold is some(hold) and hold.from > now }
 
-    if @visits[index].hold is some(hold) { wait = max(wait, hold.until() - now) }
-  }
-
-  wait
+  @turn_time(place) <= now + @limit
 }
 
 // Gives a vehicle the hold that's nearest to the one wanted and keeps it in its turn. It waits for
 // those that are holding in front of it, and no longer if another has arrived behind it.
 pub fn Queue.give_hold(edit self, place: Size, now: Seconds, wanted: Seconds) -> Hold {
   require place < @visits.size and @visits[place].arrived <= now and wanted <= @limit
-  proved require @has_reached(now) and @visits[place].hold is none
+  proved require @visits[place].hold is none and @can_wait_for_turn(place, now)
 
-  wait = @wait_for_turn(place, now)
+  wait = max(@turn_time(place) - now, 0)
   is_last = place == @visits.size - 1
   hold = Hold { from: now, seconds: if is_last { max(wait, wanted) } else { wait } }
   @visits[place].hold = hold

@@ -30,9 +30,10 @@ test "vehicles that catch up with a held one wait their turn, whichever is ready
   expect queue.visits.map(visit => visit.vehicle) == ["b", "c"]
 }
 
-test "a hold is never counted from before another that was given here" {
-  var queue = bunch()
-  _ = queue.give_hold(0, now: 10, wanted: 0)
-  expect queue.present_time(8) == 10
-  expect queue.present_time(12) == 12
+test "a vehicle can't wait for its turn if that's further off than the limit" {
+  var queue = Queue.new(60)
+  queue.enter("a", 0)
+  _ = queue.give_hold(0, now: 10, wanted: 55)
+  queue.enter("b", 1)
+  expect queue.can_wait_for_turn(1, now: 5) and not queue.can_wait_for_turn(1, now: 4)
 }

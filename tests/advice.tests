@@ -73,12 +73,20 @@ test "a follower that comes sooner than predicted waits for the held vehicle" {
   expect advice.gap_ahead == -55 and advice.gap_behind == 0 and advice.until == 120
 }
 
-test "a delayed request still waits its turn, within the limit" {
+test "a request that's too old to wait its turn within the limit has to be made again" {
   var route = close_pair()
   expect route.ready("b", "north", 60).until == 120
   route.join("c", "north", 51)
-  advice = route.ready("c", "north", 55)
+  expect route.ready("c", "north", 55) fails :stale_request
+  advice = route.ready("c", "north", 60)
   expect advice.hold == 60 and advice.until == 120
+}
+
+test "one vehicle's wrong clock doesn't strand another" {
+  var route = close_pair()
+  route.join("c", "north", 51)
+  _ = route.ready("b", "north", 1_000_000)
+  expect route.ready("c", "north", 60).until <= 120
 }
 
 test "the target follows the size of the fleet" {

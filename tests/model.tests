@@ -70,10 +70,20 @@ fn Model.refusal(self, step: Step, at: Int) -> Problem? {
         else => has_left
       }
 
-      if is_repeat { :repeated_report } else { none }
+      if is_repeat { return :repeated_report }
+      if step is :ready(_, _) and @would_wait_too_long(tracked, at) { :stale_request } else { none }
     }
     :proceed(_, _) => panic("the step has been resolved")
   }
+}
+
+fn Model.would_wait_too_long(self, me: Tracked, at: Int) -> Bool {
+  @standing_at(me.stop).any(
+    other => other.turn < me.turn
+      and other.state is :holding(until)
+      and until > other.last_report
+      and until - at > stops[me.stop].hold_limit
+  )
 }
 
 fn send(edit route: Route, step: Step, at: Seconds) -> Advice? {
@@ -119,7 +129,7 @@ fn Model.apply(edit self, step: Step, at: Seconds) -> Advice? {
       given = advice else panic("ready returns advice")
       edit tracked = @fleet.get(vehicle) else panic("it wasn't refused")
       tracked.state = :holding(given.until)
-      tracked.last_report = given.until - given.hold
+      tracked.last_report = at
       @expect_rules(vehicle, given)
     }
     :depart(vehicle, stop, _) => {
@@ -154,6 +164,7 @@ fn Model.unserved(self, stop: Place, at: Int) -> Int? {
 fn Model.expect_rules(self, vehicle: Vehicle, advice: Advice) {
   me = @fleet.get(vehicle) else panic("it has just been advised")
   expect 0 <= advice.hold <= stops[me.stop].hold_limit
+  expect advice.until == me.last_report + advice.hold
   expect (advice.gap_behind is none) == (@fleet.size == 1)
   if advice.gap_ahead is some(ahead) and advice.gap_behind is some(behind) {
     if ahead > advice.target and ahead > behind { expect advice.hold == 0 }
@@ -162,7 +173,7 @@ fn Model.expect_rules(self, vehicle: Vehicle, advice: Advice) {
   others = @standing_at(me.stop)
   for other in others {
     :holding(until) = other.state else continue
-    if other.turn < me.turn { expect until <= advice.until }
+    if other.turn < me.turn and until > other.last_report { expect until <= advice.until }
     if other.turn > me.turn { expect advice.hold == 0 or advice.until <= until }
   }
 
@@ -219,7 +230,6 @@ test "the gap behind is the soonest that any other vehicle could come" (
       now += pause
       step = model.resolve(planned)
       if model.apply(step, now) is some(advice) and step is :ready(vehicle, _) {
-        expect advice.until == now + advice.hold
         expect advice.gap_behind == model.gap_behind(vehicle, now)
       }
     }
