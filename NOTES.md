@@ -10,6 +10,19 @@
 1. A hold is a whole number of seconds, from zero to the stop's limit.
 2. Nobody is held anywhere but at a control stop.
 3. A vehicle whose gap ahead already exceeds both the target and its gap behind is never held.
-4. Following the advice never lets a vehicle be passed by the one behind it.
-5. A fleet that follows the advice spreads out evenly, and does so again after a vehicle joins or leaves.
+4. Following the advice never lets a held vehicle be passed by the one behind it.
+5. A fleet that follows the advice spreads out evenly, if the limits allow, and does so again after a vehicle joins or leaves.
 6. A report that's refused changes nothing.
+
+## Other rules
+- A time or a limit is from 0 to 2^40 seconds. Anything else is the caller's bug, and panics where it's passed in.
+- A vehicle isn't held if it's alone, or if no vehicle in service has been to the stop before it.
+- A vehicle with another behind it at the stop is only held to wait for one in front.
+- A follower that's overdue is expected at any moment, and holds that it hasn't been given yet aren't predicted.
+- A hold is never revised once it's given, even if a vehicle then joins or leaves.
+- `ready` fails with `stale_request` if its time is so far before the end of a hold in front that waiting would break the limit. Ask again with the present time.
+- A vehicle's own reports have to be in time order. After one that's dated too late, have it `leave` and `join` again.
+- No travel time is learned across a lost report or a skipped stop, and no stopping time from the visit on which a vehicle joins, or from the first visit to a stop.
+- Without a `ready`, the whole time from arrival to departure is learned as work.
+- Loads are used once at least half of a stop's recent visits have one.
+- A loop that passes one place twice needs two names for it.
