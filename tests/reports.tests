@@ -1,4 +1,4 @@
-import headway { Route, Stop }
+import headway { Problem, Route, Stop }
 import ./loops { square }
 
 test "a loop needs stops with different names" {
@@ -64,4 +64,9 @@ test "repeated and stale reports are refused" {
   expect route.depart("a", "north", 51) fails :repeated_report
   expect route.arrive("a", "east", 49) fails :stale_report
   expect route.arrive("a", "north", 450) succeeds
+}
+
+test "a problem's message names what was wrong" {
+  expect "{Problem.unknown_stop("moon")}" == "there's no stop called moon"
+  expect "{Problem.already_joined("red")}" == "vehicle red is already in service"
 }
