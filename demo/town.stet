@@ -3,10 +3,23 @@
 import headway { Route, Seconds, Stop }
 import random
 
-const stop_count = 12
 const door_time = 6
 const boarding_time = 3
 const riders_per_second = 0.03
+
+// The shape of a town. The defaults are the demo's.
+pub data Plan {
+  stop_count: Size = 12,
+  // Stop 0 is a control stop, and so is each that's this many further on.
+  control_every: Size = 3,
+  hold_limit: Seconds = 180,
+  // The mean time on the shortest road.
+  shortest_road: Seconds = 70,
+  reports_loads: Bool = true,
+}
+
+// The mean time from this stop to the next.
+pub fn Plan.road_time(self, stop: Size) -> Int { @shortest_road + 20 * (stop % 4) }
 
 type Activity =
   | driving(Seconds)   // It arrives at this time.
@@ -38,6 +51,7 @@ pub fn Record.unevenness(self) -> F64 {
 
 pub type Town {
   pub readonly route: Route,
+  plan: Plan,
   follows_advice: Bool,
   rng: random.Rng,
   now: Seconds = 0,
@@ -46,17 +60,16 @@ pub type Town {
   shuttles: List<Shuttle> = [],
 }
 
-// Every third stop is a control stop. The route is only told that each road takes a minute, and has
-// to learn the rest.
-pub fn Town.new(seed: Int, follows_advice: Bool, hold_limit: Seconds = 180) -> Town {
-  stops = List.filled_by(stop_count, index => Stop {
+// The route is only told that each road takes a minute, and has to learn the rest.
+pub fn Town.new(seed: Int, follows_advice: Bool, plan: Plan = Plan {}) -> Town {
+  stops = List.filled_by(plan.stop_count, index => Stop {
     name: "stop {index}",
     travel: 60,
-    hold_limit: if index % 3 == 0 { hold_limit } else { 0 },
+    hold_limit: if index % plan.control_every == 0 { plan.hold_limit } else { 0 },
   })
 
-  platforms = List.filled(stop_count, Platform {})
-  Town { route: Route.new(stops), follows_advice, rng: random.new(seed), platforms }
+  platforms = List.filled(plan.stop_count, Platform {})
+  Town { route: Route.new(stops), plan, follows_advice, rng: random.new(seed), platforms }
 }
 
 pub fn Town.add_shuttle(edit self, name: Str, stop: Size) {
@@ -92,7 +105,7 @@ fn Town.advance(edit self, index: Size, edit record: Record) {
 
 fn Town.arrive(edit self, index: Size) {
   edit shuttle = @shuttles[index]
-  shuttle.stop = (shuttle.stop + 1) % stop_count
+  shuttle.stop = (shuttle.stop + 1) % @plan.stop_count
   shuttle.arrived = @now
   shuttle.load = 0
   shuttle.activity = :boarding(@now + door_time)
@@ -129,9 +142,7 @@ fn Town.depart(edit self, index: Size, edit record: Record) {
   // Riders who came during a hold have boarded by now.
   edit shuttle = @shuttles[index]
   shuttle.load += replace(edit platform.riders, 0)
-  @route.depart(shuttle.name, @route.stops[stop].name, @now, load: shuttle.load)
-  shuttle.activity = :driving(@now + road_time(stop) + @rng.between(-15, 15))
+  load: Size? = if @plan.reports_loads { shuttle.load } else { none }
+  @route.depart(shuttle.name, @route.stops[stop].name, @now, load)
+  shuttle.activity = :driving(@now + @plan.road_time(stop) + @rng.between(-15, 15))
 }
-
-// The mean time from this stop to the next.
-pub fn road_time(stop: Size) -> Int { 70 + 20 * (stop % 4) }

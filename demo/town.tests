@@ -2,7 +2,7 @@
 // fleet is likely and not certain.
 
 fn town_with_six(seed: Int, follows_advice: Bool, apart: Int, hold_limit: Seconds = 180) -> Town {
-  var town = Town.new(seed, follows_advice, hold_limit)
+  var town = Town.new(seed, follows_advice, Plan { hold_limit })
   for n in 0..6 { town.add_shuttle("shuttle {n}", stop: apart * n) }
   town
 }
@@ -40,6 +40,47 @@ test "the fleet is respaced when a shuttle leaves, and when two join" {
   expect_to_even_out(edit town)
 }
 
+fn town_with_bunch(seed: Int, follows_advice: Bool, plan: Plan, size: Size) -> Town {
+  var town = Town.new(seed, follows_advice, plan)
+  for n in 0..size { town.add_shuttle("shuttle {n}", stop: 0) }
+  town
+}
+
+// Other shapes of town, each with the size of its fleet.
+const fleets: List<(Plan, Size)> = [
+  // Two shuttles, so that the one ahead is also the follower.
+  (Plan { stop_count: 6, control_every: 2, hold_limit: 300 }, 2),
+  (Plan { stop_count: 4, control_every: 4 }, 2),
+  // One control stop, and roads so long that each has several shuttles on it.
+  (Plan { stop_count: 2, control_every: 2, hold_limit: 600, shortest_road: 600 }, 3),
+  (Plan { stop_count: 1, shortest_road: 1200 }, 4),
+  // Every stop is a control stop.
+  (Plan { control_every: 1 }, 6),
+  // Nobody counts the riders.
+  (Plan { reports_loads: false }, 6),
+]
+
+test "in each shape of town, a bunch only breaks up with the advice" {
+  seed = each(0..3)
+  (plan, size) = fleets[each(0..fleets.size)]
+  var unadvised = town_with_bunch(seed, follows_advice: false, plan, size)
+  _ = unadvised.run(3h)
+  expect unadvised.run(2h).unevenness() > 0.9
+
+  var advised = town_with_bunch(seed, follows_advice: true, plan, size)
+  expect_to_even_out(edit advised)
+}
+
+test "in each shape of town, the fleet is respaced when a shuttle joins, and when one leaves" {
+  (plan, size) = fleets[each(0..fleets.size)]
+  var town = town_with_bunch(each(0..3), follows_advice: true, plan, size)
+  _ = town.run(3h)
+  town.add_shuttle("extra", stop: 0)
+  expect_to_even_out(edit town)
+  town.remove_shuttle("shuttle 0")
+  expect_to_even_out(edit town)
+}
+
 // The head of a bunch takes all the riders, and so loses more time between two control stops than
 // a hold of 90 s can give back. The bunch may then never break up.
 test "with limits too short to break up a bunch, the advice still helps, and keeps the order" {
@@ -55,10 +96,12 @@ test "what's learned is close to how the town really works" {
   var town = town_with_six(each(0..3), follows_advice: true, apart: 2)
   _ = town.run(5h)
   estimates = town.route.stops.map(stop => town.route.estimate(stop.name))
-  for stop, estimate in estimates { expect (estimate.travel - F64(road_time(stop))).abs() < 8.0 }
+  for stop, estimate in estimates {
+    expect (estimate.travel - F64(town.plan.road_time(stop))).abs() < 8.0
+  }
 
   // Riders keep coming while others board.
   busy = riders_per_second * F64(boarding_time)
-  growth = estimates.sum(estimate => estimate.growth) / F64(stop_count)
+  growth = estimates.sum(estimate => estimate.growth) / F64(estimates.size)
   expect (growth - busy / (1.0 - busy)).abs() < 0.015
 }
