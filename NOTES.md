@@ -24,5 +24,5 @@
 - A vehicle's own reports have to be in time order. After one that's dated too late, have it `leave` and `join` again.
 - No travel time is learned across a lost report or a skipped stop, and no stopping time from the visit on which a vehicle joins, or from the first visit to a stop.
 - Without a `ready`, the whole time from arrival to departure is learned as work.
-- Loads are used once at least half of a stop's recent visits have one.
+- Loads are used once at least half of a stop's recent visits have one. The load of a vehicle that found another at the stop doesn't count toward how fast work turns up there.
 - A loop that passes one place twice needs two names for it.

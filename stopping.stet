@@ -43,9 +43,14 @@ fn growth_by_load(samples: [Sample]) -> F64? {
   points = samples.filter_map(sample => Point { x: F64(try sample.load), y: sample.time })
   if points.size * 2 < samples.size { return none }
   time_per_item = try slope(points)
-  gap = typical(samples.filter(sample => sample.load is not none).map(sample => sample.gap))
-  if gap == 0.0 { return none }
-  time_per_item * typical(points.map(point => point.x)) / gap
+
+  // A vehicle that finds another at the stop shares the items that turned up in that one's gap. In
+  // a bunch most visits are like that, and their items would seem to have come in no time at all.
+  piles = samples
+    .filter(sample => sample.gap > 0.0)
+    .filter_map(sample => Point { x: sample.gap, y: F64(try sample.load) })
+  if piles.is_empty() { return none }
+  time_per_item * typical(piles.map(pile => pile.y)) / typical(piles.map(pile => pile.x))
 }
 
 // The stopping time after this gap, or the shortest if the gap isn't known.

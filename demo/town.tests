@@ -81,6 +81,31 @@ test "in each shape of town, the fleet is respaced when a shuttle joins, and whe
   expect_to_even_out(edit town)
 }
 
+// The shuttles of a bunch board riders side by side, so all but its head have a load and no gap.
+// When those loads counted toward the growth, it came out hundreds of times too large. Each hold
+// then ran to the limit, the rest of the bunch caught up, and a longer limit made things worse.
+test "a generous limit doesn't keep a bunch together" {
+  plan = Plan { stop_count: 4, control_every: 4, hold_limit: 900 }
+  var town = town_with_bunch(each(0..3), follows_advice: true, plan, size: 6)
+  _ = town.run(3h)
+
+  // Six shuttles that are about 80 s apart drift a good deal in a lap with one control stop. A
+  // single bunch of them would measure 2.2.
+  expect town.run(2h).unevenness() < 0.6
+}
+
+test "a fleet that stays in one bunch doesn't learn a wild growth or target" {
+  plan = Plan { reports_loads: each(true, false) }
+  var town = town_with_bunch(each(0..3), follows_advice: false, plan, size: each(3, 6))
+  for _ in 0..5 {
+    _ = town.run(1h)
+
+    // The true growth is 0.1, and an even fleet of three would be 600 s apart.
+    expect town.route.stops.all(stop => town.route.estimate(stop.name).growth < 0.5)
+    expect town.route.target() is some(target) and target < 900
+  }
+}
+
 // The head of a bunch takes all the riders, and so loses more time between two control stops than
 // a hold of 90 s can give back. The bunch may then never break up.
 test "with limits too short to break up a bunch, the advice still helps, and keeps the order" {

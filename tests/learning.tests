@@ -154,3 +154,29 @@ test "a counter that's stuck at zero leaves the gaps to show the growth" {
   for gap in [200, 400, 100, 300] { rounds.visit(gap, 5 + gap / 4, load: 0) }
   expect rounds.route.estimate("south").growth == 0.25
 }
+
+test "the loads of a bunch's followers don't count toward how fast items turn up" {
+  var rounds = Rounds.new()
+  rounds.route.join("b", "north", 0)
+  rounds.route.join("c", "north", 0)
+
+  // An item turns up every 24 s, and takes 3 s. Two more vehicles come just behind a, and help.
+  for load in [8, 12, 10, 7, 13, 10] {
+    arrival = rounds.now + 240
+    for vehicle in ["a", "b", "c"] { rounds.route.arrive(vehicle, "south", arrival) }
+    rounds.now = arrival + 4 + 3 * load
+    for vehicle in ["a", "b", "c"] { rounds.route.depart(vehicle, "south", rounds.now, load) }
+  }
+
+  expect rounds.route.estimate("south").growth == 0.125
+}
+
+test "a stop that's never empty still learns how long its work takes" {
+  var route = square()
+  route.join("a", "south", 0)
+  route.join("b", "north", 0)
+  route.arrive("b", "south", 10)
+  route.depart("b", "south", 310)
+  estimate = route.estimate("south")
+  expect estimate.base == 300.0 and estimate.growth == 0.0
+}
