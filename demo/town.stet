@@ -1,7 +1,8 @@
 // A simulated shuttle loop, a second at a time. Riders turn up at random, and traffic varies.
 
-import headway { Route, Seconds, Stop }
+import headway { Advice, Route, Seconds, Stop }
 import random
+import ./radio { Event, Radio, Reception, Report }
 
 const door_time = 6
 const boarding_time = 3
@@ -16,6 +17,7 @@ pub data Plan {
   // The mean time on the shortest road.
   shortest_road: Seconds = 70,
   reports_loads: Bool = true,
+  reception: Reception = Reception {},
 }
 
 // The mean time from this stop to the next.
@@ -24,6 +26,7 @@ pub fn Plan.road_time(self, stop: Size) -> Int { @shortest_road + 20 * (stop % 4
 type Activity =
   | driving(Seconds)   // It arrives at this time.
   | boarding(Seconds)  // It's busy until this time.
+  | asking(Int)        // It's waiting for advice, and leaves without any at this time.
   | holding(Int)       // It leaves at this time.
 
 data Shuttle { name: Text, stop: Size, arrived: Seconds, load: Size = 0, activity: Activity }
@@ -34,8 +37,11 @@ pub data Record {
   // The times between departures, at every stop.
   gaps: List<Int> = [],
   holds: List<Int> = [],
-  // How often a shuttle left a stop while one that came before it was still holding there.
+  // How often a shuttle was told to leave a stop while one that came before it was holding there.
   passed_while_held: Int = 0,
+  // How often a shuttle was held with a true gap ahead above the target and its gap behind.
+  held_while_late: Int = 0,
+  refused_reports: Int = 0,
 }
 
 // How long a rider who turns up at random waits, on average.
@@ -54,6 +60,7 @@ pub type Town {
   plan: Plan,
   follows_advice: Bool,
   rng: random.Rng,
+  radio: Radio,
   now: Seconds = 0,
   platforms: List<Platform>,
   // In order of their latest arrivals, so that those released together leave in their turn.
@@ -69,7 +76,8 @@ pub fn Town.new(seed: Int, follows_advice: Bool, plan: Plan = Plan {}) -> Town {
   })
 
   platforms = List.filled(plan.stop_count, Platform {})
-  Town { route: Route.new(stops), plan, follows_advice, rng: random.new(seed), platforms }
+  radio = Radio.new(seed, plan.reception)
+  Town { route: Route.new(stops), plan, follows_advice, rng: random.new(seed), radio, platforms }
 }
 
 pub fn Town.add_shuttle(edit self, name: Str, stop: Size) {
@@ -90,6 +98,7 @@ pub fn Town.run(edit self, time: Duration) -> Record {
       if @rng.chance(riders_per_second) { platform.riders += 1 }
     }
 
+    @deliver(edit record)
     for index in 0..@shuttles.size { @advance(index, edit record) }
     @shuttles.sort_by(shuttle => shuttle.arrived)
   }
@@ -98,18 +107,33 @@ pub fn Town.run(edit self, time: Duration) -> Record {
 }
 
 fn Town.advance(edit self, index: Size, edit record: Record) {
-  if @shuttles[index].activity is :driving(until) and until <= @now { @arrive(index) }
+  if @shuttles[index].activity is :driving(until) and until <= @now { @arrive(index, edit record) }
   if @shuttles[index].activity is :boarding(until) and until <= @now { @board(index, edit record) }
-  if @shuttles[index].activity is :holding(until) and until <= @now { @depart(index, edit record) }
+  if @shuttles[index].activity is :asking(until) and until <= @now { @depart(index, edit record) }
+  if @shuttles[index].activity is :holding(until) and until <= @now {
+    if @would_pass(index) { record.passed_while_held += 1 }
+    @depart(index, edit record)
+  }
 }
 
-fn Town.arrive(edit self, index: Size) {
+// Those that arrive in the same second take turns in the order that the route hears of them, so
+// with delays neither can be said to have come first.
+fn Town.would_pass(self, index: Size) -> Bool {
+  me = @shuttles[index]
+  @shuttles[..index].any(
+    other => other.stop == me.stop
+      and other.activity is :holding(_)
+      and (other.arrived < me.arrived or @plan.reception.max_delay == 0)
+  )
+}
+
+fn Town.arrive(edit self, index: Size, edit record: Record) {
   edit shuttle = @shuttles[index]
   shuttle.stop = (shuttle.stop + 1) % @plan.stop_count
   shuttle.arrived = @now
   shuttle.load = 0
   shuttle.activity = :boarding(@now + door_time)
-  @route.arrive(shuttle.name, @route.stops[shuttle.stop].name, @now)
+  @report(index, :arrived, edit record)
 }
 
 // Takes on the next rider, or asks for advice if there are no more.
@@ -123,18 +147,14 @@ fn Town.board(edit self, index: Size, edit record: Record) {
     return
   }
 
-  advice = @route.ready(shuttle.name, @route.stops[shuttle.stop].name, @now)
-  until = if @follows_advice { advice.until } else { @now }
-  record.holds.push(until - @now)
-  shuttle.activity = :holding(until)
+  // An answer is only worth waiting for at a control stop.
+  is_control = @route.stops[shuttle.stop].hold_limit > 0
+  shuttle.activity = :asking(@now + if is_control { @plan.reception.max_delay } else { 0 })
+  @report(index, :ready, edit record)
 }
 
 fn Town.depart(edit self, index: Size, edit record: Record) {
   stop = @shuttles[index].stop
-  if @shuttles[..index].any(other => other.stop == stop and other.activity is :holding(_)) {
-    record.passed_while_held += 1
-  }
-
   edit platform = @platforms[stop]
   if platform.last_departure is some(last) { record.gaps.push(@now - last) }
   platform.last_departure = @now
@@ -142,7 +162,47 @@ fn Town.depart(edit self, index: Size, edit record: Record) {
   // Riders who came during a hold have boarded by now.
   edit shuttle = @shuttles[index]
   shuttle.load += replace(edit platform.riders, 0)
-  load: Size? = if @plan.reports_loads { shuttle.load } else { none }
-  @route.depart(shuttle.name, @route.stops[stop].name, @now, load)
   shuttle.activity = :driving(@now + @plan.road_time(stop) + @rng.between(-15, 15))
+  @report(index, :departed(if @plan.reports_loads { shuttle.load } else { none }), edit record)
+}
+
+fn Town.report(edit self, index: Size, event: Event, edit record: Record) {
+  shuttle = @shuttles[index]
+  @radio.send(Report { shuttle: shuttle.name, stop: shuttle.stop, at: @now, event })
+  @deliver(edit record)
+}
+
+// After a lost report, the next may be refused. The dispatcher just carries on.
+fn Town.deliver(edit self, edit record: Record) {
+  while @radio.receive(@now) is some(report) {
+    @dispatch(report, edit record) catch _ { record.refused_reports += 1 }
+  }
+}
+
+fn Town.dispatch(edit self, report: Report, edit record: Record) {
+  stop = @route.stops[report.stop].name
+  match report.event {
+    :arrived => @route.arrive(report.shuttle, stop, report.at)
+    :ready => @answer(report, @route.ready(report.shuttle, stop, report.at), edit record)
+    :departed(load) => @route.depart(report.shuttle, stop, report.at, load)
+  }
+}
+
+// Passes the advice on to the shuttle that asked, if it's still waiting.
+fn Town.answer(edit self, request: Report, advice: Advice, edit record: Record) {
+  index = @shuttles.find_where(shuttle => shuttle.name == request.shuttle) else return
+  if @shuttles[index].stop != request.stop or @shuttles[index].activity is not :asking(_) { return }
+  if advice.hold > 0 and @is_late(index, request.at, advice) { record.held_while_late += 1 }
+  until = if @follows_advice { advice.until } else { request.at }
+  record.holds.push(until - request.at)
+  @shuttles[index].activity = :holding(until)
+}
+
+// This goes by when the shuttle ahead really left, whatever the route has heard of that.
+fn Town.is_late(self, index: Size, at: Seconds, advice: Advice) -> Bool {
+  me = @shuttles[index]
+  here = @shuttles.filter(other => other.stop == me.stop and other.activity is not :driving(_))
+  if here.any(other => other.name != me.name and other.arrived <= me.arrived) { return false }
+  left = @platforms[me.stop].last_departure else return false
+  at - left > max(advice.target, advice.gap_behind else 0)
 }

@@ -12,6 +12,8 @@ fn expect_to_even_out(edit town: Town) {
   settling = town.run(3h)
   settled = town.run(2h)
   expect settling.passed_while_held == 0 and settled.passed_while_held == 0
+  expect settling.held_while_late == 0 and settled.held_while_late == 0
+  expect settling.refused_reports == 0 and settled.refused_reports == 0
   expect settled.unevenness() < 0.3
 
   // The holds add little to the lap that the target is a share of.
@@ -46,8 +48,9 @@ fn town_with_bunch(seed: Int, follows_advice: Bool, plan: Plan, size: Size) -> T
   town
 }
 
-// Other shapes of town, each with the size of its fleet.
+// Shapes of town, each with the size of its fleet.
 const fleets: List<(Plan, Size)> = [
+  (Plan {}, 6),
   // Two shuttles, so that the one ahead is also the follower.
   (Plan { stop_count: 6, control_every: 2, hold_limit: 300 }, 2),
   (Plan { stop_count: 4, control_every: 4 }, 2),
@@ -79,6 +82,50 @@ test "in each shape of town, the fleet is respaced when a shuttle joins, and whe
   expect_to_even_out(edit town)
   town.remove_shuttle("shuttle 0")
   expect_to_even_out(edit town)
+}
+
+// With lost or late reports the gaps vary more, and the wait for an answer adds to each lap. A
+// bunch of two measures 1, and a larger one measures more.
+fn expect_to_cope(edit town: Town) {
+  settling = town.run(3h)
+  settled = town.run(2h)
+  expect settling.passed_while_held == 0 and settled.passed_while_held == 0
+  expect settled.unevenness() < 0.45
+  target = town.route.target() else panic("the fleet is in service")
+  expect 0.95 < settled.mean_gap() / F64(target) < 1.3
+
+  // Only a loss can make a later report look wrong.
+  expect (settling.refused_reports + settled.refused_reports > 0)
+    == (town.plan.reception.loss > 0.0)
+}
+
+test "a fleet evens out, and is respaced, when its reports are up to 20 s late" {
+  (plan, size) = fleets[each(0..fleets.size)]
+  delayed = Plan { ..plan, reception: Reception { max_delay: 20 } }
+  var town = town_with_bunch(each(0..3), follows_advice: true, delayed, size)
+  expect_to_cope(edit town)
+  town.add_shuttle("extra", stop: 0)
+  expect_to_cope(edit town)
+}
+
+test "a fleet evens out when one report in 20 is lost, whether or not the rest are late" {
+  // A loop of one stop has its own test.
+  loops = fleets.filter(((plan, _)) => plan.stop_count > 1)
+  (plan, size) = loops[each(0..loops.size)]
+  lossy = Plan { ..plan, reception: Reception { loss: 0.05, max_delay: each(0, 20) } }
+  var town = town_with_bunch(each(0..3), follows_advice: true, lossy, size)
+  expect_to_cope(edit town)
+}
+
+// After a lost departure, the next arrival looks like a repeat, so the shuttle misses a turn.
+test "on a loop of one stop, the advice still halves the unevenness when reports are lost" {
+  seed = each(0..3)
+  plan = Plan { stop_count: 1, shortest_road: 1200, reception: Reception { loss: 0.05 } }
+  var advised = town_with_bunch(seed, follows_advice: true, plan, size: 4)
+  var unadvised = town_with_bunch(seed, follows_advice: false, plan, size: 4)
+  _ = advised.run(3h)
+  _ = unadvised.run(3h)
+  expect advised.run(2h).unevenness() < unadvised.run(2h).unevenness() / 2.0
 }
 
 // The shuttles of a bunch board riders side by side, so all but its head have a load and no gap.
