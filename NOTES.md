@@ -3,7 +3,8 @@
 ## Open questions
 - **What is a load?** It's taken to be the waiting work that a vehicle took on at a stop, such as riders who boarded, and not how full the vehicle is. It helps the learning, and a full vehicle is held like any other.
 - **Who sets the target?** The package does: it's the lap time that has been learned, shared among the vehicles in service. There's no timetable.
-- **Where do the gaps end?** The gap ahead runs from the departure of the vehicle ahead until now, and the gap behind from now until the follower's predicted arrival.
+- **Where do the gaps end?** The gap ahead runs from the departure of the vehicle ahead until now, and the gap behind from now until the follower's predicted arrival. If vehicles are still in front at the stop, the gap ahead counts from when the last of them should go.
+- **Has a silent vehicle left?** For the gap ahead, one that has called `ready` is taken to leave when its hold ends, so that a lost departure doesn't get a late vehicle held. One that hasn't is taken to be still at work. So if its `ready` and its departure are both lost, a late vehicle behind it may be held, until it reports again.
 - **What does "never reorders" cover?** No hold makes a vehicle leave a stop after one that arrived behind it. Vehicles may still pass each other on the road, or by finishing their work sooner, and the advice then follows their new order.
 
 ## Rules that must always hold

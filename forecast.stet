@@ -1,23 +1,36 @@
 // Works out the gaps around a vehicle, from where the others are and how long things take.
 
 import ./policy { Gap, Seconds, max_seconds }
+import ./queue { Visit }
 import ./station { Station }
 
 // Enough to find the target to within 1% when vehicles spend three quarters of a lap at work.
 const settling_rounds = 16
 
-// The time since the vehicle in front of `place` left the station, which is none if no vehicle
-// that's in service has been there. If it's still there, this counts back from when it should go.
+// The time since the vehicle ahead of `place` left the station, which is none if no vehicle that's
+// in service has been there. If some are still in front, this counts from when the last should go.
 pub fn gap_ahead(station: Station, place: Size, now: Seconds) -> Gap? {
   require place < station.queue.visits.size
 
-  claim if place > 0 { result is some(gap) and gap <= 0 }
+  // The gap hasn't begun while a vehicle in front is at work, or has yet to finish its hold.
+  claim every visit in station.queue.visits[..place] {
+    result is some(gap) and gap <= if visit.hold is some(hold) { now - hold.until() } else { 0 }
+  }
 
-  if place == 0 { return now - (try station.departures.last()).at }
+  var gap: Gap? = station.departures.last().map(departure => now - departure.at)
+  for visit in station.queue.visits[..place] {
+    since = time_since_leaving(station, visit, now)
+    gap = min(gap else since, since)
+  }
 
-  var wait = 0.0
-  for visit in station.queue.visits[..place] { wait = max(wait, station.time_left(visit, now)) }
-  -whole_seconds(wait)
+  gap
+}
+
+// A vehicle is taken to leave when its hold ends. If it were waited for after that, one lost report
+// of a departure would make those behind it seem early, however late they were.
+fn time_since_leaving(station: Station, visit: Visit, now: Seconds) -> Gap {
+  hold = visit.hold else return -whole_seconds(station.time_left(visit, now))
+  now - hold.until()
 }
 
 // The time until another vehicle reaches station `here`, which is none if there's no other.

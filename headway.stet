@@ -31,7 +31,7 @@ pub data Advice {
   // When the hold ends. Vehicles that are given the same time leave in the order that they came.
   until: Int,
   // The time since the vehicle ahead left this stop, which is negative if it has yet to. It's none
-  // if no vehicle that's in service has left here.
+  // if no vehicle that's in service has left here, or is in front.
   gap_ahead: Int?,
   // The time until the follower is expected here. It's none if there's no other vehicle.
   gap_behind: Seconds?,

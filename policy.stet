@@ -6,8 +6,9 @@ pub const max_seconds = 1 << 40
 // A length of time, or a time on the caller's clock.
 pub type Seconds = Int where 0 <= it <= max_seconds
 
-// A gap ahead is negative while the vehicle ahead has yet to leave.
-pub type Gap = Int where -max_seconds <= it <= max_seconds
+// A gap ahead is negative while the vehicle ahead has yet to leave. A hold that's given at the end
+// of the clock can last as long again.
+pub type Gap = Int where -2 * max_seconds <= it <= max_seconds
 
 // How a vehicle that's ready to leave a stop is placed among the others.
 pub data Spacing {

@@ -65,6 +65,8 @@ pub type Town {
   platforms: List<Platform>,
   // In order of their latest arrivals, so that those released together leave in their turn.
   shuttles: List<Shuttle> = [],
+  // The latest report that the route has accepted from each shuttle.
+  heard: Map<Text, Report> = Map(),
 }
 
 // The route is only told that each road takes a minute, and has to learn the rest.
@@ -82,11 +84,13 @@ pub fn Town.new(seed: Int, follows_advice: Bool, plan: Plan = Plan {}) -> Town {
 
 pub fn Town.add_shuttle(edit self, name: Str, stop: Size) {
   @route.join(name, @route.stops[stop].name, @now)
+  @heard[name] = Report { shuttle: name, stop, at: @now, event: :arrived }
   @shuttles.push(Shuttle { name, stop, arrived: @now, activity: :boarding(@now) })
 }
 
 pub fn Town.remove_shuttle(edit self, name: Str) {
   @route.leave(name)
+  _ = @heard.swap_remove(name)
   @shuttles.retain(shuttle => shuttle.name != name)
 }
 
@@ -186,6 +190,8 @@ fn Town.dispatch(edit self, report: Report, edit record: Record) {
     :ready => @answer(report, @route.ready(report.shuttle, stop, report.at), edit record)
     :departed(load) => @route.depart(report.shuttle, stop, report.at, load)
   }
+
+  @heard[report.shuttle] = report
 }
 
 // Passes the advice on to the shuttle that asked, if it's still waiting.
@@ -198,11 +204,16 @@ fn Town.answer(edit self, request: Report, advice: Advice, edit record: Record) 
   @shuttles[index].activity = :holding(until)
 }
 
-// This goes by when the shuttle ahead really left, whatever the route has heard of that.
+// This goes by when the shuttle ahead really left, even if that report never got through.
 fn Town.is_late(self, index: Size, at: Seconds, advice: Advice) -> Bool {
   me = @shuttles[index]
   here = @shuttles.filter(other => other.stop == me.stop and other.activity is not :driving(_))
   if here.any(other => other.name != me.name and other.arrived <= me.arrived) { return false }
+
+  // If a shuttle's `ready` and departure are both lost, nothing tells that from a long stop.
+  at_work = @heard.values().filter(report => report.stop == me.stop and report.event == :arrived)
+  if at_work.any(report => report.shuttle != me.name and report.at <= me.arrived) { return false }
+
   left = @platforms[me.stop].last_departure else return false
   at - left > max(advice.target, advice.gap_behind else 0)
 }

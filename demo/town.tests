@@ -57,6 +57,8 @@ const fleets: List<(Plan, Size)> = [
   // One control stop, and roads so long that each has several shuttles on it.
   (Plan { stop_count: 2, control_every: 2, hold_limit: 600, shortest_road: 600 }, 3),
   (Plan { stop_count: 1, shortest_road: 1200 }, 4),
+  // The same roads with more shuttles, so that one lost departure isn't put right for three turns.
+  (Plan { stop_count: 2, control_every: 1, hold_limit: 300, shortest_road: 600 }, 6),
   // Every stop is a control stop.
   (Plan { control_every: 1 }, 6),
   // Nobody counts the riders.
@@ -90,6 +92,7 @@ fn expect_to_cope(edit town: Town) {
   settling = town.run(3h)
   settled = town.run(2h)
   expect settling.passed_while_held == 0 and settled.passed_while_held == 0
+  expect settling.held_while_late == 0 and settled.held_while_late == 0
   expect settled.unevenness() < 0.45
   target = town.route.target() else panic("the fleet is in service")
   expect 0.95 < settled.mean_gap() / F64(target) < 1.3

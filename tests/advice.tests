@@ -73,6 +73,33 @@ test "a follower that comes sooner than predicted waits for the held vehicle" {
   expect advice.gap_ahead == -55 and advice.gap_behind == 0 and advice.until == 120
 }
 
+test "the gap ahead counts from the last of those in front to go, and not from the nearest" {
+  var route = close_pair()
+  expect route.ready("b", "north", 60).until == 120
+
+  // c should finish its work at 71, long before b's hold ends.
+  route.join("c", "north", 61)
+  route.join("d", "north", 62)
+  expect route.ready("d", "north", 65).gap_ahead == -55
+}
+
+test "a late vehicle isn't held because the departure of the one ahead was lost" {
+  var route = close_pair()
+  expect route.ready("b", "north", 60).until == 120
+
+  // Nothing more is heard from b. By the time c comes, a has been round, and has just left east.
+  route.depart("a", "east", 390)
+  route.join("c", "north", 400)
+  advice = route.ready("c", "north", 410)
+  expect advice.gap_ahead == 290 and advice.gap_behind == 270 and advice.target == 133
+  expect advice.hold == 0
+
+  // Nor does b hide the departures of those that come after it.
+  route.depart("c", "north", 410)
+  route.join("d", "north", 420)
+  expect route.ready("d", "north", 430).gap_ahead == 20
+}
+
 test "a request that's too old to wait its turn within the limit has to be made again" {
   var route = close_pair()
   expect route.ready("b", "north", 60).until == 120

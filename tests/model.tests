@@ -177,11 +177,30 @@ fn Model.expect_rules(self, vehicle: Vehicle, advice: Advice) {
     if other.turn > me.turn { expect advice.hold == 0 or advice.until <= until }
   }
 
-  if others.any(other => other.turn < me.turn) {
-    expect advice.gap_ahead is some(ahead) and ahead <= 0
-  } else {
-    expect advice.gap_ahead == @last_departure(me.stop).map(at => me.last_report - at)
+  expect advice.gap_ahead == @gap_ahead(me)
+}
+
+// The time since the last to go of those that have left the stop, or are in front there.
+fn Model.gap_ahead(self, me: Tracked) -> Int? {
+  now = me.last_report
+  var times = @departures.filter_map((key, at) => if key.1 == me.stop { at } else { none })
+  for other in @standing_at(me.stop).filter(other => other.turn < me.turn) {
+    times.push(match other.state {
+      :holding(until) => until
+      else => now + rounded(@work_left(other, now))
+    })
   }
+
+  now - (try times.max())
+}
+
+// No prediction reaches further than the clock does.
+fn rounded(time: F64) -> Int {
+  min(time.round(), F64(1 << 40)).to_int() else panic("it's finite")
+}
+
+fn Model.work_left(self, tracked: Tracked, now: Int) -> F64 {
+  max(F64(tracked.turn.0 - now) + @stop_time(tracked.stop, tracked.gap), 0.0)
 }
 
 fn Model.stop_time(self, stop: Place, gap: Int?) -> F64 {
@@ -192,7 +211,7 @@ fn Model.stop_time(self, stop: Place, gap: Int?) -> F64 {
 // Follows one vehicle by itself, until it next reaches `goal`.
 fn Model.time_to_reach(self, tracked: Tracked, goal: Place, now: Int) -> F64 {
   var time = match tracked.state {
-    :working => max(F64(tracked.turn.0 - now) + @stop_time(tracked.stop, tracked.gap), 0.0)
+    :working => @work_left(tracked, now)
     :holding(until) => max(F64(until - now), 0.0)
     :moving => F64(tracked.last_report - now)
   }
