@@ -197,6 +197,14 @@ pub fn Route.ready(edit self, vehicle: Str, stop: Str, at: Seconds) -> Advice fa
     }
   }
 
+  // The hold has exactly the length that evens out the gaps.
+  claim if succeeds {
+    (old self).find(vehicle) is some(was)
+      and was.spot is :in_queue(turn)
+      and is_long_enough(old @stations[was.station], result)
+      and is_needed(old @stations[was.station], turn, result)
+  }
+
   here = @index_of(stop)
   position = @position_before(vehicle, at)
   :in_queue(place) = position.spot else fail :not_at_stop
@@ -220,6 +228,30 @@ pub fn Route.ready(edit self, vehicle: Str, stop: Str, at: Seconds) -> Advice fa
 
   hold = @stations[here].queue.give_hold(place, at, wanted)
   Advice { hold: hold.seconds, until: hold.until(), gap_ahead, gap_behind, target }
+}
+
+// Unless the vehicle is late or a gap is missing, one more second wouldn't fit.
+spec fn is_long_enough(station: Station, advice: Advice) -> Bool {
+  spacing = spacing_of(station, advice) else return true
+  is_late = spacing.ahead > spacing.target and spacing.ahead > spacing.behind
+  is_late or not policy.fits(spacing, station.queue.limit, advice.hold + 1)
+}
+
+// A hold that doesn't fit the gaps is only given to wait for a vehicle in front, and ends with its.
+spec fn is_needed(station: Station, turn: Int, advice: Advice) -> Bool {
+  advice.hold == 0
+    or (spacing_of(station, advice) is some(spacing)
+      and policy.fits(spacing, station.queue.limit, advice.hold))
+    or any index, front in station.queue.visits {
+      index < turn and front.hold is some(hold) and hold.from + hold.seconds == advice.until
+    }
+}
+
+spec fn spacing_of(station: Station, advice: Advice) -> Spacing? {
+  ahead = policy.Gap.of(try advice.gap_ahead) else return none
+  behind = try advice.gap_behind
+  follower_stop = forecast.whole_seconds(station.stop_time.expected(behind))
+  Spacing { ahead, behind, follower_stop, target: advice.target }
 }
 
 // Reports that a vehicle has left a stop, even if its arrival there was never reported. The load

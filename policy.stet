@@ -22,6 +22,14 @@ pub data Spacing {
   target: Seconds,
 }
 
+// Whether a hold is within the limit, ends before the follower is due, and leaves the departure no
+// nearer to the follower's than to that of the vehicle ahead. If one fits, so does a shorter one.
+pub spec fn fits(spacing: Spacing, limit: Int, hold: Int) -> Bool {
+  hold <= limit
+    and hold < spacing.behind
+    and spacing.ahead + hold <= spacing.behind + spacing.follower_stop - hold
+}
+
 pub fn choose_hold(spacing: Spacing, limit: Seconds) -> Seconds {
   claim result <= limit
   claim if spacing.ahead > spacing.target and spacing.ahead > spacing.behind { result == 0 }
@@ -31,6 +39,11 @@ pub fn choose_hold(spacing: Spacing, limit: Seconds) -> Seconds {
 
   // A vehicle that's closing on the one ahead, and has room behind it, is held.
   claim if limit > 0 and spacing.behind > max(spacing.ahead, 0) + 1 { result > 0 }
+
+  // Unless it's late, it gets the longest hold that fits.
+  claim result == 0 or fits(spacing, limit, result)
+  claim (spacing.ahead > spacing.target and spacing.ahead > spacing.behind)
+    or not fits(spacing, limit, result + 1)
 
   if is_late(spacing) { return 0 }
 

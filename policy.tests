@@ -11,6 +11,10 @@ test "an early vehicle is held until it's halfway between its neighbors" {
   expect hold_for(ahead: 240, behind: 340, limit: 90) == 60
 }
 
+test "a long hold is given in full where the limit allows" {
+  expect hold_for(ahead: 100, behind: 7280, limit: each(3600, 86_400, max_seconds)) == 3600
+}
+
 test "a hold stops at the limit" {
   expect hold_for(ahead: 0, behind: 580, limit: 90) == 90
   expect hold_for(ahead: 0, behind: 580, limit: 0) == 0

@@ -13,10 +13,19 @@ type Step =
   | depart(Vehicle, Place, u8?)
   | proceed(Vehicle, u8?)  // Whichever report would normally come next.
 
-const stops: List<Stop> = [
-  Stop { name: "0", travel: 100, stop_time: 10, hold_limit: 200 },
-  Stop { name: "1", travel: 50 },
-  Stop { name: "2", travel: 0, stop_time: 30, hold_limit: 15 },
+const loops: List<List<Stop>> = [
+  [
+    Stop { name: "0", travel: 100, stop_time: 10, hold_limit: 200 },
+    Stop { name: "1", travel: 50 },
+    Stop { name: "2", travel: 0, stop_time: 30, hold_limit: 15 },
+  ],
+  // Holds here run to hours, and are often short of the limit.
+  [
+    Stop { name: "0", travel: 9000, stop_time: 45, hold_limit: 1 << 40 },
+    Stop { name: "1", travel: 700, hold_limit: 3600 },
+    Stop { name: "2", travel: 2000, stop_time: 600, hold_limit: 400 },
+  ],
+  [Stop { name: "0", travel: 500, stop_time: 5, hold_limit: 300 }],
 ]
 
 type State = working | holding(Int) | moving
@@ -38,11 +47,13 @@ data Model {
 }
 
 // Three vehicles are in service, so that most steps have something to act on.
-fn Model.new() -> Model {
+fn Model.new(stops: [Stop]) -> Model {
   var model = Model { route: Route.new(stops) }
   for vehicle in [Vehicle.a, :b, :c] { _ = model.apply(:join(vehicle, 0), 0) }
   model
 }
+
+fn Model.after(self, stop: Place) -> Place { (stop + 1) % @route.stops.size }
 
 fn Model.resolve(self, step: Step) -> Step {
   :proceed(vehicle, load) = step else return step
@@ -50,11 +61,15 @@ fn Model.resolve(self, step: Step) -> Step {
   match tracked.state {
     :working => :ready(vehicle, tracked.stop)
     :holding(_) => :depart(vehicle, tracked.stop, load)
-    :moving => :arrive(vehicle, (tracked.stop + 1) % 3)
+    :moving => :arrive(vehicle, @after(tracked.stop))
   }
 }
 
 fn Model.refusal(self, step: Step, at: Int) -> Problem? {
+  if step is :join(_, stop) | :arrive(_, stop) | :ready(_, stop) | :depart(_, stop, _) {
+    if stop >= @route.stops.size { return :unknown_stop("{stop}") }
+  }
+
   match step {
     :join(vehicle, _) => if @fleet.has(vehicle) { :already_joined(vehicle.name) } else { none }
     :leave(vehicle) => if @fleet.has(vehicle) { none } else { :unknown_vehicle(vehicle.name) }
@@ -82,7 +97,7 @@ fn Model.would_wait_too_long(self, me: Tracked, at: Int) -> Bool {
     other => other.turn < me.turn
       and other.state is :holding(until)
       and until > other.last_report
-      and until - at > stops[me.stop].hold_limit
+      and until - at > @route.stops[me.stop].hold_limit
   )
 }
 
@@ -140,7 +155,7 @@ fn Model.apply(edit self, step: Step, at: Seconds) -> Advice? {
   }
 
   expect @route.vehicles().sorted() == @fleet.map((vehicle, _) => Text(vehicle.name)).sorted()
-  for stop in stops {
+  for stop in @route.stops {
     estimate = @route.estimate(stop.name)
     expect [estimate.travel, estimate.base, estimate.growth].all(x => x.is_finite() and x >= 0.0)
   }
@@ -163,7 +178,7 @@ fn Model.unserved(self, stop: Place, at: Int) -> Int? {
 
 fn Model.expect_rules(self, vehicle: Vehicle, advice: Advice) {
   me = @fleet.get(vehicle) else panic("it has just been advised")
-  expect 0 <= advice.hold <= stops[me.stop].hold_limit
+  expect 0 <= advice.hold <= @route.stops[me.stop].hold_limit
   expect advice.until == me.last_report + advice.hold
   expect (advice.gap_behind is none) == (@fleet.size == 1)
   if advice.gap_ahead is some(ahead) and advice.gap_behind is some(behind) {
@@ -178,6 +193,34 @@ fn Model.expect_rules(self, vehicle: Vehicle, advice: Advice) {
   }
 
   expect advice.gap_ahead == @gap_ahead(me)
+  expect advice.hold == max(@wait_for_turn(me), @evening_hold(me, advice))
+}
+
+fn Model.wait_for_turn(self, me: Tracked) -> Int {
+  var wait = 0
+  for other in @standing_at(me.stop) {
+    if other.turn < me.turn and other.state is :holding(until) and until > other.last_report {
+      wait = max(wait, until - me.last_report)
+    }
+  }
+
+  wait
+}
+
+// Searches for the longest hold that's allowed, and doesn't take the vehicle past the midpoint.
+fn Model.evening_hold(self, me: Tracked, advice: Advice) -> Int {
+  ahead = advice.gap_ahead else return 0
+  behind = advice.gap_behind else return 0
+  if ahead > advice.target and ahead > behind { return 0 }
+  until_follower_leaves = behind + rounded(@stop_time(me.stop, behind))
+  var hold = 0
+  for bit in reverse 0..=40 {
+    longer = hold + (1 << bit)
+    is_allowed = longer <= @route.stops[me.stop].hold_limit and longer < behind
+    if is_allowed and ahead + longer <= until_follower_leaves - longer { hold = longer }
+  }
+
+  hold
 }
 
 // The time since the last to go of those that have left the stop, or are in front there.
@@ -219,7 +262,7 @@ fn Model.time_to_reach(self, tracked: Tracked, goal: Place, now: Int) -> F64 {
   var stop = tracked.stop
   loop {
     time = max(time + @route.estimate("{stop}").travel, 0.0)
-    stop = (stop + 1) % 3
+    stop = @after(stop)
     if stop == goal { return time }
     arrival = (F64(now) + time).round().to_int() else panic("times are small")
     time += @stop_time(stop, @unserved(stop, arrival))
@@ -243,7 +286,7 @@ fn with_progress(step: Step, movers: [Vehicle]) -> List<Step> {
 test "the gap behind is the soonest that any other vehicle could come" (
   script: [(Step, u8, List<Vehicle>)],
 ) {
-  var model = Model.new(), now = 0
+  var model = Model.new(loops[each(0..loops.size)]), now = 0
   for (first, pause, movers) in script {
     for planned in with_progress(first, movers) {
       now += pause
@@ -256,7 +299,7 @@ test "the gap behind is the soonest that any other vehicle could come" (
 }
 
 test "the rules hold when the vehicles' clocks disagree" (script: [(Step, u8, List<Vehicle>)]) {
-  var model = Model.new(), now = 0
+  var model = Model.new(loops[each(0..loops.size)]), now = 0
   for (first, skew, movers) in script {
     for planned in with_progress(first, movers) {
       now += 5
@@ -266,7 +309,7 @@ test "the rules hold when the vehicles' clocks disagree" (script: [(Step, u8, Li
 }
 
 test "the rules hold for any times at all" (script: [(Step, Seconds, List<Vehicle>)]) {
-  var model = Model.new()
+  var model = Model.new(loops[each(0..loops.size)])
   for (first, at, movers) in script {
     for planned in with_progress(first, movers) { _ = model.apply(model.resolve(planned), at) }
   }
