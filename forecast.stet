@@ -12,10 +12,7 @@ const settling_rounds = 16
 pub fn gap_ahead(station: Station, place: Size, now: Seconds) -> Gap? {
   require place < station.queue.visits.size
 
-  // The gap hasn't begun while a vehicle in front is at work, or has yet to finish its hold.
-  claim every visit in station.queue.visits[..place] {
-    result is some(gap) and gap <= if visit.hold is some(hold) { now - hold.until() } else { 0 }
-  }
+  claim is_gap_ahead(station, place, now, result)
 
   var gap: Gap? = station.departures.last().map(departure => now - departure.at)
   for visit in station.queue.visits[..place] {
@@ -24,6 +21,24 @@ pub fn gap_ahead(station: Station, place: Size, now: Seconds) -> Gap? {
   }
 
   gap
+}
+
+// Whether a gap begins with the last to go, of those that have left and those that are in front.
+pub spec fn is_gap_ahead(station: Station, place: Int, now: Seconds, gap: Int?) -> Bool {
+  if not 0 <= place < station.queue.visits.size { return false }
+  fronts = station.queue.visits[..place]
+  seconds = gap else return fronts.is_empty() and station.departures.is_empty()
+  start = now - seconds
+  (every departure in station.departures { departure.at <= start })
+    and (every front in fronts { leaves_at(station, front, now) <= start })
+    and ((any departure in station.departures { departure.at == start })
+      or any front in fronts { leaves_at(station, front, now) == start })
+}
+
+// This is the end of its hold, or else a prediction, which is never in the past.
+spec fn leaves_at(station: Station, visit: Visit, now: Seconds) -> Int {
+  if visit.hold is some(hold) { return hold.from + hold.seconds }
+  now + whole_seconds(station.time_left(visit, now))
 }
 
 // A vehicle is taken to leave when its hold ends. If it were waited for after that, one lost report

@@ -7,10 +7,7 @@ must only panic explicitly
 
 import ./forecast
 import ./policy { Spacing }
-import ./queue { Queue }
 import ./station { Spot, Station }
-import ./stopping { StopTime }
-import ./travel { TravelTime }
 
 // A length of time, or a time on any clock that the whole fleet shares, such as Unix time.
 pub type Seconds = policy.Seconds
@@ -97,12 +94,7 @@ pub fn Route.new(take stops: List<Stop>) -> Route fails Problem {
     names.add(stop.name)
   }
 
-  stations = stops.map(stop => Station {
-    queue: Queue.new(stop.hold_limit),
-    travel: TravelTime.new(stop.travel),
-    stop_time: StopTime.new(stop.stop_time),
-  })
-
+  stations = stops.map(stop => Station.new(stop.hold_limit, stop.travel, stop.stop_time))
   Route { stops, stations }
 }
 
@@ -195,6 +187,14 @@ pub fn Route.ready(edit self, vehicle: Str, stop: Str, at: Seconds) -> Advice fa
     if behind > max(ahead, 0) + 1 and @stops.first_where(each => each.name == stop) is some(found) {
       found.hold_limit == 0 or result.hold > 0
     }
+  }
+
+  // The gap ahead is the one on record, and the target is the route's.
+  claim if succeeds {
+    (old self).find(vehicle) is some(was)
+      and was.spot is :in_queue(turn)
+      and forecast.is_gap_ahead(old @stations[was.station], turn, at, result.gap_ahead)
+      and (old self).target() == result.target
   }
 
   // The hold has exactly the length that evens out the gaps.

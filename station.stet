@@ -7,14 +7,31 @@ import ./travel { TravelTime }
 
 pub data Departure { vehicle: Text, at: Seconds }
 
-pub data Station {
-  queue: Queue,
+pub type Station {
+  pub queue: Queue,
   // The vehicles on their way to the next stop, in the order that they left.
-  road: List<Departure> = [],
+  pub readonly road: List<Departure> = [],
   // When each vehicle that's in service last left, with the most recent at the end.
-  departures: List<Departure> = [],
-  travel: TravelTime,
-  stop_time: StopTime,
+  pub readonly departures: List<Departure> = [],
+  pub travel: TravelTime,
+  pub stop_time: StopTime,
+}
+  claim in_time_order(@road)
+  claim in_time_order(@departures)
+
+spec fn in_time_order(departures: [Departure]) -> Bool {
+  every j in 0..departures.size {
+    every i in 0..j { departures[i].at <= departures[j].at }
+  }
+}
+
+// The times are first guesses.
+pub fn Station.new(hold_limit: Seconds, travel: Seconds, stop_time: Seconds) -> Station {
+  Station {
+    queue: Queue.new(hold_limit),
+    travel: TravelTime.new(travel),
+    stop_time: StopTime.new(stop_time),
+  }
 }
 
 // A position in a station's queue or on its road.
