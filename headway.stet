@@ -9,6 +9,8 @@ import ./forecast
 import ./policy { Spacing }
 import ./station { Spot, Station }
 
+part terms
+
 // A length of time, or a time on any clock that the whole fleet shares, such as Unix time.
 pub type Seconds = policy.Seconds
 
@@ -77,19 +79,36 @@ Problem is Shown {
 pub type Route { pub readonly stops: List<Stop>, stations: List<Station> }
   where stations.size == stops.size and stops.size > 0
   claim every i in 0..@stops.size { @stations[i].queue.limit == @stops[i].hold_limit }
+  claim has_distinct_names(@stops)
   claim every pub method { @stops == old @stops }
+
+  // No vehicle is in two places.
+  claim every vehicle: Text { listings(@stations, vehicle) <= 1 }
+
+  // No report loses a vehicle, or brings one back.
+  claim every pub method except [join, leave] {
+    every name: Text { @is_in_service(name) == (old self).is_in_service(name) }
+  }
 
 // Where a vehicle is.
 data Position { station: Size, spot: Spot }
 
 // The stops are in the order that they're visited, and the last leads back to the first.
 pub fn Route.new(take stops: List<Stop>) -> Route fails Problem {
+  claim succeeds == (not (old stops).is_empty() and has_distinct_names(old stops))
   claim if succeeds { result.stops == old stops }
+  claim if succeeds {
+    every vehicle: Text { not result.is_in_service(vehicle) }
+  }
 
   if stops.is_empty() { fail :no_stops }
 
   var names = Set<Text>()
-  for stop in stops {
+  for index, stop in stops {
+    invariant every name: Text {
+      names.has(name) == any i in 0..index { stops[i].name == name }
+    }
+
     if names.has(stop.name) { fail :repeated_stop(stop.name) }
     names.add(stop.name)
   }
@@ -102,6 +121,11 @@ pub fn Route.new(take stops: List<Stop>) -> Route fails Problem {
 // from the visit, since the vehicle may be waiting to start.
 pub fn Route.join(edit self, vehicle: Str, stop: Str, at: Seconds) fails Problem {
   claim if fails { identical(self, old self) }
+  claim succeeds == (@has_stop(stop) and not (old self).is_in_service(vehicle))
+  claim if succeeds { @is_in_service(vehicle) }
+  claim every other: Text {
+    other == vehicle or @is_in_service(other) == (old self).is_in_service(other)
+  }
 
   here = @index_of(stop)
   if @find(vehicle) is not none { fail :already_joined(vehicle) }
@@ -111,6 +135,10 @@ pub fn Route.join(edit self, vehicle: Str, stop: Str, at: Seconds) fails Problem
 // Takes a vehicle out of service, wherever it is.
 pub fn Route.leave(edit self, vehicle: Str) fails Problem {
   claim if fails { identical(self, old self) }
+  claim succeeds == (old self).is_in_service(vehicle)
+  claim every other: Text {
+    @is_in_service(other) == (other != vehicle and (old self).is_in_service(other))
+  }
 
   position = @find(vehicle) else fail :unknown_vehicle(vehicle)
   @stations[position.station].remove(position.spot)
@@ -230,30 +258,6 @@ pub fn Route.ready(edit self, vehicle: Str, stop: Str, at: Seconds) -> Advice fa
   Advice { hold: hold.seconds, until: hold.until(), gap_ahead, gap_behind, target }
 }
 
-// Unless the vehicle is late or a gap is missing, one more second wouldn't fit.
-spec fn is_long_enough(station: Station, advice: Advice) -> Bool {
-  spacing = spacing_of(station, advice) else return true
-  is_late = spacing.ahead > spacing.target and spacing.ahead > spacing.behind
-  is_late or not policy.fits(spacing, station.queue.limit, advice.hold + 1)
-}
-
-// A hold that doesn't fit the gaps is only given to wait for a vehicle in front, and ends with its.
-spec fn is_needed(station: Station, turn: Int, advice: Advice) -> Bool {
-  advice.hold == 0
-    or (spacing_of(station, advice) is some(spacing)
-      and policy.fits(spacing, station.queue.limit, advice.hold))
-    or any index, front in station.queue.visits {
-      index < turn and front.hold is some(hold) and hold.from + hold.seconds == advice.until
-    }
-}
-
-spec fn spacing_of(station: Station, advice: Advice) -> Spacing? {
-  ahead = policy.Gap.of(try advice.gap_ahead) else return none
-  behind = try advice.gap_behind
-  follower_stop = forecast.whole_seconds(station.stop_time.expected(behind))
-  Spacing { ahead, behind, follower_stop, target: advice.target }
-}
-
 // Reports that a vehicle has left a stop, even if its arrival there was never reported. The load
 // is how many waiting items it took on here, such as riders or parcels, if they were counted.
 pub fn Route.depart(edit self, vehicle: Str, stop: Str, at: Seconds, load: Size? = none)
@@ -289,10 +293,18 @@ pub fn Route.estimate(self, stop: Str) -> Estimate fails Problem {
 // The vehicles in service, starting with the one that's furthest past the first stop. Each is
 // followed by the next, and the last by the first.
 pub fn Route.vehicles(self) -> List<Text> {
+  claim every vehicle: Text {
+    result.count(name => name == vehicle) == listings(@stations, vehicle)
+  }
+
   var names = List<Text>()
-  for station in reverse @stations {
-    for departure in station.road { names.push(departure.vehicle) }
-    for visit in station.queue.visits { names.push(visit.vehicle) }
+  for index, station in reverse @stations {
+    invariant every vehicle: Text {
+      names.count(name => name == vehicle) == listings(@stations[index..], vehicle)
+    }
+
+    names.append(station.road.map(departure => departure.vehicle))
+    names.append(station.queue.visits.map(visit => visit.vehicle))
   }
 
   names
@@ -303,6 +315,11 @@ fn Route.index_of(self, name: Str) -> Size fails Problem {
 }
 
 fn Route.find(self, vehicle: Str) -> Position? {
+  claim (result is not none) == @is_in_service(vehicle)
+  claim if result is some(found) {
+    found.station < @stations.size and @stations[found.station].is_at(vehicle, found.spot)
+  }
+
   for index, station in @stations {
     if station.find(vehicle) is some(spot) { return Position { station: index, spot } }
   }

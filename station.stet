@@ -44,7 +44,23 @@ pub fn Station.has(self, spot: Spot) -> Bool {
   }
 }
 
+// How many times a vehicle is listed here, at the stop or on the road.
+pub spec fn Station.listings(self, vehicle: Str) -> Int {
+  @queue.visits.count(visit => visit.vehicle == vehicle)
+    + @road.count(departure => departure.vehicle == vehicle)
+}
+
+pub spec fn Station.is_at(self, vehicle: Str, spot: Spot) -> Bool {
+  match spot {
+    :in_queue(place) => place < @queue.visits.size and @queue.visits[place].vehicle == vehicle
+    :on_road(place) => place < @road.size and @road[place].vehicle == vehicle
+  }
+}
+
 pub fn Station.find(self, vehicle: Str) -> Spot? {
+  claim if result is some(spot) { @is_at(vehicle, spot) }
+  claim (result is none) == (@listings(vehicle) == 0)
+
   if @queue.visits.find_where(visit => visit.vehicle == vehicle) is some(place) {
     return :in_queue(place)
   }
