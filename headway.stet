@@ -122,10 +122,13 @@ pub fn Route.new(take stops: List<Stop>) -> Route fails Problem {
 pub fn Route.join(edit self, vehicle: Str, stop: Str, at: Seconds) fails Problem {
   claim if fails { identical(self, old self) }
   claim succeeds == (@has_stop(stop) and not (old self).is_in_service(vehicle))
-  claim if succeeds { @is_in_service(vehicle) }
+  claim if succeeds { @has_arrived(vehicle, stop, at) }
   claim every other: Text {
     other == vehicle or @is_in_service(other) == (old self).is_in_service(other)
   }
+
+  claim keeps_others(old @stations, @stations, vehicle)
+    and keeps_departures(old @stations, @stations)
 
   here = @index_of(stop)
   if @find(vehicle) is not none { fail :already_joined(vehicle) }
@@ -140,6 +143,13 @@ pub fn Route.leave(edit self, vehicle: Str) fails Problem {
     @is_in_service(other) == (other != vehicle and (old self).is_in_service(other))
   }
 
+  claim keeps_others(old @stations, @stations, vehicle)
+  claim if succeeds {
+    every station in @stations {
+      every departure in station.departures { departure.vehicle != vehicle }
+    }
+  }
+
   position = @find(vehicle) else fail :unknown_vehicle(vehicle)
   @stations[position.station].remove(position.spot)
 
@@ -151,6 +161,12 @@ pub fn Route.leave(edit self, vehicle: Str) fails Problem {
 // skipped or a report lost.
 pub fn Route.arrive(edit self, vehicle: Str, stop: Str, at: Seconds) fails Problem {
   claim if fails { identical(self, old self) }
+  claim if succeeds { @has_arrived(vehicle, stop, at) }
+  claim keeps_others(old @stations, @stations, vehicle)
+    and keeps_departures(old @stations, @stations)
+
+  // It's accepted from any vehicle that was last heard of somewhere else, and no later.
+  claim if @has_stop(stop) and (old self).was_elsewhere(vehicle, stop, at) { succeeds }
 
   here = @index_of(stop)
   from = @position_before(vehicle, at)
@@ -165,6 +181,10 @@ pub fn Route.arrive(edit self, vehicle: Str, stop: Str, at: Seconds) fails Probl
   }
 
   @stations[from.station].remove(from.spot)
+  prove every name: Text {
+    listings(@stations, name) == if name == vehicle { 0 } else { listings(old @stations, name) }
+  }
+
   @stations[here].queue.enter(vehicle, at, @stations[here].gap_before(at))
 }
 
@@ -172,6 +192,11 @@ pub fn Route.arrive(edit self, vehicle: Str, stop: Str, at: Seconds) fails Probl
 // there. Ask once for each visit. It's only needed at control stops, and elsewhere the hold is 0.
 pub fn Route.ready(edit self, vehicle: Str, stop: Str, at: Seconds) -> Advice fails Problem {
   claim if fails { identical(self, old self) }
+  claim keeps_others(old @stations, @stations, vehicle)
+    and keeps_departures(old @stations, @stations)
+
+  // A vehicle that's at work at the stop gets its advice, unless a hold there was given later.
+  claim if (old self).is_at_work(vehicle, stop, at) { succeeds }
 
   // The hold is within this stop's limit, which is 0 if it isn't a control stop.
   claim if succeeds {
@@ -263,6 +288,12 @@ pub fn Route.ready(edit self, vehicle: Str, stop: Str, at: Seconds) -> Advice fa
 pub fn Route.depart(edit self, vehicle: Str, stop: Str, at: Seconds, load: Size? = none)
     fails Problem {
   claim if fails { identical(self, old self) }
+  claim if succeeds { @has_departed(vehicle, stop, at) }
+  claim keeps_others(old @stations, @stations, vehicle)
+
+  // It's accepted from a vehicle that's at the stop, or whose arrival there was lost.
+  claim if (old self).is_standing(vehicle, stop, at) { succeeds }
+  claim if @has_stop(stop) and (old self).was_elsewhere(vehicle, stop, at) { succeeds }
 
   here = @index_of(stop)
   from = @position_before(vehicle, at)
@@ -272,6 +303,10 @@ pub fn Route.depart(edit self, vehicle: Str, stop: Str, at: Seconds, load: Size?
   }
 
   @stations[from.station].remove(from.spot)
+  prove every name: Text {
+    listings(@stations, name) == if name == vehicle { 0 } else { listings(old @stations, name) }
+  }
+
   @stations[here].send_off(vehicle, at)
 }
 
@@ -311,6 +346,8 @@ pub fn Route.vehicles(self) -> List<Text> {
 }
 
 fn Route.index_of(self, name: Str) -> Size fails Problem {
+  claim if succeeds { result < @stops.size and @stops[result].name == name }
+
   @stops.find_where(stop => stop.name == name) else fail :unknown_stop(name)
 }
 
@@ -330,6 +367,8 @@ fn Route.find(self, vehicle: Str) -> Position? {
 // Where a vehicle was before a report that it makes at `at`. Only its own reports have to be in
 // order, since those of different vehicles may be delayed by different amounts.
 fn Route.position_before(self, vehicle: Str, at: Seconds) -> Position fails Problem {
+  claim if succeeds { @find(vehicle) == result }
+
   position = @find(vehicle) else fail :unknown_vehicle(vehicle)
   if at < @last_report(position) { fail :stale_report }
   position

@@ -41,10 +41,16 @@ spec fn keeps_order(front: Visit, back: Visit) -> Bool {
   first.seconds == 0 or first.from + first.seconds <= second.from + second.seconds
 }
 
+pub spec fn Queue.others(self, vehicle: Str) -> [Visit] {
+  @visits.filter(visit => visit.vehicle != vehicle)
+}
+
 pub fn Queue.new(limit: Seconds) -> Queue { Queue { limit, visits: [] } }
 
 // A report may come late, so the newcomer doesn't always go last.
 pub fn Queue.enter(edit self, vehicle: Str, arrived: Seconds, gap: Seconds? = none) {
+  claim @others(vehicle) == (old self).others(vehicle)
+
   place = @visits.find_where(visit => visit.arrived > arrived) else @visits.size
   @visits.insert(place, Visit { vehicle, arrived, gap })
 }

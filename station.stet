@@ -57,6 +57,17 @@ pub spec fn Station.is_at(self, vehicle: Str, spot: Spot) -> Bool {
   }
 }
 
+// The other vehicles have kept their places, their order, their holds and their past departures.
+pub spec fn Station.keeps_others(self, before: Station, vehicle: Str) -> Bool {
+  @queue.others(vehicle) == before.queue.others(vehicle)
+    and others(@road, vehicle) == others(before.road, vehicle)
+    and others(@departures, vehicle) == others(before.departures, vehicle)
+}
+
+spec fn others(departures: [Departure], vehicle: Str) -> [Departure] {
+  departures.filter(departure => departure.vehicle != vehicle)
+}
+
 pub fn Station.find(self, vehicle: Str) -> Spot? {
   claim if result is some(spot) { @is_at(vehicle, spot) }
   claim (result is none) == (@listings(vehicle) == 0)
@@ -79,6 +90,15 @@ pub fn Station.last_report(self, spot: Spot) -> Seconds {
 
 pub fn Station.remove(edit self, spot: Spot) {
   require @has(spot)
+
+  claim every vehicle: Text {
+    if (old self).is_at(vehicle, spot) { @keeps_others(old self, vehicle) }
+  }
+
+  claim every vehicle: Text {
+    @listings(vehicle)
+      == (old self).listings(vehicle) - if (old self).is_at(vehicle, spot) { 1 } else { 0 }
+  }
 
   match spot {
     :in_queue(place) => @queue.remove(place)
@@ -104,6 +124,8 @@ pub fn Station.learn_from_visit(edit self, place: Size, at: Seconds, load: Size?
 }
 
 pub fn Station.send_off(edit self, vehicle: Str, at: Seconds) {
+  claim @keeps_others(old self, vehicle)
+
   @forget(vehicle)
   insert_by_time(edit @departures, Departure { vehicle, at })
   insert_by_time(edit @road, Departure { vehicle, at })

@@ -18,6 +18,58 @@ spec fn Route.has_stop(self, name: Str) -> Bool {
   any stop in @stops { stop.name == name }
 }
 
+spec fn Route.has_arrived(self, vehicle: Str, stop: Str, at: Int) -> Bool {
+  any index, station in @stations {
+    @stops[index].name == stop and any visit in station.queue.visits {
+      visit.vehicle == vehicle and visit.arrived == at and visit.hold is none
+    }
+  }
+}
+
+spec fn Route.has_departed(self, vehicle: Str, stop: Str, at: Int) -> Bool {
+  any index, station in @stations {
+    @stops[index].name == stop
+      and (any entry in station.road { entry.vehicle == vehicle and entry.at == at })
+      and any entry in station.departures { entry.vehicle == vehicle and entry.at == at }
+  }
+}
+
+// It's at the stop, and has reported nothing later than `at`.
+spec fn Route.is_standing(self, vehicle: Str, stop: Str, at: Int) -> Bool {
+  was = @find(vehicle) else return false
+  :in_queue(place) = was.spot else return false
+  visit = @stations[was.station].queue.visits[place]
+  @stops[was.station].name == stop and (visit.hold?.from else visit.arrived) <= at
+}
+
+// It's standing at the stop with no hold, and nobody there was given one later than `at`.
+spec fn Route.is_at_work(self, vehicle: Str, stop: Str, at: Int) -> Bool {
+  was = @find(vehicle) else return false
+  @is_standing(vehicle, stop, at) and every visit in @stations[was.station].queue.visits {
+    if visit.hold is some(hold) { visit.vehicle != vehicle and hold.from <= at }
+  }
+}
+
+// It's at another stop or on the road from one, and has reported nothing later than `at`.
+spec fn Route.was_elsewhere(self, vehicle: Str, stop: Str, at: Int) -> Bool {
+  was = @find(vehicle) else return false
+  name = @stops[was.station].name
+  name != stop and match was.spot {
+    :in_queue(_) => @is_standing(vehicle, name, at)
+    :on_road(place) => @stations[was.station].road[place].at <= at
+  }
+}
+
+spec fn keeps_others(before: [Station], after: [Station], vehicle: Str) -> Bool {
+  before.size == after.size
+    and every i in 0..before.size { after[i].keeps_others(before[i], vehicle) }
+}
+
+spec fn keeps_departures(before: [Station], after: [Station]) -> Bool {
+  before.size == after.size
+    and every i in 0..before.size { before[i].departures == after[i].departures }
+}
+
 // Unless the vehicle is late or a gap is missing, one more second wouldn't fit.
 spec fn is_long_enough(station: Station, advice: Advice) -> Bool {
   spacing = spacing_of(station, advice) else return true
