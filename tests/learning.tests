@@ -180,3 +180,29 @@ test "a stop that's never empty still learns how long its work takes" {
   estimate = route.estimate("south")
   expect estimate.base == 300.0 and estimate.growth == 0.0
 }
+
+test "any stop that follows a line exactly is learned exactly" (
+  base: u8,
+  eighths: u8,
+  gaps: [u8],
+  has_loads: Bool,
+) {
+  // An item turns up every 8 s. The first two gaps make sure that they vary.
+  var rounds = Rounds.new()
+  for items in [300, 600] + gaps.first_items(38).map(gap => Int(gap) + 1) {
+    rounds.visit(8 * items, base + eighths * items, load: if has_loads { items } else { none })
+  }
+
+  estimate = rounds.route.estimate("south")
+  expect (estimate.growth - F64(eighths) / 8.0).abs() < 1e-9
+  expect (estimate.base - F64(base)).abs() < 1e-6
+}
+
+test "loads are used as soon as half of the visits have one" {
+  var rounds = Rounds.new()
+  for load in [8, 12] { rounds.visit(gap: 240, time: 4 + 3 * load, load: load) }
+  for _ in 0..2 { rounds.visit(gap: 240, time: 34) }
+  expect rounds.route.estimate("south").growth == 0.125
+  rounds.visit(gap: 240, time: 34)
+  expect rounds.route.estimate("south").growth == 0.0
+}

@@ -1,6 +1,8 @@
 // Runs generated reports, sensible or not, against a plain account of where each vehicle is.
 
-import headway { Advice, Problem, Route, Seconds, Stop }
+import random
+import ./headway { Advice, Problem, Route, Seconds, Stop }
+import ./stopping { StopTime }
 
 type Vehicle = a | b | c | d
 type Place = Int where 0 <= it < 3
@@ -39,8 +41,13 @@ data Tracked {
   gap: Int? = none,
 }
 
+// What should have been learned at a stop. The model only decides which visits are measured, and
+// leaves the fitting to a StopTime of its own, which learning.tests checks.
+data Learned { trips: List<Int> = [], stop_time: StopTime }
+
 data Model {
   route: Route,
+  learned: List<Learned>,
   fleet: Map<Vehicle, Tracked> = Map(),
   departures: Map<(Vehicle, Place), Int> = Map(),
   steps: Int = 0,
@@ -48,7 +55,8 @@ data Model {
 
 // Three vehicles are in service, so that most steps have something to act on.
 fn Model.new(stops: [Stop]) -> Model {
-  var model = Model { route: Route.new(stops) }
+  learned = stops.map(stop => Learned { stop_time: StopTime.new(stop.stop_time) })
+  var model = Model { route: Route.new(stops), learned }
   for vehicle in [Vehicle.a, :b, :c] { _ = model.apply(:join(vehicle, 0), 0) }
   model
 }
@@ -137,6 +145,7 @@ fn Model.apply(edit self, step: Step, at: Seconds) -> Advice? {
       @departures.retain((key, _) => key.0 != vehicle)
     }
     :arrive(vehicle, stop) => {
+      @measure_trip(vehicle, stop, at)
       gap = @unserved(stop, at)
       @fleet[vehicle] = Tracked { stop, state: :working, last_report: at, turn, gap }
     }
@@ -147,20 +156,69 @@ fn Model.apply(edit self, step: Step, at: Seconds) -> Advice? {
       tracked.last_report = at
       @expect_rules(vehicle, given)
     }
-    :depart(vehicle, stop, _) => {
+    :depart(vehicle, stop, load) => {
+      @measure_visit(vehicle, stop, at, load)
       @fleet[vehicle] = Tracked { stop, state: :moving, last_report: at, turn }
       @departures[(vehicle, stop)] = at
     }
     :proceed(_, _) => panic("the step has been resolved")
   }
 
-  expect @route.vehicles().sorted() == @fleet.map((vehicle, _) => Text(vehicle.name)).sorted()
-  for stop in @route.stops {
+  in_order = @fleet.entry_list()
+    .sorted_by(entry => (-entry.value.stop, entry.value.state != :moving, entry.value.turn))
+  expect @route.vehicles() == in_order.map(entry => Text(entry.key.name))
+  @expect_estimates()
+  @expect_target()
+  advice
+}
+
+// Only a trip straight from the stop before is measured, with both ends reported.
+fn Model.measure_trip(edit self, vehicle: Vehicle, stop: Place, at: Int) {
+  was = @fleet.get(vehicle) else panic("it wasn't refused")
+  if was.state == :moving and @after(was.stop) == stop {
+    @learned[was.stop].trips.push(at - was.last_report)
+  }
+}
+
+// The work runs from the arrival to the `ready`, or to the departure if there wasn't one.
+fn Model.measure_visit(edit self, vehicle: Vehicle, stop: Place, at: Int, load: u8?) {
+  was = @fleet.get(vehicle) else panic("it wasn't refused")
+  if was.stop == stop and was.gap is some(gap) {
+    finished = if was.state == :working { at } else { was.last_report }
+    @learned[stop].stop_time.learn(gap, finished - was.turn.0, load.map(n => Int(n)))
+  }
+}
+
+fn Model.expect_estimates(self) {
+  for index, stop in @route.stops {
     estimate = @route.estimate(stop.name)
     expect [estimate.travel, estimate.base, estimate.growth].all(x => x.is_finite() and x >= 0.0)
-  }
+    learned = @learned[index]
+    expect estimate.base == learned.stop_time.base and estimate.growth == learned.stop_time.growth
 
-  advice
+    var trips = learned.trips.last_items(40).sorted()
+    for _ in 0..(trips.size + 1) / 4 { trips = copy trips[1..trips.size - 1] }
+    mean = if trips.is_empty() { F64(stop.travel) } else { F64(trips.sum()) / F64(trips.size) }
+    expect estimate.travel == mean
+  }
+}
+
+// With an even gap of g, a stop takes s = base + growth * (g - s), and a lap takes g for each
+// vehicle. This solves those equations outright, where the route closes in on the answer.
+fn Model.expect_target(self) {
+  expect (@route.target() is none) == @fleet.is_empty()
+  target = F64(@route.target() else return)
+  estimates = @route.stops.map(stop => @route.estimate(stop.name))
+  size = F64(@fleet.size)
+  fixed = estimates.sum(each => each.travel + each.base / (1.0 + each.growth)) / size
+  busy = estimates.sum(each => each.growth / (1.0 + each.growth)) / size
+
+  // A fleet that can't keep up with its work has no even gap.
+  expect target >= F64(rounded(fixed)) - 1.0
+  if busy >= 1.0 { return }
+  exact = min(fixed / (1.0 - busy), F64(1 << 40))
+  expect target <= exact + 0.51
+  if busy <= 0.75 { expect target >= exact * (1.0 - busy.powi(16)) - 0.51 }
 }
 
 fn Model.standing_at(self, stop: Place) -> List<Tracked> {
@@ -180,6 +238,7 @@ fn Model.expect_rules(self, vehicle: Vehicle, advice: Advice) {
   me = @fleet.get(vehicle) else panic("it has just been advised")
   expect 0 <= advice.hold <= @route.stops[me.stop].hold_limit
   expect advice.until == me.last_report + advice.hold
+  expect advice.target == @route.target()
   expect (advice.gap_behind is none) == (@fleet.size == 1)
   if advice.gap_ahead is some(ahead) and advice.gap_behind is some(behind) {
     if ahead > advice.target and ahead > behind { expect advice.hold == 0 }
@@ -312,5 +371,26 @@ test "the rules hold for any times at all" (script: [(Step, Seconds, List<Vehicl
   var model = Model.new(loops[each(0..loops.size)])
   for (first, at, movers) in script {
     for planned in with_progress(first, movers) { _ = model.apply(model.resolve(planned), at) }
+  }
+}
+
+// Generated scripts are too short to fill the memory of 40 trips and visits.
+test "the rules hold through a long run, in which one report in ten is lost" {
+  var model = Model.new(loops[each(0..loops.size)]), rng = random.new(each(0..3)), now = 0
+  for _ in 0..1000 {
+    now += rng.below(60)
+    vehicle = rng.choice(Vehicle.all) else panic("there are vehicles")
+    var step = model.resolve(:proceed(vehicle, u8(rng.below(20))))
+    if rng.chance(0.1) {
+      step = match step {
+        :arrive(_, stop) | :ready(_, stop) => :depart(vehicle, stop, none)
+        :depart(_, stop, _) => :arrive(vehicle, model.after(stop))
+        else => step
+      }
+    }
+
+    if model.apply(step, now) is some(advice) {
+      expect advice.gap_behind == model.gap_behind(vehicle, now)
+    }
   }
 }
