@@ -19,6 +19,11 @@ pub type Station {
   claim in_time_order(@road)
   claim in_time_order(@departures)
 
+  // Only a vehicle's latest departure is kept, so the list doesn't grow with the laps.
+  claim every vehicle: Text {
+    @departures.count(departure => departure.vehicle == vehicle) <= 1
+  }
+
 spec fn in_time_order(departures: [Departure]) -> Bool {
   every j in 0..departures.size {
     every i in 0..j { departures[i].at <= departures[j].at }

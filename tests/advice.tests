@@ -1,4 +1,4 @@
-import headway { Advice, Route }
+import headway { Advice, Route, Stop }
 import ./loops { square }
 
 // Vehicle a left north at 10, and b arrives there at 50. The follower, c, isn't in service yet.
@@ -143,4 +143,24 @@ test "advice is given once for each visit, to a vehicle that's at the stop" {
   _ = route.ready("b", "north", 60)
   expect route.ready("b", "north", 61) fails :repeated_report
   expect route.depart("b", "north", 59) fails :stale_report
+}
+
+test "a long loop and a large fleet are counted in full" {
+  var route = Route.new(List.filled_by(1000, n => Stop {
+    name: "{n}",
+    travel: 90,
+    stop_time: 10,
+    hold_limit: 86_400,
+  }))
+
+  // The whole fleet is spread over the first half of the loop.
+  for n in 0..500 { route.join("{n}", "{n}", 0) }
+  route.depart("0", "0", 0)
+  route.join("last", "0", 0)
+
+  // The follower finishes at stop 499, and then has 501 roads and 500 stops to go.
+  behind = 10 + 501 * 90 + 500 * 10
+  hold = (behind + 10) / 2
+  expected = Advice { hold, until: hold, gap_ahead: 0, gap_behind: behind, target: 200 }
+  expect route.ready("last", "0", 0) == expected
 }

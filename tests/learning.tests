@@ -1,4 +1,4 @@
-import headway { Route, Seconds, Stop }
+import headway { Estimate, Route, Seconds, Stop }
 import ./loops { square }
 
 // A vehicle that's in service just for the trip from north to east.
@@ -7,6 +7,15 @@ fn drive(edit route: Route, trip: Seconds) {
   route.depart("a", "north", 0)
   route.arrive("a", "east", trip)
   route.leave("a")
+}
+
+test "until something is measured, the estimate is the guess" (
+  travel: Seconds,
+  stop_time: Seconds,
+) {
+  route = Route.new([Stop { name: "gate", travel, stop_time }])
+  expect route.estimate("gate")
+    == Estimate { travel: F64(travel), base: F64(stop_time), growth: 0.0 }
 }
 
 test "the first trip replaces the guess, and moves the target" {
@@ -130,15 +139,16 @@ test "a hold isn't learned as work, and nor is a wait to start" {
 }
 
 test "loads show the growth even when the gaps never vary" {
+  gap = each(240, 1)
   var counted = Rounds.new(), uncounted = Rounds.new()
   for load in [8, 12, 10, 7, 13, 10] {
-    counted.visit(gap: 240, time: 4 + 3 * load, load: load)
-    uncounted.visit(gap: 240, time: 4 + 3 * load)
+    counted.visit(gap, time: 4 + 3 * load, load: load)
+    uncounted.visit(gap, time: 4 + 3 * load)
   }
 
-  // An item turns up every 24 s, and takes 3 s.
+  // Ten items turn up in each gap, and each takes 3 s.
   estimate = counted.route.estimate("south")
-  expect estimate.base == 4.0 and estimate.growth == 0.125
+  expect estimate.base == 4.0 and estimate.growth == 30.0 / F64(gap)
   expect uncounted.route.estimate("south").growth == 0.0
 }
 
