@@ -338,8 +338,19 @@ pub fn Route.vehicles(self) -> List<Text> {
       names.count(name => name == vehicle) == listings(@stations[index..], vehicle)
     }
 
-    names.append(station.road.map(departure => departure.vehicle))
-    names.append(station.queue.visits.map(visit => visit.vehicle))
+    spec further = names
+    for place, departure in station.road {
+      invariant names == further + station.road[..place].map(each => each.vehicle)
+
+      names.push(departure.vehicle)
+    }
+
+    spec moving = names
+    for place, visit in station.queue.visits {
+      invariant names == moving + station.queue.visits[..place].map(each => each.vehicle)
+
+      names.push(visit.vehicle)
+    }
   }
 
   names
