@@ -5,7 +5,7 @@
 - **Who sets the target?** The package does: it's the lap time that has been learned, shared among the vehicles in service. There's no timetable.
 - **Where do the gaps end?** The gap ahead runs from the departure of the vehicle ahead until now, and the gap behind from now until the follower's predicted arrival. If vehicles are still in front at the stop, the gap ahead counts from when the last of them should go.
 - **Has a silent vehicle left?** For the gap ahead, one that has called `ready` is taken to leave when its hold ends, so that a lost departure doesn't get a late vehicle held. One that hasn't is taken to be still at work. So if its `ready` and its departure are both lost, a late vehicle behind it may be held, until it reports again.
-- **What does "never reorders" cover?** No hold makes a vehicle leave a stop after one that arrived behind it. Vehicles may still pass each other on the road, or by finishing their work sooner, and the advice then follows their new order.
+- **What does "never reorders" cover?** No hold makes a vehicle leave a stop after one that arrived behind it. Vehicles may still pass each other on the road, or by finishing their work sooner, and the advice then follows their new order. A vehicle that gets no advice, because its arrival or its request was lost, may pass one that's holding.
 
 ## Rules that must always hold
 1. A hold is a whole number of seconds, from zero to the stop's limit.
@@ -18,6 +18,9 @@
 ## Other rules
 - A time or a limit is from 0 to 2^40 seconds. Anything else is the caller's bug, and panics where it's passed in.
 - A vehicle isn't held if it's alone, or if no vehicle in service has been to the stop before it.
+- Vehicles that arrive in the same second take turns in the order that their reports came in.
+- A vehicle that's last known to be at a stop, and is next heard of there a lap later, is taken to be on the same visit, and keeps its old turn. On a loop of one stop, a lost departure is enough for that.
+- If a departure is lost, then once that vehicle reports from elsewhere, the gap ahead counts from the departure before it.
 - A vehicle with another behind it at the stop is only held to wait for one in front.
 - A follower that's overdue is expected at any moment, and holds that it hasn't been given yet aren't predicted.
 - A hold is never revised once it's given, even if a vehicle then joins or leaves.
