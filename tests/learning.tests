@@ -1,4 +1,4 @@
-import headway { Estimate, Route, Seconds, Stop }
+import headway { Advice, Estimate, Route, Seconds, Stop }
 import ./loops { square }
 
 // A vehicle that's in service just for the trip from north to east.
@@ -215,4 +215,33 @@ test "loads are used as soon as half of the visits have one" {
   expect rounds.route.estimate("south").growth == 0.125
   rounds.visit(gap: 240, time: 34)
   expect rounds.route.estimate("south").growth == 0.0
+}
+
+// The route has seen that the gate's work takes `base` seconds and some eighths of the gap. A
+// vehicle is there and ready, `ahead` seconds after the last left and `behind` before the next.
+fn advice_at_gate(base: Seconds, eighths: Size, ahead: Seconds, behind: Seconds) -> Advice {
+  var route = Route.new([
+    Stop { name: "gate", travel: 100_000, hold_limit: 100_000 },
+    Stop { name: "yard", travel: behind },
+  ])
+
+  var now = 0
+  route.join("a", "gate", now)
+  route.depart("a", "gate", now)
+  for gap in [800, 1600] {
+    route.arrive("a", "gate", now + gap)
+    now += gap + base + eighths * gap / 8
+    route.depart("a", "gate", now)
+  }
+
+  now += ahead
+  route.join("b", "gate", now)
+  route.join("c", "yard", now)
+  route.depart("c", "yard", now)
+  route.ready("b", "gate", now)
+}
+
+test "a hold allows for the work that it saves the follower" {
+  // The follower comes 134 s after the hold ends and works for as long, so its gap is 268 s.
+  expect advice_at_gate(base: 0, eighths: 8, ahead: 0, behind: 400).hold == 266
 }
