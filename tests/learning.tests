@@ -245,3 +245,22 @@ test "a hold allows for the work that it saves the follower" {
   // The follower comes 134 s after the hold ends and works for as long, so its gap is 268 s.
   expect advice_at_gate(base: 0, eighths: 8, ahead: 0, behind: 400).hold == 266
 }
+
+test "a held vehicle leaves halfway between the departures of its neighbors" (
+  base: u8,
+  eighths: u8,
+  ahead: u8,
+  room: u16,
+) {
+  behind = 1000 + room
+  advice = advice_at_gate(base, eighths, ahead, behind)
+  expect advice.gap_ahead == Int(ahead) and advice.gap_behind == behind
+
+  // How much longer the follower's gap is than the vehicle's own, once its real work is done.
+  growth = F64(eighths) / 8.0
+  unserved = F64(behind - advice.hold)
+  excess = unserved + F64(base) + growth * unserved - F64(ahead + advice.hold)
+
+  // The prediction is rounded to a second, and one more second of holding would be too much.
+  expect -0.5 <= excess < 2.0 + growth + 0.5
+}
