@@ -274,8 +274,10 @@ pub fn Route.ready(edit self, vehicle: Str, stop: Str, at: Seconds) -> Advice fa
   // With a gap missing, there's nothing to even out.
   var wanted: Seconds = 0
   if gap_ahead is some(ahead) and gap_behind is some(behind) {
-    follower_stop = forecast.whole_seconds(@stations[here].stop_time.expected(behind))
-    spacing = Spacing { ahead, behind, follower_stop, target }
+    stop_time = @stations[here].stop_time
+    follower_base = forecast.whole_seconds(stop_time.base)
+    follower_backlog = forecast.whole_seconds(stop_time.growth * F64(behind))
+    spacing = Spacing { ahead, behind, follower_base, follower_backlog, target }
     wanted = policy.choose_hold(spacing, @stops[here].hold_limit)
   }
 

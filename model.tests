@@ -271,12 +271,15 @@ fn Model.evening_hold(self, me: Tracked, advice: Advice) -> Int {
   ahead = advice.gap_ahead else return 0
   behind = advice.gap_behind else return 0
   if ahead > advice.target and ahead > behind { return 0 }
-  until_follower_leaves = behind + rounded(@stop_time(me.stop, behind))
+  estimate = @route.estimate("{me.stop}")
+  base = rounded(estimate.base)
+  backlog = i128(rounded(estimate.growth * F64(behind)))
   var hold = 0
   for bit in reverse 0..=40 {
     longer = hold + (1 << bit)
-    is_allowed = longer <= @route.stops[me.stop].hold_limit and longer < behind
-    if is_allowed and ahead + longer <= until_follower_leaves - longer { hold = longer }
+    if longer > @route.stops[me.stop].hold_limit or longer >= behind { continue }
+    unserved = behind - longer
+    if ahead + longer <= unserved + base + backlog * unserved / behind { hold = longer }
   }
 
   hold

@@ -16,8 +16,11 @@ pub data Spacing {
   ahead: Gap,
   // The time until the follower is expected to arrive here.
   behind: Seconds,
-  // How long the follower is then expected to stop.
-  follower_stop: Seconds,
+  // How long the follower will then stop, however short its own gap is.
+  follower_base: Seconds,
+  // How much longer it will stop for the work that piles up between now and then. The stop is
+  // served during a hold, so holding for half of `behind` halves this.
+  follower_backlog: Seconds,
   // The time between vehicles when they're evenly spaced.
   target: Seconds,
 }
@@ -25,9 +28,13 @@ pub data Spacing {
 // Whether a hold is within the limit, ends before the follower is due, and leaves the departure no
 // nearer to the follower's than to that of the vehicle ahead. If one fits, so does a shorter one.
 pub spec fn fits(spacing: Spacing, limit: Int, hold: Int) -> Bool {
+  unserved = spacing.behind - hold
+
+  // What the follower's backlog has to make up, if its gap is to be the longer one.
+  shortfall = spacing.ahead + hold - unserved - spacing.follower_base
   hold <= limit
-    and hold < spacing.behind
-    and spacing.ahead + hold <= spacing.behind + spacing.follower_stop - hold
+    and unserved > 0
+    and shortfall * spacing.behind <= spacing.follower_backlog * unserved
 }
 
 pub fn choose_hold(spacing: Spacing, limit: Seconds) -> Seconds {
@@ -45,13 +52,15 @@ pub fn choose_hold(spacing: Spacing, limit: Seconds) -> Seconds {
   claim (spacing.ahead > spacing.target and spacing.ahead > spacing.behind)
     or not fits(spacing, limit, result + 1)
 
-  if is_late(spacing) { return 0 }
+  // How much longer the follower's gap would be than this vehicle's, with no hold.
+  excess = spacing.behind + spacing.follower_base + spacing.follower_backlog - spacing.ahead
+  if is_late(spacing) or excess <= 0 or spacing.behind == 0 { return 0 }
 
-  // Each second of holding moves a second from the gap behind to the gap ahead, so this much puts
-  // the departure halfway between those of the two neighbors.
-  to_midpoint = (spacing.behind + spacing.follower_stop - spacing.ahead) / 2
-  longest = min(limit, spacing.behind - 1)
-  max(min(to_midpoint, longest), 0)
+  // Each second of holding moves a second from the gap behind to the gap ahead, and saves the
+  // follower a share of its backlog. So holding for all of `behind` would cut the excess by this.
+  full_cut = 2 * spacing.behind + spacing.follower_backlog
+  to_midpoint = excess.mul_div(spacing.behind, full_cut, :floor) else never
+  min(to_midpoint, min(limit, spacing.behind - 1))
 }
 
 fn is_late(spacing: Spacing) -> Bool {

@@ -1,6 +1,6 @@
 // The target is 300 s, and the follower will stop for 20 s.
 fn hold_for(ahead: Gap, behind: Seconds, limit: Seconds) -> Seconds {
-  choose_hold(Spacing { ahead, behind, follower_stop: 20, target: 300 }, limit)
+  choose_hold(Spacing { ahead, behind, follower_base: 20, follower_backlog: 0, target: 300 }, limit)
 }
 
 test "an evenly spaced vehicle isn't held" {

@@ -90,6 +90,7 @@ spec fn is_needed(station: Station, turn: Int, advice: Advice) -> Bool {
 spec fn spacing_of(station: Station, advice: Advice) -> Spacing? {
   ahead = policy.Gap.of(try advice.gap_ahead) else return none
   behind = try advice.gap_behind
-  follower_stop = forecast.whole_seconds(station.stop_time.expected(behind))
-  Spacing { ahead, behind, follower_stop, target: advice.target }
+  follower_base = forecast.whole_seconds(station.stop_time.base)
+  follower_backlog = forecast.whole_seconds(station.stop_time.growth * F64(behind))
+  Spacing { ahead, behind, follower_base, follower_backlog, target: advice.target }
 }

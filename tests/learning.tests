@@ -252,7 +252,7 @@ test "a held vehicle leaves halfway between the departures of its neighbors" (
   ahead: u8,
   room: u16,
 ) {
-  behind = 1000 + room
+  behind = 1000 + Int(room)
   advice = advice_at_gate(base, eighths, ahead, behind)
   expect advice.gap_ahead == Int(ahead) and advice.gap_behind == behind
 
