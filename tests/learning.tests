@@ -70,6 +70,14 @@ fn Rounds.visit(edit self, gap: Seconds, time: Seconds, load: Size? = none) {
   @route.depart("a", "south", @now, load)
 }
 
+// The vehicle stays for `wait` seconds after its work is done.
+fn Rounds.visit_and_wait(edit self, gap: Seconds, time: Seconds, wait: Seconds, load: Size) {
+  @route.arrive("a", "south", @now + gap)
+  _ = @route.ready("a", "south", @now + gap + time)
+  @now += gap + time + wait
+  @route.depart("a", "south", @now, load)
+}
+
 // Each stop at south takes 5 s, and a quarter of the gap.
 fn busy_south() -> Rounds {
   var rounds = Rounds.new()
@@ -179,6 +187,18 @@ test "the loads of a bunch's followers don't count toward how fast items turn up
   }
 
   expect rounds.route.estimate("south").growth == 0.125
+}
+
+test "items that turn up during a hold don't count as having piled up in the gap" {
+  // An item turns up every 10 s, and each stop takes 40 s and a quarter of the gap.
+  var held = Rounds.new(), unheld = Rounds.new()
+  for gap in [80, 160, 240] {
+    time = 40 + gap / 4
+    held.visit_and_wait(gap, time, wait: 600, load: (gap + time + 600) / 10)
+    unheld.visit(gap, time, load: (gap + time) / 10)
+  }
+
+  expect held.route.estimate("south") == unheld.route.estimate("south")
 }
 
 test "a stop that's never empty still learns how long its work takes" {
