@@ -228,6 +228,19 @@ test "any stop that follows a line exactly is learned exactly" (
   expect (estimate.base - F64(base)).abs() < 1e-6
 }
 
+test "how long vehicles wait never changes what's learned, if items keep turning up" (
+  visits: [(u8, u8, u8)],
+) {
+  // An item turns up every 8 s, from one departure to the next. Times are counted in those.
+  var held = Rounds.new(), unheld = Rounds.new()
+  for (gap, time, wait) in visits {
+    items = Int(gap) + time
+    held.visit_and_wait(8 * Int(gap), 8 * Int(time), 8 * Int(wait), load: items + wait)
+    unheld.visit(8 * Int(gap), 8 * Int(time), load: items)
+    expect held.route.estimate("south") == unheld.route.estimate("south")
+  }
+}
+
 test "loads are used as soon as half of the visits have one" {
   var rounds = Rounds.new()
   for load in [8, 12] { rounds.visit(gap: 240, time: 4 + 3 * load, load: load) }
