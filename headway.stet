@@ -285,8 +285,8 @@ pub fn Route.ready(edit self, vehicle: Str, stop: Str, at: Seconds) -> Advice fa
   Advice { hold: hold.seconds, until: hold.until(), gap_ahead, gap_behind, target }
 }
 
-// Reports that a vehicle has left a stop, even if its arrival there was never reported. The load
-// is how many waiting items it took on here, such as riders or parcels, if they were counted.
+// Reports that a vehicle has left a stop, even if its arrival there was never reported. The load,
+// if it was counted, is how many riders or items it took on here, including during its hold.
 pub fn Route.depart(edit self, vehicle: Str, stop: Str, at: Seconds, load: Size? = none)
     fails Problem {
   claim if fails { identical(self, old self) }

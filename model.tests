@@ -180,12 +180,16 @@ fn Model.measure_trip(edit self, vehicle: Vehicle, stop: Place, at: Int) {
   }
 }
 
-// The work runs from the arrival to the `ready`, or to the departure if there wasn't one.
+// The work runs from the arrival to the `ready`, or to the departure if there wasn't one. Only the
+// share of the load that had turned up by then counts.
 fn Model.measure_visit(edit self, vehicle: Vehicle, stop: Place, at: Int, load: u8?) {
   was = @fleet.get(vehicle) else panic("it wasn't refused")
   if was.stop == stop and was.gap is some(gap) {
     finished = if was.state == :working { at } else { was.last_report }
-    @learned[stop].stop_time.learn(gap, finished - was.turn.0, load.map(n => Int(n)))
+    piling_up = was.turn.0 - gap
+    share = if at == finished { (1, 1) } else { (finished - piling_up, at - piling_up) }
+    items = load.map(n => Int(n).mul_div(share.0, share.1, :half_even) else panic("it's a share"))
+    @learned[stop].stop_time.learn(gap, finished - was.turn.0, items)
   }
 }
 

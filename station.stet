@@ -125,7 +125,16 @@ pub fn Station.learn_from_visit(edit self, place: Size, at: Seconds, load: Size?
 
   visit = @queue.visits[place]
   gap = visit.gap else return
-  @stop_time.learn(gap, (visit.hold?.from else at) - visit.arrived, load)
+  finished = visit.hold?.from else at
+  work = finished - visit.arrived
+  boarded = load.map(items => load_before_hold(items, gap + work, at - finished))
+  @stop_time.learn(gap, work, boarded)
+}
+
+// Items keep turning up during a hold, and are in the load though they were no part of the work.
+// They're taken to come at the same rate as in the seconds before it.
+fn load_before_hold(load: Size, before: Size, held: Seconds) -> Size {
+  if held == 0 { load } else { load.mul_div(before, before + held, :half_even) else never }
 }
 
 pub fn Station.send_off(edit self, vehicle: Str, at: Seconds) {

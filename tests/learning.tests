@@ -233,10 +233,10 @@ test "how long vehicles wait never changes what's learned, if items keep turning
 ) {
   // An item turns up every 8 s, from one departure to the next. Times are counted in those.
   var held = Rounds.new(), unheld = Rounds.new()
-  for (gap, time, wait) in visits {
-    items = Int(gap) + time
-    held.visit_and_wait(8 * Int(gap), 8 * Int(time), 8 * Int(wait), load: items + wait)
-    unheld.visit(8 * Int(gap), 8 * Int(time), load: items)
+  for (away, time, wait) in visits {
+    gap = Int(away) + 1  // With no time to go round, the arrival would be refused as a repeat.
+    held.visit_and_wait(8 * gap, 8 * Int(time), 8 * Int(wait), load: gap + time + wait)
+    unheld.visit(8 * gap, 8 * Int(time), load: gap + time)
     expect held.route.estimate("south") == unheld.route.estimate("south")
   }
 }
