@@ -1,6 +1,6 @@
 // What a lost report may cost, and what it mustn't.
 
-import headway { Route, Stop }
+import headway { Advice, Estimate, Route, Seconds, Stop }
 
 fn one_gate() -> Route {
   Route.new([Stop { name: "gate", travel: 1000, hold_limit: 600 }])
@@ -25,4 +25,101 @@ test "a departure a lap after the last is recorded, though the arrival between t
   route.depart("a", "gate", 1010) catch _ {}
   route.arrive("a", "gate", 2010)
   expect route.estimate("gate").travel == 1000.0
+}
+
+type Event = arrival | request | departure
+data Report { vehicle: Text, stop: Size, event: Event, at: Seconds }
+
+fn send(edit route: Route, report: Report) -> Advice? {
+  stop = route.stops[report.stop].name
+  match report.event {
+    :arrival => route.arrive(report.vehicle, stop, report.at)
+    :request => return route.ready(report.vehicle, stop, report.at)
+    :departure => route.depart(report.vehicle, stop, report.at)
+  }
+
+  none
+}
+
+// A fleet that follows its advice, on a loop where everything takes exactly as long as was guessed.
+// The route hears every report, so a second route that misses some can be compared with it.
+data Clockwork { route: Route, coming: List<Report> }
+
+type StopCount = Int where 1 <= it <= 3
+
+// Each vehicle joins a while after the one before it, and there are up to four.
+fn Clockwork.new(stop_count: StopCount, spacings: [u8]) -> Clockwork {
+  var route = Route.new(List.filled_by(stop_count, n => Stop {
+    name: "{n}",
+    travel: 1200 / stop_count,
+    stop_time: 10,
+    hold_limit: if n == 1 { 0 } else { 200 },
+  }))
+
+  var coming = List<Report>(), at = 0
+  for n, spacing in [u8(0)] + spacings.first_items(3) {
+    at += spacing
+    route.join("{n}", "0", at)
+    route.depart("{n}", "0", at)
+    coming.push(Report { vehicle: "{n}", stop: 0, event: :departure, at }.next(route))
+  }
+
+  Clockwork { route, coming }
+}
+
+// The report that the vehicle makes after this one.
+fn Report.next(self, route: Route, hold: Seconds = 0) -> Report {
+  here = route.stops[@stop]
+  match @event {
+    :arrival => Report { ..self, event: :request, at: @at + here.stop_time }
+    :request => Report { ..self, event: :departure, at: @at + hold }
+    :departure => Report {
+      vehicle: @vehicle,
+      stop: (@stop + 1) % route.stops.size,
+      event: :arrival,
+      at: @at + here.travel,
+    }
+  }
+}
+
+// Makes the next report, and returns it with any advice that it got.
+fn Clockwork.step(edit self) -> (Report, Advice?) {
+  report = @coming.remove(@coming.find_min_by(each => each.at) else panic("there's a vehicle"))
+  advice = send(edit @route, report)
+  @coming.push(report.next(@route, advice?.hold else 0))
+  (report, advice)
+}
+
+// The report that a visit loses.
+type Loss = nothing | arrival | departure
+
+test "a lost arrival or departure gets no other refused, and teaches no wrong time" (
+  stop_count: StopCount,
+  spacings: [u8],
+  losses: [Loss],
+) {
+  var fleet = Clockwork.new(stop_count, spacings)
+  var route = copy fleet.route, lost_now = Map<Text, Loss>(), visits = 0
+  while visits < losses.size + 12 {
+    (report, _) = fleet.step()
+    if report.event == :arrival {
+      lost_now[report.vehicle] = losses.get(visits) else :nothing
+      visits += 1
+    }
+
+    lost = lost_now.get(report.vehicle) else panic("it has arrived")
+    match (report.event, lost) {
+      // There's no advice without an arrival.
+      (:arrival | :request, :arrival) | (:departure, :departure) => {}
+      else => {
+        expect send(edit route, report) succeeds
+        expect send(edit route, report) fails :repeated_report
+      }
+    }
+
+    for stop in route.stops {
+      expect route.estimate(stop.name)
+        == Estimate { travel: F64(stop.travel), base: 10.0, growth: 0.0 }
+    }
+  }
 }
