@@ -19,7 +19,7 @@
 - A time or a limit is from 0 to 2^40 seconds. Anything else is the caller's bug, and panics where it's passed in.
 - A vehicle isn't held if it's alone, or if no vehicle in service has been to the stop before it.
 - Vehicles that arrive in the same second take turns in the order that their reports came in.
-- A vehicle that's last known to be at a stop, and is next heard of there a lap later, is taken to be on the same visit, and keeps its old turn. On a loop of one stop, a lost departure is enough for that.
+- A second arrival at a stop with no departure between, or a second departure with no arrival, is a repeat until half of a lap's travel time has passed since the first, or since the hold ended. After that it's the next lap's.
 - If a departure is lost, then once that vehicle reports from elsewhere, the gap ahead counts from the departure before it.
 - A vehicle with another behind it at the stop is only held to wait for one in front.
 - A follower that's overdue is expected at any moment, and holds that it hasn't been given yet aren't predicted.

@@ -90,6 +90,9 @@ fn next_arrival(station: Station, departure: F64?, now: Seconds) -> F64? {
 
 fn sooner(a: F64?, b: F64) -> F64 { min(a else b, b) }
 
+// The time that a lap spends on the roads.
+pub fn lap_travel(stations: [Station]) -> F64 { stations.sum(station => station.travel.expected) }
+
 // The time between vehicles if a fleet of this size is evenly spaced and never held.
 pub fn even_gap(stations: [Station], fleet_size: Size) -> Seconds {
   require fleet_size > 0
@@ -97,7 +100,7 @@ pub fn even_gap(stations: [Station], fleet_size: Size) -> Seconds {
   // Stops take longer when vehicles are further apart, which spreads them further still. Each
   // round adds the next echo of that. If the fleet can't keep up with its work, it never settles,
   // so the number of rounds is fixed.
-  travel = stations.sum(station => station.travel.expected)
+  travel = lap_travel(stations)
   var headway = 0.0
   for _ in 0..settling_rounds {
     stopping = stations.sum(station => station.stop_time.when_even(headway))

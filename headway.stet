@@ -168,13 +168,17 @@ pub fn Route.arrive(edit self, vehicle: Str, stop: Str, at: Seconds) fails Probl
   // It's accepted from any vehicle that was last heard of somewhere else, and no later.
   claim if @has_stop(stop) and (old self).was_elsewhere(vehicle, stop, at) { succeeds }
 
+  // A repeat never costs a vehicle its turn, or cuts its hold short.
+  claim if (old self).is_staying(vehicle, stop, at) { fails }
+
   here = @index_of(stop)
   from = @position_before(vehicle, at)
 
-  // Unless it has had time to go round, this is the arrival that's already known.
+  // Unless it has left or had time to go round, this is the arrival that's already known.
   was_moving = from.spot is :on_road(_)
   elapsed = at - @last_report(from)
-  if from.station == here and not (was_moving and elapsed > 0) { fail :repeated_report }
+  has_left = was_moving and elapsed > 0
+  if from.station == here and not has_left and not @may_be_back(from, at) { fail :repeated_report }
 
   if was_moving and here == (from.station + 1) % @stops.size {
     @stations[from.station].travel.learn(elapsed)
@@ -300,8 +304,10 @@ pub fn Route.depart(edit self, vehicle: Str, stop: Str, at: Seconds, load: Size?
   here = @index_of(stop)
   from = @position_before(vehicle, at)
   if from.station == here {
-    :in_queue(place) = from.spot else fail :repeated_report
-    @stations[here].learn_from_visit(place, at, load)
+    match from.spot {
+      :in_queue(place) => @stations[here].learn_from_visit(place, at, load)
+      :on_road(_) => if not @may_be_back(from, at) { fail :repeated_report }
+    }
   }
 
   @stations[from.station].remove(from.spot)
@@ -391,4 +397,13 @@ fn Route.last_report(self, position: Position) -> Seconds {
   require position.station < @stations.size and @stations[position.station].has(position.spot)
 
   @stations[position.station].last_report(position.spot)
+}
+
+// Whether a report from the same stop as a vehicle's last belongs to a later lap, with the reports
+// between them lost. It does if it's nearer to a lap later than to no time at all.
+fn Route.may_be_back(self, position: Position, at: Seconds) -> Bool {
+  require position.station < @stations.size and @stations[position.station].has(position.spot)
+
+  away = at - @stations[position.station].stays_until(position.spot)
+  2 * away > forecast.whole_seconds(forecast.lap_travel(@stations))
 }

@@ -87,10 +87,11 @@ fn Model.refusal(self, step: Step, at: Int) -> Problem? {
       is_there = tracked.stop == stop and tracked.state != :moving
       has_left = tracked.stop == stop and tracked.state == :moving
       if step is :ready(_, _) and not is_there { return :not_at_stop }
+      is_same_lap = @is_same_lap(tracked, at)
       is_repeat = match step {
-        :arrive(_, _) => is_there or (has_left and at == tracked.last_report)
+        :arrive(_, _) => (is_there and is_same_lap) or (has_left and at == tracked.last_report)
         :ready(_, _) => tracked.state != :working
-        else => has_left
+        else => has_left and is_same_lap
       }
 
       if is_repeat { return :repeated_report }
@@ -98,6 +99,11 @@ fn Model.refusal(self, step: Step, at: Int) -> Problem? {
     }
     :proceed(_, _) => panic("the step has been resolved")
   }
+}
+
+fn Model.is_same_lap(self, tracked: Tracked, at: Int) -> Bool {
+  since = if tracked.state is :holding(until) { until } else { tracked.last_report }
+  at <= since + rounded(@route.stops.sum(stop => @route.estimate(stop.name).travel)) / 2
 }
 
 fn Model.would_wait_too_long(self, me: Tracked, at: Int) -> Bool {
@@ -146,6 +152,7 @@ fn Model.apply(edit self, step: Step, at: Seconds) -> Advice? {
     }
     :arrive(vehicle, stop) => {
       @measure_trip(vehicle, stop, at)
+      _ = @fleet.swap_remove(vehicle)
       gap = @unserved(stop, at)
       @fleet[vehicle] = Tracked { stop, state: :working, last_report: at, turn, gap }
     }

@@ -16,6 +16,9 @@ pub data Visit {
   hold: Hold? = none,
 }
 
+// The vehicle is taken to be at the stop until at least this time.
+pub fn Visit.stays_until(self) -> Int { @hold?.until() else @arrived }
+
 // When the vehicle's hold ends, or 0 if it isn't being held.
 fn Visit.held_until(self) -> Int {
   if @hold is some(hold) and hold.seconds > 0 { hold.until() } else { 0 }

@@ -93,6 +93,16 @@ pub fn Station.last_report(self, spot: Spot) -> Seconds {
   }
 }
 
+// The last time at which a vehicle is known to be at the stop, or has been told to be.
+pub fn Station.stays_until(self, spot: Spot) -> Int {
+  require @has(spot)
+
+  match spot {
+    :in_queue(place) => @queue.visits[place].stays_until()
+    :on_road(place) => @road[place].at
+  }
+}
+
 pub fn Station.remove(edit self, spot: Spot) {
   require @has(spot)
 

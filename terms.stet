@@ -50,6 +50,15 @@ spec fn Route.is_at_work(self, vehicle: Str, stop: Str, at: Int) -> Bool {
   }
 }
 
+// It's at the stop, and `at` is no later than the end of its hold, or its arrival if it has none.
+spec fn Route.is_staying(self, vehicle: Str, stop: Str, at: Int) -> Bool {
+  was = @find(vehicle) else return false
+  :in_queue(place) = was.spot else return false
+  visit = @stations[was.station].queue.visits[place]
+  @stops[was.station].name == stop
+    and at <= if visit.hold is some(hold) { hold.from + hold.seconds } else { visit.arrived }
+}
+
 // It's at another stop or on the road from one, and has reported nothing later than `at`.
 spec fn Route.was_elsewhere(self, vehicle: Str, stop: Str, at: Int) -> Bool {
   was = @find(vehicle) else return false

@@ -112,15 +112,12 @@ test "a fleet evens out, and is respaced, when its reports are up to 20 s late" 
 }
 
 test "a fleet evens out when one report in 20 is lost, whether or not the rest are late" {
-  // A loop of one stop has its own test.
-  loops = fleets.filter(((plan, _)) => plan.stop_count > 1)
-  (plan, size) = loops[each(0..loops.size)]
+  (plan, size) = fleets[each(0..fleets.size)]
   lossy = Plan { ..plan, reception: Reception { loss: 0.05, max_delay: each(0, 20) } }
   var town = town_with_bunch(each(0..3), follows_advice: true, lossy, size)
   expect_to_cope(edit town)
 }
 
-// After a lost departure, the next arrival looks like a repeat, so the shuttle misses a turn.
 test "on a loop of one stop, the advice still halves the unevenness when reports are lost" {
   seed = each(0..3)
   plan = Plan { stop_count: 1, shortest_road: 1200, reception: Reception { loss: 0.05 } }

@@ -27,6 +27,20 @@ test "a departure a lap after the last is recorded, though the arrival between t
   expect route.estimate("gate").travel == 1000.0
 }
 
+test "a report from the same stop is a repeat until half of a lap's travel has passed" {
+  var route = one_gate()
+  route.join("a", "gate", 0)
+  route.depart("a", "gate", 0)
+  expect route.depart("a", "gate", 500) fails :repeated_report
+  route.depart("a", "gate", 501)
+
+  // For a vehicle that's held, that counts from the end of its hold.
+  route.join("b", "gate", 501)
+  expect route.ready("b", "gate", 501).until == 1001
+  expect route.arrive("b", "gate", 1501) fails :repeated_report
+  expect route.arrive("b", "gate", 1502) succeeds
+}
+
 type Event = arrival | request | departure
 data Report { vehicle: Text, stop: Size, event: Event, at: Seconds }
 
