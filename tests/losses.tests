@@ -1,6 +1,7 @@
 // What a lost report may cost, and what it mustn't.
 
 import headway { Advice, Estimate, Route, Seconds, Stop }
+import ./loops { square }
 
 fn one_gate() -> Route {
   Route.new([Stop { name: "gate", travel: 1000, hold_limit: 600 }])
@@ -39,6 +40,42 @@ test "a report from the same stop is a repeat until half of a lap's travel has p
   expect route.ready("b", "gate", 501).until == 1001
   expect route.arrive("b", "gate", 1501) fails :repeated_report
   expect route.arrive("b", "gate", 1502) succeeds
+}
+
+test "a late vehicle isn't held because its follower's departure was lost" {
+  var route = one_gate()
+  route.join("a", "gate", 0)
+  expect route.ready("a", "gate", 0).until == 0
+
+  // a left at 0, so it's due back at 1000.
+  route.join("b", "gate", 700)
+  expect route.ready("b", "gate", 700)
+    == Advice { hold: 0, until: 700, gap_ahead: 700, gap_behind: 300, target: 500 }
+}
+
+test "an early vehicle is held, though the one ahead was next heard of at another stop" {
+  var route = square()
+  route.join("a", "north", 0)
+  expect route.ready("a", "north", 10).until == 10
+  route.arrive("a", "east", 100)
+  route.join("b", "north", 100)
+  advice = route.ready("b", "north", 110)
+  expect advice.gap_ahead == 100 and advice.hold == 60
+}
+
+test "the gap that's learned from counts from the end of a hold whose departure was lost" {
+  var route = square()
+  route.join("a", "north", 0)
+  _ = route.ready("a", "north", 0)
+
+  // Each stop takes 5 s, and a quarter of the gap.
+  route.join("b", "west", 0)
+  route.arrive("b", "north", 100)
+  route.depart("b", "north", 130)
+  route.arrive("b", "north", 330)
+  route.depart("b", "north", 385)
+  estimate = route.estimate("north")
+  expect estimate.base == 5.0 and estimate.growth == 0.25
 }
 
 type Event = arrival | request | departure
