@@ -174,3 +174,21 @@ test "a lost arrival or departure gets no other refused, and teaches no wrong ti
     }
   }
 }
+
+test "a fleet that follows its advice gets the same advice, whichever departures are lost" (
+  stop_count: StopCount,
+  spacings: [u8],
+  losses: [Bool],
+) {
+  var fleet = Clockwork.new(stop_count, spacings)
+  var route = copy fleet.route, departures = 0
+  while departures < losses.size + 12 {
+    (report, advice) = fleet.step()
+    if report.event == :departure {
+      departures += 1
+      if losses.get(departures - 1) == true { continue }
+    }
+
+    expect send(edit route, report) == advice
+  }
+}
