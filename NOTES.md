@@ -4,7 +4,7 @@
 - **What is a load?** It's taken to be the waiting work that a vehicle took on at a stop, such as riders who boarded, and not how full the vehicle is. It helps the learning, and a full vehicle is held like any other.
 - **Who sets the target?** The package does: it's the lap time that has been learned, shared among the vehicles in service. There's no timetable.
 - **Where do the gaps end?** The gap ahead runs from the departure of the vehicle ahead until now, and the gap behind from now until the follower's predicted arrival. If vehicles are still in front at the stop, the gap ahead counts from when the last of them should go.
-- **Has a silent vehicle left?** For the gap ahead, one that has called `ready` is taken to leave when its hold ends, so that a lost departure doesn't get a late vehicle held. One that hasn't is taken to be still at work. So if its `ready` and its departure are both lost, a late vehicle behind it may be held, until it reports again.
+- **Has a silent vehicle left?** For both gaps and for learning, one that has called `ready` is taken to leave when its hold ends, so that a lost departure doesn't get a late vehicle held. One that hasn't is taken to be still at work. So if its `ready` and its departure are both lost, a late vehicle behind it may be held, until it reports again.
 - **What does "never reorders" cover?** No hold makes a vehicle leave a stop after one that arrived behind it. Vehicles may still pass each other on the road, or by finishing their work sooner, and the advice then follows their new order. A vehicle that gets no advice, because its arrival or its request was lost, may pass one that's holding.
 
 ## Rules that must always hold
@@ -20,7 +20,7 @@
 - A vehicle isn't held if it's alone, or if no vehicle in service has been to the stop before it.
 - Vehicles that arrive in the same second take turns in the order that their reports came in.
 - A second arrival at a stop with no departure between, or a second departure with no arrival, is a repeat until half of a lap's travel time has passed since the first, or since the hold ended. After that it's the next lap's.
-- If a departure is lost, then once that vehicle reports from elsewhere, the gap ahead counts from the departure before it.
+- When a vehicle that was at a stop reports from further on, its lost departure is put at the end of its hold, or at its arrival if it didn't call `ready`, but never after the new report.
 - A vehicle with another behind it at the stop is only held to wait for one in front.
 - A follower that's overdue is expected at any moment, and holds that it hasn't been given yet aren't predicted.
 - A hold is never revised once it's given, even if a vehicle then joins or leaves.

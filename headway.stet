@@ -7,6 +7,7 @@ must only panic explicitly
 
 import ./forecast
 import ./policy { Spacing }
+import ./queue { Visit }
 import ./station { Spot, Station }
 
 part terms
@@ -163,7 +164,17 @@ pub fn Route.arrive(edit self, vehicle: Str, stop: Str, at: Seconds) fails Probl
   claim if fails { identical(self, old self) }
   claim if succeeds { @has_arrived(vehicle, stop, at) }
   claim keeps_others(old @stations, @stations, vehicle)
-    and keeps_departures(old @stations, @stations)
+
+  // The only departure that changes is one that was lost, from the stop where it was standing.
+  claim if succeeds and (old self).find(vehicle) is some(was) {
+    every i in 0..@stations.size {
+      if i == was.station and was.spot is :in_queue(place) {
+        has_left(@stations[i], old @stations[i].queue.visits[place], at)
+      } else {
+        @stations[i].departures == old @stations[i].departures
+      }
+    }
+  }
 
   // It's accepted from any vehicle that was last heard of somewhere else, and no later.
   claim if @has_stop(stop) and (old self).was_elsewhere(vehicle, stop, at) { succeeds }
@@ -184,7 +195,7 @@ pub fn Route.arrive(edit self, vehicle: Str, stop: Str, at: Seconds) fails Probl
     @stations[from.station].travel.learn(elapsed)
   }
 
-  @stations[from.station].remove(from.spot)
+  @stations[from.station].move_on(from.spot, at)
   prove every name: Text {
     listings(@stations, name) == if name == vehicle { 0 } else { listings(old @stations, name) }
   }
@@ -297,6 +308,12 @@ pub fn Route.depart(edit self, vehicle: Str, stop: Str, at: Seconds, load: Size?
   claim if succeeds { @has_departed(vehicle, stop, at) }
   claim keeps_others(old @stations, @stations, vehicle)
 
+  // If it was standing at another stop, its lost departure from there is recorded too.
+  claim if succeeds and (old self).find(vehicle) is some(was) and was.spot is :in_queue(place) {
+    @stops[was.station].name == stop
+      or has_left(@stations[was.station], old @stations[was.station].queue.visits[place], at)
+  }
+
   // It's accepted from a vehicle that's at the stop, or whose arrival there was lost.
   claim if (old self).is_standing(vehicle, stop, at) { succeeds }
   claim if @has_stop(stop) and (old self).was_elsewhere(vehicle, stop, at) { succeeds }
@@ -310,7 +327,7 @@ pub fn Route.depart(edit self, vehicle: Str, stop: Str, at: Seconds, load: Size?
     }
   }
 
-  @stations[from.station].remove(from.spot)
+  @stations[from.station].move_on(from.spot, at)
   prove every name: Text {
     listings(@stations, name) == if name == vehicle { 0 } else { listings(old @stations, name) }
   }

@@ -152,7 +152,7 @@ fn Model.apply(edit self, step: Step, at: Seconds) -> Advice? {
     }
     :arrive(vehicle, stop) => {
       @measure_trip(vehicle, stop, at)
-      _ = @fleet.swap_remove(vehicle)
+      @move_on(vehicle, at)
       gap = @unserved(stop, at)
       @fleet[vehicle] = Tracked { stop, state: :working, last_report: at, turn, gap }
     }
@@ -165,6 +165,7 @@ fn Model.apply(edit self, step: Step, at: Seconds) -> Advice? {
     }
     :depart(vehicle, stop, load) => {
       @measure_visit(vehicle, stop, at, load)
+      @move_on(vehicle, at)
       @fleet[vehicle] = Tracked { stop, state: :moving, last_report: at, turn }
       @departures[(vehicle, stop)] = at
     }
@@ -177,6 +178,16 @@ fn Model.apply(edit self, step: Step, at: Seconds) -> Advice? {
   @expect_estimates()
   @expect_target()
   advice
+}
+
+// A vehicle that was standing at a stop has left it, whether or not that was reported.
+fn Model.move_on(edit self, vehicle: Vehicle, at: Int) {
+  was = @fleet.swap_remove(vehicle) else panic("it wasn't refused")
+  match was.state {
+    :working => @departures[(vehicle, was.stop)] = was.last_report
+    :holding(until) => @departures[(vehicle, was.stop)] = min(until, at)
+    :moving => {}
+  }
 }
 
 // Only a trip straight from the stop before is measured, with both ends reported.
@@ -236,13 +247,13 @@ fn Model.standing_at(self, stop: Place) -> List<Tracked> {
   @fleet.values().filter(tracked => tracked.stop == stop and tracked.state != :moving)
 }
 
-fn Model.last_departure(self, stop: Place) -> Int? {
-  @departures.filter_map((key, at) => if key.1 == stop { at } else { none }).max()
-}
-
 fn Model.unserved(self, stop: Place, at: Int) -> Int? {
-  if @standing_at(stop).any(tracked => tracked.turn.0 <= at) { return 0 }
-  max(at - (try @last_departure(stop)), 0)
+  var served = @departures.filter_map((key, left) => if key.1 == stop { left } else { none })
+  for other in @standing_at(stop).filter(other => other.turn.0 <= at) {
+    served.push(if other.state is :holding(until) { until } else { at })
+  }
+
+  max(at - (try served.max()), 0)
 }
 
 fn Model.expect_rules(self, vehicle: Vehicle, advice: Advice) {
@@ -328,7 +339,7 @@ fn Model.stop_time(self, stop: Place, gap: Int?) -> F64 {
 fn Model.time_to_reach(self, tracked: Tracked, goal: Place, now: Int) -> F64 {
   var time = match tracked.state {
     :working => @work_left(tracked, now)
-    :holding(until) => max(F64(until - now), 0.0)
+    :holding(until) => F64(until - now)
     :moving => F64(tracked.last_report - now)
   }
 

@@ -121,11 +121,40 @@ pub fn Station.remove(edit self, spot: Spot) {
   }
 }
 
+// Removes a vehicle that has reported from further on at `at`. If it was last heard of at the stop,
+// its departure was lost, so it's taken to have left as soon as it could.
+pub fn Station.move_on(edit self, spot: Spot, at: Seconds) {
+  require @has(spot)
+
+  claim every vehicle: Text {
+    if (old self).is_at(vehicle, spot) { @keeps_others(old self, vehicle) }
+  }
+
+  claim every vehicle: Text {
+    @listings(vehicle)
+      == (old self).listings(vehicle) - if (old self).is_at(vehicle, spot) { 1 } else { 0 }
+  }
+
+  if spot is :in_queue(place) {
+    visit = @queue.visits[place]
+    @record(visit.vehicle, min(visit.stays_until(), at))
+  }
+
+  @remove(spot)
+}
+
 // How long work will have been piling up for a vehicle that arrives at `at`. It's none if no
 // vehicle that's in service has been here.
 pub fn Station.gap_before(self, at: Seconds) -> Seconds? {
-  if @queue.visits.first() is some(front) and front.arrived <= at { return 0 }
-  max(at - (try @departures.last()).at, 0)
+  var gap: Seconds? = @departures.last().map(departure => max(at - departure.at, 0))
+  for visit in @queue.visits {
+    if visit.arrived > at { break }
+    hold = visit.hold else return 0
+    since = max(at - hold.until(), 0)
+    gap = min(gap else since, since)
+  }
+
+  gap
 }
 
 // Learns from the visit of a vehicle that's leaving at `at`. Time spent holding isn't work, and if
@@ -150,24 +179,26 @@ fn load_before_hold(load: Size, before: Size, held: Seconds) -> Size {
 pub fn Station.send_off(edit self, vehicle: Str, at: Seconds) {
   claim @keeps_others(old self, vehicle)
 
+  @record(vehicle, at)
+  insert_by_time(edit @road, Departure { vehicle, at })
+}
+
+fn Station.record(edit self, vehicle: Str, at: Seconds) {
+  claim others(@departures, vehicle) == others(old @departures, vehicle)
+
   @forget(vehicle)
   insert_by_time(edit @departures, Departure { vehicle, at })
-  insert_by_time(edit @road, Departure { vehicle, at })
 }
 
 pub fn Station.forget(edit self, vehicle: Str) {
   @departures.retain(departure => departure.vehicle != vehicle)
 }
 
-// How much longer a vehicle is expected to stay. One that's overdue may go at any moment.
+// How much longer a vehicle is expected to stay. One whose work is overdue may go at any moment.
+// One whose hold has ended is taken to have left then, and so this is negative.
 pub fn Station.time_left(self, visit: Visit, now: Seconds) -> F64 {
-  left = if visit.hold is some(hold) {
-    F64(hold.until() - now)
-  } else {
-    F64(visit.arrived - now) + @stop_time.expected(visit.gap)
-  }
-
-  max(left, 0.0)
+  if visit.hold is some(hold) { return F64(hold.until() - now) }
+  max(F64(visit.arrived - now) + @stop_time.expected(visit.gap), 0.0)
 }
 
 fn insert_by_time(edit departures: List<Departure>, take departure: Departure) {
