@@ -119,6 +119,14 @@ test "the target allows for the longer stops of a smaller fleet" {
   expect route.target() == 219
 }
 
+test "the target is the whole lap of a vehicle that spends most of it at work" {
+  var rounds = Rounds.new()
+  for gap in [100, 200] { rounds.visit(gap, time: 9 * gap) }
+
+  // It's away from south for 390 s, and then stops for nine times as long.
+  expect rounds.route.target() == 3900
+}
+
 test "noise never teaches a negative growth, or one that outgrows the stop" {
   var falling = Rounds.new(), steep = Rounds.new()
   falling.visit(gap: 100, time: 30)
