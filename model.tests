@@ -225,22 +225,22 @@ fn Model.expect_estimates(self) {
   }
 }
 
-// With an even gap of g, a stop takes s = base + growth * (g - s), and a lap takes g for each
-// vehicle. This solves those equations outright, where the route closes in on the answer.
+// At the even gap, a lap takes one gap for each vehicle. So that has to lie between the two values
+// that round to the target. A fleet that can't keep up with its work falls behind at any gap.
 fn Model.expect_target(self) {
   expect (@route.target() is none) == @fleet.is_empty()
-  target = F64(@route.target() else return)
-  estimates = @route.stops.map(stop => @route.estimate(stop.name))
+  target = @route.target() else return
   size = F64(@fleet.size)
-  fixed = estimates.sum(each => each.travel + each.base / (1.0 + each.growth)) / size
-  busy = estimates.sum(each => each.growth / (1.0 + each.growth)) / size
+  shorter = F64(target) - 0.5
+  longer = F64(target) + 0.5
+  if target > 0 { expect @lap(shorter) >= size * shorter * (1.0 - 1e-12) }
+  if target < 1 << 40 { expect @lap(longer) <= size * longer * (1.0 + 1e-12) }
+}
 
-  // A fleet that can't keep up with its work has no even gap.
-  expect target >= F64(rounded(fixed)) - 1.0
-  if busy >= 1.0 { return }
-  exact = min(fixed / (1.0 - busy), F64(1 << 40))
-  expect target <= exact + 0.51
-  if busy <= 0.75 { expect target >= exact * (1.0 - busy.powi(16)) - 0.51 }
+// With vehicles `gap` apart, a stop takes s = base + growth * (gap - s).
+fn Model.lap(self, gap: F64) -> F64 {
+  estimates = @route.stops.map(stop => @route.estimate(stop.name))
+  estimates.sum(each => each.travel + (each.base + each.growth * gap) / (1.0 + each.growth))
 }
 
 fn Model.standing_at(self, stop: Place) -> List<Tracked> {
