@@ -17,6 +17,7 @@
 
 ## Other rules
 - A time or a limit is from 0 to 2^40 seconds. Anything else is the caller's bug, and panics where it's passed in.
+- If the fleet can't keep up with the work that has been learned, no gap is even, and the target is 2^40. Holds still even out the gaps on either side.
 - A vehicle isn't held if it's alone, or if no vehicle in service has been to the stop before it.
 - Vehicles that arrive in the same second take turns in the order that their reports came in.
 - A second arrival at a stop with no departure between, or a second departure with no arrival, is a repeat until half of a lap's travel time has passed since the first, or since the hold ended. After that it's the next lap's.

@@ -4,9 +4,6 @@ import ./policy { Gap, Seconds, max_seconds }
 import ./queue { Visit }
 import ./station { Station }
 
-// Enough to find the target to within 1% when vehicles spend three quarters of a lap at work.
-const settling_rounds = 16
-
 // The time since the vehicle ahead of `place` left the station, which is none if no vehicle that's
 // in service has been there. If some are still in front, this counts from when the last should go.
 pub fn gap_ahead(station: Station, place: Size, now: Seconds) -> Gap? {
@@ -93,21 +90,16 @@ fn sooner(a: F64?, b: F64) -> F64 { min(a else b, b) }
 // The time that a lap spends on the roads.
 pub fn lap_travel(stations: [Station]) -> F64 { stations.sum(station => station.travel.expected) }
 
-// The time between vehicles if a fleet of this size is evenly spaced and never held.
+// The time between vehicles if a fleet of this size is evenly spaced and never held. One that can't
+// keep up with its work has gaps that grow without end, so it gets the longest time that there is.
 pub fn even_gap(stations: [Station], fleet_size: Size) -> Seconds {
   require fleet_size > 0
 
-  // Stops take longer when vehicles are further apart, which spreads them further still. Each
-  // round adds the next echo of that. If the fleet can't keep up with its work, it never settles,
-  // so the number of rounds is fixed.
-  travel = lap_travel(stations)
-  var headway = 0.0
-  for _ in 0..settling_rounds {
-    stopping = stations.sum(station => station.stop_time.when_even(headway))
-    headway = (travel + stopping) / F64(fleet_size)
-  }
-
-  whole_seconds(headway)
+  // A lap takes `fixed + busy * headway`, and that has to be one headway for each vehicle.
+  fixed = lap_travel(stations) + stations.sum(station => station.stop_time.fixed_time())
+  busy = stations.sum(station => station.stop_time.busy_share())
+  spare = F64(fleet_size) - busy
+  if spare > 0.0 { whole_seconds(fixed / spare) } else { max_seconds }
 }
 
 // A prediction that's past the end of the clock is as good as never.

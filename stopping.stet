@@ -59,8 +59,8 @@ pub fn StopTime.expected(self, gap: Seconds?) -> F64 {
   @base + @growth * F64(known)
 }
 
-// The stopping time when vehicles come `headway` seconds apart. The stop is served while each one
-// is there, so the gap is the headway less the stopping time itself.
-pub fn StopTime.when_even(self, headway: F64) -> F64 {
-  (@base + @growth * headway) / (1.0 + @growth)
-}
+// When vehicles come `headway` seconds apart, each stops for `fixed_time + busy_share * headway`.
+// These aren't the base and the growth, since the gap is the headway less the stopping time itself.
+pub fn StopTime.fixed_time(self) -> F64 { @base / (1.0 + @growth) }
+
+pub fn StopTime.busy_share(self) -> F64 { @growth / (1.0 + @growth) }

@@ -111,8 +111,8 @@ test "a follower is expected to lose more time, the later it is" {
 test "the target allows for the longer stops of a smaller fleet" {
   var route = busy_south().route
 
-  // Alone, it's away from south for 390 s, and then stops for 5 + 390 / 4.
-  expect route.target() == 492
+  // Alone, it's away from south for 390 s, and then stops for 5 + 390 / 4, which rounds up.
+  expect route.target() == 493
 
   // With two, each is 219 s behind the other, and stops for 5 + 171 / 4.
   route.join("b", "north", 0)
@@ -125,6 +125,26 @@ test "the target is the whole lap of a vehicle that spends most of it at work" {
 
   // It's away from south for 390 s, and then stops for nine times as long.
   expect rounds.route.target() == 3900
+}
+
+test "a fleet that can't keep up with its work has the longest target that there is" {
+  var route = Route.new([Stop { name: "dock", travel: 0 }, Stop { name: "shelf", travel: 0 }])
+  route.join("a", "shelf", 0)
+  route.depart("a", "shelf", 0)
+  route.depart("a", "dock", 10)
+
+  // The work at each stop takes twice as long as the vehicle was away at the other.
+  var now = 10, away = 10
+  for stop in ["shelf", "dock", "shelf", "dock"] {
+    route.arrive("a", stop, now)
+    away *= 2
+    now += away
+    route.depart("a", stop, now)
+  }
+
+  expect route.target() == 1 << 40
+  route.join("b", "dock", now)
+  expect route.target() is some(target) and target < 100
 }
 
 test "noise never teaches a negative growth, or one that outgrows the stop" {
