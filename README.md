@@ -31,10 +31,10 @@ fn main() {
 | Call | What it does |
 |-|-|
 | `Route.new(stops)` | Describes the loop. The last stop leads back to the first. |
-| `join(vehicle, stop, at)`, `leave(vehicle)` | Puts a vehicle into service, or takes it out. The holds that follow respace the fleet. |
+| `join(vehicle, stop, at)`, `leave(vehicle)` | Puts a vehicle into service, or takes it out. The holds that follow respace the fleet. Join when it's about to start, since others may be held behind it. |
 | `arrive(vehicle, stop, at)` | Reports an arrival. |
 | `ready(vehicle, stop, at)` | Reports that the work is done, and returns the hold, when it ends, both gaps and the target. Call it once on every visit to a control stop. |
-| `depart(vehicle, stop, at, load)` | Reports a departure. The load is optional, and counts the riders or items taken on. |
+| `depart(vehicle, stop, at, load)` | Reports a departure. The load is optional, and counts the riders or items taken on, including during the hold. |
 | `target()`, `estimate(stop)`, `vehicles()` | Return the even gap, what has been learned about a stop, and the fleet's order. |
 
 Times are whole seconds on any clock that the fleet shares, such as `Clock.now().seconds()`. Reports may be lost, and different vehicles' may come out of order. One that's repeated, stale or names something unknown fails with a `Problem`. After a lost report the next may be refused too, and you can just carry on. Call `leave` for a vehicle that parks or breaks down, or the others will be spaced around it.
@@ -42,7 +42,7 @@ Times are whole seconds on any clock that the fleet shares, such as `Clock.now()
 ## How it decides
 Each road's time is learned from its last 40 trips, and each stop's as `base + growth × gap` from its last 40 visits, ignoring the extremes. From these it predicts when the follower will arrive. It holds a vehicle until it's halfway between its neighbors, but no longer than the limit, and lets it go before the follower is due. If the follower comes anyway, that one is held until the first has gone. Vehicles that are given the same time must leave in the order that they came.
 
-Holding can't beat a loop whose limits are too short. To break up a bunch, a hold has to outlast the extra work that the bunch's head does before the next control stop. If yours stays bunched, raise the limits or add control stops. A long, busy loop needs several, since it can bunch again within one lap however long the holds are.
+Holding can't beat a loop whose limits are too short. To break up a bunch, a hold has to outlast the extra work that the bunch's head does before the next control stop. If yours stays bunched, raise the limits or add control stops. A long, busy loop needs several, since only the last vehicle of a bunch is held back at each, and the bunch can form again within one lap. Report loads if you can, since without them a long loop may take all day to even out.
 
 ## The demo
 demo/main.stet runs a day of simulated shuttles twice, with one leaving and two joining. Riders wait about 13 minutes without the advice, and 2 or 3 with it. Build it with `stet build demo/main.stet -o tmp/demo`, and run `tmp/demo`.
@@ -57,21 +57,23 @@ These hold for any reports at all. They speak of what the route has been told, w
 - Of the vehicles that are known to be at a stop, none is held past the time at which one that arrived behind it is told to leave, however wrong the predictions are.
 - The gap ahead counts from the last to go, of the departures on record at the stop and the vehicles that are in front there. The target in the advice is the one that `target()` returns.
 
-Those proofs stop at the predictions. The gap behind, the target's value, and how long the follower or a vehicle in front will be at work are only tested.
+Those proofs stop at the predictions. The gap behind (even whether there is one), the target's value, and how long the follower or a vehicle in front will be at work are only tested.
 
 **Reports**
 - Each vehicle in service is in exactly one place, and `vehicles()` lists it once. Only `join` and `leave` change who's in service.
-- An arrival or a departure that's accepted is recorded at its stop, with its time. A vehicle that leaves is forgotten at every stop.
+- An arrival or a departure that's accepted is recorded at its stop, with its time. If the vehicle was last heard of standing at another stop, it's recorded as having left there. A vehicle that leaves service is forgotten at every stop.
+- A repeat of a vehicle's arrival is refused up to the end of its hold, so it can't cut the hold short.
 - No call changes another vehicle's place, hold or past departures, or the order of the others.
 - `join` is accepted for any new vehicle at a known stop, and `leave` for any that's in service. If a vehicle's reports are in time order, then `arrive` and `depart` are accepted from one that was last at another stop, and `depart` from one that's at this stop. So is its first `ready` there, unless a hold at that stop has a later time.
 - A call that's refused changes nothing.
 - No index, conversion or sum of times can crash a call.
 
 ## What's checked at run time
-That each time and limit is in range, where you pass it in, and that a vehicle which asks for advice counts toward the target.
+That each time, limit and load is in range, where you pass it in, and that a vehicle which asks for advice counts toward the target.
 
 ## What's only tested
 - **Against a plain model** (model.tests), on generated reports for up to four vehicles and three stops: which `Problem` a call fails with, the order of `vehicles()`, the target, the travel times, and which visits are learned from. The gap behind is compared too, when the reports are in time order. One example has 1,000 stops and 500 vehicles.
-- **By examples and generated lines** (tests/learning.tests): fitting a stop's base and growth.
-- **In the simulated town** (demo/town.tests), with fixed seeds: that a fleet evens out, and does so again after a vehicle joins or leaves. The towns have 1 to 12 stops, from one control stop to all of them, and 2 to 8 vehicles, with loads and without. Fleets also have to even out when reports are up to 20 s late, and when one in 20 is lost, though on a loop of one stop those losses leave the fleet less even. Heavier losses aren't tested.
-- **Also in the town:** that no vehicle which is really late is held, and that none is told to pass one that's holding. NOTES.md has the cases in which lost or late reports hide that from the route.
+- **By examples and generated lines** (tests/learning.tests): fitting a stop's base and growth, that holds don't change what's learned, and that a held vehicle ends up halfway once its follower's work is done.
+- **With a fleet that runs like clockwork** (tests/losses.tests): that lost departures don't change its advice, and that a lost arrival or departure gets no other refused and teaches no wrong time.
+- **In the simulated town** (demo/town.tests), with fixed seeds: that a fleet evens out, and does so again after a vehicle joins or leaves. The towns have 1 to 12 stops, from one control stop to all of them, and 2 to 8 vehicles, with loads and without. Fleets also have to even out when reports are up to 20 s late, and when one in 20 is lost. Heavier losses aren't tested, and with one in five lost, many fleets stay uneven.
+- **Also in the town:** that no vehicle is held when its real gap ahead exceeds the advice's target and gap behind, and that none is told to pass one that's holding. NOTES.md has the cases in which lost or late reports hide that from the route.
