@@ -169,7 +169,7 @@ pub fn Route.arrive(edit self, vehicle: Str, stop: Str, at: Seconds) fails Probl
   claim if succeeds and (old self).find(vehicle) is some(was) {
     every i in 0..@stations.size {
       if i == was.station and was.spot is :in_queue(place) {
-        has_left(@stations[i], old @stations[i].queue.visits[place], at)
+        records_leaving(@stations[i], old @stations[i].queue.visits[place], at)
       } else {
         @stations[i].departures == old @stations[i].departures
       }
@@ -179,7 +179,7 @@ pub fn Route.arrive(edit self, vehicle: Str, stop: Str, at: Seconds) fails Probl
   // It's accepted from any vehicle that was last heard of somewhere else, and no later.
   claim if @has_stop(stop) and (old self).was_elsewhere(vehicle, stop, at) { succeeds }
 
-  // A repeat never costs a vehicle its turn, or cuts its hold short.
+  // A repeat never cuts a hold short.
   claim if (old self).is_staying(vehicle, stop, at) { fails }
 
   here = @index_of(stop)
@@ -311,7 +311,7 @@ pub fn Route.depart(edit self, vehicle: Str, stop: Str, at: Seconds, load: Size?
   // If it was standing at another stop, its lost departure from there is recorded too.
   claim if succeeds and (old self).find(vehicle) is some(was) and was.spot is :in_queue(place) {
     @stops[was.station].name == stop
-      or has_left(@stations[was.station], old @stations[was.station].queue.visits[place], at)
+      or records_leaving(@stations[was.station], old @stations[was.station].queue.visits[place], at)
   }
 
   // It's accepted from a vehicle that's at the stop, or whose arrival there was lost.
