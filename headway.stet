@@ -7,7 +7,6 @@ must only panic explicitly
 
 import ./forecast
 import ./policy { Spacing }
-import ./queue { Visit }
 import ./station { Spot, Station }
 
 part terms
@@ -169,7 +168,7 @@ pub fn Route.arrive(edit self, vehicle: Str, stop: Str, at: Seconds) fails Probl
   claim if succeeds and (old self).find(vehicle) is some(was) {
     every i in 0..@stations.size {
       if i == was.station and was.spot is :in_queue(place) {
-        records_leaving(@stations[i], old @stations[i].queue.visits[place], at)
+        @stations[i].records_leaving(old @stations[i].queue.visits[place], at)
       } else {
         @stations[i].departures == old @stations[i].departures
       }
@@ -311,7 +310,7 @@ pub fn Route.depart(edit self, vehicle: Str, stop: Str, at: Seconds, load: Size?
   // If it was standing at another stop, its lost departure from there is recorded too.
   claim if succeeds and (old self).find(vehicle) is some(was) and was.spot is :in_queue(place) {
     @stops[was.station].name == stop
-      or records_leaving(@stations[was.station], old @stations[was.station].queue.visits[place], at)
+      or @stations[was.station].records_leaving(old @stations[was.station].queue.visits[place], at)
   }
 
   // It's accepted from a vehicle that's at the stop, or whose arrival there was lost.

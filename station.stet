@@ -69,6 +69,14 @@ pub spec fn Station.keeps_others(self, before: Station, vehicle: Str) -> Bool {
     and others(@departures, vehicle) == others(before.departures, vehicle)
 }
 
+// A visit is on record as ending with its hold, or its arrival if it had none, but by `latest`.
+pub spec fn Station.records_leaving(self, visit: Visit, latest: Int) -> Bool {
+  end = if visit.hold is some(hold) { hold.from + hold.seconds } else { visit.arrived }
+  any entry in @departures {
+    entry.vehicle == visit.vehicle and entry.at == min(end, latest)
+  }
+}
+
 spec fn others(departures: [Departure], vehicle: Str) -> [Departure] {
   departures.filter(departure => departure.vehicle != vehicle)
 }
@@ -133,6 +141,11 @@ pub fn Station.move_on(edit self, spot: Spot, at: Seconds) {
   claim every vehicle: Text {
     @listings(vehicle)
       == (old self).listings(vehicle) - if (old self).is_at(vehicle, spot) { 1 } else { 0 }
+  }
+
+  claim match spot {
+    :in_queue(place) => @records_leaving(old @queue.visits[place], at)
+    :on_road(_) => @departures == old @departures
   }
 
   if spot is :in_queue(place) {

@@ -34,14 +34,6 @@ spec fn Route.has_departed(self, vehicle: Str, stop: Str, at: Int) -> Bool {
   }
 }
 
-// A visit is on record as ending with its hold, or its arrival if it had none, but by `latest`.
-spec fn records_leaving(station: Station, visit: Visit, latest: Int) -> Bool {
-  end = if visit.hold is some(hold) { hold.from + hold.seconds } else { visit.arrived }
-  any entry in station.departures {
-    entry.vehicle == visit.vehicle and entry.at == min(end, latest)
-  }
-}
-
 // It's at the stop, and has reported nothing later than `at`.
 spec fn Route.is_standing(self, vehicle: Str, stop: Str, at: Int) -> Bool {
   was = @find(vehicle) else return false
