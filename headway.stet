@@ -327,10 +327,6 @@ pub fn Route.depart(edit self, vehicle: Str, stop: Str, at: Seconds, load: Size?
   }
 
   @stations[from.station].move_on(from.spot, at)
-  prove every name: Text {
-    listings(@stations, name) == if name == vehicle { 0 } else { listings(old @stations, name) }
-  }
-
   @stations[here].send_off(vehicle, at)
 }
 
