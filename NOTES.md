@@ -1,16 +1,8 @@
 # Notes
 
 ## Open questions
-- **What is a load?** It's taken to be the waiting work that a vehicle took on at a stop, such as riders who boarded, and not how full the vehicle is. It helps the learning, and a full vehicle is held like any other.
-- **Who sets the target?** The package does: it's the lap time that has been learned, shared among the vehicles in service. There's no timetable.
-- **Where do the gaps end?** The gap ahead runs from the departure of the vehicle ahead until now, and the gap behind from now until the follower's predicted arrival. If vehicles are still in front at the stop, the gap ahead counts from when the last of them should go.
-- **Has a silent vehicle left?** For both gaps and for learning, one that has called `ready` is taken to leave when its hold ends, so that a lost departure doesn't get a late vehicle held. One that hasn't is taken to be still at work. So a late vehicle behind it may be held, until it reports again, if its `ready` and its departure were both lost, or it has joined and is waiting to start. The alternative is to give up on a vehicle whose work is overdue, which would misjudge a real long stop.
-- **What does "never reorders" cover?** No hold makes a vehicle leave a stop after one that arrived behind it. Vehicles may still pass each other on the road, or by finishing their work sooner, and the advice then follows their new order. A vehicle that gets no advice, because its arrival or its request was lost, may pass one that's holding. So may one whose every report was lost from its arrival at a stop until its `ready` there a lap later, since it keeps its old turn.
 - **Should `ready` be accepted when the arrival was lost?** It's refused, since nothing says whose turn is first. Putting the vehicle last would stop it from passing a held one, but could hold it behind one that really came later.
-- **Should asking twice return the same advice?** The second `ready` is refused, so a dispatcher has to keep the answer, in case it has to send it again.
-- **Should a time far in the future be refused?** It's believed, since the package has no clock. After one such departure, every vehicle at that stop seems early, and may be held to the limit however late it is. That lasts until the faulty one leaves service.
 - **Should more than the last of a bunch be held back?** Only the last is. So 6 shuttles on 12 stops with one control stop stay bunched, even with a limit of 900 s. Holding each until one target after the vehicle ahead did better on that loop, and much worse on the demo's.
-- **Should the growth have a limit?** It has none. Until a stop has seen a long gap, a bunch can teach it a growth of 6 where the truth is 0.1, which makes gaps behind and the target too long. A limit would also be wrong for stops that are really that busy.
 
 ## Rules that must always hold
 1. A hold is a whole number of seconds, from zero to the stop's limit.
@@ -21,6 +13,13 @@
 6. A report that's refused changes nothing.
 
 ## Other rules
+- A load is the waiting work that a vehicle took on at a stop, such as riders who boarded, and not how full it is. It helps the learning, and a full vehicle is held like any other.
+- The target is the lap time that has been learned, shared among the vehicles in service. There's no timetable.
+- The gap ahead runs from the departure of the vehicle ahead until now, and the gap behind from now until the follower's predicted arrival. If vehicles are still in front at the stop, the gap ahead counts from when the last of them should go.
+- For both gaps and for learning, a silent vehicle that has called `ready` is taken to leave when its hold ends. One that hasn't is taken to be still at work. So a late vehicle behind it may be held, until it reports again, if its `ready` and its departure were both lost, or it has joined and is waiting to start.
+- "Never reorders" means that no hold makes a vehicle leave a stop after one that arrived behind it. Vehicles may still pass each other on the road, or by finishing their work sooner, and the advice then follows their new order. A vehicle that gets no advice, because its arrival or its request was lost, may pass one that's holding. So may one whose every report was lost from its arrival at a stop until its `ready` there a lap later, since it keeps its old turn.
+- A second `ready` on one visit is refused, so a dispatcher has to keep the answer, in case it has to send it again.
+- The growth has no limit. Until a stop has seen a long gap, a bunch can teach it a growth of 6 where the truth is 0.1, which makes gaps behind and the target too long.
 - A time or a limit is from 0 to 2^40 seconds, and a load is from 0 to 2^56. Anything else is the caller's bug, and panics where it's passed in.
 - If the fleet can't keep up with the work that has been learned, no gap is even, and the target is 2^40. Holds still even out the gaps on either side.
 - A vehicle isn't held if it's alone, or if no vehicle in service has been to the stop before it.
@@ -31,7 +30,7 @@
 - A follower that's overdue is expected at any moment, and holds that it hasn't been given yet aren't predicted.
 - A hold is never revised once it's given, even if a vehicle then joins or leaves.
 - `ready` fails with `stale_request` if its time is so far before the end of a hold in front that waiting would break the limit. Ask again with the present time.
-- A vehicle's own reports have to be in time order. After one that's dated too late, have it `leave` and `join` again.
+- A vehicle's own reports have to be in time order.
 - If a vehicle reports from two stops in the same second, a repeat of the first is accepted, and puts it back there.
 - No travel time is learned across a lost report or a skipped stop, unless a whole lap's arrivals and departures are lost, which looks like one slow trip. No stopping time is learned from the visit on which a vehicle joins, or from the first visit to a stop.
 - Without a `ready`, the whole time from arrival to departure is learned as work.

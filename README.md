@@ -39,6 +39,8 @@ fn main() {
 
 Times are whole seconds on any clock that the fleet shares, such as `Clock.now().seconds()`. Reports may be lost, and different vehicles' may come out of order. One that's repeated, stale or names something unknown fails with a `Problem`. After a lost report the next may be refused too, and you can just carry on. Call `leave` for a vehicle that parks or breaks down, or the others will be spaced around it.
 
+**A time far in the future is believed,** since the package has no clock. That vehicle's later reports are then refused as stale. If it was a departure, every vehicle at that stop seems early, and may be held to the limit however late it is. To put it right, call `leave` and then `join` for the vehicle that sent it. A trip or a visit that was learned from that time is outvoted by the next few.
+
 ## How it decides
 Each road's time is learned from its last 40 trips, and each stop's as `base + growth × gap` from its last 40 visits, ignoring the extremes. From these it predicts when the follower will arrive. It holds a vehicle until it's halfway between its neighbors, but no longer than the limit, and lets it go before the follower is due. If the follower comes anyway, that one is held until the first has gone. Vehicles that are given the same time must leave in the order that they came.
 

@@ -116,6 +116,23 @@ test "one vehicle's wrong clock doesn't strand another" {
   expect route.ready("c", "north", 60).until <= 120
 }
 
+test "a departure far in the future is believed, until its vehicle leaves and joins again" {
+  var route = close_pair()
+  route.depart("b", "north", 1_000_000)
+  expect route.arrive("b", "east", 150) fails :stale_report
+  route.depart("a", "west", 310)
+  route.join("c", "north", 350)
+
+  var misled = copy route
+  expect misled.ready("c", "north", 360).hold == 39
+
+  route.leave("b")
+  route.join("b", "east", 360)
+  advice = route.ready("c", "north", 360)
+  expect advice.gap_ahead == 350 and advice.hold == 0
+  expect route.depart("b", "east", 370) succeeds
+}
+
 test "the target follows the size of the fleet" {
   var route = square()
   expect route.target() is none
