@@ -78,6 +78,73 @@ test "the gap that's learned from counts from the end of a hold whose departure 
   expect estimate.base == 5.0 and estimate.growth == 0.25
 }
 
+// B is holding at north until 135. C left west at 90, and A left north at 80.
+fn held_at_north() -> Route {
+  var route = Route.new([
+    Stop { name: "north", travel: 100, hold_limit: 120 },
+    Stop { name: "east", travel: 100 },
+    Stop { name: "south", travel: 100 },
+    Stop { name: "west", travel: 100 },
+  ])
+
+  route.join("A", "north", 0)
+  route.join("B", "west", 0)
+  route.join("C", "west", 0)
+  route.depart("B", "west", 0)
+  route.depart("A", "north", 80)
+  route.depart("C", "west", 90)
+  route.arrive("B", "north", 100)
+  expect route.ready("B", "north", 110).until == 135
+  route
+}
+
+test "a vehicle whose arrival was lost is advised, and waits behind one that's holding" {
+  var route = held_at_north()
+  advice = route.ready("C", "north", 120)
+  expect advice.gap_ahead == -15 and advice.until >= 135
+  expect route.vehicles() == ["A", "B", "C"]
+  expect route.estimate("west").travel == 100.0
+}
+
+test "an arrival that turns up after the request is refused, and the visit teaches nothing" {
+  var route = held_at_north()
+  advice = route.ready("C", "north", 120)
+  expect route.arrive("C", "north", 115) fails :stale_report
+  expect route.arrive("C", "north", 120) fails :repeated_report
+
+  from_b = Estimate { travel: 100.0, base: 10.0, growth: 0.0 }
+  route.depart("B", "north", 135)
+  expect route.estimate("north") == from_b
+  route.depart("C", "north", advice.until, load: 9)
+  expect route.estimate("north") == from_b
+}
+
+test "a request at the stop that a vehicle last left is accepted after half of a lap's travel" {
+  var route = held_at_north()
+  route.depart("B", "north", 135)
+  expect route.ready("B", "north", 335) fails :not_at_stop
+  expect route.ready("B", "north", 336) succeeds
+}
+
+test "a second request at a stop is accepted half of a lap's travel after the hold ended" {
+  var route = held_at_north()
+  expect route.ready("B", "north", 335) fails :repeated_report
+  expect route.ready("B", "north", 336).gap_ahead == 201
+}
+
+test "a request that's too old to wait its turn records no arrival" {
+  var route = square()
+  route.join("a", "north", 0)
+  route.join("c", "east", 0)
+  route.depart("a", "north", 10)
+  route.join("b", "north", 50)
+  expect route.ready("b", "north", 60).until == 120
+
+  expect route.ready("c", "north", 55) fails :stale_request
+  expect route.vehicles() == ["c", "a", "b"]
+  expect route.arrive("c", "north", 52) succeeds
+}
+
 type Event = arrival | request | departure
 data Report { vehicle: Text, stop: Size, event: Event, at: Seconds }
 
