@@ -212,6 +212,9 @@ pub fn Route.ready(edit self, vehicle: Str, stop: Str, at: Seconds) -> Advice fa
   // A vehicle that's at work at the stop gets its advice, unless a hold there was given later.
   claim if (old self).is_at_work(vehicle, stop, at) { succeeds }
 
+  // So does one that was last heard of somewhere else, and no later.
+  claim if (old self).was_elsewhere(vehicle, stop, at) and (old self).can_ask(stop, at) { succeeds }
+
   // The hold is within this stop's limit, which is 0 if it isn't a control stop.
   claim if succeeds {
     @stops.first_where(each => each.name == stop) is some(found)

@@ -50,6 +50,15 @@ spec fn Route.is_at_work(self, vehicle: Str, stop: Str, at: Int) -> Bool {
   }
 }
 
+// There's such a stop, and nobody there was given a hold later than `at`.
+spec fn Route.can_ask(self, stop: Str, at: Int) -> Bool {
+  @has_stop(stop) and every index, station in @stations {
+    @stops[index].name != stop or every visit in station.queue.visits {
+      if visit.hold is some(hold) { hold.from <= at }
+    }
+  }
+}
+
 // It's at the stop, and `at` is no later than the end of its hold, or its arrival if it has none.
 spec fn Route.is_staying(self, vehicle: Str, stop: Str, at: Int) -> Bool {
   was = @find(vehicle) else return false

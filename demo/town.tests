@@ -97,9 +97,8 @@ fn expect_to_cope(edit town: Town) {
   target = town.route.target() else panic("the fleet is in service")
   expect 0.95 < settled.mean_gap() / F64(target) < 1.3
 
-  // Only a loss can make a later report look wrong.
-  expect (settling.refused_reports + settled.refused_reports > 0)
-    == (town.plan.reception.loss > 0.0)
+  // A shuttle whose request was refused would leave without waiting its turn.
+  expect settling.refused_reports == 0 and settled.refused_reports == 0
 }
 
 test "a fleet evens out, and is respaced, when its reports are up to 20 s late" {

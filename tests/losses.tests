@@ -227,8 +227,7 @@ test "a lost arrival or departure gets no other refused, and teaches no wrong ti
 
     lost = lost_now.get(report.vehicle) else panic("it has arrived")
     match (report.event, lost) {
-      // There's no advice without an arrival.
-      (:arrival | :request, :arrival) | (:departure, :departure) => {}
+      (:arrival, :arrival) | (:departure, :departure) => {}
       else => {
         expect send(edit route, report) succeeds
         expect send(edit route, report) fails :repeated_report
