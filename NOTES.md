@@ -1,14 +1,14 @@
 # Notes
 
 ## Open questions
-- **Should `ready` be accepted when the arrival was lost?** It's refused, since nothing says whose turn is first. Putting the vehicle last would stop it from passing a held one, but could hold it behind one that really came later.
+- **What if a vehicle whose arrival was lost really came first?** The ticket puts it behind all that had arrived by its `ready`, and has it held like any other. But then one that really came behind it could be told to leave first, which rule 4 forbids. So while that's possible, it only waits for those in front, and leaves with the last of them. If they leave at different times, the earlier ones may still pass it, and it waits even if it's really late. The route can't tell that from a vehicle that came last, which has to wait.
 - **Should more than the last of a bunch be held back?** Only the last is. So 6 shuttles on 12 stops with one control stop stay bunched, even with a limit of 900 s. Holding each until one target after the vehicle ahead did better on that loop, and much worse on the demo's.
 
 ## Rules that must always hold
 1. A hold is a whole number of seconds, from zero to the stop's limit.
 2. Nobody is held anywhere but at a control stop.
 3. A vehicle whose gap ahead already exceeds both the target and its gap behind is never held.
-4. Following the advice never lets a held vehicle be passed by the one behind it.
+4. Following the advice never lets a held vehicle be passed by one that came behind it, even if that one's arrival was lost.
 5. A fleet that follows the advice spreads out evenly, if the limits allow, and does so again after a vehicle joins or leaves.
 6. A report that's refused changes nothing.
 
@@ -17,7 +17,7 @@
 - The target is the lap time that has been learned, shared among the vehicles in service. There's no timetable.
 - The gap ahead runs from the departure of the vehicle ahead until now, and the gap behind from now until the follower's predicted arrival. If vehicles are still in front at the stop, the gap ahead counts from when the last of them should go.
 - For both gaps and for learning, a silent vehicle that has called `ready` is taken to leave when its hold ends. One that hasn't is taken to be still at work. So a late vehicle behind it may be held, until it reports again, if its `ready` and its departure were both lost, or it has joined and is waiting to start.
-- "Never reorders" means that no hold makes a vehicle leave a stop after one that arrived behind it. Vehicles may still pass each other on the road, or by finishing their work sooner, and the advice then follows their new order. A vehicle that gets no advice, because its arrival or its request was lost, may pass one that's holding. So may one whose every report was lost from its arrival at a stop until its `ready` there a lap later, since it keeps its old turn.
+- "Never reorders" means that no hold makes a vehicle leave a stop after one that arrived behind it. Vehicles may still pass each other on the road, or by finishing their work sooner, and the advice then follows their new order. A vehicle that gets no advice, because its request was lost, may pass one that's holding. So may one whose every report was lost from its arrival at a stop until its `ready` there a lap later, since it keeps its old turn.
 - A second `ready` on one visit is refused, so a dispatcher has to keep the answer, in case it has to send it again.
 - The growth has no limit. Until a stop has seen a long gap, a bunch can teach it a growth of 6 where the truth is 0.1, which makes gaps behind and the target too long.
 - A time or a limit is from 0 to 2^40 seconds, and a load is from 0 to 2^56. Anything else is the caller's bug, and panics where it's passed in.
@@ -25,6 +25,9 @@
 - A vehicle isn't held if it's alone, or if no vehicle in service has been to the stop before it.
 - Vehicles that arrive in the same second take turns in the order that their reports came in.
 - A second arrival at a stop with no departure between, or a second departure with no arrival, is a repeat until half of a lap's travel time has passed since the first, or since the hold ended. After that it's the next lap's.
+- A `ready` from a vehicle that was last at another stop, or on the road from one, counts as its arrival at that time and then its request. Neither its trip nor its visit teaches anything, even with a load. If the arrival turns up afterwards, it's stale or a repeat.
+- The same goes for a `ready` at the stop that the vehicle last left, or where it already has advice, once more than half of a lap's travel time has passed since it left or its hold ended. Until then it fails with `not_at_stop` or `repeated_report`.
+- Such a vehicle only waits its turn, with no hold of its own, if another that's still on record at the stop arrived from the time of its last report to that of its `ready`.
 - When a vehicle that was at a stop reports from further on, its lost departure is put at the end of its hold, or at its arrival if it didn't call `ready`, but never after the new report.
 - A vehicle with another behind it at the stop is only held to wait for one in front.
 - A follower that's overdue is expected at any moment, and holds that it hasn't been given yet aren't predicted.

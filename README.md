@@ -37,7 +37,7 @@ fn main() {
 | `depart(vehicle, stop, at, load)` | Reports a departure. The load is optional, and counts the riders or items taken on, including during the hold. |
 | `target()`, `estimate(stop)`, `vehicles()` | Return the even gap, what has been learned about a stop, and the fleet's order. |
 
-Times are whole seconds on any clock that the fleet shares, such as `Clock.now().seconds()`. Reports may be lost, and different vehicles' may come out of order. One that's repeated, stale or names something unknown fails with a `Problem`. After a lost report the next may be refused too, and you can just carry on. Call `leave` for a vehicle that parks or breaks down, or the others will be spaced around it.
+Times are whole seconds on any clock that the fleet shares, such as `Clock.now().seconds()`. Reports may be lost, and different vehicles' may come out of order. One that's repeated, stale or names something unknown fails with a `Problem`. If an arrival is lost, `ready` stands for it, so the vehicle still gets its advice. Call `leave` for a vehicle that parks or breaks down, or the others will be spaced around it.
 
 **A time far in the future is believed,** since the package has no clock. That vehicle's later reports are then refused as stale. If it was a departure, every vehicle at that stop seems early, and may be held to the limit however late it is. To put it right, call `leave` and then `join` for the vehicle that sent it. A trip or a visit that was learned from that time is outvoted by the next few.
 
@@ -55,7 +55,7 @@ These hold for any reports at all. They speak of what the route has been told, w
 **Holds**
 - A hold is a whole number of seconds from zero to the limit that you gave the stop, so there's none at an ordinary stop.
 - A vehicle isn't held if its gap ahead exceeds both the target and its gap behind.
-- Any other vehicle that has both gaps gets the longest hold that's within the limit, ends before its follower is due, and doesn't take it past halfway between its neighbors. It's only held longer to wait for a vehicle in front, and then their holds end together.
+- Any other vehicle that has both gaps gets the longest hold that's within the limit, ends before its follower is due, and doesn't take it past halfway between its neighbors. It's only held longer to wait for a vehicle in front, and then their holds end together. One whose arrival was lost, and which may have come before another that's there, only waits in that way.
 - Of the vehicles that are known to be at a stop, none is held past the time at which one that arrived behind it is told to leave, however wrong the predictions are.
 - The gap ahead counts from the last to go, of the departures on record at the stop and the vehicles that are in front there. The target in the advice is the one that `target()` returns.
 
@@ -64,9 +64,10 @@ Those proofs stop at the predictions. The gap behind (even whether there is one)
 **Reports**
 - Each vehicle in service is in exactly one place, and `vehicles()` lists it once. Only `join` and `leave` change who's in service.
 - An arrival or a departure that's accepted is recorded at its stop, with its time. If the vehicle was last heard of standing at another stop, it's recorded as having left there. A vehicle that leaves service is forgotten at every stop.
-- A repeat of a vehicle's arrival is refused up to the end of its hold, so it can't cut the hold short.
+- A `ready` that stands for a lost arrival puts the vehicle behind all that had come by then, and deals with its last stop as `arrive` does. No `ready` changes an estimate, and that visit has no gap, without which a stop learns nothing.
+- A repeat of a vehicle's arrival or request is refused up to the end of its hold, so it can't cut the hold short.
 - No call changes another vehicle's place, hold or past departures, or the order of the others.
-- `join` is accepted for any new vehicle at a known stop, and `leave` for any that's in service. If a vehicle's reports are in time order, then `arrive` and `depart` are accepted from one that was last at another stop, and `depart` from one that's at this stop. So is its first `ready` there, unless a hold at that stop has a later time.
+- `join` is accepted for any new vehicle at a known stop, and `leave` for any that's in service. If a vehicle's reports are in time order, then `arrive` and `depart` are accepted from one that was last at another stop, and `depart` from one that's at this stop. So is `ready` from one that was last at another stop or is at work at this one, unless a hold at this stop has a later time.
 - A call that's refused changes nothing.
 - No index, conversion or sum of times can crash a call.
 

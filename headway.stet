@@ -7,6 +7,7 @@ must only panic explicitly
 
 import ./forecast
 import ./policy { Spacing }
+import ./queue { Visit }
 import ./station { Spot, Station }
 
 part terms
@@ -166,13 +167,7 @@ pub fn Route.arrive(edit self, vehicle: Str, stop: Str, at: Seconds) fails Probl
 
   // The only departure that changes is one that was lost, from the stop where it was standing.
   claim if succeeds and (old self).find(vehicle) is some(was) {
-    every i in 0..@stations.size {
-      if i == was.station and was.spot is :in_queue(place) {
-        @stations[i].records_leaving(old @stations[i].queue.visits[place], at)
-      } else {
-        @stations[i].departures == old @stations[i].departures
-      }
-    }
+    has_moved_on(old @stations, @stations, was, at)
   }
 
   // It's accepted from any vehicle that was last heard of somewhere else, and no later.
@@ -204,16 +199,33 @@ pub fn Route.arrive(edit self, vehicle: Str, stop: Str, at: Seconds) fails Probl
 
 // Reports that a vehicle has finished its work at a stop, and returns how long it should hold
 // there. Ask once for each visit. It's only needed at control stops, and elsewhere the hold is 0.
+// If the vehicle's arrival was lost, this stands for that too, but nothing is learned from it.
 pub fn Route.ready(edit self, vehicle: Str, stop: Str, at: Seconds) -> Advice fails Problem {
+  spec was_expected = (old self).awaits_advice(vehicle, stop)
+  spec is_free = not (old self).may_have_come_first(vehicle, stop, at)
+
   claim if fails { identical(self, old self) }
   claim keeps_others(old @stations, @stations, vehicle)
-    and keeps_departures(old @stations, @stations)
+  claim keeps_estimates(old @stations, @stations)
 
   // A vehicle that's at work at the stop gets its advice, unless a hold there was given later.
   claim if (old self).is_at_work(vehicle, stop, at) { succeeds }
 
   // So does one that was last heard of somewhere else, and no later.
   claim if (old self).was_elsewhere(vehicle, stop, at) and (old self).can_ask(stop, at) { succeeds }
+
+  // A repeat never cuts a hold short.
+  claim if not was_expected and (old self).is_staying(vehicle, stop, at) { fails }
+
+  // It keeps its turn. If its arrival was lost, its last stop is dealt with as `arrive` does, and
+  // it goes behind all that had come by now, with no gap to learn from.
+  claim if succeeds and (old self).find(vehicle) is some(was) {
+    if was_expected {
+      @find(vehicle) == was and keeps_departures(old @stations, @stations)
+    } else {
+      has_moved_on(old @stations, @stations, was, at) and @has_come_last(vehicle, at)
+    }
+  }
 
   // The hold is within this stop's limit, which is 0 if it isn't a control stop.
   claim if succeeds {
@@ -229,19 +241,18 @@ pub fn Route.ready(edit self, vehicle: Str, stop: Str, at: Seconds) -> Advice fa
 
   // The advice is the hold that the stop's queue has on record, so the queue's order applies to it.
   claim if succeeds {
-    (old self).find(vehicle) is some(was)
-      and was.spot is :in_queue(turn)
-      and @stops[was.station].name == stop
-      and @stations[was.station].queue.visits[turn].vehicle == vehicle
-      and @stations[was.station].queue.visits[turn].hold is some(given)
+    @find(vehicle) is some(now)
+      and now.spot is :in_queue(turn)
+      and @stops[now.station].name == stop
+      and @stations[now.station].queue.visits[turn].hold is some(given)
       and given.seconds == result.hold
       and given.until() == result.until
   }
 
   // A vehicle is never told to leave before one that came first has finished holding, nor held past
   // the time at which one that came later has been told to leave.
-  claim if succeeds and (old self).find(vehicle) is some(was) and was.spot is :in_queue(turn) {
-    every index, other in old @stations[was.station].queue.visits {
+  claim if succeeds and @find(vehicle) is some(now) and now.spot is :in_queue(turn) {
+    every index, other in @stations[now.station].queue.visits {
       if other.hold is some(theirs) {
         if index < turn {
           theirs.seconds == 0 or theirs.until() <= result.until
@@ -255,42 +266,49 @@ pub fn Route.ready(edit self, vehicle: Str, stop: Str, at: Seconds) -> Advice fa
   // A vehicle with more room behind it than ahead is held, if this is a control stop.
   claim if succeeds and result.gap_ahead is some(ahead) and result.gap_behind is some(behind) {
     if behind > max(ahead, 0) + 1 and @stops.first_where(each => each.name == stop) is some(found) {
-      found.hold_limit == 0 or result.hold > 0
+      found.hold_limit == 0 or not is_free or result.hold > 0
     }
   }
 
   // The gap ahead is the one on record, and the target is the route's.
   claim if succeeds {
-    (old self).find(vehicle) is some(was)
-      and was.spot is :in_queue(turn)
-      and forecast.is_gap_ahead(old @stations[was.station], turn, at, result.gap_ahead)
+    @find(vehicle) is some(now)
+      and now.spot is :in_queue(turn)
+      and forecast.is_gap_ahead(@stations[now.station], turn, at, result.gap_ahead)
       and (old self).target() == result.target
   }
 
-  // The hold has exactly the length that evens out the gaps.
+  // The hold has exactly the length that evens out the gaps. One that isn't free to be held for
+  // that, or is held for longer, is waiting for a vehicle in front.
   claim if succeeds {
-    (old self).find(vehicle) is some(was)
-      and was.spot is :in_queue(turn)
-      and is_long_enough(old @stations[was.station], result)
-      and is_needed(old @stations[was.station], turn, result)
+    @find(vehicle) is some(now)
+      and now.spot is :in_queue(turn)
+      and (not is_free or is_long_enough(@stations[now.station], result))
+      and ((is_free and fits_gaps(@stations[now.station], result))
+        or only_waits(@stations[now.station], turn, result))
   }
 
   here = @index_of(stop)
-  position = @position_before(vehicle, at)
-  :in_queue(place) = position.spot else fail :not_at_stop
-  if position.station != here { fail :not_at_stop }
-  if @stations[here].queue.visits[place].hold is not none { fail :repeated_report }
+  from = @position_before(vehicle, at)
+  target = @target() else panic("this vehicle is in service")
+  queue = @stations[here].queue
+  known_place = @known_turn(from, here, at)
 
   // Any answer would break either the limit or the order.
-  if not @stations[here].queue.can_wait_for_turn(place, at) { fail :stale_request }
+  if not queue.can_wait_for_turn(known_place else queue.place_for(at), at) { fail :stale_request }
+
+  // A lost arrival may have been at any time since the vehicle's last report. If it was before that
+  // of one that's now counted as in front, any longer hold than that one's would let it be passed.
+  is_in_doubt = known_place is none and queue.has_others_between(vehicle, @last_report(from), at)
+  prove is_in_doubt == not is_free
+  place = known_place else @fill_in_arrival(vehicle, from, here, at)
 
   gap_ahead = forecast.gap_ahead(@stations[here], place, at)
   gap_behind = forecast.gap_behind(@stations, here, place, at)
-  target = @target() else panic("this vehicle is in service")
 
   // With a gap missing, there's nothing to even out.
   var wanted: Seconds = 0
-  if gap_ahead is some(ahead) and gap_behind is some(behind) {
+  if gap_ahead is some(ahead) and gap_behind is some(behind) and not is_in_doubt {
     stop_time = @stations[here].stop_time
     follower_base = forecast.whole_seconds(stop_time.base)
     follower_backlog = forecast.whole_seconds(stop_time.growth * F64(behind))
@@ -299,6 +317,7 @@ pub fn Route.ready(edit self, vehicle: Str, stop: Str, at: Seconds) -> Advice fa
   }
 
   hold = @stations[here].queue.give_hold(place, at, wanted)
+  proof is_found_at(self, vehicle, here, place)
   Advice { hold: hold.seconds, until: hold.until(), gap_ahead, gap_behind, target }
 }
 
@@ -406,6 +425,51 @@ fn Route.position_before(self, vehicle: Str, at: Seconds) -> Position fails Prob
   position = @find(vehicle) else fail :unknown_vehicle(vehicle)
   if at < @last_report(position) { fail :stale_report }
   position
+}
+
+// The place in the queue of a vehicle that asks for advice at `here`, or none if this is a visit
+// whose arrival was lost.
+fn Route.known_turn(self, from: Position, here: Size, at: Seconds) -> Size? fails Problem {
+  require from.station < @stations.size and @stations[from.station].has(from.spot)
+
+  if from.station != here { return none }
+  if from.spot is :in_queue(place) and @stations[here].queue.visits[place].hold is none {
+    return place
+  }
+
+  if @may_be_back(from, at) { return none }
+  fail if from.spot is :on_road(_) { Problem.not_at_stop } else { Problem.repeated_report }
+}
+
+// Records an arrival that was lost, and returns its place in the queue. The real time isn't known,
+// so the trip isn't learned, and the visit gets no gap to be learned from.
+fn Route.fill_in_arrival(edit self, vehicle: Str, from: Position, here: Size, at: Seconds) -> Size {
+  proved require here < @stations.size and from.station < @stations.size
+  proved require @stations[from.station].is_at(vehicle, from.spot)
+
+  claim @stops == old @stops
+  claim keeps_others(old @stations, @stations, vehicle)
+  claim keeps_estimates(old @stations, @stations)
+  claim has_moved_on(old @stations, @stations, from, at)
+  claim every name: Text { listings(@stations, name) == listings(old @stations, name) }
+  claim result < @stations[here].queue.visits.size
+  claim @stations[here].queue.visits[result] == Visit { vehicle, arrived: at }
+  claim every index, other in @stations[here].queue.visits {
+    (index <= result) == (other.arrived <= at)
+  }
+
+  claim every index, other in @stations[here].queue.visits {
+    index == result or (old @stations[here].queue.visits).has(other)
+  }
+
+  @stations[from.station].move_on(from.spot, at)
+  prove every name: Text {
+    listings(@stations, name) == if name == vehicle { 0 } else { listings(old @stations, name) }
+  }
+
+  place = @stations[here].queue.place_for(at)
+  @stations[here].queue.enter(vehicle, at)
+  place
 }
 
 fn Route.last_report(self, position: Position) -> Seconds {

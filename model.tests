@@ -41,6 +41,8 @@ data Tracked {
   gap: Int? = none,
 }
 
+fn Tracked.is_working_at(self, stop: Place) -> Bool { @stop == stop and @state == :working }
+
 // What should have been learned at a stop. The model only decides which visits are measured, and
 // leaves the fitting to a StopTime of its own, which learning.tests checks.
 data Learned { trips: List<Int> = [], stop_time: StopTime }
@@ -86,16 +88,18 @@ fn Model.refusal(self, step: Step, at: Int) -> Problem? {
       if at < tracked.last_report { return :stale_report }
       is_there = tracked.stop == stop and tracked.state != :moving
       has_left = tracked.stop == stop and tracked.state == :moving
-      if step is :ready(_, _) and not is_there { return :not_at_stop }
       is_same_lap = @is_same_lap(tracked, at)
+      if step is :ready(_, _) and has_left and is_same_lap { return :not_at_stop }
       is_repeat = match step {
         :arrive(_, _) => (is_there and is_same_lap) or (has_left and at == tracked.last_report)
-        :ready(_, _) => tracked.state != :working
+        :ready(_, _) => is_there and tracked.state != :working and is_same_lap
         else => has_left and is_same_lap
       }
 
       if is_repeat { return :repeated_report }
-      if step is :ready(_, _) and @would_wait_too_long(tracked, at) { :stale_request } else { none }
+      if step is not :ready(_, _) { return none }
+      turn = if tracked.is_working_at(stop) { tracked.turn } else { (at, @steps + 1) }
+      if @would_wait_too_long(stop, turn, at) { :stale_request } else { none }
     }
     :proceed(_, _) => panic("the step has been resolved")
   }
@@ -106,12 +110,12 @@ fn Model.is_same_lap(self, tracked: Tracked, at: Int) -> Bool {
   at <= since + rounded(@route.stops.sum(stop => @route.estimate(stop.name).travel)) / 2
 }
 
-fn Model.would_wait_too_long(self, me: Tracked, at: Int) -> Bool {
-  @standing_at(me.stop).any(
-    other => other.turn < me.turn
+fn Model.would_wait_too_long(self, stop: Place, turn: (Int, Int), at: Int) -> Bool {
+  @standing_at(stop).any(
+    other => other.turn < turn
       and other.state is :holding(until)
       and until > other.last_report
-      and until - at > @route.stops[me.stop].hold_limit
+      and until - at > @route.stops[stop].hold_limit
   )
 }
 
@@ -156,12 +160,20 @@ fn Model.apply(edit self, step: Step, at: Seconds) -> Advice? {
       gap = @unserved(stop, at)
       @fleet[vehicle] = Tracked { stop, state: :working, last_report: at, turn, gap }
     }
-    :ready(vehicle, _) => {
+    :ready(vehicle, stop) => {
       given = advice else panic("ready returns advice")
+      was = @fleet.get(vehicle) else panic("it wasn't refused")
+      var may_be_first = false
+      if not was.is_working_at(stop) {
+        @move_on(vehicle, at)
+        may_be_first = @standing_at(stop).any(other => was.last_report <= other.turn.0 <= at)
+        @fleet[vehicle] = Tracked { stop, state: :working, last_report: at, turn }
+      }
+
       edit tracked = @fleet.get(vehicle) else panic("it wasn't refused")
       tracked.state = :holding(given.until)
       tracked.last_report = at
-      @expect_rules(vehicle, given)
+      @expect_rules(vehicle, given, may_be_first)
     }
     :depart(vehicle, stop, load) => {
       @measure_visit(vehicle, stop, at, load)
@@ -256,7 +268,7 @@ fn Model.unserved(self, stop: Place, at: Int) -> Int? {
   max(at - (try served.max()), 0)
 }
 
-fn Model.expect_rules(self, vehicle: Vehicle, advice: Advice) {
+fn Model.expect_rules(self, vehicle: Vehicle, advice: Advice, may_be_first: Bool) {
   me = @fleet.get(vehicle) else panic("it has just been advised")
   expect 0 <= advice.hold <= @route.stops[me.stop].hold_limit
   expect advice.until == me.last_report + advice.hold
@@ -274,7 +286,8 @@ fn Model.expect_rules(self, vehicle: Vehicle, advice: Advice) {
   }
 
   expect advice.gap_ahead == @gap_ahead(me)
-  expect advice.hold == max(@wait_for_turn(me), @evening_hold(me, advice))
+  wanted = if may_be_first { 0 } else { @evening_hold(me, advice) }
+  expect advice.hold == max(@wait_for_turn(me), wanted)
 }
 
 fn Model.wait_for_turn(self, me: Tracked) -> Int {
@@ -408,6 +421,7 @@ test "the rules hold through a long run, in which one report in ten is lost" {
     var step = model.resolve(:proceed(vehicle, u8(rng.below(20))))
     if rng.chance(0.1) {
       step = match step {
+        :arrive(_, stop) if rng.chance(0.5) => :ready(vehicle, stop)
         :arrive(_, stop) | :ready(_, stop) => :depart(vehicle, stop, none)
         :depart(_, stop, _) => :arrive(vehicle, model.after(stop))
         else => step

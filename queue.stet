@@ -50,12 +50,15 @@ pub spec fn Queue.others(self, vehicle: Str) -> [Visit] {
 
 pub fn Queue.new(limit: Seconds) -> Queue { Queue { limit, visits: [] } }
 
-// A report may come late, so the newcomer doesn't always go last.
+// Where a newcomer goes. A report may come late, so that isn't always last.
+pub fn Queue.place_for(self, arrived: Seconds) -> Size {
+  @visits.find_where(visit => visit.arrived > arrived) else @visits.size
+}
+
 pub fn Queue.enter(edit self, vehicle: Str, arrived: Seconds, gap: Seconds? = none) {
   claim @others(vehicle) == (old self).others(vehicle)
 
-  place = @visits.find_where(visit => visit.arrived > arrived) else @visits.size
-  @visits.insert(place, Visit { vehicle, arrived, gap })
+  @visits.insert(@place_for(arrived), Visit { vehicle, arrived, gap })
 }
 
 pub fn Queue.remove(edit self, place: Size) {
@@ -64,9 +67,14 @@ pub fn Queue.remove(edit self, place: Size) {
   _ = @visits.remove(place)
 }
 
+// Whether any vehicle here but this one arrived from `first` to `last`.
+pub fn Queue.has_others_between(self, vehicle: Str, first: Seconds, last: Seconds) -> Bool {
+  @visits.any(visit => visit.vehicle != vehicle and first <= visit.arrived <= last)
+}
+
 // When the last of the holds in front of `place` ends, or 0 if nobody there is being held.
 pub fn Queue.turn_time(self, place: Size) -> Int {
-  require place < @visits.size
+  require place <= @visits.size
 
   claim every i in 0..place { @visits[i].held_until() <= result }
   claim result == 0 or any i in 0..place { @visits[i].held_until() == result }
@@ -76,7 +84,7 @@ pub fn Queue.turn_time(self, place: Size) -> Int {
 
 // This is only false if a vehicle in front was given its hold at a later time than `now`.
 pub fn Queue.can_wait_for_turn(self, place: Size, now: Seconds) -> Bool {
-  require place < @visits.size
+  require place <= @visits.size
 
   claim result or any i in 0..place { @visits[i].hold is some(hold) and hold.from > now }
 

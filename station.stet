@@ -175,6 +175,8 @@ pub fn Station.gap_before(self, at: Seconds) -> Seconds? {
 pub fn Station.learn_from_visit(edit self, place: Size, at: Seconds, load: Size?) {
   require place < @queue.visits.size and @last_report(:in_queue(place)) <= at
 
+  claim if (old @queue.visits[place]).gap is none { identical(self, old self) }
+
   visit = @queue.visits[place]
   gap = visit.gap else return
   finished = visit.hold?.from else at

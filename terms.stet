@@ -14,6 +14,13 @@ spec fn listings(stations: [Station], vehicle: Str) -> Int {
 
 spec fn Route.is_in_service(self, vehicle: Str) -> Bool { listings(@stations, vehicle) > 0 }
 
+// No vehicle is in two places, so `find` returns any place where it is.
+proof fn is_found_at(route: Route, vehicle: Str, here: Size, place: Size) {
+  require here < route.stations.size and route.stations[here].is_at(vehicle, :in_queue(place))
+
+  claim route.find(vehicle) == Position { station: here, spot: :in_queue(place) }
+}
+
 spec fn Route.has_stop(self, name: Str) -> Bool {
   any stop in @stops { stop.name == name }
 }
@@ -48,6 +55,33 @@ spec fn Route.is_at_work(self, vehicle: Str, stop: Str, at: Int) -> Bool {
   @is_standing(vehicle, stop, at) and every visit in @stations[was.station].queue.visits {
     if visit.hold is some(hold) { visit.vehicle != vehicle and hold.from <= at }
   }
+}
+
+// It's known to be at the stop, and has yet to be advised there.
+spec fn Route.awaits_advice(self, vehicle: Str, stop: Str) -> Bool {
+  was = @find(vehicle) else return false
+  :in_queue(place) = was.spot else return false
+  @stops[was.station].name == stop and @stations[was.station].queue.visits[place].hold is none
+}
+
+// Its arrival was lost, and another that's at the stop has come since it was last heard of.
+spec fn Route.may_have_come_first(self, vehicle: Str, stop: Str, at: Int) -> Bool {
+  was = @find(vehicle) else return false
+  not @awaits_advice(vehicle, stop) and any index, station in @stations {
+    @stops[index].name == stop and any other in station.queue.visits {
+      other.vehicle != vehicle and @last_report(was) <= other.arrived <= at
+    }
+  }
+}
+
+// It's on record as arriving at `at`, after any others that did, and with no gap.
+spec fn Route.has_come_last(self, vehicle: Str, at: Int) -> Bool {
+  now = @find(vehicle) else return false
+  :in_queue(turn) = now.spot else return false
+  visits = @stations[now.station].queue.visits
+  visits[turn].arrived == at
+    and visits[turn].gap is none
+    and every index, other in visits { (index <= turn) == (other.arrived <= at) }
 }
 
 // There's such a stop, and nobody there was given a hold later than `at`.
@@ -88,6 +122,25 @@ spec fn keeps_departures(before: [Station], after: [Station]) -> Bool {
     and every i in 0..before.size { before[i].departures == after[i].departures }
 }
 
+// If the vehicle was standing at a stop, it's recorded as having left. No other departure changes.
+spec fn has_moved_on(before: [Station], after: [Station], was: Position, at: Int) -> Bool {
+  before.size == after.size and every i in 0..before.size {
+    if i == was.station and was.spot is :in_queue(place) {
+      place < before[i].queue.visits.size
+        and after[i].records_leaving(before[i].queue.visits[place], at)
+    } else {
+      after[i].departures == before[i].departures
+    }
+  }
+}
+
+spec fn keeps_estimates(before: [Station], after: [Station]) -> Bool {
+  before.size == after.size and every i in 0..before.size {
+    identical(before[i].travel, after[i].travel)
+      and identical(before[i].stop_time, after[i].stop_time)
+  }
+}
+
 // Unless the vehicle is late or a gap is missing, one more second wouldn't fit.
 spec fn is_long_enough(station: Station, advice: Advice) -> Bool {
   spacing = spacing_of(station, advice) else return true
@@ -95,14 +148,16 @@ spec fn is_long_enough(station: Station, advice: Advice) -> Bool {
   is_late or not policy.fits(spacing, station.queue.limit, advice.hold + 1)
 }
 
-// A hold that doesn't fit the gaps is only given to wait for a vehicle in front, and ends with its.
-spec fn is_needed(station: Station, turn: Int, advice: Advice) -> Bool {
-  advice.hold == 0
-    or (spacing_of(station, advice) is some(spacing)
-      and policy.fits(spacing, station.queue.limit, advice.hold))
-    or any index, front in station.queue.visits {
-      index < turn and front.hold is some(hold) and hold.from + hold.seconds == advice.until
-    }
+spec fn fits_gaps(station: Station, advice: Advice) -> Bool {
+  spacing = spacing_of(station, advice) else return false
+  policy.fits(spacing, station.queue.limit, advice.hold)
+}
+
+// There's no hold, or it ends with that of a vehicle in front.
+spec fn only_waits(station: Station, turn: Int, advice: Advice) -> Bool {
+  advice.hold == 0 or any index, front in station.queue.visits {
+    index < turn and front.hold is some(hold) and hold.from + hold.seconds == advice.until
+  }
 }
 
 spec fn spacing_of(station: Station, advice: Advice) -> Spacing? {

@@ -176,7 +176,7 @@ fn Town.report(edit self, index: Size, event: Event, edit record: Record) {
   @deliver(edit record)
 }
 
-// After a lost report, the next may be refused. The dispatcher just carries on.
+// If a report is refused, the dispatcher just carries on.
 fn Town.deliver(edit self, edit record: Record) {
   while @radio.receive(@now) is some(report) {
     @dispatch(report, edit record) catch _ { record.refused_reports += 1 }

@@ -152,10 +152,9 @@ test "a vehicle that has left service no longer counts as the one ahead" {
   expect route.ready("c", "north", 80).gap_ahead == 70
 }
 
-test "advice is given once for each visit, to a vehicle that's at the stop" {
+test "advice is given once for each visit, and not to a vehicle that has just left" {
   var route = close_pair()
   expect route.ready("a", "north", 60) fails :not_at_stop
-  expect route.ready("b", "east", 60) fails :not_at_stop
   expect route.ready("b", "north", 49) fails :stale_report
   _ = route.ready("b", "north", 60)
   expect route.ready("b", "north", 61) fails :repeated_report

@@ -106,6 +106,17 @@ test "a vehicle whose arrival was lost is advised, and waits behind one that's h
   expect route.estimate("west").travel == 100.0
 }
 
+test "a vehicle that may have come before another at the stop isn't held longer than that one" {
+  // C may have reached north at any time since 90, and B did at 100.
+  var route = held_at_north()
+  expect route.ready("C", "north", 120).until == 135
+
+  // If C was still at west after that, it's certainly behind B, and is held as usual.
+  route = held_at_north()
+  route.arrive("C", "west", 101)
+  expect route.ready("C", "north", 120).until == 240
+}
+
 test "an arrival that turns up after the request is refused, and the visit teaches nothing" {
   var route = held_at_north()
   advice = route.ready("C", "north", 120)
