@@ -176,3 +176,44 @@ test "what's learned is close to how the town really works" {
   growth = estimates.sum(estimate => estimate.growth) / F64(estimates.size)
   expect (growth - busy / (1.0 - busy)).abs() < 0.015
 }
+
+// The mean wait in the two hours after the first three, over eight days. Each shuttle starts this
+// many stops after the one before it.
+fn usual_wait(plan: Plan, size: Size, apart: Size = 0) -> F64 {
+  var total = 0.0
+  for seed in 0..8 {
+    var town = Town.new(seed, follows_advice: true, plan)
+    for n in 0..size { town.add_shuttle("shuttle {n}", stop: apart * n) }
+    settling = town.run(3h)
+    settled = town.run(2h)
+    expect settling.passed_while_held == 0 and settled.passed_while_held == 0
+    expect settling.held_while_late == 0 and settled.held_while_late == 0
+    total += settled.mean_wait()
+  }
+
+  total / 8.0
+}
+
+// The demo's town, with only stop 0 as a control stop.
+fn terminus(hold_limit: Seconds) -> Plan { Plan { control_every: 12, hold_limit } }
+
+test "six shuttles spread out on a loop that only holds at its terminus" {
+  (limit, apart) = each((900, 0), (900, 2), (1800, 0))
+  expect usual_wait(terminus(limit), size: 6, apart) < 240.0
+}
+
+test "twelve shuttles spread out on a loop that only holds at its terminus" {
+  expect usual_wait(terminus(900), size: 12) < 110.0
+}
+
+// Each is within a tenth of the wait that holding to halfway gives.
+test "fleets whose limit is too short for a whole bunch don't pay for that" {
+  (plan, size, apart, halfway_wait) = each(
+    (Plan {}, 6, 0, 138.0),
+    (Plan {}, 12, 1, 67.0),
+    (Plan {}, 20, 0, 50.0),
+    (terminus(900), 3, 0, 490.0),
+    (terminus(300), 6, 2, 278.0),
+  )
+  expect usual_wait(plan, size, apart) <= 1.1 * halfway_wait
+}
