@@ -207,13 +207,42 @@ test "twelve shuttles spread out on a loop that only holds at its terminus" {
 }
 
 // Each is within a tenth of the wait that holding to halfway gives.
-test "fleets whose limit is too short for a whole bunch don't pay for that" {
+test "no other fleet pays for spreading out those" {
   (plan, size, apart, halfway_wait) = each(
     (Plan {}, 6, 0, 138.0),
     (Plan {}, 12, 1, 67.0),
     (Plan {}, 20, 0, 50.0),
     (terminus(900), 3, 0, 490.0),
     (terminus(300), 6, 2, 278.0),
+    // Every stop is a control stop, and holding to the target at each would add up.
+    (Plan { control_every: 1, hold_limit: 900 }, 8, 0, 98.0),
+    // The limit is three targets, but a small part of the lap.
+    (Plan { stop_count: 2, control_every: 2, hold_limit: 120, shortest_road: 600 }, 32, 0, 80.0),
+    // The limit is a third of the lap, but hardly more than one target.
+    (terminus(750), 3, 0, 553.0),
+    // The limit only seems generous by the first guesses, which are a quarter of the truth.
+    (Plan { ..terminus(900), shortest_road: 200 }, 4, 0, 1094.0),
   )
   expect usual_wait(plan, size, apart) <= 1.1 * halfway_wait
+}
+
+// What riders would wait if the shuttles were perfectly even, from how the town really works.
+fn even_wait(plan: Plan, size: Size) -> F64 {
+  fixed = List.filled_by(plan.stop_count, stop => plan.road_time(stop) + door_time).sum()
+  busy = F64(plan.stop_count * boarding_time) * riders_per_second
+  F64(fixed) / (F64(size) - busy) / 2.0
+}
+
+test "with one control stop and a limit of a lap or more, no fleet stays bunched" {
+  stop_count = each(4, 8, 12)
+  size = each(3, 5, 8, 12)
+  plan = Plan { stop_count, control_every: stop_count, hold_limit: each(2400, 1 << 40) }
+
+  // A fleet that travels in pairs has twice the wait.
+  expect usual_wait(plan, size) < 1.6 * even_wait(plan, size)
+}
+
+test "a fleet that's only held at its terminus keeps its order when reports are lost or late" {
+  reception = Reception { loss: each(0.0, 0.05), max_delay: each(0, 20) }
+  expect usual_wait(Plan { ..terminus(900), reception }, size: 6) < 300.0
 }
