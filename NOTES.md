@@ -2,7 +2,7 @@
 
 ## Open questions
 - **What if a vehicle whose arrival was lost really came first?** The ticket puts it behind all that had arrived by its `ready`, and has it held like any other. But then one that really came behind it could be told to leave first, which rule 4 forbids. So while that's possible, it only waits for those in front, and leaves with the last of them. If they leave at different times, the earlier ones may still pass it, and it waits even if it's really late. The route can't tell that from a vehicle that came last, which has to wait.
-- **Should more than the last of a bunch be held back?** Only the last is. So 6 shuttles on 12 stops with one control stop stay bunched, even with a limit of 900 s. Holding each until one target after the vehicle ahead did better on that loop, and much worse on the demo's.
+- **Should a bunch be spread out with a shorter limit than step 3 below asks for?** It isn't, so 6 shuttles on 12 stops with a limit of 600 s still stay bunched. Asking for two targets and not three helped more loops, but made some long ones with 3 or 4 shuttles up to 38% worse.
 
 ## Rules that must always hold
 1. A hold is a whole number of seconds, from zero to the stop's limit.
@@ -13,6 +13,18 @@
 6. A report that's refused changes nothing.
 
 ## Other rules
+- A hold is worked out as follows, where `ahead`, `behind` and `target` are those in the advice.
+  1. The *wanted* hold is 0, and steps 2 to 4 are skipped, if a gap is missing, or `ahead` exceeds both `target` and `behind`, or the vehicle's arrival was lost and it may have come first (see below).
+  2. Take the stop's `base`, and its `growth × behind` as `backlog`, each to the nearest second. Then `halfway = (behind + base + backlog - ahead) × behind / (2 × behind + backlog)`, rounded down, but at most the limit and `behind - 1`, and at least 0. So it's 0 if `behind` is 0, which it is whenever another vehicle is behind at the stop.
+  3. Count the vehicles in front at the stop that haven't been advised, and call that `n`, or 1 if there are none. Then `turn = n × target - ahead`, and at least 0. The bunch is *spread out* if all of these hold:
+     - This is the loop's only control stop.
+     - A trip has been learned on every road. So it never is if some stop is always skipped or unreported.
+     - `target` is above 0, and the limit is at least `3 × target`, and at least a third of `target ×` the number of vehicles in service.
+     - `turn`, plus one `target` for each vehicle that's behind at the stop, is within the limit.
+     - No vehicle on the road from the stop before is overdue, which it is once it has been there for that road's `travel`.
+  4. If the bunch is spread out, the wanted hold is `halfway`, but at least `turn`, and at most `turn` plus half of `target`, rounded up. Otherwise it's `halfway`.
+  5. If a vehicle behind at the stop has been advised, the hold is cut to end no later than its `until`, but not below 0.
+  6. If a vehicle in front at the stop was given a hold above 0, the hold is stretched to end no sooner than that one.
 - A load is the waiting work that a vehicle took on at a stop, such as riders who boarded, and not how full it is. It helps the learning, and a full vehicle is held like any other.
 - The target is the lap time that has been learned, shared among the vehicles in service. There's no timetable.
 - The gap ahead runs from the departure of the vehicle ahead until now, and the gap behind from now until the follower's predicted arrival. If vehicles are still in front at the stop, the gap ahead counts from when the last of them should go.
@@ -27,9 +39,8 @@
 - A second arrival at a stop with no departure between, or a second departure with no arrival, is a repeat until half of a lap's travel time has passed since the first, or since the hold ended. After that it's the next lap's.
 - A `ready` from a vehicle that was last at another stop, or on the road from one, counts as its arrival at that time and then its request. Neither its trip nor its visit teaches anything, even with a load. If the arrival turns up afterwards, it's stale or a repeat.
 - The same goes for a `ready` at the stop that the vehicle last left, or where it already has advice, once more than half of a lap's travel time has passed since it left or its hold ended. Until then it fails with `not_at_stop` or `repeated_report`.
-- Such a vehicle only waits its turn, with no hold of its own, if another that's still on record at the stop arrived from the time of its last report to that of its `ready`.
+- Such a vehicle may have come first, and so only waits its turn, if another that's still on record at the stop arrived from the time of its last report to that of its `ready`.
 - When a vehicle that was at a stop reports from further on, its lost departure is put at the end of its hold, or at its arrival if it didn't call `ready`, but never after the new report.
-- A vehicle with another behind it at the stop is only held to wait for one in front.
 - A follower that's overdue is expected at any moment, and holds that it hasn't been given yet aren't predicted.
 - A hold is never revised once it's given, even if a vehicle then joins or leaves.
 - `ready` fails with `stale_request` if its time is so far before the end of a hold in front that waiting would break the limit. Ask again with the present time.

@@ -1,6 +1,6 @@
 // Works out the gaps around a vehicle, from where the others are and how long things take.
 
-import ./policy { Gap, Seconds, max_seconds }
+import ./policy { Bunch, Gap, Seconds, max_seconds }
 import ./queue { Visit }
 import ./station { Station }
 
@@ -52,6 +52,8 @@ fn time_since_leaving(station: Station, visit: Visit, now: Seconds) -> Gap {
 pub fn gap_behind(stations: [Station], here: Size, place: Size, now: Seconds) -> Seconds? {
   require here < stations.size and place < stations[here].queue.visits.size
 
+  claim place == stations[here].queue.visits.size - 1 or result == 0
+
   visits = stations[here].queue.visits
   if place < visits.size - 1 { return 0 }
 
@@ -86,6 +88,38 @@ fn next_arrival(station: Station, departure: F64?, now: Seconds) -> F64? {
 }
 
 fn sooner(a: F64?, b: F64) -> F64 { min(a else b, b) }
+
+// The vehicles around `place`, or none if a bunch here shouldn't be let go one target apart.
+pub fn bunch(
+  stations: [Station],
+  here: Size,
+  place: Size,
+  fleet_size: Size,
+  now: Seconds,
+) -> Bunch? {
+  require here < stations.size and place < stations[here].queue.visits.size
+
+  // With several control stops, those holds would add up at each of them. And a target that rests
+  // on a first guess may be far off.
+  for index, station in stations {
+    if (index != here and station.queue.limit > 0) or not station.travel.is_measured() {
+      return none
+    }
+  }
+
+  // One that's overdue may be here already, with its arrival lost. It would have to wait for the
+  // last of the bunch, and be passed by the others.
+  if has_overdue(stations[(here + stations.size - 1) % stations.size], now) { return none }
+
+  visits = stations[here].queue.visits
+  at_work_ahead = visits[..place].count(visit => visit.hold is none)
+  Bunch { at_work_ahead, queued_behind: visits.size - 1 - place, fleet_size }
+}
+
+// Whether a vehicle on the station's road should have reached the end of it by now.
+pub fn has_overdue(station: Station, now: Seconds) -> Bool {
+  next_arrival(station, none, now) == 0.0
+}
 
 // The time that a lap spends on the roads.
 pub fn lap_travel(stations: [Station]) -> F64 { stations.sum(station => station.travel.expected) }

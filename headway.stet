@@ -6,8 +6,8 @@ pub module
 must only panic explicitly
 
 import ./forecast
-import ./policy { Spacing }
-import ./queue { Visit }
+import ./policy { Bunch, Spacing }
+import ./queue { Queue, Visit }
 import ./station { Spot, Station }
 
 part terms
@@ -278,19 +278,17 @@ pub fn Route.ready(edit self, vehicle: Str, stop: Str, at: Seconds) -> Advice fa
       and (old self).target() == result.target
   }
 
-  // The hold has exactly the length that evens out the gaps. One that isn't free to be held for
-  // that, or is held for longer, is waiting for a vehicle in front.
-  claim if succeeds {
-    @find(vehicle) is some(now)
-      and now.spot is :in_queue(turn)
-      and (not is_free or is_long_enough(@stations[now.station], result))
-      and ((is_free and fits_gaps(@stations[now.station], result))
-        or only_waits(@stations[now.station], turn, result))
+  // The hold has exactly the length that evens out the gaps, as far as its turn allows.
+  claim if succeeds and @find(vehicle) is some(now) and now.spot is :in_queue(turn) {
+    gaps = @spacing_of(now.station, turn, (old self).vehicles().size, at, result)
+    has_right_length(@stations[now.station].queue, turn, result, if is_free { gaps } else { none })
   }
 
   here = @index_of(stop)
   from = @position_before(vehicle, at)
-  target = @target() else panic("this vehicle is in service")
+  fleet_size = @vehicles().size
+  if fleet_size == 0 { panic("this vehicle is in service") }
+  target = forecast.even_gap(@stations, fleet_size)
   queue = @stations[here].queue
   known_place = @known_turn(from, here, at)
 
@@ -308,17 +306,26 @@ pub fn Route.ready(edit self, vehicle: Str, stop: Str, at: Seconds) -> Advice fa
 
   // With a gap missing, there's nothing to even out.
   var wanted: Seconds = 0
+  spec var used: Spacing? = none
   if gap_ahead is some(ahead) and gap_behind is some(behind) and not is_in_doubt {
     stop_time = @stations[here].stop_time
     follower_base = forecast.whole_seconds(stop_time.base)
     follower_backlog = forecast.whole_seconds(stop_time.growth * F64(behind))
-    spacing = Spacing { ahead, behind, follower_base, follower_backlog, target }
+    bunch = forecast.bunch(@stations, here, place, fleet_size, at)
+    spacing = Spacing { ahead, behind, follower_base, follower_backlog, target, bunch }
     wanted = policy.choose_hold(spacing, @stops[here].hold_limit)
+    spec used = spacing
   }
 
+  spec before = self
   hold = @stations[here].queue.give_hold(place, at, wanted)
+  advice = Advice { hold: hold.seconds, until: hold.until(), gap_ahead, gap_behind, target }
   proof is_found_at(self, vehicle, here, place)
-  Advice { hold: hold.seconds, until: hold.until(), gap_ahead, gap_behind, target }
+  prove has_right_length(@stations[here].queue, place, advice, used)
+  prove @lets_go_in_turn(here, at) == before.lets_go_in_turn(here, at)
+  prove @stations[here].queue.visits[..place] == before.stations[here].queue.visits[..place]
+  prove used == if is_free { @spacing_of(here, place, fleet_size, at, advice) } else { none }
+  advice
 }
 
 // Reports that a vehicle has left a stop, even if its arrival there was never reported. The load,

@@ -28,6 +28,9 @@ const loops: List<List<Stop>> = [
     Stop { name: "2", travel: 2000, stop_time: 600, hold_limit: 400 },
   ],
   [Stop { name: "0", travel: 500, stop_time: 5, hold_limit: 300 }],
+  // With one control stop, a bunch may be let go one at a time.
+  [Stop { name: "0", travel: 200, stop_time: 5 }, Stop { name: "1", travel: 100, hold_limit: 400 }],
+  [Stop { name: "0", travel: 500, stop_time: 5, hold_limit: 1 << 40 }],
 ]
 
 type State = working | holding(Int) | moving
@@ -286,7 +289,13 @@ fn Model.expect_rules(self, vehicle: Vehicle, advice: Advice, may_be_first: Bool
   }
 
   expect advice.gap_ahead == @gap_ahead(me)
-  wanted = if may_be_first { 0 } else { @evening_hold(me, advice) }
+  var wanted = if may_be_first { 0 } else { @evening_hold(me, advice) }
+  for other in others {
+    if other.turn > me.turn and other.state is :holding(until) {
+      wanted = min(wanted, until - me.last_report)
+    }
+  }
+
   expect advice.hold == max(@wait_for_turn(me), wanted)
 }
 
@@ -301,11 +310,35 @@ fn Model.wait_for_turn(self, me: Tracked) -> Int {
   wait
 }
 
-// Searches for the longest hold that's allowed, and doesn't take the vehicle past the midpoint.
 fn Model.evening_hold(self, me: Tracked, advice: Advice) -> Int {
   ahead = advice.gap_ahead else return 0
   behind = advice.gap_behind else return 0
   if ahead > advice.target and ahead > behind { return 0 }
+  halfway = @halfway_hold(me, ahead, behind)
+  turn = @turn_in_bunch(me, ahead, advice.target) else return halfway
+  max(turn, min(halfway, turn + (advice.target + 1) / 2))
+}
+
+// How long it is until the vehicle's turn, if those at the stop are to be let go one target apart.
+fn Model.turn_in_bunch(self, me: Tracked, ahead: Int, target: Int) -> Int? {
+  limit = @route.stops[me.stop].hold_limit
+  if @route.stops.count(stop => stop.hold_limit > 0) > 1 { return none }
+  if @learned.any(learned => learned.trips.is_empty()) { return none }
+  if target == 0 or limit < 3 * target or 3 * limit < @fleet.size * target { return none }
+  for _, other in @fleet {
+    is_coming = other.state == :moving and @after(other.stop) == me.stop
+    if is_coming and @time_to_reach(other, me.stop, me.last_report) == 0.0 { return none }
+  }
+
+  queue = @standing_at(me.stop)
+  at_work = queue.count(other => other.turn < me.turn and other.state == :working)
+  turn = max(max(at_work, 1) * target - ahead, 0)
+  last_turn = turn + target * queue.count(other => other.turn > me.turn)
+  if last_turn <= limit { turn } else { none }
+}
+
+// Searches for the longest hold that's allowed, and doesn't take the vehicle past the midpoint.
+fn Model.halfway_hold(self, me: Tracked, ahead: Int, behind: Int) -> Int {
   estimate = @route.estimate("{me.stop}")
   base = rounded(estimate.base)
   backlog = i128(rounded(estimate.growth * F64(behind)))

@@ -25,6 +25,26 @@ test "a hold ends before the follower is due" {
   expect hold_for(ahead: -60, behind: 0, limit: 90) == 0
 }
 
+// The same, where a bunch may be let go one at a time.
+fn hold_at_terminus(ahead: Gap, behind: Seconds, limit: Seconds, fleet_size: Size = 6) -> Seconds {
+  bunch = Bunch { at_work_ahead: 0, queued_behind: 0, fleet_size }
+  spacing = Spacing { ahead, behind, follower_base: 20, follower_backlog: 0, target: 300, bunch }
+  choose_hold(spacing, limit)
+}
+
+test "at a terminus, a hold lasts until the vehicle's turn, and at most half a target longer" {
+  expect hold_at_terminus(ahead: 100, behind: 10, limit: 900) == 200
+  expect hold_at_terminus(ahead: 100, behind: 580, limit: 900) == 250
+  expect hold_at_terminus(ahead: 100, behind: 1500, limit: 900) == 350
+  expect hold_at_terminus(ahead: 500, behind: 1500, limit: 900) == 150
+}
+
+test "that takes a limit of three targets, and of a third of a lap" {
+  expect hold_at_terminus(ahead: 100, behind: 10, limit: 899) == 0
+  expect hold_at_terminus(ahead: 100, behind: 10, limit: 1000, fleet_size: 10) == 200
+  expect hold_at_terminus(ahead: 100, behind: 10, limit: 999, fleet_size: 10) == 0
+}
+
 test "a late vehicle is held only for a follower that's later still" {
   expect hold_for(ahead: 310, behind: 309, limit: 90) == 0
   expect hold_for(ahead: 310, behind: 450, limit: 90) == 80

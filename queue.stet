@@ -92,14 +92,31 @@ pub fn Queue.can_wait_for_turn(self, place: Size, now: Seconds) -> Bool {
 }
 
 // Gives a vehicle the hold that's nearest to the one wanted and keeps it in its turn. It waits for
-// those that are holding in front of it, and no longer if another has arrived behind it.
+// those that are holding in front of it, and goes no later than any behind it has been told to.
 pub fn Queue.give_hold(edit self, place: Size, now: Seconds, wanted: Seconds) -> Hold {
   require place < @visits.size and @visits[place].arrived <= now and wanted <= @limit
   proved require @visits[place].hold is none and @can_wait_for_turn(place, now)
 
+  claim @visits == (old @visits).with_item_at(place, Visit { ..old @visits[place], hold: result })
+  claim @others(@visits[place].vehicle) == (old self).others(@visits[place].vehicle)
+  claim result.from == now
+
+  // It only gets more than it wants for one in front, and only less for one behind.
+  claim result.seconds <= wanted or any i in 0..place {
+    @visits[i].hold is some(theirs) and theirs.until() == result.until()
+  }
+
+  claim result.seconds >= wanted or any i in place + 1..@visits.size {
+    @visits[i].hold is some(theirs) and theirs.until() <= result.until()
+  }
+
   wait = max(@turn_time(place) - now, 0)
-  is_last = place == @visits.size - 1
-  hold = Hold { from: now, seconds: if is_last { max(wait, wanted) } else { wait } }
+  var end = now + wanted
+  for visit in @visits[place + 1..] {
+    if visit.hold is some(theirs) { end = min(end, theirs.until()) }
+  }
+
+  hold = Hold { from: now, seconds: max(wait, end - now) }
   @visits[place].hold = hold
   hold
 }

@@ -11,11 +11,15 @@ test "a late report takes its place by the time of arrival, and a tie goes behin
   expect queue.visits.map(visit => visit.vehicle) == ["a", "b", "d", "c"]
 }
 
-test "only the last of a bunch gets the hold that it wants" {
+test "a vehicle gets the hold that it wants, unless one behind it has been told to go sooner" {
   var queue = bunch()
-  expect queue.give_hold(0, now: 10, wanted: 30).seconds == 0
-  expect queue.give_hold(1, now: 10, wanted: 30).seconds == 0
-  expect queue.give_hold(2, now: 10, wanted: 30).seconds == 30
+  expect queue.give_hold(0, now: 10, wanted: 20).until() == 30
+  expect queue.give_hold(2, now: 10, wanted: 40).until() == 50
+  expect queue.give_hold(1, now: 12, wanted: 60).until() == 50
+
+  queue = bunch()
+  expect queue.give_hold(2, now: 10, wanted: 0).seconds == 0
+  expect queue.give_hold(1, now: 12, wanted: 30).seconds == 0
 }
 
 test "vehicles that catch up with a held one wait their turn, whichever is ready first" {

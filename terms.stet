@@ -141,29 +141,59 @@ spec fn keeps_estimates(before: [Station], after: [Station]) -> Bool {
   }
 }
 
-// Unless the vehicle is late or a gap is missing, one more second wouldn't fit.
-spec fn is_long_enough(station: Station, advice: Advice) -> Bool {
-  spacing = spacing_of(station, advice) else return true
-  is_late = spacing.ahead > spacing.target and spacing.ahead > spacing.behind
-  is_late or not policy.fits(spacing, station.queue.limit, advice.hold + 1)
-}
-
-spec fn fits_gaps(station: Station, advice: Advice) -> Bool {
-  spacing = spacing_of(station, advice) else return false
-  policy.fits(spacing, station.queue.limit, advice.hold)
+// With no spacing to go by, a vehicle only waits its turn.
+spec fn has_right_length(queue: Queue, turn: Int, advice: Advice, spacing: Spacing?) -> Bool {
+  known = spacing else return only_waits(queue, turn, advice)
+  (policy.fits(known, queue.limit, advice.hold) or only_waits(queue, turn, advice))
+    and is_long_enough(queue, turn, advice, known)
 }
 
 // There's no hold, or it ends with that of a vehicle in front.
-spec fn only_waits(station: Station, turn: Int, advice: Advice) -> Bool {
-  advice.hold == 0 or any index, front in station.queue.visits {
+spec fn only_waits(queue: Queue, turn: Int, advice: Advice) -> Bool {
+  advice.hold == 0 or any index, front in queue.visits {
     index < turn and front.hold is some(hold) and hold.from + hold.seconds == advice.until
   }
 }
 
-spec fn spacing_of(station: Station, advice: Advice) -> Spacing? {
+// Unless the vehicle is late, one more second wouldn't fit, or would let one behind it go first.
+spec fn is_long_enough(queue: Queue, turn: Int, advice: Advice, spacing: Spacing) -> Bool {
+  (spacing.ahead > spacing.target and spacing.ahead > spacing.behind)
+    or not policy.fits(spacing, queue.limit, advice.hold + 1)
+    or any index, back in queue.visits {
+      index > turn and back.hold is some(hold) and hold.from + hold.seconds <= advice.until
+    }
+}
+
+// This is none if a gap is missing.
+spec fn Route.spacing_of(
+  self,
+  here: Size,
+  turn: Size,
+  fleet_size: Size,
+  at: Seconds,
+  advice: Advice,
+) -> Spacing? {
+  station = try @stations.get(here)
   ahead = policy.Gap.of(try advice.gap_ahead) else return none
   behind = try advice.gap_behind
   follower_base = forecast.whole_seconds(station.stop_time.base)
   follower_backlog = forecast.whole_seconds(station.stop_time.growth * F64(behind))
-  Spacing { ahead, behind, follower_base, follower_backlog, target: advice.target }
+  visits = station.queue.visits
+  if turn >= visits.size { return none }
+  bunch: Bunch? = if @lets_go_in_turn(here, at) {
+    at_work_ahead = visits[..turn].count(visit => visit.hold is none)
+    Bunch { at_work_ahead, queued_behind: visits.size - 1 - turn, fleet_size }
+  } else {
+    none
+  }
+
+  Spacing { ahead, behind, follower_base, follower_backlog, target: advice.target, bunch }
+}
+
+// No other stop is a control stop, every road has been timed, and nobody is overdue here.
+spec fn Route.lets_go_in_turn(self, here: Size, at: Seconds) -> Bool {
+  before = @stations.get(if here == 0 { @stations.size - 1 } else { here - 1 }) else return false
+  (every index, stop in @stops { index == here or stop.hold_limit == 0 })
+    and (every station in @stations { station.travel.is_measured() })
+    and not forecast.has_overdue(before, at)
 }

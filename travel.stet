@@ -10,6 +10,8 @@ pub fn TravelTime.new(guess: Seconds) -> TravelTime {
   TravelTime { trips: [], expected: F64(guess) }
 }
 
+pub fn TravelTime.is_measured(self) -> Bool { not @trips.is_empty() }
+
 pub fn TravelTime.learn(edit self, trip: Seconds) {
   remember(edit @trips, F64(trip))
   @expected = typical(@trips)

@@ -1,0 +1,61 @@
+// How a bunch is let go on a loop that only holds at its terminus.
+
+import headway { Route, Seconds, Stop }
+
+const fleet: List<Text> = ["a", "b", "c", "d", "e", "f"]
+
+// Six vehicles have driven a lap of 600 s, so the target is 100 s. The first `arrivals` of them got
+// back to the terminus at 600, and the rest are due then.
+fn bunch(hold_limit: Seconds, arrivals: Size = 6, yard_limit: Seconds = 0) -> Route {
+  var route = Route.new([
+    Stop { name: "terminus", travel: 300, hold_limit },
+    Stop { name: "yard", travel: 300, hold_limit: yard_limit },
+  ])
+
+  for index, vehicle in fleet {
+    route.join(vehicle, "terminus", 0)
+    route.depart(vehicle, "terminus", 0)
+    route.arrive(vehicle, "yard", 300)
+    route.depart(vehicle, "yard", 300)
+    if index < arrivals { route.arrive(vehicle, "terminus", 600) }
+  }
+
+  route
+}
+
+// The holds of these vehicles, if they ask in this order.
+fn holds(take route: Route, vehicles: [Text] = fleet) -> List<Int> {
+  var given = List<Int>()
+  for vehicle in vehicles { given.push(route.ready(vehicle, "terminus", 600).hold) }
+  given
+}
+
+test "a bunch is let go one target apart" {
+  expect holds(bunch(hold_limit: each(500, 1 << 40))) == [0, 100, 200, 300, 400, 500]
+}
+
+test "as many of a bunch are spread out as the limit has room for" {
+  expect holds(bunch(hold_limit: 300)) == [0, 0, 0, 100, 200, 300]
+
+  // The last goes halfway between the one before it, at 300, and the first's return, at 600.
+  expect holds(bunch(hold_limit: 499)) == [0, 0, 100, 200, 300, 450]
+}
+
+test "with a shorter limit, or a second control stop, only the last is held, until halfway" {
+  expect holds(bunch(hold_limit: 299)) == [0, 0, 0, 0, 0, 299]
+  expect holds(bunch(hold_limit: 500, yard_limit: 1)) == [0, 0, 0, 0, 0, 300]
+}
+
+test "a vehicle that's ready early leaves room for the turns of those in front" {
+  expect holds(bunch(hold_limit: 500), ["d", "a", "b", "c"]) == [300, 0, 100, 200]
+}
+
+test "a bunch isn't spread out while a vehicle is overdue, since its arrival may have been lost" {
+  expect holds(bunch(hold_limit: 500, arrivals: 5)) == [0, 0, 0, 0, 0, 0]
+}
+
+test "a bunch isn't spread out by first guesses" {
+  var route = Route.new([Stop { name: "terminus", travel: 600, hold_limit: 500 }])
+  for vehicle in fleet { route.join(vehicle, "terminus", 600) }
+  expect holds(route) == [0, 0, 0, 0, 0, 300]
+}
