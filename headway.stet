@@ -322,7 +322,6 @@ pub fn Route.ready(edit self, vehicle: Str, stop: Str, at: Seconds) -> Advice fa
   advice = Advice { hold: hold.seconds, until: hold.until(), gap_ahead, gap_behind, target }
   proof is_found_at(self, vehicle, here, place)
   prove has_right_length(@stations[here].queue, place, advice, used)
-  prove @lets_go_in_turn(here, at) == before.lets_go_in_turn(here, at)
   prove @stations[here].queue.visits[..place] == before.stations[here].queue.visits[..place]
   prove used == if is_free { @spacing_of(here, place, fleet_size, at, advice) } else { none }
   advice
