@@ -1,7 +1,7 @@
 # Notes
 
 ## Open questions
-- **What if a vehicle whose arrival was lost really came first?** The ticket puts it behind all that had arrived by its `ready`, and has it held like any other. But then one that really came behind it could be told to leave first, which rule 4 forbids. So while that's possible, it only waits for those in front, and leaves with the last of them. If they leave at different times, the earlier ones may still pass it, and it waits even if it's really late. The route can't tell that from a vehicle that came last, which has to wait.
+- **What if a vehicle whose arrival was lost really came first?** The ticket puts it behind all that had arrived by its `ready`, and has it held like any other. But then one that really came behind it could be told to leave first, which rule 4 forbids. So while that's possible, it only waits for those in front, and leaves with the last of them. If they leave at different times, the earlier ones may still pass it, and it waits even if it's really late. The route can't tell that from a vehicle that came last, which has to wait. In towns with one control stop and one report in 20 lost, that's about one pass in 100 runs of five hours.
 - **Should a bunch be spread out with a shorter limit than step 3 below asks for?** It isn't, so 6 shuttles on 12 stops with a limit of 600 s still stay bunched. Asking for two targets and not three helped more loops, but made some long ones with 3 or 4 shuttles up to 38% worse.
 
 ## Rules that must always hold
@@ -29,7 +29,7 @@
 - The target is the lap time that has been learned, shared among the vehicles in service. There's no timetable.
 - The gap ahead runs from the departure of the vehicle ahead until now, and the gap behind from now until the follower's predicted arrival. If vehicles are still in front at the stop, the gap ahead counts from when the last of them should go.
 - For both gaps and for learning, a silent vehicle that has called `ready` is taken to leave when its hold ends. One that hasn't is taken to be still at work. So a late vehicle behind it may be held, until it reports again, if its `ready` and its departure were both lost, or it has joined and is waiting to start.
-- "Never reorders" means that no hold makes a vehicle leave a stop after one that arrived behind it. Vehicles may still pass each other on the road, or by finishing their work sooner, and the advice then follows their new order. A vehicle that gets no advice, because its request was lost, may pass one that's holding. So may one whose every report was lost from its arrival at a stop until its `ready` there a lap later, since it keeps its old turn.
+- "Never reorders" means that no hold makes a vehicle leave a stop after one that arrived behind it. Vehicles may still pass each other on the road, or by finishing their work sooner, and the advice then follows their new order. A vehicle that gets no advice, because its request was lost, may pass one that's holding. So may one whose every report was lost from its arrival at a stop until its `ready` there a lap later, since it keeps its old turn. The first open question has one more case.
 - A second `ready` on one visit is refused, so a dispatcher has to keep the answer, in case it has to send it again.
 - The growth has no limit. Until a stop has seen a long gap, a bunch can teach it a growth of 6 where the truth is 0.1, which makes gaps behind and the target too long.
 - A time or a limit is from 0 to 2^40 seconds, and a load is from 0 to 2^56. Anything else is the caller's bug, and panics where it's passed in.

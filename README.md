@@ -44,7 +44,7 @@ Times are whole seconds on any clock that the fleet shares, such as `Clock.now()
 ## How it decides
 Each road's time is learned from its last 40 trips, and each stop's as `base + growth × gap` from its last 40 visits, ignoring the extremes. From these it predicts when the follower will arrive. It holds a vehicle until it's halfway between its neighbors, but no longer than the limit, and lets it go before the follower is due. If the follower comes anyway, that one is held until the first has gone. Vehicles that are given the same time must leave in the order that they came.
 
-That only holds back the last vehicle of a bunch, which isn't enough on a loop with one control stop. There it holds every vehicle of the bunch, and lets them go one target apart, provided that the limit is at least three targets and a third of a lap. This starts once every road has been timed. NOTES.md has the exact rule.
+That only holds back the last vehicle of a bunch, which isn't enough on a loop with one control stop. There it holds as many of the bunch as the limit has room for, and lets them go one target apart, provided that the limit is at least three targets and a third of a lap. This starts once every road has been timed. NOTES.md has the exact rule.
 
 Holding can't beat a loop whose limits are too short. To break up a bunch, a hold has to outlast the extra work that the bunch's head does before the next control stop. If yours stays bunched, raise the limits or add control stops. With one control stop, raise its limit to three targets and a third of a lap, since anything less may not help. With more than one, a long, busy loop needs several, since the bunch can form again between them. Report loads if you can, since without them a long loop may take all day to even out.
 
@@ -57,7 +57,7 @@ These hold for any reports at all. They speak of what the route has been told, w
 **Holds**
 - A hold is a whole number of seconds from zero to the limit that you gave the stop, so there's none at an ordinary stop.
 - A vehicle isn't held if its gap ahead exceeds both the target and its gap behind.
-- Any other vehicle that has both gaps gets exactly the hold that NOTES.md gives. Usually that's the longest that's within the limit, ends before its follower is due, and doesn't take it past halfway between its neighbors. Where a bunch is spread out, it's kept from the vehicle's turn to half a target after that. The conditions for spreading are proved too.
+- Any other vehicle that has both gaps gets exactly the hold that NOTES.md gives. Usually that's the longest that's within the limit, ends before its follower is due, and doesn't take it past halfway between its neighbors. A bunch is spread out just when NOTES.md says, and then a hold ends no sooner than the vehicle's turn, and at most half a target later.
 - It's only held longer to wait for a vehicle in front, and then their holds end together. It's only held less if one behind has been told to go by then, or if its arrival was lost and it may have come before another that's there. In that last case it only waits for those in front.
 - Of the vehicles that are known to be at a stop, none is held past the time at which one that arrived behind it is told to leave, however wrong the predictions are.
 - The gap ahead counts from the last to go, of the departures on record at the stop and the vehicles that are in front there. The target in the advice is the one that `target()` returns.
@@ -81,6 +81,6 @@ That each time, limit and load is in range, where you pass it in, and that a veh
 - **Against a plain model** (model.tests), on generated reports for up to four vehicles and three stops: which `Problem` a call fails with, the order of `vehicles()`, each hold, the target, the travel times, and which visits are learned from. The gap behind is compared too, when the reports are in time order. One example has 1,000 stops and 500 vehicles.
 - **By examples and generated lines** (tests/learning.tests): fitting a stop's base and growth, that holds don't change what's learned, and that a held vehicle ends up halfway once its follower's work is done.
 - **With a fleet that runs like clockwork** (tests/losses.tests): that lost departures don't change its advice, and that a lost arrival or departure gets no other refused and teaches no wrong time.
-- **In the simulated town** (demo/town.tests), with fixed seeds: that a fleet evens out, and does so again after a vehicle joins or leaves. The towns have 1 to 12 stops, from one control stop to all of them, and 2 to 8 vehicles, with loads and without. Fleets also have to even out, with no report refused, when reports are up to 20 s late, and when one in 20 is lost. Heavier losses aren't tested, and with one in five lost, many fleets stay uneven.
+- **In the simulated town** (demo/town.tests), with fixed seeds: that a fleet evens out, and does so again after a vehicle joins or leaves. The towns have 1 to 12 stops, from one control stop to all of them, and 2 to 8 vehicles, with loads and without. Fleets also have to even out, with no report refused, when reports are up to 20 s late, and when one in 20 is lost. Heavier losses aren't tested, and with one in five lost, a long loop with one control stop stays uneven.
 - **In towns with one control stop:** that with a limit of a lap or more, 3 to 12 shuttles on 4 to 12 stops have a mean wait within 1.6 times that of a perfectly even fleet. On 12 stops with a limit of 900 s, six shuttles give under 240 s, or 300 s with lost and late reports, and twelve give under 110 s. Nine other towns, with up to 32 shuttles, mustn't be more than a tenth worse than by holding to halfway.
 - **Also in the town:** that no vehicle is held when its real gap ahead exceeds the advice's target and gap behind, and that none is told to pass one that's holding. NOTES.md has the cases in which lost or late reports hide that from the route.
