@@ -1,8 +1,7 @@
 # Notes
 
 ## Open questions
-- **What if a vehicle whose arrival was lost really came first?** The ticket puts it behind all that had arrived by its `ready`, and has it held like any other. But then one that really came behind it could be told to leave first, which rule 4 forbids. So while that's possible, it only waits for those in front, and leaves with the last of them. If they leave at different times, the earlier ones may still pass it, and it waits even if it's really late. The route can't tell that from a vehicle that came last, which has to wait. In towns with one control stop and one report in 20 lost, that's about one pass in 100 runs of five hours.
-- **Should a bunch be spread out with a shorter limit than step 3 below asks for?** It isn't, so 6 shuttles on 12 stops with a limit of 600 s still stay bunched. Asking for two targets and not three helped more loops, but made some long ones with 3 or 4 shuttles up to 38% worse.
+None.
 
 ## Rules that must always hold
 1. A hold is a whole number of seconds, from zero to the stop's limit.
@@ -11,35 +10,42 @@
 4. Following the advice never lets a held vehicle be passed by one that came behind it, even if that one's arrival was lost.
 5. A fleet that follows the advice spreads out evenly, if the limits allow, and does so again after a vehicle joins or leaves.
 6. A report that's refused changes nothing.
+7. While a vehicle is missing, every other gets the gaps and the target that it would get if that one had just been taken out of service.
+8. Until some vehicle is missing, having a patience changes no answer.
+9. Going missing never takes a vehicle out of service, or costs it its turn.
 
 ## Other rules
-- A hold is worked out as follows, where `ahead`, `behind` and `target` are those in the advice.
-  1. The *wanted* hold is 0, and steps 2 to 4 are skipped, if a gap is missing, or `ahead` exceeds both `target` and `behind`, or the vehicle's arrival was lost and it may have come first (see below).
+- A hold is worked out as follows, where `ahead`, `behind` and `target` are those in the advice. Steps 2 to 4 leave out every missing vehicle. Steps 5 and 6 keep the order, and so count them.
+  1. The *wanted* hold is 0, and steps 2 to 4 are skipped, if a gap is none, or `ahead` exceeds both `target` and `behind`, or the vehicle's arrival was lost and it may have come first (see below).
   2. Take the stop's `base`, and its `growth × behind` as `backlog`, each to the nearest second. Then `halfway = (behind + base + backlog - ahead) × behind / (2 × behind + backlog)`, rounded down, but at most the limit and `behind - 1`, and at least 0. So it's 0 if `behind` is 0, which it is whenever another vehicle is behind at the stop.
   3. Count the vehicles in front at the stop that haven't been advised, and call that `n`, or 1 if there are none. Then `turn = n × target - ahead`, and at least 0. The bunch is *spread out* if all of these hold:
      - This is the loop's only control stop.
      - A trip has been learned on every road. So it never is if some stop is always skipped or unreported.
-     - `target` is above 0, and the limit is at least `3 × target`, and at least a third of `target ×` the number of vehicles in service.
+     - `target` is above 0, and the limit is at least `2 × target`, and at least a third of `target ×` the number of vehicles in service.
      - `turn`, plus one `target` for each vehicle that's behind at the stop, is within the limit.
      - No vehicle on the road from the stop before is overdue, which it is once it has been there for that road's `travel`.
   4. If the bunch is spread out, the wanted hold is `halfway`, but at least `turn`, and at most `turn` plus half of `target`, rounded up. Otherwise it's `halfway`.
   5. If a vehicle behind at the stop has been advised, the hold is cut to end no later than its `until`, but not below 0.
   6. If a vehicle in front at the stop was given a hold above 0, the hold is stretched to end no sooner than that one.
+- A vehicle is *due* at its next stop one road's `travel` after it's taken to leave its last. That's at its departure, if reported, or else when its hold ends, if it has been advised. Otherwise it's at its arrival or joining, plus `base + growth × gap` for that visit's gap, or just `base` if it has none. The estimates are those that stand when the call begins, and the work and the travel are each rounded to the nearest second.
+- A vehicle is *missing* at any time that's more than the loop's patience after it's due, and never without a patience. Each call judges that afresh by its own time, and no vehicle is missing for its own report.
+- A missing vehicle's reports are accepted, refused and learned from like any other's. Once it's no longer missing it counts in full, past departures included.
+- The gap that an arriving vehicle's visit is learned with ignores a missing vehicle that's at the stop and hasn't been advised. Its past departures, and the end of any hold, still count for that gap.
 - A load is the waiting work that a vehicle took on at a stop, such as riders who boarded, and not how full it is. It helps the learning, and a full vehicle is held like any other.
-- The target is the lap time that has been learned, shared among the vehicles in service. There's no timetable.
+- The target is the lap time that has been learned, shared among the vehicles in service that aren't missing. There's no timetable.
 - The gap ahead runs from the departure of the vehicle ahead until now, and the gap behind from now until the follower's predicted arrival. If vehicles are still in front at the stop, the gap ahead counts from when the last of them should go.
-- For both gaps and for learning, a silent vehicle that has called `ready` is taken to leave when its hold ends. One that hasn't is taken to be still at work. So a late vehicle behind it may be held, until it reports again, if its `ready` and its departure were both lost, or it has joined and is waiting to start.
-- "Never reorders" means that no hold makes a vehicle leave a stop after one that arrived behind it. Vehicles may still pass each other on the road, or by finishing their work sooner, and the advice then follows their new order. A vehicle that gets no advice, because its request was lost, may pass one that's holding. So may one whose every report was lost from its arrival at a stop until its `ready` there a lap later, since it keeps its old turn. The first open question has one more case.
+- For both gaps and for learning, a silent vehicle that has called `ready` is taken to leave when its hold ends. One that hasn't is taken to be still at work. So a late vehicle behind it may be held, until it reports again or goes missing, if its `ready` and its departure were both lost, or it has joined and is waiting to start.
+- "Never reorders" means that no hold makes a vehicle leave a stop after one that arrived behind it. Vehicles may still pass each other on the road, or by finishing their work sooner, and the advice then follows their new order. A vehicle that gets no advice, because its request was lost, may pass one that's holding. So may one whose every report was lost from its arrival at a stop until its `ready` there a lap later, since it keeps its old turn. A vehicle that may have come first, below, is one more case.
 - A second `ready` on one visit is refused, so a dispatcher has to keep the answer, in case it has to send it again.
 - The growth has no limit. Until a stop has seen a long gap, a bunch can teach it a growth of 6 where the truth is 0.1, which makes gaps behind and the target too long.
-- A time or a limit is from 0 to 2^40 seconds, and a load is from 0 to 2^56. Anything else is the caller's bug, and panics where it's passed in.
+- A time, a limit or a patience is from 0 to 2^40 seconds, and a load is from 0 to 2^56. Anything else is the caller's bug, and panics where it's passed in.
 - If the fleet can't keep up with the work that has been learned, no gap is even, and the target is 2^40. Holds still even out the gaps on either side.
 - A vehicle isn't held if it's alone, or if no vehicle in service has been to the stop before it.
 - Vehicles that arrive in the same second take turns in the order that their reports came in.
 - A second arrival at a stop with no departure between, or a second departure with no arrival, is a repeat until half of a lap's travel time has passed since the first, or since the hold ended. After that it's the next lap's.
 - A `ready` from a vehicle that was last at another stop, or on the road from one, counts as its arrival at that time and then its request. Neither its trip nor its visit teaches anything, even with a load. If the arrival turns up afterwards, it's stale or a repeat.
 - The same goes for a `ready` at the stop that the vehicle last left, or where it already has advice, once more than half of a lap's travel time has passed since it left or its hold ended. Until then it fails with `not_at_stop` or `repeated_report`.
-- Such a vehicle may have come first, and so only waits its turn, if another that's still on record at the stop arrived from the time of its last report to that of its `ready`.
+- Such a vehicle may have come first, and so only waits its turn, if another that's still on record at the stop, missing or not, arrived from the time of its last report to that of its `ready`. It leaves with the last of those in front. If they leave at different times, the earlier ones may pass it, and it waits even if it's really late.
 - When a vehicle that was at a stop reports from further on, its lost departure is put at the end of its hold, or at its arrival if it didn't call `ready`, but never after the new report.
 - A follower that's overdue is expected at any moment, and holds that it hasn't been given yet aren't predicted.
 - A hold is never revised once it's given, even if a vehicle then joins or leaves.
