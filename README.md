@@ -44,9 +44,9 @@ Times are whole seconds on any clock that the fleet shares, such as `Clock.now()
 ## How it decides
 Each road's time is learned from its last 40 trips, and each stop's as `base + growth × gap` from its last 40 visits, ignoring the extremes. From these it predicts when the follower will arrive. It holds a vehicle until it's halfway between its neighbors, but no longer than the limit, and lets it go before the follower is due. If the follower comes anyway, that one is held until the first has gone. Vehicles that are given the same time must leave in the order that they came.
 
-That only holds back the last vehicle of a bunch, which isn't enough on a loop with one control stop. There it holds as many of the bunch as the limit has room for, and lets them go one target apart, provided that the limit is at least three targets and a third of a lap. This starts once every road has been timed. NOTES.md has the exact rule.
+That only holds back the last vehicle of a bunch, which isn't enough on a loop with one control stop. There it holds as many of the bunch as the limit has room for, and lets them go one target apart, provided that the limit is at least two targets and a third of a lap. This starts once every road has been timed. NOTES.md has the exact rule.
 
-Holding can't beat a loop whose limits are too short. To break up a bunch, a hold has to outlast the extra work that the bunch's head does before the next control stop. If yours stays bunched, raise the limits or add control stops. With one control stop, raise its limit to three targets and a third of a lap, since anything less may not help. With more than one, a long, busy loop needs several, since the bunch can form again between them. Report loads if you can, since without them a long loop may take all day to even out.
+Holding can't beat a loop whose limits are too short. To break up a bunch, a hold has to outlast the extra work that the bunch's head does before the next control stop. If yours stays bunched, raise the limits or add control stops. With one control stop, raise its limit to two targets and a third of a lap, since anything less may not help. With more than one, a long, busy loop needs several, since the bunch can form again between them. Report loads if you can, since without them a long loop may take all day to even out.
 
 ## The demo
 demo/main.stet runs a day of simulated shuttles twice, with one leaving and two joining. Riders wait about 13 minutes without the advice, and 2 or 3 with it. Build it with `stet build demo/main.stet -o tmp/demo`, and run `tmp/demo`.
@@ -82,5 +82,5 @@ That each time, limit and load is in range, where you pass it in, and that a veh
 - **By examples and generated lines** (tests/learning.tests): fitting a stop's base and growth, that holds don't change what's learned, and that a held vehicle ends up halfway once its follower's work is done.
 - **With a fleet that runs like clockwork** (tests/losses.tests): that lost departures don't change its advice, and that a lost arrival or departure gets no other refused and teaches no wrong time.
 - **In the simulated town** (demo/town.tests), with fixed seeds: that a fleet evens out, and does so again after a vehicle joins or leaves. The towns have 1 to 12 stops, from one control stop to all of them, and 2 to 8 vehicles, with loads and without. Fleets also have to even out, with no report refused, when reports are up to 20 s late, and when one in 20 is lost. Heavier losses aren't tested, and with one in five lost, a long loop with one control stop stays uneven.
-- **In towns with one control stop:** that with a limit of a lap or more, 3 to 12 shuttles on 4 to 12 stops have a mean wait within 1.6 times that of a perfectly even fleet. On 12 stops with a limit of 900 s, six shuttles give under 240 s, or 300 s with lost and late reports, and twelve give under 110 s. Nine other towns, with up to 32 shuttles, mustn't be more than a tenth worse than by holding to halfway.
+- **In towns with one control stop:** that with a limit of a lap or more, 3 to 12 shuttles on 4 to 12 stops have a mean wait within 1.6 times that of a perfectly even fleet. On 12 stops with a limit of 900 s, six shuttles give under 240 s, or 300 s with lost and late reports, and twelve give under 110 s. Five give under 240 s too, as do six with a limit of 600 s. Nine other towns, with up to 32 shuttles, mustn't be more than a tenth worse than by holding to halfway.
 - **Also in the town:** that no vehicle is held when its real gap ahead exceeds the advice's target and gap behind, and that none is told to pass one that's holding. NOTES.md has the cases in which lost or late reports hide that from the route.

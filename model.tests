@@ -324,7 +324,7 @@ fn Model.turn_in_bunch(self, me: Tracked, ahead: Int, target: Int) -> Int? {
   limit = @route.stops[me.stop].hold_limit
   if @route.stops.count(stop => stop.hold_limit > 0) > 1 { return none }
   if @learned.any(learned => learned.trips.is_empty()) { return none }
-  if target == 0 or limit < 3 * target or 3 * limit < @fleet.size * target { return none }
+  if target == 0 or limit < 2 * target or 3 * limit < @fleet.size * target { return none }
   for _, other in @fleet {
     is_coming = other.state == :moving and @after(other.stop) == me.stop
     if is_coming and @time_to_reach(other, me.stop, me.last_report) == 0.0 { return none }

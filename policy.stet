@@ -51,10 +51,10 @@ spec fn turn(spacing: Spacing, bunch: Bunch) -> Int {
   max(bunch.at_work_ahead, 1) * spacing.target - spacing.ahead
 }
 
-// The limit is at least three targets and a third of a lap, and the last in the queue could wait
+// The limit is at least two targets and a third of a lap, and the last in the queue could wait
 // for its turn within it.
 spec fn can_spread(spacing: Spacing, bunch: Bunch, limit: Int) -> Bool {
-  0 < 3 * spacing.target <= limit
+  0 < 2 * spacing.target <= limit
     and bunch.fleet_size * spacing.target <= 3 * limit
     and max(turn(spacing, bunch), 0) + bunch.queued_behind * spacing.target <= limit
 }
@@ -122,7 +122,7 @@ fn hold_to_turn(spacing: Spacing, limit: Seconds) -> Seconds? {
   target = i128(spacing.target)
 
   // With less than this, the town's fleets often did worse than by holding to halfway.
-  is_generous = 0 < 3 * target <= limit and bunch.fleet_size * target <= 3 * limit
+  is_generous = 0 < 2 * target <= limit and bunch.fleet_size * target <= 3 * limit
   hold = max(max(bunch.at_work_ahead, 1) * target - spacing.ahead, 0)
   if is_generous and hold + bunch.queued_behind * target <= limit { Int(hold) } else { none }
 }

@@ -39,8 +39,9 @@ test "at a terminus, a hold lasts until the vehicle's turn, and at most half a t
   expect hold_at_terminus(ahead: 500, behind: 1500, limit: 900) == 150
 }
 
-test "that takes a limit of three targets, and of a third of a lap" {
-  expect hold_at_terminus(ahead: 100, behind: 10, limit: 899) == 0
+test "that takes a limit of two targets, and of a third of a lap" {
+  expect hold_at_terminus(ahead: 100, behind: 10, limit: 600, fleet_size: 4) == 200
+  expect hold_at_terminus(ahead: 100, behind: 10, limit: 599, fleet_size: 4) == 0
   expect hold_at_terminus(ahead: 100, behind: 10, limit: 1000, fleet_size: 10) == 200
   expect hold_at_terminus(ahead: 100, behind: 10, limit: 999, fleet_size: 10) == 0
 }

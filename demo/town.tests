@@ -202,6 +202,11 @@ test "six shuttles spread out on a loop that only holds at its terminus" {
   expect usual_wait(terminus(limit), size: 6, apart) < 240.0
 }
 
+test "a limit of two targets is enough to spread them out" {
+  (limit, size) = each((900, 5), (600, 6))
+  expect usual_wait(terminus(limit), size) < 240.0
+}
+
 test "twelve shuttles spread out on a loop that only holds at its terminus" {
   expect usual_wait(terminus(900), size: 12) < 110.0
 }

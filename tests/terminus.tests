@@ -35,6 +35,7 @@ test "a bunch is let go one target apart" {
 }
 
 test "as many of a bunch are spread out as the limit has room for" {
+  expect holds(bunch(hold_limit: 200)) == [0, 0, 0, 0, 100, 200]
   expect holds(bunch(hold_limit: 300)) == [0, 0, 0, 100, 200, 300]
 
   // The last goes halfway between the one before it, at 300, and the first's return, at 600.
@@ -42,7 +43,7 @@ test "as many of a bunch are spread out as the limit has room for" {
 }
 
 test "with a shorter limit, or a second control stop, only the last is held, until halfway" {
-  expect holds(bunch(hold_limit: 299)) == [0, 0, 0, 0, 0, 299]
+  expect holds(bunch(hold_limit: 199)) == [0, 0, 0, 0, 0, 199]
   expect holds(bunch(hold_limit: 500, yard_limit: 1)) == [0, 0, 0, 0, 0, 300]
 }
 
