@@ -2,7 +2,7 @@
 
 import ./policy { Bunch, Gap, Seconds, max_seconds }
 import ./queue { Visit }
-import ./station { Station }
+import ./station { Spot, Station }
 
 // The time since the vehicle ahead of `place` left the station, which is none if no vehicle that's
 // in service has been there. If some are still in front, this counts from when the last should go.
@@ -119,6 +119,18 @@ pub fn bunch(
 // Whether a vehicle on the station's road should have reached the end of it by now.
 pub fn has_overdue(station: Station, now: Seconds) -> Bool {
   next_arrival(station, none, now) == 0.0
+}
+
+// When the vehicle at `spot` should reach the next stop.
+pub fn due(station: Station, spot: Spot) -> Int {
+  require station.has(spot)
+
+  var leaves = station.stays_until(spot)
+  if spot is :in_queue(place) and station.queue.visits[place].hold is none {
+    leaves += whole_seconds(station.stop_time.expected(station.queue.visits[place].gap))
+  }
+
+  leaves + whole_seconds(station.travel.expected)
 }
 
 // The time that a lap spends on the roads.

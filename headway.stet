@@ -48,6 +48,16 @@ pub data Estimate {
   growth: F64,
 }
 
+// A vehicle that should have reached its next stop more than the loop's patience ago.
+pub data Missing {
+  vehicle: Text,
+  // The stop where it was last heard of, and whether it reported leaving there.
+  stop: Text,
+  has_left: Bool,
+  // When it should have reached the stop after that one.
+  due: Int,
+}
+
 // Why a call was refused. A call that's refused changes nothing.
 pub type Problem =
   | no_stops
@@ -77,11 +87,11 @@ Problem is Shown {
 }
 
 // A loop, and the vehicles that are on it. Each stop has the station with the same index.
-pub type Route { pub readonly stops: List<Stop>, stations: List<Station> }
+pub type Route { pub readonly stops: List<Stop>, patience: Seconds?, stations: List<Station> }
   where stations.size == stops.size and stops.size > 0
   claim every i in 0..@stops.size { @stations[i].queue.limit == @stops[i].hold_limit }
   claim has_distinct_names(@stops)
-  claim every pub method { @stops == old @stops }
+  claim every pub method { @stops == old @stops and @patience == old @patience }
 
   // No vehicle is in two places.
   claim every vehicle: Text { listings(@stations, vehicle) <= 1 }
@@ -94,10 +104,11 @@ pub type Route { pub readonly stops: List<Stop>, stations: List<Station> }
 // Where a vehicle is.
 data Position { station: Size, spot: Spot }
 
-// The stops are in the order that they're visited, and the last leads back to the first.
-pub fn Route.new(take stops: List<Stop>) -> Route fails Problem {
+// The stops are in the order that they're visited, and the last leads back to the first. A vehicle
+// is missing once it's more than `patience` overdue at its next stop, and never if there's none.
+pub fn Route.new(take stops: List<Stop>, patience: Seconds? = none) -> Route fails Problem {
   claim succeeds == (not (old stops).is_empty() and has_distinct_names(old stops))
-  claim if succeeds { result.stops == old stops }
+  claim if succeeds { result.stops == old stops and result.patience == patience }
   claim if succeeds {
     every vehicle: Text { not result.is_in_service(vehicle) }
   }
@@ -115,7 +126,7 @@ pub fn Route.new(take stops: List<Stop>) -> Route fails Problem {
   }
 
   stations = stops.map(stop => Station.new(stop.hold_limit, stop.travel, stop.stop_time))
-  Route { stops, stations }
+  Route { stops, patience, stations }
 }
 
 // Puts a vehicle into service at a stop. This stands for its arrival there, but nothing is learned
@@ -404,6 +415,32 @@ pub fn Route.vehicles(self) -> List<Text> {
   names
 }
 
+// The vehicles that are missing at `at`, starting with the one that was due first. Ties are in the
+// fleet's order. They're still in service, and count again when they report.
+pub fn Route.missing(self, at: Seconds) -> List<Missing> {
+  patience = @patience else return []
+  var found = List<Missing>()
+  for index, station in reverse @stations {
+    stop = @stops[index].name
+    for place, departure in station.road {
+      due = forecast.due(station, :on_road(place))
+      if at > due + patience {
+        found.push(Missing { vehicle: departure.vehicle, stop, has_left: true, due })
+      }
+    }
+
+    for place, visit in station.queue.visits {
+      due = forecast.due(station, :in_queue(place))
+      if at > due + patience {
+        found.push(Missing { vehicle: visit.vehicle, stop, has_left: false, due })
+      }
+    }
+  }
+
+  found.sort_by_int(each => each.due)
+  found
+}
+
 fn Route.index_of(self, name: Str) -> Size fails Problem {
   claim if succeeds { result < @stops.size and @stops[result].name == name }
 
@@ -453,7 +490,7 @@ fn Route.fill_in_arrival(edit self, vehicle: Str, from: Position, here: Size, at
   proved require here < @stations.size and from.station < @stations.size
   proved require @stations[from.station].is_at(vehicle, from.spot)
 
-  claim @stops == old @stops
+  claim @stops == old @stops and @patience == old @patience
   claim keeps_others(old @stations, @stations, vehicle)
   claim keeps_estimates(old @stations, @stations)
   claim has_moved_on(old @stations, @stations, from, at)

@@ -1,7 +1,7 @@
 // Runs generated reports, sensible or not, against a plain account of where each vehicle is.
 
 import random
-import ./headway { Advice, Problem, Route, Seconds, Stop }
+import ./headway { Advice, Missing, Problem, Route, Seconds, Stop }
 import ./stopping { StopTime }
 
 type Vehicle = a | b | c | d
@@ -33,6 +33,8 @@ const loops: List<List<Stop>> = [
   [Stop { name: "0", travel: 500, stop_time: 5, hold_limit: 1 << 40 }],
 ]
 
+const patiences: List<Seconds?> = [none, 0, 150]
+
 type State = working | holding(Int) | moving
 
 data Tracked {
@@ -52,6 +54,7 @@ data Learned { trips: List<Int> = [], stop_time: StopTime }
 
 data Model {
   route: Route,
+  patience: Seconds?,
   learned: List<Learned>,
   fleet: Map<Vehicle, Tracked> = Map(),
   departures: Map<(Vehicle, Place), Int> = Map(),
@@ -59,9 +62,9 @@ data Model {
 }
 
 // Three vehicles are in service, so that most steps have something to act on.
-fn Model.new(stops: [Stop]) -> Model {
+fn Model.new(stops: [Stop], patience: Seconds?) -> Model {
   learned = stops.map(stop => Learned { stop_time: StopTime.new(stop.stop_time) })
-  var model = Model { route: Route.new(stops), learned }
+  var model = Model { route: Route.new(stops, patience), patience, learned }
   for vehicle in [Vehicle.a, :b, :c] { _ = model.apply(:join(vehicle, 0), 0) }
   model
 }
@@ -187,12 +190,44 @@ fn Model.apply(edit self, step: Step, at: Seconds) -> Advice? {
     :proceed(_, _) => panic("the step has been resolved")
   }
 
-  in_order = @fleet.entry_list()
-    .sorted_by(entry => (-entry.value.stop, entry.value.state != :moving, entry.value.turn))
-  expect @route.vehicles() == in_order.map(entry => Text(entry.key.name))
+  expect @route.vehicles() == @in_order().map(vehicle => Text(vehicle.name))
+  for later in [0, 200, 5000] { @expect_missing(min(at + later, 1 << 40)) }
   @expect_estimates()
   @expect_target()
   advice
+}
+
+fn Model.in_order(self) -> List<Vehicle> {
+  @fleet.entry_list()
+    .sorted_by(entry => (-entry.value.stop, entry.value.state != :moving, entry.value.turn))
+    .map(entry => entry.key)
+}
+
+fn Model.due(self, tracked: Tracked) -> Int {
+  leaves = match tracked.state {
+    :moving => tracked.last_report
+    :holding(until) => until
+    :working => tracked.last_report + rounded(@stop_time(tracked.stop, tracked.gap))
+  }
+
+  leaves + rounded(@route.estimate("{tracked.stop}").travel)
+}
+
+fn Model.is_missing(self, tracked: Tracked, at: Int) -> Bool {
+  @patience is some(patience) and at - @due(tracked) > patience
+}
+
+fn Model.expect_missing(self, at: Seconds) {
+  var missing = List<Missing>()
+  for vehicle in @in_order() {
+    tracked = @fleet.get(vehicle) else panic("it's in the fleet")
+    if not @is_missing(tracked, at) { continue }
+    has_left = tracked.state == :moving
+    due = @due(tracked)
+    missing.push(Missing { vehicle: vehicle.name, stop: "{tracked.stop}", has_left, due })
+  }
+
+  expect @route.missing(at) == missing.sorted_by(each => each.due)
 }
 
 // A vehicle that was standing at a stop has left it, whether or not that was reported.
@@ -406,6 +441,10 @@ fn Model.gap_behind(self, vehicle: Vehicle, now: Int) -> Int? {
   (try others.map(other => @time_to_reach(other, me.stop, now)).min()).round().to_int()
 }
 
+fn each_model() -> Model {
+  Model.new(loops[each(0..loops.size)], patiences[each(0..patiences.size)])
+}
+
 // Each step is followed by a few ordinary ones, so that vehicles get round the loop.
 fn with_progress(step: Step, movers: [Vehicle]) -> List<Step> {
   var steps: List<Step> = [step]
@@ -416,7 +455,7 @@ fn with_progress(step: Step, movers: [Vehicle]) -> List<Step> {
 test "the gap behind is the soonest that any other vehicle could come" (
   script: [(Step, u8, List<Vehicle>)],
 ) {
-  var model = Model.new(loops[each(0..loops.size)]), now = 0
+  var model = each_model(), now = 0
   for (first, pause, movers) in script {
     for planned in with_progress(first, movers) {
       now += pause
@@ -429,7 +468,7 @@ test "the gap behind is the soonest that any other vehicle could come" (
 }
 
 test "the rules hold when the vehicles' clocks disagree" (script: [(Step, u8, List<Vehicle>)]) {
-  var model = Model.new(loops[each(0..loops.size)]), now = 0
+  var model = each_model(), now = 0
   for (first, skew, movers) in script {
     for planned in with_progress(first, movers) {
       now += 5
@@ -439,7 +478,7 @@ test "the rules hold when the vehicles' clocks disagree" (script: [(Step, u8, Li
 }
 
 test "the rules hold for any times at all" (script: [(Step, Seconds, List<Vehicle>)]) {
-  var model = Model.new(loops[each(0..loops.size)])
+  var model = each_model()
   for (first, at, movers) in script {
     for planned in with_progress(first, movers) { _ = model.apply(model.resolve(planned), at) }
   }
@@ -447,7 +486,7 @@ test "the rules hold for any times at all" (script: [(Step, Seconds, List<Vehicl
 
 // Generated scripts are too short to fill the memory of 40 trips and visits.
 test "the rules hold through a long run, in which one report in ten is lost" {
-  var model = Model.new(loops[each(0..loops.size)]), rng = random.new(each(0..3)), now = 0
+  var model = each_model(), rng = random.new(each(0..3)), now = 0
   for _ in 0..1000 {
     now += rng.below(60)
     vehicle = rng.choice(Vehicle.all) else panic("there are vehicles")
