@@ -370,8 +370,10 @@ pub fn Route.depart(edit self, vehicle: Str, stop: Str, at: Seconds, load: Size?
 }
 
 // The time between vehicles when they're evenly spaced, or none if there are none in service.
-pub fn Route.target(self) -> Seconds? {
-  fleet_size = @vehicles().size
+// Given a time, it leaves out those that are missing then, and is none if they all are.
+pub fn Route.target(self, at: Seconds? = none) -> Seconds? {
+  missing = if at is some(now) { @missing_names(now) } else { Set<Text>() }
+  fleet_size = @fleet_size(missing)
   if fleet_size == 0 { none } else { forecast.even_gap(@stations, fleet_size) }
 }
 
@@ -439,6 +441,14 @@ pub fn Route.missing(self, at: Seconds) -> List<Missing> {
 
   found.sort_by_int(each => each.due)
   found
+}
+
+fn Route.missing_names(self, at: Seconds) -> Set<Text> {
+  Set.of(@missing(at).map(each => each.vehicle))
+}
+
+fn Route.fleet_size(self, missing: Set<Text>) -> Size {
+  @vehicles().count(vehicle => not missing.has(vehicle))
 }
 
 fn Route.index_of(self, name: Str) -> Size fails Problem {

@@ -193,7 +193,7 @@ fn Model.apply(edit self, step: Step, at: Seconds) -> Advice? {
   expect @route.vehicles() == @in_order().map(vehicle => Text(vehicle.name))
   for later in [0, 200, 5000] { @expect_missing(min(at + later, 1 << 40)) }
   @expect_estimates()
-  @expect_target()
+  @expect_target(@route.target(), @fleet.size)
   advice
 }
 
@@ -228,6 +228,7 @@ fn Model.expect_missing(self, at: Seconds) {
   }
 
   expect @route.missing(at) == missing.sorted_by(each => each.due)
+  @expect_target(@route.target(at), @fleet.size - missing.size)
 }
 
 // A vehicle that was standing at a stop has left it, whether or not that was reported.
@@ -277,10 +278,10 @@ fn Model.expect_estimates(self) {
 
 // At the even gap, a lap takes one gap for each vehicle. So that has to lie between the two values
 // that round to the target. A fleet that can't keep up with its work falls behind at any gap.
-fn Model.expect_target(self) {
-  expect (@route.target() is none) == @fleet.is_empty()
-  target = @route.target() else return
-  size = F64(@fleet.size)
+fn Model.expect_target(self, given: Seconds?, fleet_size: Int) {
+  expect (given is none) == (fleet_size == 0)
+  target = given else return
+  size = F64(fleet_size)
   shorter = F64(target) - 0.5
   longer = F64(target) + 0.5
   if target > 0 { expect @lap(shorter) >= size * shorter * (1.0 - 1e-12) }

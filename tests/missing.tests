@@ -68,3 +68,11 @@ test "the work and the travel are each rounded" {
   expect route.estimate("gate").base == 10.5 and route.estimate("gate").travel == 100.5
   expect route.missing(1000).map(each => each.due) == [402 + 11 + 101, 503 + 11 + 101]
 }
+
+test "the target at a given time leaves out those that are missing then" {
+  route = with_straggler()
+  expect route.target(at: 160) == 133
+  expect route.target(at: 161) == 200
+  expect route.target(at: 311) is none
+  expect route.target() == 133
+}
