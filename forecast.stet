@@ -1,4 +1,5 @@
 // Works out the gaps around a vehicle, from where the others are and how long things take.
+// The vehicles in `missing` are left out, as if they had just been taken out of service.
 
 import ./policy { Bunch, Gap, Seconds, max_seconds }
 import ./queue { Visit }
@@ -6,13 +7,14 @@ import ./station { Spot, Station }
 
 // The time since the vehicle ahead of `place` left the station, which is none if no vehicle that's
 // in service has been there. If some are still in front, this counts from when the last should go.
-pub fn gap_ahead(station: Station, place: Size, now: Seconds) -> Gap? {
+pub fn gap_ahead(station: Station, place: Size, now: Seconds, missing: Set<Text>) -> Gap? {
   require place < station.queue.visits.size
 
-  claim is_gap_ahead(station, place, now, result)
+  claim is_gap_ahead(station, place, now, missing, result)
 
-  var gap: Gap? = station.departures.last().map(departure => now - departure.at)
+  var gap: Gap? = station.last_departure(missing).map(left => now - left)
   for visit in station.queue.visits[..place] {
+    if missing.has(visit.vehicle) { continue }
     since = time_since_leaving(station, visit, now)
     gap = min(gap else since, since)
   }
@@ -21,14 +23,21 @@ pub fn gap_ahead(station: Station, place: Size, now: Seconds) -> Gap? {
 }
 
 // Whether a gap begins with the last to go, of those that have left and those that are in front.
-pub spec fn is_gap_ahead(station: Station, place: Int, now: Seconds, gap: Int?) -> Bool {
+pub spec fn is_gap_ahead(
+  station: Station,
+  place: Int,
+  now: Seconds,
+  missing: Set<Text>,
+  gap: Int?,
+) -> Bool {
   if not 0 <= place < station.queue.visits.size { return false }
-  fronts = station.queue.visits[..place]
-  seconds = gap else return fronts.is_empty() and station.departures.is_empty()
+  fronts = station.queue.visits[..place].filter(front => not missing.has(front.vehicle))
+  departures = station.departures.filter(departure => not missing.has(departure.vehicle))
+  seconds = gap else return fronts.is_empty() and departures.is_empty()
   start = now - seconds
-  (every departure in station.departures { departure.at <= start })
+  (every departure in departures { departure.at <= start })
     and (every front in fronts { leaves_at(station, front, now) <= start })
-    and ((any departure in station.departures { departure.at == start })
+    and ((any departure in departures { departure.at == start })
       or any front in fronts { leaves_at(station, front, now) == start })
 }
 
@@ -49,41 +58,58 @@ fn time_since_leaving(station: Station, visit: Visit, now: Seconds) -> Gap {
 //
 // This goes once round the loop, keeping the soonest time at which any vehicle can reach each stop.
 // It assumes no holds beyond those already given, so it errs toward an early follower.
-pub fn gap_behind(stations: [Station], here: Size, place: Size, now: Seconds) -> Seconds? {
+pub fn gap_behind(
+  stations: [Station],
+  here: Size,
+  place: Size,
+  now: Seconds,
+  missing: Set<Text>,
+) -> Seconds? {
   require here < stations.size and place < stations[here].queue.visits.size
 
-  claim place == stations[here].queue.visits.size - 1 or result == 0
+  claim result == 0
+    or every visit in stations[here].queue.visits[place + 1..] { missing.has(visit.vehicle) }
 
   visits = stations[here].queue.visits
-  if place < visits.size - 1 { return 0 }
+  if visits[place + 1..].any(visit => not missing.has(visit.vehicle)) { return 0 }
 
   // Those in front are a lap behind as well, which matters when there's nobody else.
-  var soonest = visits[..place].map(visit => stations[here].time_left(visit, now)).min()
-  soonest = next_arrival(stations[here], soonest, now)
+  var soonest = first_to_leave(stations[here], visits[..place], now, missing)
+  soonest = next_arrival(stations[here], soonest, now, missing)
   for step in 1..stations.size {
     station = stations[(here + step) % stations.size]
-    soonest = next_arrival(station, next_departure(station, soonest, now), now)
+    soonest = next_arrival(station, next_departure(station, soonest, now, missing), now, missing)
   }
 
   whole_seconds(try soonest)
 }
 
 // The time until a vehicle leaves the station, counting one that's `arrival` seconds from it.
-fn next_departure(station: Station, arrival: F64?, now: Seconds) -> F64? {
-  var soonest = arrival.map(wait => {
-    gap = station.gap_before(whole_seconds(F64(now) + wait))
-    wait + station.stop_time.expected(gap)
-  })
+fn next_departure(station: Station, arrival: F64?, now: Seconds, missing: Set<Text>) -> F64? {
+  soonest = first_to_leave(station, station.queue.visits, now, missing)
+  wait = arrival else return soonest
+  gap = station.gap_without(missing, whole_seconds(F64(now) + wait))
+  sooner(soonest, wait + station.stop_time.expected(gap))
+}
 
-  for visit in station.queue.visits { soonest = sooner(soonest, station.time_left(visit, now)) }
+// The time until the first of these visits ends.
+fn first_to_leave(station: Station, visits: [Visit], now: Seconds, missing: Set<Text>) -> F64? {
+  var soonest: F64? = none
+  for visit in visits {
+    if not missing.has(visit.vehicle) { soonest = sooner(soonest, station.time_left(visit, now)) }
+  }
+
   soonest
 }
 
 // The time until a vehicle reaches the end of the station's road, counting one that sets off in
 // `departure` seconds. One that's overdue is expected at any moment.
-fn next_arrival(station: Station, departure: F64?, now: Seconds) -> F64? {
+fn next_arrival(station: Station, departure: F64?, now: Seconds, missing: Set<Text>) -> F64? {
   var start = departure
-  if station.road.first() is some(leader) { start = sooner(start, F64(leader.at - now)) }
+  if station.road.first_where(each => not missing.has(each.vehicle)) is some(leader) {
+    start = sooner(start, F64(leader.at - now))
+  }
+
   max((try start) + station.travel.expected, 0.0)
 }
 
@@ -96,6 +122,7 @@ pub fn bunch(
   place: Size,
   fleet_size: Size,
   now: Seconds,
+  missing: Set<Text>,
 ) -> Bunch? {
   require here < stations.size and place < stations[here].queue.visits.size
 
@@ -109,16 +136,18 @@ pub fn bunch(
 
   // One that's overdue may be here already, with its arrival lost. It would have to wait for the
   // last of the bunch, and be passed by the others.
-  if has_overdue(stations[(here + stations.size - 1) % stations.size], now) { return none }
+  if has_overdue(stations[(here + stations.size - 1) % stations.size], now, missing) { return none }
 
   visits = stations[here].queue.visits
-  at_work_ahead = visits[..place].count(visit => visit.hold is none)
-  Bunch { at_work_ahead, queued_behind: visits.size - 1 - place, fleet_size }
+  at_work_ahead =
+    visits[..place].count(visit => visit.hold is none and not missing.has(visit.vehicle))
+  queued_behind = visits[place + 1..].count(visit => not missing.has(visit.vehicle))
+  Bunch { at_work_ahead, queued_behind, fleet_size }
 }
 
 // Whether a vehicle on the station's road should have reached the end of it by now.
-pub fn has_overdue(station: Station, now: Seconds) -> Bool {
-  next_arrival(station, none, now) == 0.0
+pub fn has_overdue(station: Station, now: Seconds, missing: Set<Text>) -> Bool {
+  next_arrival(station, none, now, missing) == 0.0
 }
 
 // When the vehicle at `spot` should reach the next stop.

@@ -25,7 +25,8 @@ pub data Stop {
   hold_limit: Seconds = 0,
 }
 
-// What a vehicle should do now that its work at a stop is done, and why.
+// What a vehicle should do now that its work at a stop is done, and why. The gaps and the target
+// leave out any vehicle that's missing.
 pub data Advice {
   hold: Seconds,
   // When the hold ends. Vehicles that are given the same time leave in the order that they came.
@@ -214,6 +215,7 @@ pub fn Route.arrive(edit self, vehicle: Str, stop: Str, at: Seconds) fails Probl
 pub fn Route.ready(edit self, vehicle: Str, stop: Str, at: Seconds) -> Advice fails Problem {
   spec was_expected = (old self).awaits_advice(vehicle, stop)
   spec is_free = not (old self).may_have_come_first(vehicle, stop, at)
+  spec absent = (old self).missing_besides(vehicle, at)
 
   claim if fails { identical(self, old self) }
   claim keeps_others(old @stations, @stations, vehicle)
@@ -274,30 +276,32 @@ pub fn Route.ready(edit self, vehicle: Str, stop: Str, at: Seconds) -> Advice fa
     }
   }
 
-  // A vehicle with more room behind it than ahead is held, if this is a control stop.
+  // A vehicle with more room behind it than ahead is held, if this is a control stop. But a
+  // missing one keeps its turn, and if it's behind, it may have been told to go already.
   claim if succeeds and result.gap_ahead is some(ahead) and result.gap_behind is some(behind) {
     if behind > max(ahead, 0) + 1 and @stops.first_where(each => each.name == stop) is some(found) {
-      found.hold_limit == 0 or not is_free or result.hold > 0
+      found.hold_limit == 0 or not is_free or @is_before_advised(vehicle, absent) or result.hold > 0
     }
   }
 
-  // The gap ahead is the one on record, and the target is the route's.
+  // The gap ahead is the one on record, and the target is the route's, without those missing.
   claim if succeeds {
     @find(vehicle) is some(now)
       and now.spot is :in_queue(turn)
-      and forecast.is_gap_ahead(@stations[now.station], turn, at, result.gap_ahead)
-      and (old self).target() == result.target
+      and forecast.is_gap_ahead(@stations[now.station], turn, at, absent, result.gap_ahead)
+      and (old self).target_without(absent) == result.target
   }
 
   // The hold has exactly the length that evens out the gaps, as far as its turn allows.
   claim if succeeds and @find(vehicle) is some(now) and now.spot is :in_queue(turn) {
-    gaps = @spacing_of(now.station, turn, (old self).vehicles().size, at, result)
+    gaps = @spacing_of(now.station, turn, (old self).fleet_size(absent), at, absent, result)
     has_right_length(@stations[now.station].queue, turn, result, if is_free { gaps } else { none })
   }
 
   here = @index_of(stop)
   from = @position_before(vehicle, at)
-  fleet_size = @vehicles().size
+  missing = @missing_besides(vehicle, at)
+  fleet_size = @fleet_size(missing)
   if fleet_size == 0 { panic("this vehicle is in service") }
   target = forecast.even_gap(@stations, fleet_size)
   queue = @stations[here].queue
@@ -312,17 +316,17 @@ pub fn Route.ready(edit self, vehicle: Str, stop: Str, at: Seconds) -> Advice fa
   prove is_in_doubt == not is_free
   place = known_place else @fill_in_arrival(vehicle, from, here, at)
 
-  gap_ahead = forecast.gap_ahead(@stations[here], place, at)
-  gap_behind = forecast.gap_behind(@stations, here, place, at)
+  gap_ahead = forecast.gap_ahead(@stations[here], place, at, missing)
+  gap_behind = forecast.gap_behind(@stations, here, place, at, missing)
 
-  // With a gap missing, there's nothing to even out.
+  // Without both gaps, there's nothing to even out.
   var wanted: Seconds = 0
   spec var used: Spacing? = none
   if gap_ahead is some(ahead) and gap_behind is some(behind) and not is_in_doubt {
     stop_time = @stations[here].stop_time
     follower_base = forecast.whole_seconds(stop_time.base)
     follower_backlog = forecast.whole_seconds(stop_time.growth * F64(behind))
-    bunch = forecast.bunch(@stations, here, place, fleet_size, at)
+    bunch = forecast.bunch(@stations, here, place, fleet_size, at, missing)
     spacing = Spacing { ahead, behind, follower_base, follower_backlog, target, bunch }
     wanted = policy.choose_hold(spacing, @stops[here].hold_limit)
     spec used = spacing
@@ -334,7 +338,8 @@ pub fn Route.ready(edit self, vehicle: Str, stop: Str, at: Seconds) -> Advice fa
   proof is_found_at(self, vehicle, here, place)
   prove has_right_length(@stations[here].queue, place, advice, used)
   prove @stations[here].queue.visits[..place] == before.stations[here].queue.visits[..place]
-  prove used == if is_free { @spacing_of(here, place, fleet_size, at, advice) } else { none }
+  prove used
+    == if is_free { @spacing_of(here, place, fleet_size, at, missing, advice) } else { none }
   advice
 }
 
@@ -372,7 +377,10 @@ pub fn Route.depart(edit self, vehicle: Str, stop: Str, at: Seconds, load: Size?
 // The time between vehicles when they're evenly spaced, or none if there are none in service.
 // Given a time, it leaves out those that are missing then, and is none if they all are.
 pub fn Route.target(self, at: Seconds? = none) -> Seconds? {
-  missing = if at is some(now) { @missing_names(now) } else { Set<Text>() }
+  @target_without(if at is some(now) { @missing_names(now) } else { Set() })
+}
+
+fn Route.target_without(self, missing: Set<Text>) -> Seconds? {
   fleet_size = @fleet_size(missing)
   if fleet_size == 0 { none } else { forecast.even_gap(@stations, fleet_size) }
 }
@@ -445,6 +453,13 @@ pub fn Route.missing(self, at: Seconds) -> List<Missing> {
 
 fn Route.missing_names(self, at: Seconds) -> Set<Text> {
   Set.of(@missing(at).map(each => each.vehicle))
+}
+
+// A vehicle is never missing for its own report.
+fn Route.missing_besides(self, vehicle: Str, at: Seconds) -> Set<Text> {
+  var names = @missing_names(at)
+  names.swap_remove(vehicle)
+  names
 }
 
 fn Route.fleet_size(self, missing: Set<Text>) -> Size {

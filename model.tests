@@ -141,6 +141,7 @@ fn send(edit route: Route, step: Step, at: Seconds) -> Advice? {
 // Takes a step in both the route and the model, and returns the advice if there was any.
 fn Model.apply(edit self, step: Step, at: Seconds) -> Advice? {
   refusal = @refusal(step, at)
+  var after_leaving = copy @route
   advice = send(edit @route, step, at) catch problem {
     expect refusal == problem
     return none
@@ -156,10 +157,7 @@ fn Model.apply(edit self, step: Step, at: Seconds) -> Advice? {
       last_report: at,
       turn,
     }
-    :leave(vehicle) => {
-      _ = @fleet.swap_remove(vehicle)
-      @departures.retain((key, _) => key.0 != vehicle)
-    }
+    :leave(vehicle) => @take_out(vehicle)
     :arrive(vehicle, stop) => {
       @measure_trip(vehicle, stop, at)
       @move_on(vehicle, at)
@@ -180,6 +178,11 @@ fn Model.apply(edit self, step: Step, at: Seconds) -> Advice? {
       tracked.state = :holding(given.until)
       tracked.last_report = at
       @expect_rules(vehicle, given, may_be_first)
+
+      // Really taking the missing out of service makes no difference to the gaps or the target.
+      for other in @missing_besides(vehicle, at) { after_leaving.leave(other.name) }
+      same = after_leaving.ready(vehicle.name, "{stop}", at)
+      expect given == Advice { ..same, hold: given.hold, until: given.until }
     }
     :depart(vehicle, stop, load) => {
       @measure_visit(vehicle, stop, at, load)
@@ -215,6 +218,24 @@ fn Model.due(self, tracked: Tracked) -> Int {
 
 fn Model.is_missing(self, tracked: Tracked, at: Int) -> Bool {
   @patience is some(patience) and at - @due(tracked) > patience
+}
+
+fn Model.missing_besides(self, vehicle: Vehicle, at: Int) -> List<Vehicle> {
+  @fleet.filter_map((other, tracked) => {
+    if other != vehicle and @is_missing(tracked, at) { other } else { none }
+  })
+}
+
+// The fleet that a vehicle is advised by. The route in it is only good for its estimates.
+fn Model.as_seen_by(self, vehicle: Vehicle, at: Int) -> Model {
+  var model = copy self
+  for other in @missing_besides(vehicle, at) { model.take_out(other) }
+  model
+}
+
+fn Model.take_out(edit self, vehicle: Vehicle) {
+  _ = @fleet.swap_remove(vehicle)
+  @departures.retain((key, _) => key.0 != vehicle)
 }
 
 fn Model.expect_missing(self, at: Seconds) {
@@ -311,8 +332,10 @@ fn Model.expect_rules(self, vehicle: Vehicle, advice: Advice, may_be_first: Bool
   me = @fleet.get(vehicle) else panic("it has just been advised")
   expect 0 <= advice.hold <= @route.stops[me.stop].hold_limit
   expect advice.until == me.last_report + advice.hold
-  expect advice.target == @route.target()
-  expect (advice.gap_behind is none) == (@fleet.size == 1)
+  seen = @as_seen_by(vehicle, me.last_report)
+  seen.expect_target(advice.target, seen.fleet.size)
+  expect advice.target == @route.target(me.last_report)
+  expect (advice.gap_behind is none) == (seen.fleet.size == 1)
   if advice.gap_ahead is some(ahead) and advice.gap_behind is some(behind) {
     if ahead > advice.target and ahead > behind { expect advice.hold == 0 }
   }
@@ -324,8 +347,8 @@ fn Model.expect_rules(self, vehicle: Vehicle, advice: Advice, may_be_first: Bool
     if other.turn > me.turn { expect advice.hold == 0 or advice.until <= until }
   }
 
-  expect advice.gap_ahead == @gap_ahead(me)
-  var wanted = if may_be_first { 0 } else { @evening_hold(me, advice) }
+  expect advice.gap_ahead == seen.gap_ahead(me)
+  var wanted = if may_be_first { 0 } else { seen.evening_hold(me, advice) }
   for other in others {
     if other.turn > me.turn and other.state is :holding(until) {
       wanted = min(wanted, until - me.last_report)
@@ -462,7 +485,7 @@ test "the gap behind is the soonest that any other vehicle could come" (
       now += pause
       step = model.resolve(planned)
       if model.apply(step, now) is some(advice) and step is :ready(vehicle, _) {
-        expect advice.gap_behind == model.gap_behind(vehicle, now)
+        expect advice.gap_behind == model.as_seen_by(vehicle, now).gap_behind(vehicle, now)
       }
     }
   }
@@ -502,7 +525,7 @@ test "the rules hold through a long run, in which one report in ten is lost" {
     }
 
     if model.apply(step, now) is some(advice) {
-      expect advice.gap_behind == model.gap_behind(vehicle, now)
+      expect advice.gap_behind == model.as_seen_by(vehicle, now).gap_behind(vehicle, now)
     }
   }
 }

@@ -27,7 +27,7 @@ pub data Spacing {
   bunch: Bunch? = none,
 }
 
-// How many vehicles are around one at its stop, and in service.
+// How many vehicles are around one at its stop, and in service. None of them is missing.
 pub data Bunch {
   // Those in front that haven't been advised. The gap ahead takes them to leave with no hold.
   at_work_ahead: Size,

@@ -158,16 +158,25 @@ pub fn Station.move_on(edit self, spot: Spot, at: Seconds) {
 
 // How long work will have been piling up for a vehicle that arrives at `at`. It's none if no
 // vehicle that's in service has been here.
-pub fn Station.gap_before(self, at: Seconds) -> Seconds? {
-  var gap: Seconds? = @departures.last().map(departure => max(at - departure.at, 0))
+pub fn Station.gap_before(self, at: Seconds) -> Seconds? { @gap_without(Set(), at) }
+
+// The same, if the missing vehicles had been taken out of service.
+pub fn Station.gap_without(self, missing: Set<Text>, at: Seconds) -> Seconds? {
+  var gap: Seconds? = @last_departure(missing).map(left => max(at - left, 0))
   for visit in @queue.visits {
     if visit.arrived > at { break }
+    if missing.has(visit.vehicle) { continue }
     hold = visit.hold else return 0
     since = max(at - hold.until(), 0)
     gap = min(gap else since, since)
   }
 
   gap
+}
+
+// When a vehicle that isn't missing last left.
+pub fn Station.last_departure(self, missing: Set<Text>) -> Seconds? {
+  @departures.last_where(departure => not missing.has(departure.vehicle))?.at
 }
 
 // Learns from the visit of a vehicle that's leaving at `at`. Time spent holding isn't work, and if

@@ -74,6 +74,15 @@ spec fn Route.may_have_come_first(self, vehicle: Str, stop: Str, at: Int) -> Boo
   }
 }
 
+// One of the missing is behind it at its stop, and has been advised there.
+spec fn Route.is_before_advised(self, vehicle: Str, missing: Set<Text>) -> Bool {
+  now = @find(vehicle) else return false
+  :in_queue(turn) = now.spot else return false
+  any index, back in @stations[now.station].queue.visits {
+    index > turn and missing.has(back.vehicle) and back.hold is not none
+  }
+}
+
 // It's on record as arriving at `at`, after any others that did, and with no gap.
 spec fn Route.has_come_last(self, vehicle: Str, at: Int) -> Bool {
   now = @find(vehicle) else return false
@@ -164,13 +173,14 @@ spec fn is_long_enough(queue: Queue, turn: Int, advice: Advice, spacing: Spacing
     }
 }
 
-// This is none if a gap is missing.
+// This is none without both gaps.
 spec fn Route.spacing_of(
   self,
   here: Size,
   turn: Size,
   fleet_size: Size,
   at: Seconds,
+  missing: Set<Text>,
   advice: Advice,
 ) -> Spacing? {
   station = try @stations.get(here)
@@ -180,9 +190,11 @@ spec fn Route.spacing_of(
   follower_backlog = forecast.whole_seconds(station.stop_time.growth * F64(behind))
   visits = station.queue.visits
   if turn >= visits.size { return none }
-  bunch: Bunch? = if @lets_go_in_turn(here, at) {
-    at_work_ahead = visits[..turn].count(visit => visit.hold is none)
-    Bunch { at_work_ahead, queued_behind: visits.size - 1 - turn, fleet_size }
+  bunch: Bunch? = if @lets_go_in_turn(here, at, missing) {
+    at_work_ahead =
+      visits[..turn].count(visit => visit.hold is none and not missing.has(visit.vehicle))
+    queued_behind = visits[turn + 1..].count(visit => not missing.has(visit.vehicle))
+    Bunch { at_work_ahead, queued_behind, fleet_size }
   } else {
     none
   }
@@ -191,9 +203,9 @@ spec fn Route.spacing_of(
 }
 
 // No other stop is a control stop, every road has been timed, and nobody is overdue here.
-spec fn Route.lets_go_in_turn(self, here: Size, at: Seconds) -> Bool {
+spec fn Route.lets_go_in_turn(self, here: Size, at: Seconds, missing: Set<Text>) -> Bool {
   before = @stations.get(if here == 0 { @stations.size - 1 } else { here - 1 }) else return false
   (every index, stop in @stops { index == here or stop.hold_limit == 0 })
     and (every station in @stations { station.travel.is_measured() })
-    and not forecast.has_overdue(before, at)
+    and not forecast.has_overdue(before, at, missing)
 }

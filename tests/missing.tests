@@ -1,6 +1,6 @@
 // Who counts as missing, and how the others are advised meanwhile.
 
-import headway { Missing, Route, Seconds, Stop }
+import headway { Advice, Missing, Route, Seconds, Stop }
 
 // Each road takes 100 s, and the stops take no time. Only north is a control stop.
 fn compass(patience: Seconds? = 60) -> Route {
@@ -75,4 +75,87 @@ test "the target at a given time leaves out those that are missing then" {
   expect route.target(at: 161) == 200
   expect route.target(at: 311) is none
   expect route.target() == 133
+}
+
+const with_everyone = Advice { hold: 0, until: 160, gap_ahead: 10, gap_behind: 0, target: 133 }
+
+test "the others are spaced without a vehicle from the second that it's missing" {
+  var route = with_straggler()
+  expect route.ready("B", "north", 160) == with_everyone
+
+  route = with_straggler()
+  expect route.ready("B", "north", 161)
+    == Advice { hold: 189, until: 350, gap_ahead: 11, gap_behind: 389, target: 200 }
+
+  route = with_straggler(patience: none)
+  expect route.ready("B", "north", 161).hold == 0
+}
+
+test "a missing vehicle that reports again is learned from, and counts in full" {
+  var route = with_straggler()
+  expect route.ready("B", "north", 161).until == 350
+  expect not route.missing(510).any(each => each.vehicle == "B")
+  expect route.missing(511).has(Missing { vehicle: "B", stop: "north", has_left: false, due: 450 })
+
+  route.arrive("C", "north", 200)
+  expect route.missing(200).is_empty()
+  expect route.estimate("west").travel == 200.0
+  expect route.ready("C", "north", 210)
+    == Advice { hold: 290, until: 500, gap_ahead: -140, gap_behind: 440, target: 167 }
+}
+
+test "one vehicle's wrong clock makes nobody missing for other calls" {
+  var route = with_straggler()
+  expect route.ready("A", "east", 1_000_000)
+    == Advice { hold: 0, until: 1_000_000, gap_ahead: none, gap_behind: none, target: 400 }
+  expect route.ready("B", "north", 160) == with_everyone
+}
+
+// The spare S has stood at north since 0. A left there at 100, and B has arrived at 200.
+fn with_spare(patience: Seconds? = 60) -> Route {
+  var route = compass(patience)
+  route.join("S", "north", 0)
+  route.join("A", "north", 0)
+  route.depart("A", "north", 100)
+  route.join("B", "west", 100)
+  route.depart("B", "west", 100)
+  route.arrive("A", "east", 200)
+  route.depart("A", "east", 200)
+  route.arrive("B", "north", 200)
+  route
+}
+
+test "a spare that waits is left out of the gaps, but keeps its turn" {
+  var route = with_spare()
+  expect route.ready("B", "north", 210)
+    == Advice { hold: 90, until: 300, gap_ahead: 110, gap_behind: 290, target: 200 }
+  expect route.ready("S", "north", 220)
+    == Advice { hold: 0, until: 220, gap_ahead: 120, gap_behind: 0, target: 133 }
+  expect route.vehicles() == ["A", "S", "B"]
+
+  route = with_spare(patience: none)
+  advice = route.ready("B", "north", 210)
+  expect advice.hold == 145 and advice.gap_ahead == 0
+}
+
+test "nobody is held past the time at which a missing vehicle behind was told to go" {
+  var route = compass()
+  route.join("A", "north", 0)
+  route.join("S", "north", 0)
+  route.join("B", "north", 0)
+  expect route.ready("B", "north", 0).until == 200
+  route.depart("S", "north", 400)
+  advice = route.ready("A", "north", 410)
+  expect advice.gap_ahead == 10 and advice.gap_behind == 390 and advice.hold == 0
+}
+
+test "a vehicle that may have come before a missing one still only waits its turn" {
+  var route = with_straggler()
+  route.depart("A", "east", 390)
+  route.join("D", "north", 390)
+  route.depart("D", "north", 390)
+
+  // C's arrival was lost, and may have been before that of B, which is now missing.
+  advice = route.ready("C", "north", 400)
+  expect advice.gap_ahead == 10 and advice.gap_behind == 290 and advice.hold == 0
 }

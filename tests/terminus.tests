@@ -6,12 +6,18 @@ const fleet: List<Text> = ["a", "b", "c", "d", "e", "f"]
 
 // Six vehicles have driven a lap of 600 s, so the target is 100 s. The first `arrivals` of them got
 // back to the terminus at 600, and the rest are due then.
-fn bunch(hold_limit: Seconds, arrivals: Size = 6, yard_limit: Seconds = 0) -> Route {
-  var route = Route.new([
+fn bunch(
+  hold_limit: Seconds,
+  arrivals: Size = 6,
+  yard_limit: Seconds = 0,
+  patience: Seconds? = none,
+) -> Route {
+  stops: List<Stop> = [
     Stop { name: "terminus", travel: 300, hold_limit },
     Stop { name: "yard", travel: 300, hold_limit: yard_limit },
-  ])
+  ]
 
+  var route = Route.new(stops, patience)
   for index, vehicle in fleet {
     route.join(vehicle, "terminus", 0)
     route.depart(vehicle, "terminus", 0)
@@ -24,9 +30,9 @@ fn bunch(hold_limit: Seconds, arrivals: Size = 6, yard_limit: Seconds = 0) -> Ro
 }
 
 // The holds of these vehicles, if they ask in this order.
-fn holds(take route: Route, vehicles: [Text] = fleet) -> List<Int> {
+fn holds(take route: Route, vehicles: [Text] = fleet, at: Seconds = 600) -> List<Int> {
   var given = List<Int>()
-  for vehicle in vehicles { given.push(route.ready(vehicle, "terminus", 600).hold) }
+  for vehicle in vehicles { given.push(route.ready(vehicle, "terminus", at).hold) }
   given
 }
 
@@ -53,6 +59,18 @@ test "a vehicle that's ready early leaves room for the turns of those in front" 
 
 test "a bunch isn't spread out while a vehicle is overdue, since its arrival may have been lost" {
   expect holds(bunch(hold_limit: 500, arrivals: 5)) == [0, 0, 0, 0, 0, 0]
+}
+
+test "once the overdue vehicle is missing, the rest are spread out without it" {
+  route = bunch(hold_limit: 500, arrivals: 5, patience: 60)
+  expect holds(route, fleet[..5], at: 660) == [0, 0, 0, 0, 0]
+  expect holds(route, fleet[..5], at: 661) == [0, 120, 240, 360, 480]
+}
+
+test "no turn is left in a bunch for a missing vehicle that's standing in it" {
+  var route = bunch(hold_limit: 500, patience: 60)
+  route.join("spare", "terminus", 0)
+  expect holds(route) == [0, 100, 200, 300, 400, 500]
 }
 
 test "a bunch isn't spread out by first guesses" {
