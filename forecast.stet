@@ -88,7 +88,7 @@ pub fn gap_behind(
 fn next_departure(station: Station, arrival: F64?, now: Seconds, missing: Set<Text>) -> F64? {
   soonest = first_to_leave(station, station.queue.visits, now, missing)
   wait = arrival else return soonest
-  gap = station.gap_without(missing, whole_seconds(F64(now) + wait))
+  gap = station.gap_without(whole_seconds(F64(now) + wait), missing)
   sooner(soonest, wait + station.stop_time.expected(gap))
 }
 

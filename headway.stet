@@ -197,6 +197,8 @@ pub fn Route.arrive(edit self, vehicle: Str, stop: Str, at: Seconds) fails Probl
   has_left = was_moving and elapsed > 0
   if from.station == here and not has_left and not @may_be_back(from, at) { fail :repeated_report }
 
+  // This trip may change when the others are due, so they're judged before it's learned.
+  missing = @missing_besides(vehicle, at)
   if was_moving and here == (from.station + 1) % @stops.size {
     @stations[from.station].travel.learn(elapsed)
   }
@@ -206,7 +208,7 @@ pub fn Route.arrive(edit self, vehicle: Str, stop: Str, at: Seconds) fails Probl
     listings(@stations, name) == if name == vehicle { 0 } else { listings(old @stations, name) }
   }
 
-  @stations[here].queue.enter(vehicle, at, @stations[here].gap_before(at))
+  @stations[here].queue.enter(vehicle, at, @stations[here].gap_before(at, missing))
 }
 
 // Reports that a vehicle has finished its work at a stop, and returns how long it should hold

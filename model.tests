@@ -141,6 +141,7 @@ fn send(edit route: Route, step: Step, at: Seconds) -> Advice? {
 // Takes a step in both the route and the model, and returns the advice if there was any.
 fn Model.apply(edit self, step: Step, at: Seconds) -> Advice? {
   refusal = @refusal(step, at)
+  missing = @missing_at(at)
   var after_leaving = copy @route
   advice = send(edit @route, step, at) catch problem {
     expect refusal == problem
@@ -161,7 +162,7 @@ fn Model.apply(edit self, step: Step, at: Seconds) -> Advice? {
     :arrive(vehicle, stop) => {
       @measure_trip(vehicle, stop, at)
       @move_on(vehicle, at)
-      gap = @unserved(stop, at)
+      gap = @unserved(stop, at, missing)
       @fleet[vehicle] = Tracked { stop, state: :working, last_report: at, turn, gap }
     }
     :ready(vehicle, stop) => {
@@ -180,7 +181,7 @@ fn Model.apply(edit self, step: Step, at: Seconds) -> Advice? {
       @expect_rules(vehicle, given, may_be_first)
 
       // Really taking the missing out of service makes no difference to the gaps or the target.
-      for other in @missing_besides(vehicle, at) { after_leaving.leave(other.name) }
+      for other in missing.filter(other => other != vehicle) { after_leaving.leave(other.name) }
       same = after_leaving.ready(vehicle.name, "{stop}", at)
       expect given == Advice { ..same, hold: given.hold, until: given.until }
     }
@@ -220,16 +221,14 @@ fn Model.is_missing(self, tracked: Tracked, at: Int) -> Bool {
   @patience is some(patience) and at - @due(tracked) > patience
 }
 
-fn Model.missing_besides(self, vehicle: Vehicle, at: Int) -> List<Vehicle> {
-  @fleet.filter_map((other, tracked) => {
-    if other != vehicle and @is_missing(tracked, at) { other } else { none }
-  })
+fn Model.missing_at(self, at: Int) -> List<Vehicle> {
+  @fleet.filter((_, tracked) => @is_missing(tracked, at)).keys()
 }
 
 // The fleet that a vehicle is advised by. The route in it is only good for its estimates.
 fn Model.as_seen_by(self, vehicle: Vehicle, at: Int) -> Model {
   var model = copy self
-  for other in @missing_besides(vehicle, at) { model.take_out(other) }
+  for other in @missing_at(at).filter(other => other != vehicle) { model.take_out(other) }
   model
 }
 
@@ -319,10 +318,12 @@ fn Model.standing_at(self, stop: Place) -> List<Tracked> {
   @fleet.values().filter(tracked => tracked.stop == stop and tracked.state != :moving)
 }
 
-fn Model.unserved(self, stop: Place, at: Int) -> Int? {
+fn Model.unserved(self, stop: Place, at: Int, missing: [Vehicle] = []) -> Int? {
   var served = @departures.filter_map((key, left) => if key.1 == stop { left } else { none })
-  for other in @standing_at(stop).filter(other => other.turn.0 <= at) {
-    served.push(if other.state is :holding(until) { until } else { at })
+  for vehicle, other in @fleet {
+    if other.stop != stop or other.turn.0 > at { continue }
+    if other.state is :holding(until) { served.push(until) }
+    if other.state == :working and not missing.has(vehicle) { served.push(at) }
   }
 
   max(at - (try served.max()), 0)
@@ -505,6 +506,25 @@ test "the rules hold for any times at all" (script: [(Step, Seconds, List<Vehicl
   var model = each_model()
   for (first, at, movers) in script {
     for planned in with_progress(first, movers) { _ = model.apply(model.resolve(planned), at) }
+  }
+}
+
+test "until some vehicle is missing, a patience changes no answer" (
+  script: [(Step, u8, List<Vehicle>)],
+) {
+  stops = loops[each(0..loops.size)]
+  var patient = Model.new(stops, each(0, 150, 2000)), plain = Model.new(stops, none), now = 0
+  for (first, pause, movers) in script {
+    for planned in with_progress(first, movers) {
+      now += pause / 8
+      if not patient.route.missing(now).is_empty() { return }
+      step = plain.resolve(planned)
+      expect patient.apply(step, now) == plain.apply(step, now)
+      expect patient.route.vehicles() == plain.route.vehicles()
+      for stop in stops {
+        expect patient.route.estimate(stop.name) == plain.route.estimate(stop.name)
+      }
+    }
   }
 }
 

@@ -156,16 +156,24 @@ pub fn Station.move_on(edit self, spot: Spot, at: Seconds) {
   @remove(spot)
 }
 
-// How long work will have been piling up for a vehicle that arrives at `at`. It's none if no
-// vehicle that's in service has been here.
-pub fn Station.gap_before(self, at: Seconds) -> Seconds? { @gap_without(Set(), at) }
+// How long work has been piling up for a vehicle that arrives at `at`. It's none if no vehicle
+// that's in service has been here. A missing one isn't at work, but the work that it did counts.
+pub fn Station.gap_before(self, at: Seconds, missing: Set<Text>) -> Seconds? {
+  left = @departures.last()?.at
+  @unserved(at, left, visit => visit.hold is none and missing.has(visit.vehicle))
+}
 
 // The same, if the missing vehicles had been taken out of service.
-pub fn Station.gap_without(self, missing: Set<Text>, at: Seconds) -> Seconds? {
-  var gap: Seconds? = @last_departure(missing).map(left => max(at - left, 0))
+pub fn Station.gap_without(self, at: Seconds, missing: Set<Text>) -> Seconds? {
+  @unserved(at, @last_departure(missing), visit => missing.has(visit.vehicle))
+}
+
+// The time since the departure at `left`, or since a visit served the stop, if that's less.
+fn Station.unserved(self, at: Seconds, left: Seconds?, is_ignored: fn(Visit) -> Bool) -> Seconds? {
+  var gap: Seconds? = left.map(time => max(at - time, 0))
   for visit in @queue.visits {
     if visit.arrived > at { break }
-    if missing.has(visit.vehicle) { continue }
+    if is_ignored(visit) { continue }
     hold = visit.hold else return 0
     since = max(at - hold.until(), 0)
     gap = min(gap else since, since)

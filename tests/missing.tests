@@ -159,3 +159,44 @@ test "a vehicle that may have come before a missing one still only waits its tur
   advice = route.ready("C", "north", 400)
   expect advice.gap_ahead == 10 and advice.gap_behind == 290 and advice.hold == 0
 }
+
+test "a spare that waits isn't serving the stop, but a missing vehicle's departure counts" {
+  var route = with_spare()
+  _ = route.ready("B", "north", 210)
+  route.depart("B", "north", 300)
+  expect route.missing(500).map(each => each.vehicle) == ["S", "A", "B"]
+  route.arrive("A", "north", 500)
+  route.depart("A", "north", 520)
+
+  // The gaps were 100 and 200 s, and the work 10 and 20 s.
+  estimate = route.estimate("north")
+  expect estimate.base == 0.0 and estimate.growth == 0.1
+}
+
+test "the end of a missing vehicle's hold counts for the gap that's learned" {
+  var route = with_spare()
+  expect route.ready("B", "north", 210).until == 300
+  route.arrive("A", "north", 500)
+  route.depart("A", "north", 520)
+  route.arrive("A", "north", 920)
+  route.depart("A", "north", 960)
+
+  // The gaps were 200 and 400 s.
+  estimate = route.estimate("north")
+  expect estimate.base == 0.0 and estimate.growth == 0.1
+}
+
+test "who is missing for an arrival is judged before its trip is learned" {
+  var route = Route.new([Stop { name: "gate", travel: 100 }], patience: 60)
+  route.join("S", "gate", 0)
+  route.join("A", "gate", 0)
+  route.depart("A", "gate", 0)
+
+  // S is missing by the first guess, though it wouldn't be by this trip's 200 s.
+  route.arrive("A", "gate", 200)
+  route.depart("A", "gate", 220)
+  route.arrive("A", "gate", 620)
+  route.depart("A", "gate", 660)
+  estimate = route.estimate("gate")
+  expect estimate.base == 0.0 and estimate.growth == 0.1
+}
