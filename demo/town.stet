@@ -18,6 +18,7 @@ pub data Plan {
   shortest_road: Seconds = 70,
   reports_loads: Bool = true,
   reception: Reception = Reception {},
+  patience: Seconds? = none,
 }
 
 // The mean time from this stop to the next.
@@ -79,7 +80,8 @@ pub fn Town.new(seed: Int, follows_advice: Bool, plan: Plan = Plan {}) -> Town {
 
   platforms = List.filled(plan.stop_count, Platform {})
   radio = Radio.new(seed, plan.reception)
-  Town { route: Route.new(stops), plan, follows_advice, rng: random.new(seed), radio, platforms }
+  route = Route.new(stops, plan.patience)
+  Town { route, plan, follows_advice, rng: random.new(seed), radio, platforms }
 }
 
 pub fn Town.add_shuttle(edit self, name: Str, stop: Size) {
@@ -91,8 +93,11 @@ pub fn Town.add_shuttle(edit self, name: Str, stop: Size) {
 pub fn Town.remove_shuttle(edit self, name: Str) {
   @route.leave(name)
   _ = @heard.swap_remove(name)
-  @shuttles.retain(shuttle => shuttle.name != name)
+  @lose_shuttle(name)
 }
+
+// The shuttle vanishes without a word, so the route still has it in service.
+pub fn Town.lose_shuttle(edit self, name: Str) { @shuttles.retain(shuttle => shuttle.name != name) }
 
 pub fn Town.run(edit self, time: Duration) -> Record {
   var record = Record {}
@@ -210,8 +215,14 @@ fn Town.is_late(self, index: Size, at: Seconds, advice: Advice) -> Bool {
   here = @shuttles.filter(other => other.stop == me.stop and other.activity is not :driving(_))
   if here.any(other => other.name != me.name and other.arrived <= me.arrived) { return false }
 
-  // If a shuttle's `ready` and departure are both lost, nothing tells that from a long stop.
-  at_work = @heard.values().filter(report => report.stop == me.stop and report.event == :arrived)
+  // If a shuttle's `ready` and departure are both lost, nothing tells that from a long stop until
+  // it goes missing. The same goes for a spare that has joined.
+  missing = @route.missing(at).map(each => each.vehicle)
+  at_work = @heard.values().filter(
+    report => report.stop == me.stop
+      and report.event == :arrived
+      and not missing.has(report.shuttle)
+  )
   if at_work.any(report => report.shuttle != me.name and report.at <= me.arrived) { return false }
 
   left = @platforms[me.stop].last_departure else return false

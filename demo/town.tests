@@ -251,3 +251,45 @@ test "a fleet that's only held at its terminus keeps its order when reports are 
   reception = Reception { loss: each(0.0, 0.05), max_delay: each(0, 20) }
   expect usual_wait(Plan { ..terminus(900), reception }, size: 6) < 300.0
 }
+
+type Mishap = breakdown | idle_spare
+
+// The mean wait of six shuttles, over eight days, from one hour after the mishap until three.
+fn wait_after(mishap: Mishap, plan: Plan) -> F64 {
+  var total = 0.0
+  for seed in 0..8 {
+    var town = town_with_bunch(seed, follows_advice: true, plan, size: 6)
+    before = town.run(3h)
+    if mishap == :idle_spare { town.add_shuttle("spare", stop: 0) }
+    lost = if mishap == :idle_spare { "spare" } else { "shuttle 1" }
+    town.lose_shuttle(lost)
+    settling = town.run(1h)
+    settled = town.run(2h)
+    for record in [before, settling, settled] {
+      expect record.passed_while_held == 0 and record.held_while_late == 0
+      expect record.refused_reports == 0
+    }
+
+    expect town.route.missing(town.now).map(each => each.vehicle) == [Text(lost)]
+    expect town.route.vehicles().has(lost)
+    total += settled.mean_wait()
+  }
+
+  total / 8.0
+}
+
+test "the fleet is respaced without a shuttle that vanishes" {
+  expect wait_after(:breakdown, Plan { ..terminus(900), patience: 300 }) < 240.0
+}
+
+test "the fleet stays even though a spare joins and never moves" {
+  expect wait_after(:idle_spare, Plan { ..terminus(900), patience: 300 }) < 200.0
+}
+
+test "a fleet with a patience copes with lost and late reports, which can look like breakdowns" {
+  (plan, size) = fleets[each(0..fleets.size)]
+  reception = Reception { loss: 0.05, max_delay: each(0, 20) }
+  patient = Plan { ..plan, reception, patience: 300 }
+  var town = town_with_bunch(each(0..3), follows_advice: true, patient, size)
+  expect_to_cope(edit town)
+}
