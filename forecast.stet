@@ -74,7 +74,13 @@ pub fn gap_behind(
   if visits[place + 1..].any(visit => not missing.has(visit.vehicle)) { return 0 }
 
   // Those in front are a lap behind as well, which matters when there's nobody else.
-  var soonest = first_to_leave(stations[here], visits[..place], now, missing)
+  var soonest = visits[..place]
+    .filter_map(visit => if missing.has(visit.vehicle) {
+      none
+    } else {
+      stations[here].time_left(visit, now)
+    })
+    .min()
   soonest = next_arrival(stations[here], soonest, now, missing)
   for step in 1..stations.size {
     station = stations[(here + step) % stations.size]
@@ -86,16 +92,12 @@ pub fn gap_behind(
 
 // The time until a vehicle leaves the station, counting one that's `arrival` seconds from it.
 fn next_departure(station: Station, arrival: F64?, now: Seconds, missing: Set<Text>) -> F64? {
-  soonest = first_to_leave(station, station.queue.visits, now, missing)
-  wait = arrival else return soonest
-  gap = station.gap_without(whole_seconds(F64(now) + wait), missing)
-  sooner(soonest, wait + station.stop_time.expected(gap))
-}
+  var soonest = arrival.map(wait => {
+    gap = station.gap_without(whole_seconds(F64(now) + wait), missing)
+    wait + station.stop_time.expected(gap)
+  })
 
-// The time until the first of these visits ends.
-fn first_to_leave(station: Station, visits: [Visit], now: Seconds, missing: Set<Text>) -> F64? {
-  var soonest: F64? = none
-  for visit in visits {
+  for visit in station.queue.visits {
     if not missing.has(visit.vehicle) { soonest = sooner(soonest, station.time_left(visit, now)) }
   }
 

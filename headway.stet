@@ -403,11 +403,15 @@ pub fn Route.vehicles(self) -> List<Text> {
     result.count(name => name == vehicle) == listings(@stations, vehicle)
   }
 
+  claim every missing: Set<Text> { counts_match(result, @stations, missing) }
+
   var names = List<Text>()
   for index, station in reverse @stations {
     invariant every vehicle: Text {
       names.count(name => name == vehicle) == listings(@stations[index..], vehicle)
     }
+
+    invariant every missing: Set<Text> { counts_match(names, @stations[index..], missing) }
 
     spec further = names
     for place, departure in station.road {
@@ -465,7 +469,11 @@ fn Route.missing_besides(self, vehicle: Str, at: Seconds) -> Set<Text> {
 }
 
 fn Route.fleet_size(self, missing: Set<Text>) -> Size {
-  @vehicles().count(vehicle => not missing.has(vehicle))
+  claim result == @vehicles().count(vehicle => not missing.has(vehicle))
+
+  // Listing the vehicles would copy every name.
+  size = @stations.sum(station => i128(station.count_without(missing)))
+  Size.of(size) else panic("the fleet fits in memory")
 }
 
 fn Route.index_of(self, name: Str) -> Size fails Problem {

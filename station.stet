@@ -55,6 +55,12 @@ pub spec fn Station.listings(self, vehicle: Str) -> Int {
     + @road.count(departure => departure.vehicle == vehicle)
 }
 
+// How many vehicles are here, at the stop or on the road, that aren't missing.
+pub fn Station.count_without(self, missing: Set<Text>) -> Size {
+  @queue.visits.count(visit => not missing.has(visit.vehicle))
+    + @road.count(departure => not missing.has(departure.vehicle))
+}
+
 pub spec fn Station.is_at(self, vehicle: Str, spot: Spot) -> Bool {
   match spot {
     :in_queue(place) => place < @queue.visits.size and @queue.visits[place].vehicle == vehicle
@@ -183,7 +189,7 @@ fn Station.unserved(self, at: Seconds, left: Seconds?, is_ignored: fn(Visit) -> 
 }
 
 // When a vehicle that isn't missing last left.
-pub fn Station.last_departure(self, missing: Set<Text>) -> Seconds? {
+pub inline fn Station.last_departure(self, missing: Set<Text>) -> Seconds? {
   @departures.last_where(departure => not missing.has(departure.vehicle))?.at
 }
 

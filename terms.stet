@@ -12,6 +12,12 @@ spec fn listings(stations: [Station], vehicle: Str) -> Int {
   stations.sum(station => station.listings(vehicle))
 }
 
+// The names and the stations have the same number of vehicles that aren't missing.
+spec fn counts_match(names: [Text], stations: [Station], missing: Set<Text>) -> Bool {
+  names.count(name => not missing.has(name))
+    == stations.sum(station => i128(station.count_without(missing)))
+}
+
 spec fn Route.is_in_service(self, vehicle: Str) -> Bool { listings(@stations, vehicle) > 0 }
 
 // No vehicle is in two places, so `find` returns any place where it is.
