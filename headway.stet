@@ -8,7 +8,7 @@ must only panic explicitly
 import ./forecast
 import ./policy { Bunch, Spacing }
 import ./queue { Queue, Visit }
-import ./station { Spot, Station }
+import ./station { Departure, Spot, Station }
 
 part terms
 
@@ -291,7 +291,8 @@ pub fn Route.ready(edit self, vehicle: Str, stop: Str, at: Seconds) -> Advice fa
     @find(vehicle) is some(now)
       and now.spot is :in_queue(turn)
       and forecast.is_gap_ahead(@stations[now.station], turn, at, absent, result.gap_ahead)
-      and (old self).target_without(absent) == result.target
+      and (old self).target_for((old self).vehicles().count(name => not absent.has(name)))
+        == result.target
   }
 
   // The hold has exactly the length that evens out the gaps, as far as its turn allows.
@@ -307,6 +308,7 @@ pub fn Route.ready(edit self, vehicle: Str, stop: Str, at: Seconds) -> Advice fa
   if fleet_size == 0 { panic("this vehicle is in service") }
   target = forecast.even_gap(@stations, fleet_size)
   queue = @stations[here].queue
+  proof missing_holds_are_over(self, here, at)
   known_place = @known_turn(from, here, at)
 
   // Any answer would break either the limit or the order.
@@ -317,6 +319,10 @@ pub fn Route.ready(edit self, vehicle: Str, stop: Str, at: Seconds) -> Advice fa
   is_in_doubt = known_place is none and queue.has_others_between(vehicle, @last_report(from), at)
   prove is_in_doubt == not is_free
   place = known_place else @fill_in_arrival(vehicle, from, here, at)
+
+  prove every other in @stations[here].queue.visits {
+    if missing.has(other.vehicle) and other.hold is some(theirs) { theirs.until() < at }
+  }
 
   gap_ahead = forecast.gap_ahead(@stations[here], place, at, missing)
   gap_behind = forecast.gap_behind(@stations, here, place, at, missing)
@@ -332,16 +338,30 @@ pub fn Route.ready(edit self, vehicle: Str, stop: Str, at: Seconds) -> Advice fa
     spacing = Spacing { ahead, behind, follower_base, follower_backlog, target, bunch }
     wanted = policy.choose_hold(spacing, @stops[here].hold_limit)
     spec used = spacing
+    prove (bunch is not none) == @lets_go_in_turn(here, at, missing)
   }
 
+  prove if gap_ahead is some(ahead) and ahead > 0 { @stations[here].queue.turn_time(place) <= at }
   spec before = self
   hold = @stations[here].queue.give_hold(place, at, wanted)
   advice = Advice { hold: hold.seconds, until: hold.until(), gap_ahead, gap_behind, target }
+  prove if gap_ahead is some(ahead) and gap_behind is some(behind) {
+    if ahead > target and ahead > behind { hold.seconds == 0 }
+  }
+
   proof is_found_at(self, vehicle, here, place)
   prove has_right_length(@stations[here].queue, place, advice, used)
   prove @stations[here].queue.visits[..place] == before.stations[here].queue.visits[..place]
+  prove @stations[here].queue.visits[place + 1..] == before.stations[here].queue.visits[place + 1..]
+  prove every i in 0..@stations.size {
+    forecast.has_overdue(@stations[i], at, missing)
+      == forecast.has_overdue(before.stations[i], at, missing)
+  }
+
+  prove @lets_go_in_turn(here, at, missing) == before.lets_go_in_turn(here, at, missing)
   prove used
     == if is_free { @spacing_of(here, place, fleet_size, at, missing, advice) } else { none }
+  prove identical(missing, absent)
   advice
 }
 
@@ -379,11 +399,10 @@ pub fn Route.depart(edit self, vehicle: Str, stop: Str, at: Seconds, load: Size?
 // The time between vehicles when they're evenly spaced, or none if there are none in service.
 // Given a time, it leaves out those that are missing then, and is none if they all are.
 pub fn Route.target(self, at: Seconds? = none) -> Seconds? {
-  @target_without(if at is some(now) { @missing_names(now) } else { Set() })
-}
+  claim result
+    == @target_for(@vehicles().count(name => not (at is some(now) and @is_missing(name, now))))
 
-fn Route.target_without(self, missing: Set<Text>) -> Seconds? {
-  fleet_size = @fleet_size(missing)
+  fleet_size = @fleet_size(if at is some(now) { @missing_names(now) } else { Set() })
   if fleet_size == 0 { none } else { forecast.even_gap(@stations, fleet_size) }
 }
 
@@ -434,11 +453,34 @@ pub fn Route.vehicles(self) -> List<Text> {
 // The vehicles that are missing at `at`, starting with the one that was due first. Ties are in the
 // fleet's order. They're still in service, and count again when they report.
 pub fn Route.missing(self, at: Seconds) -> List<Missing> {
+  claim every entry in result { @is_overdue(entry, at) }
+  claim every vehicle: Text {
+    if @is_missing(vehicle, at) { lists(result, vehicle) }
+  }
+
+  claim every j in 0..result.size {
+    every i in 0..j { result[i].due <= result[j].due }
+  }
+
   patience = @patience else return []
   var found = List<Missing>()
   for index, station in reverse @stations {
+    invariant every entry in found { @is_overdue(entry, at) }
+    invariant every i in index..@stations.size { lists_overdue(found, @stations[i], at - patience) }
+
     stop = @stops[index].name
     for place, departure in station.road {
+      invariant every entry in found { @is_overdue(entry, at) }
+      invariant every i in index + 1..@stations.size {
+        lists_overdue(found, @stations[i], at - patience)
+      }
+
+      invariant every i in 0..place {
+        if due_from_road(station, station.road[i]) < at - patience {
+          lists(found, station.road[i].vehicle)
+        }
+      }
+
       due = forecast.due(station, :on_road(place))
       if at > due + patience {
         found.push(Missing { vehicle: departure.vehicle, stop, has_left: true, due })
@@ -446,6 +488,21 @@ pub fn Route.missing(self, at: Seconds) -> List<Missing> {
     }
 
     for place, visit in station.queue.visits {
+      invariant every entry in found { @is_overdue(entry, at) }
+      invariant every i in index + 1..@stations.size {
+        lists_overdue(found, @stations[i], at - patience)
+      }
+
+      invariant every each in station.road {
+        if due_from_road(station, each) < at - patience { lists(found, each.vehicle) }
+      }
+
+      invariant every i in 0..place {
+        if due_from_stop(station, station.queue.visits[i]) < at - patience {
+          lists(found, station.queue.visits[i].vehicle)
+        }
+      }
+
       due = forecast.due(station, :in_queue(place))
       if at > due + patience {
         found.push(Missing { vehicle: visit.vehicle, stop, has_left: false, due })
@@ -458,11 +515,17 @@ pub fn Route.missing(self, at: Seconds) -> List<Missing> {
 }
 
 fn Route.missing_names(self, at: Seconds) -> Set<Text> {
+  claim every name: Text { result.has(name) == @is_missing(name, at) }
+
   Set.of(@missing(at).map(each => each.vehicle))
 }
 
 // A vehicle is never missing for its own report.
 fn Route.missing_besides(self, vehicle: Str, at: Seconds) -> Set<Text> {
+  claim every name: Text {
+    result.has(name) == (name != vehicle and @is_missing(name, at))
+  }
+
   var names = @missing_names(at)
   names.swap_remove(vehicle)
   names

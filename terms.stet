@@ -215,3 +215,97 @@ spec fn Route.lets_go_in_turn(self, here: Size, at: Seconds, missing: Set<Text>)
     and (every station in @stations { station.travel.is_measured() })
     and not forecast.has_overdue(before, at, missing)
 }
+
+spec fn due_from_road(station: Station, departure: Departure) -> Int {
+  departure.at + forecast.whole_seconds(station.travel.expected)
+}
+
+spec fn due_from_stop(station: Station, visit: Visit) -> Int {
+  work = forecast.whole_seconds(station.stop_time.expected(visit.gap))
+  leaves = if visit.hold is some(hold) { hold.from + hold.seconds } else { visit.arrived + work }
+  leaves + forecast.whole_seconds(station.travel.expected)
+}
+
+spec fn Route.is_missing(self, vehicle: Str, at: Int) -> Bool {
+  patience = @patience else return false
+  any station in @stations {
+    (any each in station.road {
+      each.vehicle == vehicle and at > due_from_road(station, each) + patience
+    })
+      or any each in station.queue.visits {
+        each.vehicle == vehicle and at > due_from_stop(station, each) + patience
+      }
+  }
+}
+
+// The entry says where a vehicle is and when it was due, which was more than the patience ago.
+spec fn Route.is_overdue(self, entry: Missing, at: Int) -> Bool {
+  patience = @patience else return false
+  at > entry.due + patience and any index, station in @stations {
+    @stops[index].name == entry.stop
+      and if entry.has_left {
+        any each in station.road {
+          each.vehicle == entry.vehicle and due_from_road(station, each) == entry.due
+        }
+      } else {
+        any each in station.queue.visits {
+          each.vehicle == entry.vehicle and due_from_stop(station, each) == entry.due
+        }
+      }
+  }
+}
+
+spec fn lists(entries: [Missing], vehicle: Str) -> Bool {
+  any entry in entries { entry.vehicle == vehicle }
+}
+
+spec fn lists_overdue(entries: [Missing], station: Station, time: Int) -> Bool {
+  (every each in station.road {
+    if due_from_road(station, each) < time { lists(entries, each.vehicle) }
+  })
+    and every each in station.queue.visits {
+      if due_from_stop(station, each) < time { lists(entries, each.vehicle) }
+    }
+}
+
+// No vehicle is in two places, so one that's missing is overdue from the stop where it stands.
+proof fn missing_holds_are_over(route: Route, here: Size, at: Int) {
+  require here < route.stations.size
+
+  claim every visit in route.stations[here].queue.visits {
+    if route.is_missing(visit.vehicle, at) and visit.hold is some(hold) { hold.until() < at }
+  }
+
+  prove every place, visit in route.stations[here].queue.visits {
+    every index, station in route.stations {
+      (every each in station.road { each.vehicle != visit.vehicle })
+        and every turn, each in station.queue.visits {
+          if each.vehicle == visit.vehicle { index == here and turn == place }
+        }
+    }
+  } by {
+    is_only_at(route, visit.vehicle, here, place)
+  }
+}
+
+spec fn Route.target_for(self, fleet_size: Size) -> Seconds? {
+  if fleet_size == 0 { none } else { forecast.even_gap(@stations, fleet_size) }
+}
+
+proof fn is_only_at(route: Route, vehicle: Str, here: Size, place: Size) {
+  require here < route.stations.size and route.stations[here].is_at(vehicle, :in_queue(place))
+
+  claim every station in route.stations {
+    every each in station.road { each.vehicle != vehicle }
+  }
+
+  claim every index, station in route.stations {
+    every turn, each in station.queue.visits {
+      if each.vehicle == vehicle { index == here and turn == place }
+    }
+  }
+
+  prove listings(route.stations, vehicle) <= 1
+  prove route.stations[here].listings(vehicle) == 1
+  prove every index, station in route.stations { index == here or station.listings(vehicle) == 0 }
+}
