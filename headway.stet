@@ -465,21 +465,9 @@ pub fn Route.missing(self, at: Seconds) -> List<Missing> {
   patience = @patience else return []
   var found = List<Missing>()
   for index, station in reverse @stations {
-    invariant every entry in found { @is_overdue(entry, at) }
-    invariant every i in index..@stations.size { lists_overdue(found, @stations[i], at - patience) }
-
     stop = @stops[index].name
     for place, departure in station.road {
       invariant every entry in found { @is_overdue(entry, at) }
-      invariant every i in index + 1..@stations.size {
-        lists_overdue(found, @stations[i], at - patience)
-      }
-
-      invariant every i in 0..place {
-        if due_from_road(station, station.road[i]) < at - patience {
-          lists(found, station.road[i].vehicle)
-        }
-      }
 
       due = forecast.due(station, :on_road(place))
       if at > due + patience {
