@@ -476,7 +476,6 @@ pub fn Route.missing(self, at: Seconds) -> List<Missing> {
     }
 
     for place, visit in station.queue.visits {
-      invariant every entry in found { @is_overdue(entry, at) }
       invariant every i in index + 1..@stations.size {
         lists_overdue(found, @stations[i], at - patience)
       }

@@ -216,6 +216,11 @@ spec fn Route.lets_go_in_turn(self, here: Size, at: Seconds, missing: Set<Text>)
     and not forecast.has_overdue(before, at, missing)
 }
 
+spec fn Route.target_for(self, fleet_size: Size) -> Seconds? {
+  if fleet_size == 0 { none } else { forecast.even_gap(@stations, fleet_size) }
+}
+
+// When a vehicle is due at the next stop, if it has reported leaving and if it hasn't.
 spec fn due_from_road(station: Station, departure: Departure) -> Int {
   departure.at + forecast.whole_seconds(station.travel.expected)
 }
@@ -259,6 +264,7 @@ spec fn lists(entries: [Missing], vehicle: Str) -> Bool {
   any entry in entries { entry.vehicle == vehicle }
 }
 
+// The entries include every vehicle at the station, or on its road, that was due before `time`.
 spec fn lists_overdue(entries: [Missing], station: Station, time: Int) -> Bool {
   (every each in station.road {
     if due_from_road(station, each) < time { lists(entries, each.vehicle) }
@@ -286,10 +292,6 @@ proof fn missing_holds_are_over(route: Route, here: Size, at: Int) {
   } by {
     is_only_at(route, visit.vehicle, here, place)
   }
-}
-
-spec fn Route.target_for(self, fleet_size: Size) -> Seconds? {
-  if fleet_size == 0 { none } else { forecast.even_gap(@stations, fleet_size) }
 }
 
 proof fn is_only_at(route: Route, vehicle: Str, here: Size, place: Size) {
