@@ -1,7 +1,7 @@
 # Notes
 
 ## Open questions
-None.
+- **Should a missing vehicle on the road to the only control stop still keep a bunch from being spread out?** It doesn't, as the ticket says, since one breakdown there would switch the spreading off for good. But it may really be at the stop, with its arrival lost, and then it's a vehicle that may have come first (see below), which can be passed. That only shows with a very short patience. In 400 five-hour runs with one report in 20 lost, there were 3 or 4 such passes with no patience or one of 30 s or more, and 44 with 10 s. Counting the missing here would only have cut that to 25.
 
 ## Rules that must always hold
 1. A hold is a whole number of seconds, from zero to the stop's limit.

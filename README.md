@@ -30,16 +30,43 @@ fn main() {
 
 | Call | What it does |
 |-|-|
-| `Route.new(stops)` | Describes the loop. The last stop leads back to the first. |
+| `Route.new(stops, patience)` | Describes the loop. The last stop leads back to the first. The patience is optional, and is how overdue a vehicle may be before it's missing. |
 | `join(vehicle, stop, at)`, `leave(vehicle)` | Puts a vehicle into service, or takes it out. The holds that follow respace the fleet. Join when it's about to start, since others may be held behind it. |
 | `arrive(vehicle, stop, at)` | Reports an arrival. |
 | `ready(vehicle, stop, at)` | Reports that the work is done, and returns the hold, when it ends, both gaps and the target. Call it once on every visit to a control stop. |
 | `depart(vehicle, stop, at, load)` | Reports a departure. The load is optional, and counts the riders or items taken on, including during the hold. |
 | `target()`, `estimate(stop)`, `vehicles()` | Return the even gap, what has been learned about a stop, and the fleet's order. |
+| `missing(at)`, `target(at)` | Return who is missing at that time, and the even gap without them, which is none if they all are. |
 
-Times are whole seconds on any clock that the fleet shares, such as `Clock.now().seconds()`. Reports may be lost, and different vehicles' may come out of order. One that's repeated, stale or names something unknown fails with a `Problem`. If an arrival is lost, `ready` stands for it, so the vehicle still gets its advice. Call `leave` for a vehicle that parks or breaks down, or the others will be spaced around it.
+Times are whole seconds on any clock that the fleet shares, such as `Clock.now().seconds()`. Reports may be lost, and different vehicles' may come out of order. One that's repeated, stale or names something unknown fails with a `Problem`. If an arrival is lost, `ready` stands for it, so the vehicle still gets its advice. Call `leave` for a vehicle that parks or breaks down, or the others will be spaced around it until it's missing.
 
 **A time far in the future is believed,** since the package has no clock. That vehicle's later reports are then refused as stale. If it was a departure, every vehicle at that stop seems early, and may be held to the limit however late it is. To put it right, call `leave` and then `join` for the vehicle that sent it. A trip or a visit that was learned from that time is outvoted by the next few.
+
+## Vehicles that go missing
+Give the loop a patience, in seconds, and it notices a vehicle that breaks down, or a spare that joins and waits. Without one, nobody is ever missing.
+
+```stet
+var route = Route.new(stops, patience: 300)  // These are the stops above.
+route.join("red", "station", at: 0)
+route.join("blue", "harbor", at: 0)
+route.depart("blue", "harbor", at: 0)
+route.depart("red", "station", at: 400)
+
+// Blue was due at the station at 160, so it has been missing since 461.
+for each in route.missing(at: 500) {
+  Console.print("{each.vehicle} was last heard of at {each.stop}")  // blue, at harbor
+}
+
+// Now route.target(at: 500) is 480, and route.target() is still 240.
+```
+
+A vehicle is due at its next stop one road's travel after it left its last, or should have. It's missing once it's more than the patience overdue. `missing` gives each one's `vehicle`, the `stop` where it was last heard of, whether it `has_left` there, and when it was `due`, with the earliest due first. Asking changes nothing.
+
+The others are advised as if each missing vehicle had been taken out of service. But it stays in service and keeps its turn at a stop, and it counts in full as soon as it reports again. Each call judges who is missing by its own time, so one wrong clock makes nobody missing for other calls.
+
+**A dead radio looks like a breakdown,** so the others are spaced without a vehicle that may still be running. So does a long enough run of stops that are skipped or unreported.
+
+**A patience shorter than ordinary delays makes waits worse,** since vehicles that are only late drop in and out of the spacing. It also makes it likelier that a vehicle whose arrival was lost is passed while it waits. Allow for traffic, late reports and poor first guesses.
 
 ## How it decides
 Each road's time is learned from its last 40 trips, and each stop's as `base + growth × gap` from its last 40 visits, ignoring the extremes. From these it predicts when the follower will arrive. It holds a vehicle until it's halfway between its neighbors, but no longer than the limit, and lets it go before the follower is due. If the follower comes anyway, that one is held until the first has gone. Vehicles that are given the same time must leave in the order that they came.
@@ -58,11 +85,17 @@ These hold for any reports at all. They speak of what the route has been told, w
 - A hold is a whole number of seconds from zero to the limit that you gave the stop, so there's none at an ordinary stop.
 - A vehicle isn't held if its gap ahead exceeds both the target and its gap behind.
 - Any other vehicle that has both gaps gets exactly the hold that NOTES.md gives. Usually that's the longest that's within the limit, ends before its follower is due, and doesn't take it past halfway between its neighbors. A bunch is spread out just when NOTES.md says, and then a hold ends no sooner than the vehicle's turn, and at most half a target later.
+- A hold leaves the missing vehicles out of a bunch, but the next two rules still count them.
 - It's only held longer to wait for a vehicle in front, and then their holds end together. It's only held less if one behind has been told to go by then, or if its arrival was lost and it may have come before another that's there. In that last case it only waits for those in front.
 - Of the vehicles that are known to be at a stop, none is held past the time at which one that arrived behind it is told to leave, however wrong the predictions are.
-- The gap ahead counts from the last to go, of the departures on record at the stop and the vehicles that are in front there. The target in the advice is the one that `target()` returns.
+- The gap ahead counts from the last to go, of the departures on record at the stop and the vehicles that are in front there, leaving out any other vehicle that's missing. The target in the advice is worked out as `target(at)` is, for the fleet less those others.
 
-Those proofs stop at the predictions. The gap behind (even whether there is one), the target's value, whether a road has been timed or a vehicle is overdue, and how long the follower or a vehicle in front will be at work are only tested.
+Those proofs stop at the predictions. The gap behind (even whether there is one, and that it leaves out the missing), the target's value, whether a road has been timed or a vehicle is overdue, and how long the follower or a vehicle in front will be at work are only tested.
+
+**Missing vehicles**
+- `missing(at)` lists the vehicles that are more than the patience past due, and no others, with the earliest due first. Each has the right stop, due time and `has_left`. Without a patience it lists none. That takes the expected work and travel, and their rounding, as given.
+- `target(at)` shares the lap among just the vehicles that aren't missing, and is none only if there are no such vehicles.
+- Going missing takes no vehicle out of service, and doesn't cost it its turn, since the rules below make no exception for it.
 
 **Reports**
 - Each vehicle in service is in exactly one place, and `vehicles()` lists it once. Only `join` and `leave` change who's in service.
@@ -75,12 +108,14 @@ Those proofs stop at the predictions. The gap behind (even whether there is one)
 - No index, conversion or sum of times can crash a call.
 
 ## What's checked at run time
-That each time, limit and load is in range, where you pass it in, and that a vehicle which asks for advice counts toward the target.
+That each time, limit, patience and load is in range, where you pass it in, that a vehicle which asks for advice counts toward the target, and that the fleet's size fits in a `Size`.
 
 ## What's only tested
 - **Against a plain model** (model.tests), on generated reports for up to four vehicles and three stops: which `Problem` a call fails with, the order of `vehicles()`, each hold, the target, the travel times, and which visits are learned from. The gap behind is compared too, when the reports are in time order. One example has 1,000 stops and 500 vehicles.
+- **Against that model, with a patience:** all of that, and that `missing` lists each vehicle once, with ties in the fleet's order, and the gap that a visit is learned with. Each advice's gaps and target are also compared with those of a route from which the missing vehicles really were taken out. And until one is missing, every answer is compared with that of a route with no patience.
 - **By examples and generated lines** (tests/learning.tests): fitting a stop's base and growth, that holds don't change what's learned, and that a held vehicle ends up halfway once its follower's work is done.
 - **With a fleet that runs like clockwork** (tests/losses.tests): that lost departures don't change its advice, and that a lost arrival or departure gets no other refused and teaches no wrong time.
 - **In the simulated town** (demo/town.tests), with fixed seeds: that a fleet evens out, and does so again after a vehicle joins or leaves. The towns have 1 to 12 stops, from one control stop to all of them, and 2 to 8 vehicles, with loads and without. Fleets also have to even out, with no report refused, when reports are up to 20 s late, and when one in 20 is lost. Heavier losses aren't tested, and with one in five lost, a long loop with one control stop stays uneven.
 - **In towns with one control stop:** that with a limit of a lap or more, 3 to 12 shuttles on 4 to 12 stops have a mean wait within 1.6 times that of a perfectly even fleet. On 12 stops with a limit of 900 s, six shuttles give under 240 s, or 300 s with lost and late reports, and twelve give under 110 s. Five give under 240 s too, as do six with a limit of 600 s. Nine other towns, with up to 32 shuttles, mustn't be more than a tenth worse than by holding to halfway.
+- **In towns with a patience of 300 s:** that six shuttles on that loop with a limit of 900 s give under 240 s after one vanishes, and under 200 s after a spare joins and never moves. The towns with lost and late reports have to even out with that patience too.
 - **Also in the town:** that no vehicle is held when its real gap ahead exceeds the advice's target and gap behind, and that none is told to pass one that's holding. NOTES.md has the cases in which lost or late reports hide that from the route.

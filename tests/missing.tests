@@ -200,3 +200,20 @@ test "who is missing for an arrival is judged before its trip is learned" {
   estimate = route.estimate("gate")
   expect estimate.base == 0.0 and estimate.growth == 0.1
 }
+
+test "README's example" {
+  stops: List<Stop> = [
+    Stop { name: "station", travel: 120, hold_limit: 90 },
+    Stop { name: "library", travel: 200 },
+    Stop { name: "harbor", travel: 160 },
+  ]
+
+  var route = Route.new(stops, patience: 300)
+  route.join("red", "station", at: 0)
+  route.join("blue", "harbor", at: 0)
+  route.depart("blue", "harbor", at: 0)
+  route.depart("red", "station", at: 400)
+  expect route.missing(at: 500)
+    == [Missing { vehicle: "blue", stop: "harbor", has_left: true, due: 160 }]
+  expect route.target(at: 500) == 480 and route.target() == 240
+}
