@@ -1,29 +1,32 @@
 # Notes
 
 ## Open questions
-- **Should a missing vehicle on the road to the only control stop still keep a bunch from being spread out?** It doesn't, as the ticket says, since one breakdown there would switch the spreading off for good. But it may really be at the stop, with its arrival lost, and then it's a vehicle that may have come first (see below), which can be passed. That only shows with a very short patience. In 400 five-hour runs with one report in 20 lost, there were 3 or 4 such passes with no patience or one of 30 s or more, and 44 with 10 s. Counting the missing here would only have cut that to 25.
+None.
 
 ## Rules that must always hold
 1. A hold is a whole number of seconds, from zero to the stop's limit.
 2. Nobody is held anywhere but at a control stop.
 3. A vehicle whose gap ahead already exceeds both the target and its gap behind is never held.
 4. Following the advice never lets a held vehicle be passed by one that came behind it, even if that one's arrival was lost.
-5. A fleet that follows the advice spreads out evenly, if the limits allow, and does so again after a vehicle joins or leaves.
+5. A fleet that follows the advice spreads out evenly, if the limits allow and its vehicles have room, and does so again after a vehicle joins or leaves.
 6. A report that's refused changes nothing.
 7. While a vehicle is missing, every other gets the gaps and the target that it would get if that one had just been taken out of service.
 8. Until some vehicle is missing, having a patience changes no answer.
 9. Going missing never takes a vehicle out of service, or costs it its turn.
+10. A full vehicle is never held just to even out the gaps.
+11. Saying that a vehicle is full never lengthens its hold, or changes the gaps or the target in its advice.
+12. If nobody is ever said to be full, no answer depends on how full a vehicle is.
 
 ## Other rules
-- A hold is worked out as follows, where `ahead`, `behind` and `target` are those in the advice. Steps 2 to 4 leave out every missing vehicle. Steps 5 and 6 keep the order, and so count them.
-  1. The *wanted* hold is 0, and steps 2 to 4 are skipped, if a gap is none, or `ahead` exceeds both `target` and `behind`, or the vehicle's arrival was lost and it may have come first (see below).
+- A hold is worked out as follows, where `ahead`, `behind` and `target` are those in the advice. Steps 2 to 4 leave out every missing vehicle. Steps 5 and 6 keep the order, and so count them, and apply to a full vehicle too.
+  1. The *wanted* hold is 0, and steps 2 to 4 are skipped, if the request says that the vehicle is full, or a gap is none, or `ahead` exceeds both `target` and `behind`, or the vehicle's arrival was lost and it may have come first (see below).
   2. Take the stop's `base`, and its `growth × behind` as `backlog`, each to the nearest second. Then `halfway = (behind + base + backlog - ahead) × behind / (2 × behind + backlog)`, rounded down, but at most the limit and `behind - 1`, and at least 0. So it's 0 if `behind` is 0, which it is whenever another vehicle is behind at the stop.
   3. Count the vehicles in front at the stop that haven't been advised, and call that `n`, or 1 if there are none. Then `turn = n × target - ahead`, and at least 0. The bunch is *spread out* if all of these hold:
      - This is the loop's only control stop.
      - A trip has been learned on every road. So it never is if some stop is always skipped or unreported.
      - `target` is above 0, and the limit is at least `2 × target`, and at least a third of `target ×` the number of vehicles in service.
      - `turn`, plus one `target` for each vehicle that's behind at the stop, is within the limit.
-     - No vehicle on the road from the stop before is overdue, which it is once it has been there for that road's `travel`.
+     - No vehicle on the road from the stop before is overdue, which it is once it has been there for that road's `travel`. A missing one doesn't count, though it may really be at the stop with its arrival lost, and then may be passed.
   4. If the bunch is spread out, the wanted hold is `halfway`, but at least `turn`, and at most `turn` plus half of `target`, rounded up. Otherwise it's `halfway`.
   5. If a vehicle behind at the stop has been advised, the hold is cut to end no later than its `until`, but not below 0.
   6. If a vehicle in front at the stop was given a hold above 0, the hold is stretched to end no sooner than that one.
@@ -31,7 +34,9 @@
 - A vehicle is *missing* at any time that's more than the loop's patience after it's due, and never without a patience. Each call judges that afresh by its own time, and no vehicle is missing for its own report.
 - A missing vehicle's reports are accepted, refused and learned from like any other's. Once it's no longer missing it counts in full, past departures included.
 - The gap that an arriving vehicle's visit is learned with ignores a missing vehicle that's at the stop and hasn't been advised. Its past departures, and the end of any hold, still count for that gap.
-- A load is the waiting work that a vehicle took on at a stop, such as riders who boarded, and not how full it is. It helps the learning, and a full vehicle is held like any other.
+- A load is the waiting work that a vehicle took on at a stop, such as riders who boarded, and not how full it is. It only helps the learning.
+- A full vehicle still waits for one that's holding in front of it at the stop, by rule 4, and they leave together.
+- Being full is no part of what's on record. The request is accepted or refused, the visit is learned from, and the others are advised, as for any vehicle with the same hold. So a vehicle that's still at work in front of a full one isn't held past the time at which that one was told to go.
 - The target is the lap time that has been learned, shared among the vehicles in service that aren't missing. There's no timetable.
 - The gap ahead runs from the departure of the vehicle ahead until now, and the gap behind from now until the follower's predicted arrival. If vehicles are still in front at the stop, the gap ahead counts from when the last of them should go.
 - For both gaps and for learning, a silent vehicle that has called `ready` is taken to leave when its hold ends. One that hasn't is taken to be still at work. So a late vehicle behind it may be held, until it reports again or goes missing, if its `ready` and its departure were both lost, or it has joined and is waiting to start.
