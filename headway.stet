@@ -214,9 +214,11 @@ pub fn Route.arrive(edit self, vehicle: Str, stop: Str, at: Seconds) fails Probl
 // Reports that a vehicle has finished its work at a stop, and returns how long it should hold
 // there. Ask once for each visit. It's only needed at control stops, and elsewhere the hold is 0.
 // If the vehicle's arrival was lost, this stands for that too, but nothing is learned from it.
-pub fn Route.ready(edit self, vehicle: Str, stop: Str, at: Seconds) -> Advice fails Problem {
+// A vehicle that's full only waits for those that are holding in front. That isn't remembered.
+pub fn Route.ready(edit self, vehicle: Str, stop: Str, at: Seconds, is_full: Bool = false) -> Advice
+    fails Problem {
   spec was_expected = (old self).awaits_advice(vehicle, stop)
-  spec is_free = not (old self).may_have_come_first(vehicle, stop, at)
+  spec is_free = not is_full and not (old self).may_have_come_first(vehicle, stop, at)
   spec absent = (old self).missing_besides(vehicle, at)
 
   claim if fails { identical(self, old self) }
@@ -278,8 +280,8 @@ pub fn Route.ready(edit self, vehicle: Str, stop: Str, at: Seconds) -> Advice fa
     }
   }
 
-  // A vehicle with more room behind it than ahead is held, if this is a control stop. But a
-  // missing one keeps its turn, and if it's behind, it may have been told to go already.
+  // A vehicle with a longer gap behind than ahead is held at a control stop, unless it's full. But
+  // a missing one keeps its turn, and if it's behind, it may have been told to go already.
   claim if succeeds and result.gap_ahead is some(ahead) and result.gap_behind is some(behind) {
     if behind > max(ahead, 0) + 1 and @stops.first_where(each => each.name == stop) is some(found) {
       found.hold_limit == 0 or not is_free or @is_before_advised(vehicle, absent) or result.hold > 0
@@ -317,7 +319,7 @@ pub fn Route.ready(edit self, vehicle: Str, stop: Str, at: Seconds) -> Advice fa
   // A lost arrival may have been at any time since the vehicle's last report. If it was before that
   // of one that's now counted as in front, any longer hold than that one's would let it be passed.
   is_in_doubt = known_place is none and queue.has_others_between(vehicle, @last_report(from), at)
-  prove is_in_doubt == not is_free
+  prove is_free == (not is_full and not is_in_doubt)
   place = known_place else @fill_in_arrival(vehicle, from, here, at)
 
   prove every other in @stations[here].queue.visits {
@@ -327,10 +329,10 @@ pub fn Route.ready(edit self, vehicle: Str, stop: Str, at: Seconds) -> Advice fa
   gap_ahead = forecast.gap_ahead(@stations[here], place, at, missing)
   gap_behind = forecast.gap_behind(@stations, here, place, at, missing)
 
-  // Without both gaps, there's nothing to even out.
+  // Without both gaps, there's nothing to even out. A full vehicle can pick nobody up meanwhile.
   var wanted: Seconds = 0
   spec var used: Spacing? = none
-  if gap_ahead is some(ahead) and gap_behind is some(behind) and not is_in_doubt {
+  if gap_ahead is some(ahead) and gap_behind is some(behind) and not is_in_doubt and not is_full {
     stop_time = @stations[here].stop_time
     follower_base = forecast.whole_seconds(stop_time.base)
     follower_backlog = forecast.whole_seconds(stop_time.growth * F64(behind))

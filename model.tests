@@ -11,7 +11,7 @@ type Step =
   | join(Vehicle, Place)
   | leave(Vehicle)
   | arrive(Vehicle, Place)
-  | ready(Vehicle, Place)
+  | ready(Vehicle, Place, Bool)  // The last says whether it's full.
   | depart(Vehicle, Place, u8?)
   | proceed(Vehicle, u8?)  // Whichever report would normally come next.
 
@@ -75,35 +75,35 @@ fn Model.resolve(self, step: Step) -> Step {
   :proceed(vehicle, load) = step else return step
   tracked = @fleet.get(vehicle) else return :join(vehicle, 0)
   match tracked.state {
-    :working => :ready(vehicle, tracked.stop)
+    :working => :ready(vehicle, tracked.stop, false)
     :holding(_) => :depart(vehicle, tracked.stop, load)
     :moving => :arrive(vehicle, @after(tracked.stop))
   }
 }
 
 fn Model.refusal(self, step: Step, at: Int) -> Problem? {
-  if step is :join(_, stop) | :arrive(_, stop) | :ready(_, stop) | :depart(_, stop, _) {
+  if step is :join(_, stop) | :arrive(_, stop) | :ready(_, stop, _) | :depart(_, stop, _) {
     if stop >= @route.stops.size { return :unknown_stop("{stop}") }
   }
 
   match step {
     :join(vehicle, _) => if @fleet.has(vehicle) { :already_joined(vehicle.name) } else { none }
     :leave(vehicle) => if @fleet.has(vehicle) { none } else { :unknown_vehicle(vehicle.name) }
-    :arrive(vehicle, stop) | :ready(vehicle, stop) | :depart(vehicle, stop, _) => {
+    :arrive(vehicle, stop) | :ready(vehicle, stop, _) | :depart(vehicle, stop, _) => {
       tracked = @fleet.get(vehicle) else return :unknown_vehicle(vehicle.name)
       if at < tracked.last_report { return :stale_report }
       is_there = tracked.stop == stop and tracked.state != :moving
       has_left = tracked.stop == stop and tracked.state == :moving
       is_same_lap = @is_same_lap(tracked, at)
-      if step is :ready(_, _) and has_left and is_same_lap { return :not_at_stop }
+      if step is :ready(_, _, _) and has_left and is_same_lap { return :not_at_stop }
       is_repeat = match step {
         :arrive(_, _) => (is_there and is_same_lap) or (has_left and at == tracked.last_report)
-        :ready(_, _) => is_there and tracked.state != :working and is_same_lap
+        :ready(_, _, _) => is_there and tracked.state != :working and is_same_lap
         else => has_left and is_same_lap
       }
 
       if is_repeat { return :repeated_report }
-      if step is not :ready(_, _) { return none }
+      if step is not :ready(_, _, _) { return none }
       turn = if tracked.is_working_at(stop) { tracked.turn } else { (at, @steps + 1) }
       if @would_wait_too_long(stop, turn, at) { :stale_request } else { none }
     }
@@ -130,7 +130,7 @@ fn send(edit route: Route, step: Step, at: Seconds) -> Advice? {
     :join(vehicle, stop) => route.join(vehicle.name, "{stop}", at)
     :leave(vehicle) => route.leave(vehicle.name)
     :arrive(vehicle, stop) => route.arrive(vehicle.name, "{stop}", at)
-    :ready(vehicle, stop) => return route.ready(vehicle.name, "{stop}", at)
+    :ready(vehicle, stop, is_full) => return route.ready(vehicle.name, "{stop}", at, is_full)
     :depart(vehicle, stop, load) => route.depart(vehicle.name, "{stop}", at, load.map(n => Int(n)))
     :proceed(_, _) => panic("the step has been resolved")
   }
@@ -165,7 +165,7 @@ fn Model.apply(edit self, step: Step, at: Seconds) -> Advice? {
       gap = @unserved(stop, at, missing)
       @fleet[vehicle] = Tracked { stop, state: :working, last_report: at, turn, gap }
     }
-    :ready(vehicle, stop) => {
+    :ready(vehicle, stop, is_full) => {
       given = advice else panic("ready returns advice")
       was = @fleet.get(vehicle) else panic("it wasn't refused")
       var may_be_first = false
@@ -178,7 +178,7 @@ fn Model.apply(edit self, step: Step, at: Seconds) -> Advice? {
       edit tracked = @fleet.get(vehicle) else panic("it wasn't refused")
       tracked.state = :holding(given.until)
       tracked.last_report = at
-      @expect_rules(vehicle, given, may_be_first)
+      @expect_rules(vehicle, given, only_waits: may_be_first or is_full)
 
       // Really taking the missing out of service makes no difference to the gaps or the target.
       for other in missing.filter(other => other != vehicle) { after_leaving.leave(other.name) }
@@ -329,7 +329,7 @@ fn Model.unserved(self, stop: Place, at: Int, missing: [Vehicle] = []) -> Int? {
   max(at - (try served.max()), 0)
 }
 
-fn Model.expect_rules(self, vehicle: Vehicle, advice: Advice, may_be_first: Bool) {
+fn Model.expect_rules(self, vehicle: Vehicle, advice: Advice, only_waits: Bool) {
   me = @fleet.get(vehicle) else panic("it has just been advised")
   expect 0 <= advice.hold <= @route.stops[me.stop].hold_limit
   expect advice.until == me.last_report + advice.hold
@@ -349,7 +349,7 @@ fn Model.expect_rules(self, vehicle: Vehicle, advice: Advice, may_be_first: Bool
   }
 
   expect advice.gap_ahead == seen.gap_ahead(me)
-  var wanted = if may_be_first { 0 } else { seen.evening_hold(me, advice) }
+  var wanted = if only_waits { 0 } else { seen.evening_hold(me, advice) }
   for other in others {
     if other.turn > me.turn and other.state is :holding(until) {
       wanted = min(wanted, until - me.last_report)
@@ -485,7 +485,7 @@ test "the gap behind is the soonest that any other vehicle could come" (
     for planned in with_progress(first, movers) {
       now += pause
       step = model.resolve(planned)
-      if model.apply(step, now) is some(advice) and step is :ready(vehicle, _) {
+      if model.apply(step, now) is some(advice) and step is :ready(vehicle, _, _) {
         expect advice.gap_behind == model.as_seen_by(vehicle, now).gap_behind(vehicle, now)
       }
     }
@@ -537,8 +537,8 @@ test "the rules hold through a long run, in which one report in ten is lost" {
     var step = model.resolve(:proceed(vehicle, u8(rng.below(20))))
     if rng.chance(0.1) {
       step = match step {
-        :arrive(_, stop) if rng.chance(0.5) => :ready(vehicle, stop)
-        :arrive(_, stop) | :ready(_, stop) => :depart(vehicle, stop, none)
+        :arrive(_, stop) if rng.chance(0.5) => :ready(vehicle, stop, false)
+        :arrive(_, stop) | :ready(_, stop, _) => :depart(vehicle, stop, none)
         :depart(_, stop, _) => :arrive(vehicle, model.after(stop))
         else => step
       }

@@ -1,18 +1,7 @@
 // Who counts as missing, and how the others are advised meanwhile.
 
 import headway { Advice, Missing, Route, Seconds, Stop }
-
-// Each road takes 100 s, and the stops take no time. Only north is a control stop.
-fn compass(patience: Seconds? = 60) -> Route {
-  stops: List<Stop> = [
-    Stop { name: "north", travel: 100, hold_limit: 300 },
-    Stop { name: "east", travel: 100 },
-    Stop { name: "south", travel: 100 },
-    Stop { name: "west", travel: 100 },
-  ]
-
-  Route.new(stops, patience)
-}
+import ./loops { compass }
 
 // C was due at north at 100. A has left there at 150, and B is still there.
 fn with_straggler(patience: Seconds? = 60) -> Route {
