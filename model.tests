@@ -143,6 +143,7 @@ fn Model.apply(edit self, step: Step, at: Seconds) -> Advice? {
   refusal = @refusal(step, at)
   missing = @missing_at(at)
   var after_leaving = copy @route
+  if step is :ready(vehicle, stop, _) { @expect_full_to_match(vehicle, stop, at, refusal) }
   advice = send(edit @route, step, at) catch problem {
     expect refusal == problem
     return none
@@ -199,6 +200,22 @@ fn Model.apply(edit self, step: Step, at: Seconds) -> Advice? {
   @expect_estimates()
   @expect_target(@route.target(), @fleet.size)
   advice
+}
+
+// Tries a request both ways. Being full may shorten the hold, and changes nothing else.
+fn Model.expect_full_to_match(self, vehicle: Vehicle, stop: Place, at: Seconds, refusal: Problem?) {
+  var full = copy @route, roomy = copy @route
+  if refusal is some(problem) {
+    expect full.ready(vehicle.name, "{stop}", at, is_full: true) fails problem
+    expect roomy.ready(vehicle.name, "{stop}", at) fails problem
+    return
+  }
+
+  sent_on = full.ready(vehicle.name, "{stop}", at, is_full: true)
+  usual = roomy.ready(vehicle.name, "{stop}", at)
+  expect sent_on.hold <= usual.hold
+  expect sent_on == Advice { ..usual, hold: sent_on.hold, until: at + sent_on.hold }
+  if sent_on.hold == usual.hold { expect full == roomy }
 }
 
 fn Model.in_order(self) -> List<Vehicle> {
@@ -528,9 +545,11 @@ test "until some vehicle is missing, a patience changes no answer" (
   }
 }
 
-// Generated scripts are too short to fill the memory of 40 trips and visits.
+// Generated scripts are too short to fill the memory of 40 trips and visits, and few of their
+// requests are full.
 test "the rules hold through a long run, in which one report in ten is lost" {
   var model = each_model(), rng = random.new(each(0..3)), now = 0
+  is_crowded = each(false, true)
   for _ in 0..1000 {
     now += rng.below(60)
     vehicle = rng.choice(Vehicle.all) else panic("there are vehicles")
@@ -544,6 +563,7 @@ test "the rules hold through a long run, in which one report in ten is lost" {
       }
     }
 
+    if is_crowded and step is :ready(_, stop, _) { step = :ready(vehicle, stop, rng.chance(0.4)) }
     if model.apply(step, now) is some(advice) {
       expect advice.gap_behind == model.as_seen_by(vehicle, now).gap_behind(vehicle, now)
     }
