@@ -4,7 +4,7 @@ import headway { Seconds }
 import random
 
 pub type Event = arrived | ready | departed(Size?)
-pub data Report { shuttle: Text, stop: Size, at: Seconds, event: Event }
+pub data Report { shuttle: Text, stop: Size, at: Seconds, event: Event, is_full: Bool = false }
 
 // The defaults deliver every report at once.
 pub data Reception {

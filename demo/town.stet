@@ -19,6 +19,9 @@ pub data Plan {
   reports_loads: Bool = true,
   reception: Reception = Reception {},
   patience: Seconds? = none,
+  // Without this, there's always room. A fifth of those aboard get off at each stop.
+  seats: Size? = none,
+  reports_full: Bool = true,
 }
 
 // The mean time from this stop to the next.
@@ -30,8 +33,24 @@ type Activity =
   | asking(Int)        // It's waiting for advice, and leaves without any at this time.
   | holding(Int)       // It leaves at this time.
 
-data Shuttle { name: Text, stop: Size, arrived: Seconds, load: Size = 0, activity: Activity }
+data Shuttle {
+  name: Text,
+  stop: Size,
+  arrived: Seconds,
+  load: Size = 0,
+  aboard: Size = 0,
+  activity: Activity,
+}
+
 data Platform { riders: Size = 0, last_departure: Seconds? = none }
+
+fn Shuttle.is_full(self, seats: Size?) -> Bool { @aboard == seats }
+
+fn Shuttle.take_on(edit self, edit platform: Platform) {
+  platform.riders -= 1
+  @load += 1
+  @aboard += 1
+}
 
 // What happened over a stretch of time.
 pub data Record {
@@ -43,10 +62,16 @@ pub data Record {
   // How often a shuttle was held with a true gap ahead above the target and its gap behind.
   held_while_late: Int = 0,
   refused_reports: Int = 0,
+  // How many riders turned up, and the seconds that riders spent on the platforms.
+  riders: Int = 0,
+  waiting: Int = 0,
 }
 
 // How long a rider who turns up at random waits, on average.
 pub fn Record.mean_wait(self) -> F64 { F64(@gaps.sum(gap => gap * gap)) / F64(2 * @gaps.sum()) }
+
+// The same by counting, and so with the riders that a full shuttle left behind.
+pub fn Record.counted_wait(self) -> F64 { F64(@waiting) / F64(@riders) }
 
 pub fn Record.mean_gap(self) -> F64 { F64(@gaps.sum()) / F64(@gaps.size) }
 
@@ -104,7 +129,12 @@ pub fn Town.run(edit self, time: Duration) -> Record {
   for _ in 0..time.seconds() {
     @now += 1
     for edit platform in @platforms {
-      if @rng.chance(riders_per_second) { platform.riders += 1 }
+      if @rng.chance(riders_per_second) {
+        platform.riders += 1
+        record.riders += 1
+      }
+
+      record.waiting += platform.riders
     }
 
     @deliver(edit record)
@@ -141,17 +171,17 @@ fn Town.arrive(edit self, index: Size, edit record: Record) {
   shuttle.stop = (shuttle.stop + 1) % @plan.stop_count
   shuttle.arrived = @now
   shuttle.load = 0
+  shuttle.aboard -= shuttle.aboard / 5
   shuttle.activity = :boarding(@now + door_time)
   @report(index, :arrived, edit record)
 }
 
-// Takes on the next rider, or asks for advice if there are no more.
+// Takes on the next rider, or asks for advice if there are no more or there's no room.
 fn Town.board(edit self, index: Size, edit record: Record) {
   edit shuttle = @shuttles[index]
   edit platform = @platforms[shuttle.stop]
-  if platform.riders > 0 {
-    platform.riders -= 1
-    shuttle.load += 1
+  if platform.riders > 0 and not shuttle.is_full(@plan.seats) {
+    shuttle.take_on(edit platform)
     shuttle.activity = :boarding(@now + boarding_time)
     return
   }
@@ -170,14 +200,15 @@ fn Town.depart(edit self, index: Size, edit record: Record) {
 
   // Riders who came during a hold have boarded by now.
   edit shuttle = @shuttles[index]
-  shuttle.load += replace(edit platform.riders, 0)
+  while platform.riders > 0 and not shuttle.is_full(@plan.seats) { shuttle.take_on(edit platform) }
   shuttle.activity = :driving(@now + @plan.road_time(stop) + @rng.between(-15, 15))
   @report(index, :departed(if @plan.reports_loads { shuttle.load } else { none }), edit record)
 }
 
 fn Town.report(edit self, index: Size, event: Event, edit record: Record) {
   shuttle = @shuttles[index]
-  @radio.send(Report { shuttle: shuttle.name, stop: shuttle.stop, at: @now, event })
+  is_full = @plan.reports_full and shuttle.is_full(@plan.seats)
+  @radio.send(Report { shuttle: shuttle.name, stop: shuttle.stop, at: @now, event, is_full })
   @deliver(edit record)
 }
 
@@ -192,7 +223,10 @@ fn Town.dispatch(edit self, report: Report, edit record: Record) {
   stop = @route.stops[report.stop].name
   match report.event {
     :arrived => @route.arrive(report.shuttle, stop, report.at)
-    :ready => @answer(report, @route.ready(report.shuttle, stop, report.at), edit record)
+    :ready => {
+      advice = @route.ready(report.shuttle, stop, report.at, report.is_full)
+      @answer(report, advice, edit record)
+    }
     :departed(load) => @route.depart(report.shuttle, stop, report.at, load)
   }
 

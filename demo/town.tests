@@ -293,3 +293,30 @@ test "a fleet with a patience copes with lost and late reports, which can look l
   var town = town_with_bunch(each(0..3), follows_advice: true, patient, size)
   expect_to_cope(edit town)
 }
+
+// The counted wait of five shuttles' riders, in the two hours after the first three, over eight
+// days. With 50 seats each, they can barely carry everyone.
+fn crowded_wait(plan: Plan, follows_advice: Bool = true) -> F64 {
+  var total = 0.0
+  for seed in 0..8 {
+    var town = town_with_bunch(seed, follows_advice, Plan { ..plan, seats: 50 }, size: 5)
+    settling = town.run(3h)
+    settled = town.run(2h)
+    for record in [settling, settled] {
+      expect record.passed_while_held == 0 and record.held_while_late == 0
+      expect record.refused_reports == 0
+    }
+
+    total += settled.counted_wait()
+  }
+
+  total / 8.0
+}
+
+test "on a crowded loop, sending full shuttles on beats both holding them and giving no advice" {
+  reception = each(Reception {}, Reception { loss: 0.05, max_delay: 20 })
+  plan = Plan { ..each(Plan {}, terminus(900)), reception }
+  sent_on = crowded_wait(plan)
+  expect sent_on < 0.9 * crowded_wait(Plan { ..plan, reports_full: false })
+  expect sent_on < crowded_wait(plan, follows_advice: false)
+}
