@@ -256,6 +256,9 @@ pub fn Route.ready(edit self, vehicle: Str, stop: Str, at: Seconds, is_full: Boo
     if ahead > result.target and ahead > behind { result.hold == 0 }
   }
 
+  // A full vehicle is only held if it would otherwise pass one that's holding, and goes with that.
+  claim if succeeds and is_full and result.hold > 0 { @is_behind_hold(vehicle, result.until) }
+
   // The advice is the hold that the stop's queue has on record, so the queue's order applies to it.
   claim if succeeds {
     @find(vehicle) is some(now)
@@ -352,6 +355,7 @@ pub fn Route.ready(edit self, vehicle: Str, stop: Str, at: Seconds, is_full: Boo
   }
 
   proof is_found_at(self, vehicle, here, place)
+  prove if is_full and hold.seconds > 0 { @is_behind_hold(vehicle, hold.until()) }
   prove has_right_length(@stations[here].queue, place, advice, used)
   prove @stations[here].queue.visits[..place] == before.stations[here].queue.visits[..place]
   prove @stations[here].queue.visits[place + 1..] == before.stations[here].queue.visits[place + 1..]

@@ -103,7 +103,7 @@ pub fn Queue.give_hold(edit self, place: Size, now: Seconds, wanted: Seconds) ->
 
   // It only gets more than it wants for one in front, and only less for one behind.
   claim result.seconds <= wanted or any i in 0..place {
-    @visits[i].hold is some(theirs) and theirs.until() == result.until()
+    @visits[i].hold is some(theirs) and theirs.seconds > 0 and theirs.until() == result.until()
   }
 
   claim result.seconds >= wanted or any i in place + 1..@visits.size {

@@ -89,6 +89,15 @@ spec fn Route.is_before_advised(self, vehicle: Str, missing: Set<Text>) -> Bool 
   }
 }
 
+// One that's in front of it at its stop is being held until this time.
+spec fn Route.is_behind_hold(self, vehicle: Str, until: Int) -> Bool {
+  now = @find(vehicle) else return false
+  :in_queue(turn) = now.spot else return false
+  any index, front in @stations[now.station].queue.visits {
+    index < turn and front.hold is some(hold) and hold.seconds > 0 and hold.until() == until
+  }
+}
+
 // It's on record as arriving at `at`, after any others that did, and with no gap.
 spec fn Route.has_come_last(self, vehicle: Str, at: Int) -> Bool {
   now = @find(vehicle) else return false
