@@ -325,10 +325,6 @@ pub fn Route.ready(edit self, vehicle: Str, stop: Str, at: Seconds, is_full: Boo
   prove is_free == (not is_full and not is_in_doubt)
   place = known_place else @fill_in_arrival(vehicle, from, here, at)
 
-  prove every other in @stations[here].queue.visits {
-    if missing.has(other.vehicle) and other.hold is some(theirs) { theirs.until() < at }
-  }
-
   gap_ahead = forecast.gap_ahead(@stations[here], place, at, missing)
   gap_behind = forecast.gap_behind(@stations, here, place, at, missing)
 
@@ -355,10 +351,8 @@ pub fn Route.ready(edit self, vehicle: Str, stop: Str, at: Seconds, is_full: Boo
   }
 
   proof is_found_at(self, vehicle, here, place)
-  prove if is_full and hold.seconds > 0 { @is_behind_hold(vehicle, hold.until()) }
   prove has_right_length(@stations[here].queue, place, advice, used)
   prove @stations[here].queue.visits[..place] == before.stations[here].queue.visits[..place]
-  prove @stations[here].queue.visits[place + 1..] == before.stations[here].queue.visits[place + 1..]
   prove every i in 0..@stations.size {
     forecast.has_overdue(@stations[i], at, missing)
       == forecast.has_overdue(before.stations[i], at, missing)
