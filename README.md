@@ -33,7 +33,7 @@ fn main() {
 | `Route.new(stops, patience)` | Describes the loop. The last stop leads back to the first. The patience is optional, and is how overdue a vehicle may be before it's missing. |
 | `join(vehicle, stop, at)`, `leave(vehicle)` | Puts a vehicle into service, or takes it out. The holds that follow respace the fleet. Join when it's about to start, since others may be held behind it. |
 | `arrive(vehicle, stop, at)` | Reports an arrival. |
-| `ready(vehicle, stop, at)` | Reports that the work is done, and returns the hold, when it ends, both gaps and the target. Call it once on every visit to a control stop. |
+| `ready(vehicle, stop, at, is_full)` | Reports that the work is done, and returns the hold, when it ends, both gaps and the target. Call it once on every visit to a control stop. Saying whether the vehicle is full is optional. |
 | `depart(vehicle, stop, at, load)` | Reports a departure. The load is optional, and counts the riders or items taken on, including during the hold. |
 | `target()`, `estimate(stop)`, `vehicles()` | Return the even gap, what has been learned about a stop, and the fleet's order. |
 | `missing(at)`, `target(at)` | Return who is missing at that time, and the even gap without them, which is none if they all are. |
@@ -41,6 +41,19 @@ fn main() {
 Times are whole seconds on any clock that the fleet shares, such as `Clock.now().seconds()`. Reports may be lost, and different vehicles' may come out of order. One that's repeated, stale or names something unknown fails with a `Problem`. If an arrival is lost, `ready` stands for it, so the vehicle still gets its advice. Call `leave` for a vehicle that parks or breaks down, or the others will be spaced around it until it's missing.
 
 **A time far in the future is believed,** since the package has no clock. That vehicle's later reports are then refused as stale. If it was a departure, every vehicle at that stop seems early, and may be held to the limit however late it is. To put it right, call `leave` and then `join` for the vehicle that sent it. A trip or a visit that was learned from that time is outvoted by the next few.
+
+## Vehicles that are full
+A vehicle with no room left can't pick anyone up while it holds. Say so when it asks, and it isn't held to even out the gaps.
+
+```stet
+// In place of blue's request above, which got 90 s.
+advice = route.ready("blue", "station", at: 160, is_full: true)
+Console.print("hold for {advice.hold} s")  // hold for 0 s
+```
+
+Its advice has the same gaps and target as if it had room. Still obey the hold, since a full vehicle waits for one that's holding in front of it at the stop, and so doesn't pass it. Being full applies to that one request. It isn't remembered, and is never guessed from a load.
+
+**This helps on a crowded loop, but can lengthen waits a little where vehicles are only full now and then,** since each one that's sent on leaves the gaps less even.
 
 ## Vehicles that go missing
 Give the loop a patience, in seconds, and it notices a vehicle that breaks down, or a spare that joins and waits. Without one, nobody is ever missing.
@@ -84,13 +97,14 @@ These hold for any reports at all. They speak of what the route has been told, w
 **Holds**
 - A hold is a whole number of seconds from zero to the limit that you gave the stop, so there's none at an ordinary stop.
 - A vehicle isn't held if its gap ahead exceeds both the target and its gap behind.
-- Any other vehicle that has both gaps gets exactly the hold that NOTES.md gives. Usually that's the longest that's within the limit, ends before its follower is due, and doesn't take it past halfway between its neighbors. A bunch is spread out just when NOTES.md says, and then a hold ends no sooner than the vehicle's turn, and at most half a target later.
+- A full vehicle is only held if one in front of it at the stop is being held, and then their holds end together.
+- Any other vehicle that has room and both gaps gets exactly the hold that NOTES.md gives. Usually that's the longest that's within the limit, ends before its follower is due, and doesn't take it past halfway between its neighbors. A bunch is spread out just when NOTES.md says, and then a hold ends no sooner than the vehicle's turn, and at most half a target later.
 - A hold leaves the missing vehicles out of a bunch, but the next two rules still count them.
-- It's only held longer to wait for a vehicle in front, and then their holds end together. It's only held less if one behind has been told to go by then, or if its arrival was lost and it may have come before another that's there. In that last case it only waits for those in front.
+- A vehicle with room is only held longer to wait for a vehicle in front, and then their holds end together. It's only held less if one behind has been told to go by then, or if its arrival was lost and it may have come before another that's there. In that last case it only waits for those in front.
 - Of the vehicles that are known to be at a stop, none is held past the time at which one that arrived behind it is told to leave, however wrong the predictions are.
 - The gap ahead counts from the last to go, of the departures on record at the stop and the vehicles that are in front there, leaving out any other vehicle that's missing. The target in the advice is worked out as `target(at)` is, for the fleet less those others.
 
-Those proofs stop at the predictions. The gap behind (even whether there is one, and that it leaves out the missing), the target's value, whether a road has been timed or a vehicle is overdue, and how long the follower or a vehicle in front will be at work are only tested.
+Those proofs stop at the predictions. The gap behind (even whether there is one, and that it leaves out the missing), the target's value, whether a road has been timed or a vehicle is overdue, and how long the follower or a vehicle in front will be at work are only tested. Each rule is about one request, so comparing a full vehicle's advice with what it would get with room is only tested too.
 
 **Missing vehicles**
 - `missing(at)` lists the vehicles that are more than the patience past due, and no others, with the earliest due first. Each has the right stop, due time and `has_left`. Without a patience it lists none. That takes the expected work and travel, and their rounding, as given.
@@ -113,9 +127,11 @@ That each time, limit, patience and load is in range, where you pass it in, that
 ## What's only tested
 - **Against a plain model** (model.tests), on generated reports for up to four vehicles and three stops: which `Problem` a call fails with, the order of `vehicles()`, each hold, the target, the travel times, and which visits are learned from. The gap behind is compared too, when the reports are in time order. One example has 1,000 stops and 500 vehicles.
 - **Against that model, with a patience:** all of that, and that `missing` lists each vehicle once, with ties in the fleet's order, and the gap that a visit is learned with. Each advice's gaps and target are also compared with those of a route from which the missing vehicles really were taken out. And until one is missing, every answer is compared with that of a route with no patience.
+- **Against that model, with full vehicles:** each request is tried both full and with room. The two have to be accepted or refused alike, with the same gaps and target. The full one's hold is never longer, and if it's the same, so is all that the route has on record.
 - **By examples and generated lines** (tests/learning.tests): fitting a stop's base and growth, that holds don't change what's learned, and that a held vehicle ends up halfway once its follower's work is done.
 - **With a fleet that runs like clockwork** (tests/losses.tests): that lost departures don't change its advice, and that a lost arrival or departure gets no other refused and teaches no wrong time.
 - **In the simulated town** (demo/town.tests), with fixed seeds: that a fleet evens out, and does so again after a vehicle joins or leaves. The towns have 1 to 12 stops, from one control stop to all of them, and 2 to 8 vehicles, with loads and without. Fleets also have to even out, with no report refused, when reports are up to 20 s late, and when one in 20 is lost. Heavier losses aren't tested, and with one in five lost, a long loop with one control stop stays uneven.
 - **In towns with one control stop:** that with a limit of a lap or more, 3 to 12 shuttles on 4 to 12 stops have a mean wait within 1.6 times that of a perfectly even fleet. On 12 stops with a limit of 900 s, six shuttles give under 240 s, or 300 s with lost and late reports, and twelve give under 110 s. Five give under 240 s too, as do six with a limit of 600 s. Nine other towns, with up to 32 shuttles, mustn't be more than a tenth worse than by holding to halfway.
 - **In towns with a patience of 300 s:** that six shuttles on that loop with a limit of 900 s give under 240 s after one vanishes, and under 200 s after a spare joins and never moves. The towns with lost and late reports have to even out with that patience too.
+- **In crowded towns,** with five shuttles of 50 seats: that sending the full ones on cuts the wait by more than a tenth, and beats giving no advice, with or without lost and late reports.
 - **Also in the town:** that no vehicle is held when its real gap ahead exceeds the advice's target and gap behind, and that none is told to pass one that's holding. NOTES.md has the cases in which lost or late reports hide that from the route.
