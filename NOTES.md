@@ -15,7 +15,7 @@ None.
 9. Going missing never takes a vehicle out of service, or costs it its turn.
 10. A full vehicle is never held just to even out the gaps.
 11. Saying that a vehicle is full never lengthens its hold, or changes the gaps or the target in its advice.
-12. If nobody is ever said to be full, no answer depends on how full a vehicle is.
+12. A vehicle is only treated as full on a request that says so. A program that never says so gets the answers for vehicles with room.
 
 ## Other rules
 - A hold is worked out as follows, where `ahead`, `behind` and `target` are those in the advice. Steps 2 to 4 leave out every missing vehicle. Steps 5 and 6 keep the order, and so count them, and apply to a full vehicle too.
