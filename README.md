@@ -92,37 +92,40 @@ Holding can't beat a loop whose limits are too short. To break up a bunch, a hol
 demo/main.stet runs a day of simulated shuttles twice, with one leaving and two joining. Riders wait about 13 minutes without the advice, and 2 or 3 with it. Build it with `stet build demo/main.stet -o tmp/demo`, and run `tmp/demo`.
 
 ## What's proved
-These hold for any reports at all. They speak of what the route has been told, which may not be all that happened.
+These rules hold whatever is reported, with two limits.
+- **They go by what the route has been told.** A vehicle whose arrival was lost counts as arriving when it calls `ready`, and a silent one as being where it was last heard of. So with lost or late reports, a vehicle that's really late may be held, and a held one may be passed.
+- **They take the predictions as given.** These are only tested: the gap behind (even whether there is one, and that it leaves out the missing), the target's value, the expected work and travel and their rounding, whether a road has been timed, and whether a vehicle is overdue at a bunch's stop. That the holds even out a fleet is only tested too.
 
 **Holds**
 - A hold is a whole number of seconds from zero to the limit that you gave the stop, so there's none at an ordinary stop.
-- A vehicle isn't held if its gap ahead exceeds both the target and its gap behind.
-- A full vehicle is only held if one in front of it at the stop is being held, and then their holds end together.
-- Any other vehicle that has room and both gaps gets exactly the hold that NOTES.md gives. Usually that's the longest that's within the limit, ends before its follower is due, and doesn't take it past halfway between its neighbors. A bunch is spread out just when NOTES.md says, and then a hold ends no sooner than the vehicle's turn, and at most half a target later.
-- A hold leaves the missing vehicles out of a bunch, but the next two rules still count them.
-- A vehicle with room is only held longer to wait for a vehicle in front, and then their holds end together. It's only held less if one behind has been told to go by then, or if its arrival was lost and it may have come before another that's there. In that last case it only waits for those in front.
-- Of the vehicles that are known to be at a stop, none is held past the time at which one that arrived behind it is told to leave, however wrong the predictions are.
-- The gap ahead counts from the last to go, of the departures on record at the stop and the vehicles that are in front there, leaving out any other vehicle that's missing. The target in the advice is worked out as `target(at)` is, for the fleet less those others.
-
-Those proofs stop at the predictions. The gap behind (even whether there is one, and that it leaves out the missing), the target's value, whether a road has been timed or a vehicle is overdue, and how long the follower or a vehicle in front will be at work are only tested. Each rule is about one request, so comparing a full vehicle's advice with what it would get with room is only tested too.
+- A vehicle isn't held if its advice's gap ahead exceeds both the target and the gap behind.
+- Of the vehicles on record at a stop, none is held past the time at which one behind it is told to leave, however wrong the predictions are.
+- A full vehicle is only held if one in front of it at the stop is being held, and then their holds end together. That it gets the same gaps and target as it would with room is only tested.
+- A vehicle that has room and both gaps, and isn't late, gets exactly the hold that NOTES.md gives:
+  - Usually that's the longest that's within the limit, ends before its follower is due, and doesn't take it past halfway between its neighbors.
+  - A bunch is spread out just when NOTES.md says, not counting the missing. A hold then ends at the vehicle's turn, or at most half a target later.
+  - The hold is only stretched to end with that of a vehicle in front, and only cut because one behind has been told to go. Missing vehicles count for both.
+  - If its arrival was lost, and it may have come before another that's there, it only waits for those in front.
+- The gap ahead counts from the last departure on record at the stop, or from when the last vehicle in front should go, if that's later. The gap ahead and the target leave out any other vehicle that's missing.
 
 **Missing vehicles**
-- `missing(at)` lists the vehicles that are more than the patience past due, and no others, with the earliest due first. Each has the right stop, due time and `has_left`. Without a patience it lists none. That takes the expected work and travel, and their rounding, as given.
-- `target(at)` shares the lap among just the vehicles that aren't missing, and is none only if there are no such vehicles.
-- Going missing takes no vehicle out of service, and doesn't cost it its turn, since the rules below make no exception for it.
+- `missing(at)` lists the vehicles that are more than the patience past due, and no others, with the earliest due first. Each has the right stop, due time and `has_left`. Without a patience it lists none.
+- `target(at)` counts just the vehicles that aren't missing, and is none only if there are no such vehicles.
+- Going missing takes no vehicle out of service, and doesn't cost it its turn.
 
 **Reports**
 - Each vehicle in service is in exactly one place, and `vehicles()` lists it once. Only `join` and `leave` change who's in service.
-- An arrival or a departure that's accepted is recorded at its stop, with its time. If the vehicle was last heard of standing at another stop, it's recorded as having left there. A vehicle that leaves service is forgotten at every stop.
-- A `ready` that stands for a lost arrival puts the vehicle behind all that had come by then, and deals with its last stop as `arrive` does. No `ready` changes an estimate, and that visit has no gap, without which a stop learns nothing.
-- A repeat of a vehicle's arrival or request is refused up to the end of its hold, so it can't cut the hold short.
+- An arrival or a departure that's accepted is recorded at its stop, with its time. If the vehicle was last heard of standing at another stop, it's recorded as having left there. When a vehicle leaves service, every stop forgets its departures.
+- A `ready` that stands for a lost arrival puts the vehicle behind all that had come by then, and deals with its last stop as `arrive` does. The stop learns nothing from that visit. No `ready` changes an estimate.
+- Until a vehicle's hold ends, a repeat of its arrival or request is refused, so that can't cut the hold short.
 - No call changes another vehicle's place, hold or past departures, or the order of the others.
-- `join` is accepted for any new vehicle at a known stop, and `leave` for any that's in service. If a vehicle's reports are in time order, then `arrive` and `depart` are accepted from one that was last at another stop, and `depart` from one that's at this stop. So is `ready` from one that was last at another stop or is at work at this one, unless a hold at this stop has a later time.
+- `join` is accepted for any new vehicle at a known stop, and `leave` for any that's in service.
+- If a vehicle's reports are in time order, `arrive`, `ready` and `depart` are accepted when it was last at another stop. So is `depart` when it's at this stop, and `ready` when it's at work here. But `ready` may be refused if a hold here was given at a later time.
 - A call that's refused changes nothing.
-- No index, conversion or sum of times can crash a call.
+- No index, conversion or sum of times can crash a call, if its arguments are in range.
 
 ## What's checked at run time
-That each time, limit, patience and load is in range, where you pass it in, that a vehicle which asks for advice counts toward the target, and that the fleet's size fits in a `Size`.
+A time, a limit or a patience has to be from 0 to 2^40 seconds, and a load from 0 to 2^56. Anything else, such as a Unix time in milliseconds, panics where you pass it in. The package also checks that a vehicle which asks for advice counts toward the target, and that the fleet's size fits in a `Size`.
 
 ## What's only tested
 - **Against a plain model** (model.tests), on generated reports for up to four vehicles and three stops: which `Problem` a call fails with, the order of `vehicles()`, each hold, the target, the travel times, and which visits are learned from. The gap behind is compared too, when the reports are in time order. One example has 1,000 stops and 500 vehicles.
