@@ -44,3 +44,39 @@ NOTES.md or README.md allows or names each of these, at least in part. I saw eac
 4. **An even fleet is held if it only reports at the control stop.** Two vehicles exactly 200 s apart on four roads of 100 s got a gap behind of 300 and a hold of 50 s, since an overdue follower is always put at the end of its first road. Should README.md say that every stop has to be reported?
 5. **A bunch only leaves one target apart if it asks in order.** A, B, C and D reached the only control stop (limit 900, target 150) at 600. Asking in that order, they were to leave at 600, 750, 900 and 1050. Asking as A, D, C, B, it was 600, 750, 750 and 900, with B and C together.
 6. **A lost departure of a vehicle that came second and left first costs the other its hold.** B was sent on at 15, and A was ready at 30. A got gaps of 15 and 370 and a hold of 177 s if B's departure was reported, and gaps of 30 and 0 and no hold if not. The hold follows steps 2 and 5 in NOTES.md, but another line there says that for both gaps, a silent vehicle is taken to leave when its hold ends. Which is meant?
+
+## 2027-01-09, of ebf3385
+The code is as it was for the review above, so I haven't repeated its findings. I called the package from a separate program, after `stet add`, and drove it with a simulation that shares nothing with the town. I tried 1,000 random loops with unequal roads and stops, work that grows with the gap, and 2 to 40 vehicles; stops that serve one vehicle at a time; a jam at a stop; loads that barely vary, or that don't follow the gap; traffic that clears; and departures that are reported ahead of time. I also sent about 42,000 reports a second time, and each of those was refused. Nothing panicked.
+
+In the fleets below, all join at the first stop at 0, report everything at once, and depart at their advice's `until`. The first guesses are the true travel and base. Gaps are between departures from the first stop, on the last lap.
+
+### Bug 4: with several control stops, work that grows with the gap keeps a fleet uneven for good
+**Input.** Four stops, each with `travel: 300, stop_time: 10, hold_limit: 3600`, and eight vehicles. Every road takes exactly 300 s. A visit's work takes `10 + 0.3 × gap` seconds, rounded (halves to even), where the gap is the time since the last departure there, or 0 if there's been none or another vehicle is there. No loads are reported. Run 100 laps.
+
+**Right answer.** Departures about 174 s apart, which is the route's own target. This is the lateness that SPEC.md says feeds on itself, and NOTES.md's rule 5 applies, since the limits are over two laps. If only the first stop has a limit, the same fleet reaches exactly 174 s.
+
+**What it did.** The gaps were 332, 22, 91, 148, 197, 197, 248 and 289, and the same after 1,000 laps. The mean wait is 120 s in place of 87. The stop that I checked had been learned correctly (base 10.05, growth 0.299), and no hold in the last ten laps was over 75 s. Unlike in bug 1, the work is far shorter than the target, and holds never stop.
+
+A growth of 0.1 is enough with twelve vehicles on two such stops. Their gaps ran from 17 to 90 s, for a target of 52, with loads or without, and also when they joined 52 s apart. It needs regular vehicles, such as carts. Those twelve evened out when each trip varied by up to 5 s, and so did 12 and 20 shuttles in the town. The eight above didn't at 5 s, and only partly did at 15 s.
+
+### Bug 5: one jam with an unusual load spoils a stop's estimate for 40 visits
+**Input.** One stop, with `travel: 10, stop_time: 30`, and a patience of 60. A cart joins and departs at 0. Its trips take 5, 10 and 15 s in turn. On each visit it arrives, and departs 60 s later with a load of 4. On visit 41 alone, it has a load of 5 and departs after 600 s.
+
+**Right answer.** A base of 60 and a growth of 0 throughout, since 39 of the last 40 visits took 60 s whatever their gap. README.md says that a stop is learned "ignoring the extremes". The same reports without their loads give exactly that.
+
+**What it did.** `estimate` gave a base of 0 and a growth of 6 after visit 41, and still did after visit 80. So if the trip after visit 60 takes 300 s, and the cart arrives at 5040 and says no more, `missing` has it due at 6806 in place of 5110. A breakdown is noticed 28 minutes late. In a fleet of four carts, such a jam taught a growth of 7.5 to 8, though I didn't see that make their holds worse. Bug 3 is the other way round, and needs no odd visit.
+
+### Bug 6: a large fleet with several control stops is left uneven, and is given no more holds
+**Input.** Two stops, each with `travel: 600, hold_limit: 3600`, and 40 vehicles. Every road takes exactly 600 s, and there's no work. Run 400 laps.
+
+**Right answer.** Departures 30 s apart, by rule 5. If only the first stop has a limit, every gap is exactly 30 s, so whole seconds are enough.
+
+**What it did.** It gave its last hold at 193,609 s, and the gaps stayed at 49, 11, 12, 13 and so on up to 48. Thirty vehicles end between 26 and 54 s (target 40), and twenty between 51 and 69 (target 60). This is the mildest, since the mean wait is only 17 s in place of 15.
+
+### For the owner to decide
+I saw each of these too. The numbers go on from the list above.
+
+7. **A held vehicle can be passed if its departure is reported ahead of time.** README.md's first example calls `depart` with `advice.until` straight after `ready`, and nothing says to wait until the vehicle has gone. In TICKET.md's case 1, B has room and is held until 200. Report its departure at 200 right away. C joins at north at 20 and D at 25, and C is ready at 30. C got no hold, with a gap ahead of -170, and so passes B. So does a full C, without D. If B's departure isn't reported yet, C waits until 200. Should rule 4 cover this, or should README.md warn of it?
+8. **Where vehicles can't pass, it matters what counts as arriving, and README.md doesn't say.** Twelve vehicles ran on roads of 600, 10, 10, 100, 600 and 600 s, with bases of 20, 20, 5, 20, 5 and 5, growths of 0, 0.1, 0.05, 0, 0.1 and 0.3, and a limit of 7200 at the first stop alone. Each stop served one at a time. If they reported arriving when they joined the line, every gap became 173 s. If they reported it when their turn came, they were still in a bunch after 300 laps, with a target of 281 and a mean wait of 994 s in place of 86. Five simpler loops evened out either way.
+9. **When traffic clears, an even fleet is held to the old pace.** Six vehicles were 300 s apart on three roads of 600 s, with one control stop (limit 900). The roads then dropped to 400 s. Holds rose to 600 s a lap, and took over two and a half hours to end. That follows from the last 40 trips and step 4 in NOTES.md. Is it quick enough?
+10. **Loads that don't follow the gap teach a growth that isn't there.** A cart took 3, 4 and 5 pallets in turn, at 20 s each, after gaps of 20, 40, 60, 100 and 200 s in turn. After 60 visits the stop had a base of 0 and a growth of 1.23, against 73 and 0.09 without the loads. Should README.md's "Report loads if you can" be limited to work that piles up?
