@@ -44,7 +44,12 @@ data Tracked {
   // The time of its arrival, and then the number of the step, which settles a tie.
   turn: (Int, Int),
   gap: Int? = none,
+  // If it's moving, and was held at the stop that it has reported leaving.
+  was_held: Stay? = none,
 }
+
+// A held vehicle's turn at a stop, and when it's taken to leave.
+data Stay { turn: (Int, Int), until: Int }
 
 fn Tracked.is_working_at(self, stop: Place) -> Bool { @stop == stop and @state == :working }
 
@@ -117,7 +122,7 @@ fn Model.is_same_lap(self, tracked: Tracked, at: Int) -> Bool {
 }
 
 fn Model.would_wait_too_long(self, stop: Place, turn: (Int, Int), at: Int) -> Bool {
-  @standing_at(stop).any(
+  @in_line_at(stop, at).any(
     other => other.turn < turn
       and other.state is :holding(until)
       and until > other.last_report
@@ -172,7 +177,7 @@ fn Model.apply(edit self, step: Step, at: Seconds) -> Advice? {
       var may_be_first = false
       if not was.is_working_at(stop) {
         @move_on(vehicle, at)
-        may_be_first = @standing_at(stop).any(other => was.last_report <= other.turn.0 <= at)
+        may_be_first = @in_line_at(stop, at).any(other => was.last_report <= other.turn.0 <= at)
         @fleet[vehicle] = Tracked { stop, state: :working, last_report: at, turn }
       }
 
@@ -188,8 +193,14 @@ fn Model.apply(edit self, step: Step, at: Seconds) -> Advice? {
     }
     :depart(vehicle, stop, load) => {
       @measure_visit(vehicle, stop, at, load)
+      was = @fleet.get(vehicle) else panic("it wasn't refused")
+      var was_held: Stay? = none
+      if was.stop == stop and was.state is :holding(until) and until > was.last_report {
+        was_held = Stay { turn: was.turn, until: min(until, at) }
+      }
+
       @move_on(vehicle, at)
-      @fleet[vehicle] = Tracked { stop, state: :moving, last_report: at, turn }
+      @fleet[vehicle] = Tracked { stop, state: :moving, last_report: at, turn, was_held }
       @departures[(vehicle, stop)] = at
     }
     :proceed(_, _) => panic("the step has been resolved")
@@ -335,6 +346,18 @@ fn Model.standing_at(self, stop: Place) -> List<Tracked> {
   @fleet.values().filter(tracked => tracked.stop == stop and tracked.state != :moving)
 }
 
+// For keeping the order, a held vehicle is at its stop until it goes, whatever it has reported.
+fn Model.in_line_at(self, stop: Place, at: Int) -> List<Tracked> {
+  var line = @standing_at(stop)
+  for _, other in @fleet {
+    if other.stop == stop and other.was_held is some(stay) and stay.until > at {
+      line.push(Tracked { stop, state: :holding(stay.until), last_report: at, turn: stay.turn })
+    }
+  }
+
+  line
+}
+
 fn Model.unserved(self, stop: Place, at: Int, missing: [Vehicle] = []) -> Int? {
   var served = @departures.filter_map((key, left) => if key.1 == stop { left } else { none })
   for vehicle, other in @fleet {
@@ -358,8 +381,7 @@ fn Model.expect_rules(self, vehicle: Vehicle, advice: Advice, only_waits: Bool) 
     if ahead > advice.target and ahead > behind { expect advice.hold == 0 }
   }
 
-  others = @standing_at(me.stop)
-  for other in others {
+  for other in @standing_at(me.stop) {
     :holding(until) = other.state else continue
     if other.turn < me.turn and until > other.last_report { expect until <= advice.until }
     if other.turn > me.turn { expect advice.hold == 0 or advice.until <= until }
@@ -367,7 +389,7 @@ fn Model.expect_rules(self, vehicle: Vehicle, advice: Advice, only_waits: Bool) 
 
   expect advice.gap_ahead == seen.gap_ahead(me)
   var wanted = if only_waits { 0 } else { seen.evening_hold(me, advice) }
-  for other in others {
+  for other in @in_line_at(me.stop, me.last_report) {
     if other.turn > me.turn and other.state is :holding(until) {
       wanted = min(wanted, until - me.last_report)
     }
@@ -378,7 +400,7 @@ fn Model.expect_rules(self, vehicle: Vehicle, advice: Advice, only_waits: Bool) 
 
 fn Model.wait_for_turn(self, me: Tracked) -> Int {
   var wait = 0
-  for other in @standing_at(me.stop) {
+  for other in @in_line_at(me.stop, me.last_report) {
     if other.turn < me.turn and other.state is :holding(until) and until > other.last_report {
       wait = max(wait, until - me.last_report)
     }
@@ -566,6 +588,20 @@ test "the rules hold through a long run, in which one report in ten is lost" {
     if is_crowded and step is :ready(_, stop, _) { step = :ready(vehicle, stop, rng.chance(0.4)) }
     if model.apply(step, now) is some(advice) {
       expect advice.gap_behind == model.as_seen_by(vehicle, now).gap_behind(vehicle, now)
+    }
+  }
+}
+
+// Each departure is dated up to 255 s after it's reported, so before its hold ends or after.
+test "the rules hold when departures are reported ahead of time" (
+  script: [(Step, u8, List<Vehicle>)],
+) {
+  var model = Model.new(loops[each(0..loops.size)], patience: 150), now = 0
+  for (first, lead, movers) in script {
+    for planned in with_progress(first, movers) {
+      now += 10
+      step = model.resolve(planned)
+      _ = model.apply(step, if step is :depart(_, _, _) { now + lead } else { now })
     }
   }
 }

@@ -22,6 +22,8 @@ pub data Plan {
   // Without this, there's always room. A fifth of those aboard get off at each stop.
   seats: Size? = none,
   reports_full: Bool = true,
+  // Whether the dispatcher reports a departure as soon as it has the advice, with no load.
+  reports_ahead: Bool = false,
 }
 
 // The mean time from this stop to the next.
@@ -201,7 +203,9 @@ fn Town.depart(edit self, index: Size, edit record: Record) {
   // Riders who came during a hold have boarded by now.
   edit shuttle = @shuttles[index]
   while platform.riders > 0 and not shuttle.is_full(@plan.seats) { shuttle.take_on(edit platform) }
+  is_reported = @plan.reports_ahead and shuttle.activity is :holding(_)
   shuttle.activity = :driving(@now + @plan.road_time(stop) + @rng.between(-15, 15))
+  if is_reported { return }
   @report(index, :departed(if @plan.reports_loads { shuttle.load } else { none }), edit record)
 }
 
@@ -241,6 +245,9 @@ fn Town.answer(edit self, request: Report, advice: Advice, edit record: Record) 
   until = if @follows_advice { advice.until } else { request.at }
   record.holds.push(until - request.at)
   @shuttles[index].activity = :holding(until)
+  if @plan.reports_ahead {
+    @route.depart(request.shuttle, @route.stops[request.stop].name, until)
+  }
 }
 
 // This goes by when the shuttle ahead really left, even if that report never got through.

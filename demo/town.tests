@@ -252,6 +252,16 @@ test "a fleet that's only held at its terminus keeps its order when reports are 
   expect usual_wait(Plan { ..terminus(900), reception }, size: 6) < 300.0
 }
 
+test "no held shuttle is passed when departures are reported as soon as the advice is given" {
+  (plan, size) = (fleets + [(terminus(900), 6), (terminus(900), 12)])[each(0..fleets.size + 2)]
+  for seed in 0..8 {
+    var town = town_with_bunch(seed, true, Plan { ..plan, reports_ahead: true }, size)
+    record = town.run(5h)
+    expect record.passed_while_held == 0 and record.held_while_late == 0
+    expect record.refused_reports == 0
+  }
+}
+
 type Mishap = breakdown | idle_spare
 
 // The mean wait of six shuttles, over eight days, from one hour after the mishap until three.
