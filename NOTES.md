@@ -1,13 +1,13 @@
 # Notes
 
 ## Open questions
-None.
+- **Should a departure that's reported ahead of time count for the gap ahead of a vehicle that's still in front?** It does, since the gaps were to stay as they were. So the head of a bunch seems early however late it is, and may be held until the one behind it goes, which is against the spirit of rule 3.
 
 ## Rules that must always hold
 1. A hold is a whole number of seconds, from zero to the stop's limit.
 2. Nobody is held anywhere but at a control stop.
 3. A vehicle whose gap ahead already exceeds both the target and its gap behind is never held.
-4. Following the advice never lets a held vehicle be passed by one that came behind it, even if that one's arrival was lost.
+4. Following the advice never lets a held vehicle be passed by one that came behind it, even if that one's arrival was lost, or a departure was reported ahead of time.
 5. A fleet that follows the advice spreads out evenly, if the limits allow and its vehicles have room, and does so again after a vehicle joins or leaves.
 6. A report that's refused changes nothing.
 7. While a vehicle is missing, every other gets the gaps and the target that it would get if that one had just been taken out of service.
@@ -30,6 +30,7 @@ None.
   4. If the bunch is spread out, the wanted hold is `halfway`, but at least `turn`, and at most `turn` plus half of `target`, rounded up. Otherwise it's `halfway`.
   5. If a vehicle behind at the stop has been advised, the hold is cut to end no later than its `until`, but not below 0.
   6. If a vehicle in front at the stop was given a hold above 0, the hold is stretched to end no sooner than that one.
+- A vehicle that was given a hold above 0 keeps its turn after it reports leaving, until its hold ends or its reported departure, whichever is earlier. Before that second, it counts as at the stop, with that time as its `until`, for steps 5 and 6, for `stale_request`, and for whether another may have come first. That ends when it reports from another stop or a later lap, or leaves service. For the gaps, the target, a bunch and learning, it has left.
 - A vehicle is *due* at its next stop one road's `travel` after it's taken to leave its last. That's at its departure, if reported, or else when its hold ends, if it has been advised. Otherwise it's at its arrival or joining, plus `base + growth × gap` for that visit's gap, or just `base` if it has none. The estimates are those that stand when the call begins, and the work and the travel are each rounded to the nearest second.
 - A vehicle is *missing* at any time that's more than the loop's patience after it's due, and never without a patience. Each call judges that afresh by its own time, and no vehicle is missing for its own report.
 - A missing vehicle's reports are accepted, refused and learned from like any other's. Once it's no longer missing it counts in full, past departures included.
@@ -39,7 +40,7 @@ None.
 - Being full is no part of what's on record. The request is accepted or refused, the visit is learned from, and the others are advised, as for any vehicle with the same hold. So a vehicle that's still at work in front of a full one isn't held past the time at which that one was told to go.
 - The target is the lap time that has been learned, shared among the vehicles in service that aren't missing. There's no timetable.
 - The gap ahead runs from the departure of the vehicle ahead until now, and the gap behind from now until the follower's predicted arrival. If vehicles are still in front at the stop, the gap ahead counts from when the last of them should go.
-- For both gaps and for learning, a silent vehicle that has called `ready` is taken to leave when its hold ends. One that hasn't is taken to be still at work. So a late vehicle behind it may be held, until it reports again or goes missing, if its `ready` and its departure were both lost, or it has joined and is waiting to start.
+- For both gaps and for learning, a silent vehicle that has called `ready` is taken to leave when its hold ends. But it stays on record at the stop, so one in front of it has a gap behind of 0 and isn't held past that time, by steps 2 and 5. One that hasn't called `ready` is taken to be still at work. So a late vehicle behind it may be held, until it reports again or goes missing, if its `ready` and its departure were both lost, or it has joined and is waiting to start.
 - "Never reorders" means that no hold makes a vehicle leave a stop after one that arrived behind it. Vehicles may still pass each other on the road, or by finishing their work sooner, and the advice then follows their new order. A vehicle that gets no advice, because its request was lost, may pass one that's holding. So may one whose every report was lost from its arrival at a stop until its `ready` there a lap later, since it keeps its old turn. A vehicle that may have come first, below, is one more case.
 - A second `ready` on one visit is refused, so a dispatcher has to keep the answer, in case it has to send it again.
 - The growth has no limit. Until a stop has seen a long gap, a bunch can teach it a growth of 6 where the truth is 0.1, which makes gaps behind and the target too long.

@@ -317,11 +317,17 @@ pub fn Route.ready(edit self, vehicle: Str, stop: Str, at: Seconds, is_full: Boo
   known_place = @known_turn(from, here, at)
 
   // Any answer would break either the limit or the order.
-  if not queue.can_wait_for_turn(known_place else queue.place_for(at), at) { fail :stale_request }
+  own_turn = if known_place is some(known) {
+    queue.visits[known].turn()
+  } else {
+    queue.turn_for(at)
+  }
+
+  if not queue.can_wait_for_turn(own_turn, at) { fail :stale_request }
 
   // A lost arrival may have been at any time since the vehicle's last report. If it was before that
   // of one that's now counted as in front, any longer hold than that one's would let it be passed.
-  is_in_doubt = known_place is none and queue.has_others_between(vehicle, @last_report(from), at)
+  is_in_doubt = known_place is none and queue.has_others_since(vehicle, @last_report(from), at)
   prove is_free == (not is_full and not is_in_doubt)
   place = known_place else @fill_in_arrival(vehicle, from, here, at)
 
@@ -342,7 +348,10 @@ pub fn Route.ready(edit self, vehicle: Str, stop: Str, at: Seconds, is_full: Boo
     prove (bunch is not none) == @lets_go_in_turn(here, at, missing)
   }
 
-  prove if gap_ahead is some(ahead) and ahead > 0 { @stations[here].queue.turn_time(place) <= at }
+  prove if gap_ahead is some(ahead) and ahead > 0 {
+    @stations[here].queue.turn_time(own_turn) <= at
+  }
+
   spec before = self
   hold = @stations[here].queue.give_hold(place, at, wanted)
   advice = Advice { hold: hold.seconds, until: hold.until(), gap_ahead, gap_behind, target }
@@ -387,7 +396,10 @@ pub fn Route.depart(edit self, vehicle: Str, stop: Str, at: Seconds, load: Size?
   from = @position_before(vehicle, at)
   if from.station == here {
     match from.spot {
-      :in_queue(place) => @stations[here].learn_from_visit(place, at, load)
+      :in_queue(place) => {
+        @stations[here].learn_from_visit(place, at, load)
+        @stations[here].queue.keep_turn(place, at)
+      }
       :on_road(_) => if not @may_be_back(from, at) { fail :repeated_report }
     }
   }
@@ -581,7 +593,8 @@ fn Route.fill_in_arrival(edit self, vehicle: Str, from: Position, here: Size, at
   claim has_moved_on(old @stations, @stations, from, at)
   claim every name: Text { listings(@stations, name) == listings(old @stations, name) }
   claim result < @stations[here].queue.visits.size
-  claim @stations[here].queue.visits[result] == Visit { vehicle, arrived: at }
+  claim @stations[here].queue.visits[result]
+    == Visit { vehicle, arrived: at, number: old @stations[here].queue.arrivals }
   claim every index, other in @stations[here].queue.visits {
     (index <= result) == (other.arrived <= at)
   }

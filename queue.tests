@@ -39,5 +39,6 @@ test "a vehicle can't wait for its turn if that's further off than the limit" {
   queue.enter("a", 0)
   _ = queue.give_hold(0, now: 10, wanted: 55)
   queue.enter("b", 1)
-  expect queue.can_wait_for_turn(1, now: 5) and not queue.can_wait_for_turn(1, now: 4)
+  turn = queue.visits[1].turn()
+  expect queue.can_wait_for_turn(turn, now: 5) and not queue.can_wait_for_turn(turn, now: 4)
 }

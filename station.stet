@@ -131,7 +131,7 @@ pub fn Station.remove(edit self, spot: Spot) {
 
   match spot {
     :in_queue(place) => @queue.remove(place)
-    :on_road(place) => _ = @road.remove(place)
+    :on_road(place) => @queue.release_turn(@road.remove(place).vehicle)
   }
 }
 

@@ -256,6 +256,9 @@ fn Town.is_late(self, index: Size, at: Seconds, advice: Advice) -> Bool {
   here = @shuttles.filter(other => other.stop == me.stop and other.activity is not :driving(_))
   if here.any(other => other.name != me.name and other.arrived <= me.arrived) { return false }
 
+  // The gap ahead counts from a departure that's reported ahead of time, even by one that's behind.
+  if @plan.reports_ahead and here.any(other => other.activity is :holding(_)) { return false }
+
   // If a shuttle's `ready` and departure are both lost, nothing tells that from a long stop until
   // it goes missing. The same goes for a spare that has joined.
   missing = @route.missing(at).map(each => each.vehicle)

@@ -49,3 +49,39 @@ test "a vehicle isn't held past a held one behind it whose departure has already
   var route = before_held()
   expect route.ready("A", "north", 30).until == 215
 }
+
+test "once the held vehicle has gone, one that was in front of it is held as usual" {
+  var route = before_held()
+  expect route.ready("A", "north", each(215, 300)).hold > 0
+}
+
+test "its turn ends when it reports from another stop, or leaves service" {
+  var moved_on = behind_held(), withdrawn = behind_held()
+  moved_on.arrive("B", "east", 300)
+  withdrawn.leave("B")
+  expect moved_on.ready("C", "north", 30, is_full: true).hold == 0
+  expect withdrawn.ready("C", "north", 30, is_full: true).hold == 0
+}
+
+test "a vehicle whose arrival was lost, and that may have come before the held one, goes with it" {
+  var route = compass(patience: none)
+  route.join("A", "west", 0)
+  route.depart("A", "west", 0)
+  route.join("B", "north", 50)
+  route.join("C", "north", 50)
+  route.depart("B", "north", 50)
+  held = route.ready("C", "north", 60)
+  route.depart("C", "north", held.until)
+  expect route.ready("A", "north", 70).until == held.until
+}
+
+test "a request that's too old to wait for the held vehicle within the limit has to be made again" {
+  var route = compass(patience: none)
+  route.join("A", "north", 0)
+  route.join("B", "north", 0)
+  route.depart("A", "north", 150)
+  route.depart("B", "north", route.ready("B", "north", 160).until)
+  route.join("C", "north", 20)
+  expect route.ready("C", "north", 49) fails :stale_request
+  expect route.ready("C", "north", 50).until == 350
+}
