@@ -44,12 +44,20 @@ data Tracked {
   // The time of its arrival, and then the number of the step, which settles a tie.
   turn: (Int, Int),
   gap: Int? = none,
+  // The time of its report before this visit, if its request stood for its arrival.
+  lost_after: Int? = none,
   // If it's moving, and was held at the stop that it has reported leaving.
   was_held: Stay? = none,
 }
 
 // A held vehicle's turn at a stop, and when it's taken to leave.
-data Stay { turn: (Int, Int), until: Int }
+data Stay { turn: (Int, Int), until: Int, lost_after: Int? }
+
+// The hold that it was given at its stop, if any, even if it has reported leaving since.
+fn Tracked.stay(self) -> Stay? {
+  :holding(until) = @state else return @was_held
+  if until > @last_report { Stay { turn: @turn, until, lost_after: @lost_after } } else { none }
+}
 
 fn Tracked.is_working_at(self, stop: Place) -> Bool { @stop == stop and @state == :working }
 
@@ -122,6 +130,10 @@ fn Model.is_same_lap(self, tracked: Tracked, at: Int) -> Bool {
 }
 
 fn Model.would_wait_too_long(self, stop: Place, turn: (Int, Int), at: Int) -> Bool {
+  if @goes_with(stop, turn) is some(until) and until - at > @route.stops[stop].hold_limit {
+    return true
+  }
+
   @in_line_at(stop, at).any(
     other => other.turn < turn
       and other.state is :holding(until)
@@ -178,7 +190,8 @@ fn Model.apply(edit self, step: Step, at: Seconds) -> Advice? {
       if not was.is_working_at(stop) {
         @move_on(vehicle, at)
         may_be_first = @in_line_at(stop, at).any(other => was.last_report <= other.turn.0 <= at)
-        @fleet[vehicle] = Tracked { stop, state: :working, last_report: at, turn }
+        lost_after = was.last_report
+        @fleet[vehicle] = Tracked { stop, state: :working, last_report: at, turn, lost_after }
       }
 
       edit tracked = @fleet.get(vehicle) else panic("it wasn't refused")
@@ -195,8 +208,8 @@ fn Model.apply(edit self, step: Step, at: Seconds) -> Advice? {
       @measure_visit(vehicle, stop, at, load)
       was = @fleet.get(vehicle) else panic("it wasn't refused")
       var was_held: Stay? = none
-      if was.stop == stop and was.state is :holding(until) and until > was.last_report {
-        was_held = Stay { turn: was.turn, until: min(until, at) }
+      if was.stop == stop and was.state != :moving and was.stay() is some(stay) {
+        was_held = Stay { ..stay, until: min(stay.until, at) }
       }
 
       @move_on(vehicle, at)
@@ -358,6 +371,19 @@ fn Model.in_line_at(self, stop: Place, at: Int) -> List<Tracked> {
   line
 }
 
+// The end of the hold of any whose request stood for its arrival, if this arrival was reported
+// afterward, and is dated before that request but not before that vehicle's previous report.
+fn Model.goes_with(self, stop: Place, turn: (Int, Int)) -> Int? {
+  var ends = List<Int>()
+  for _, other in @fleet {
+    if other.stop == stop and other.stay() is some(stay) and stay.lost_after is some(previous) {
+      if turn.1 > stay.turn.1 and previous <= turn.0 < stay.turn.0 { ends.push(stay.until) }
+    }
+  }
+
+  ends.max()
+}
+
 fn Model.unserved(self, stop: Place, at: Int, missing: [Vehicle] = []) -> Int? {
   var served = @departures.filter_map((key, left) => if key.1 == stop { left } else { none })
   for vehicle, other in @fleet {
@@ -389,6 +415,7 @@ fn Model.expect_rules(self, vehicle: Vehicle, advice: Advice, only_waits: Bool) 
 
   expect advice.gap_ahead == seen.gap_ahead(me)
   var wanted = if only_waits { 0 } else { seen.evening_hold(me, advice) }
+  if @goes_with(me.stop, me.turn) is some(until) { wanted = until - me.last_report }
   for other in @in_line_at(me.stop, me.last_report) {
     if other.turn > me.turn and other.state is :holding(until) {
       wanted = min(wanted, until - me.last_report)
@@ -463,6 +490,7 @@ fn Model.gap_ahead(self, me: Tracked) -> Int? {
     })
   }
 
+  if @goes_with(me.stop, me.turn) is some(until) { times.push(until) }
   now - (try times.max())
 }
 
@@ -603,5 +631,18 @@ test "the rules hold when departures are reported ahead of time" (
       step = model.resolve(planned)
       _ = model.apply(step, if step is :depart(_, _, _) { now + lead } else { now })
     }
+  }
+}
+
+// Few generated scripts lose an arrival, hold that vehicle, and then date another's arrival
+// earlier.
+test "the rules hold through a long run, in which arrivals are lost and reports are late" {
+  var model = each_model(), rng = random.new(each(0..2)), now = 100
+  for _ in 0..1000 {
+    now += rng.below(30)
+    vehicle = rng.choice(Vehicle.all) else panic("there are vehicles")
+    var step = model.resolve(:proceed(vehicle, none))
+    if step is :arrive(_, stop) and rng.chance(0.4) { step = :ready(vehicle, stop, false) }
+    _ = model.apply(step, now - rng.below(100))
   }
 }

@@ -1,9 +1,9 @@
 // How two vehicles leave when nobody can tell which came first.
 
-import headway { Route, Seconds, Stop }
+import headway { Advice, Route, Seconds, Stop }
 
-// A left south at 0, and B at 100. A's arrival at north was lost, and it's held there until 647.
-fn held_in_doubt() -> Route {
+// A left south at 0, and B at 100. X has left north at 595.
+fn on_their_way() -> Route {
   var route = Route.new([
     Stop { name: "north", travel: 600, hold_limit: 300 },
     Stop { name: "south", travel: 600 },
@@ -15,6 +15,12 @@ fn held_in_doubt() -> Route {
   route.depart("B", "south", 100)
   route.join("X", "north", 595)
   route.depart("X", "north", 595)
+  route
+}
+
+// A's arrival at north was lost, and it's held there until 647.
+fn held_in_doubt() -> Route {
+  var route = on_their_way()
   expect route.ready("A", "north", 610).until == 647
   route
 }
@@ -30,4 +36,51 @@ test "one that came after the held one's request is held as usual" {
   var route = held_in_doubt()
   route.arrive("B", "north", each(610, 615))
   expect route.ready("B", "north", 620).hold == 300
+}
+
+// What a vehicle really does at north, and how far its reports have got.
+data Caller {
+  name: Text,
+  arrived: Seconds,
+  work: Seconds,
+  is_full: Bool,
+  // This is false if its arrival has been reported, or never will be.
+  owes_arrival: Bool,
+  advice: Advice? = none,
+}
+
+fn each_caller(name: Str, arrived: Seconds) -> Caller {
+  work = each(0, 10, 30)
+  Caller { name, arrived, work, is_full: each(false, true), owes_arrival: each(false, true) }
+}
+
+fn Caller.report_next(edit self, edit route: Route, reports_ahead: Bool) {
+  if @owes_arrival {
+    route.arrive(@name, "north", @arrived)
+    @owes_arrival = false
+  } else if @advice is none {
+    at = @arrived + @work
+    advice = route.ready(@name, "north", at, @is_full) catch :stale_request {
+      route.ready(@name, "north", at + 40, @is_full)
+    }
+
+    if reports_ahead and advice.hold > 0 { route.depart(@name, "north", advice.until) }
+    @advice = advice
+  }
+}
+
+test "whichever arrivals are lost or late, the second of two never passes the first while it's held" {
+  var route = on_their_way()
+  names = each(["A", "B"], ["B", "A"])
+  var callers = [each_caller(names[0], arrived: 600), each_caller(names[1], arrived: 605)]
+  reports_ahead = each(false, true)
+
+  // The first three reports come from either, and then each has time to finish.
+  for index in [each(0, 1), each(0, 1), each(0, 1), 0, 0, 1, 1] {
+    callers[index].report_next(edit route, reports_ahead)
+  }
+
+  first = callers[0].advice else panic("it has asked")
+  second = callers[1].advice else panic("it has asked")
+  expect not (first.until - first.hold < second.until < first.until)
 }
