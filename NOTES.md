@@ -19,7 +19,7 @@
 
 ## Other rules
 - A hold is worked out as follows, where `ahead`, `behind` and `target` are those in the advice. Steps 2 to 4 leave out every missing vehicle. Steps 5 and 6 keep the order, and so count them, and apply to a full vehicle too.
-  1. The *wanted* hold is 0, and steps 2 to 4 are skipped, if the request says that the vehicle is full, or a gap is none, or `ahead` exceeds both `target` and `behind`, or the vehicle's arrival was lost and it may have come first (see below).
+  1. The *wanted* hold is 0, and steps 2 to 4 are skipped, if the request says that the vehicle is full, or a gap is none, or `ahead` exceeds both `target` and `behind`, or the vehicle's arrival was lost and it may have come first (see below). They're skipped too if it's *tied* with a held vehicle (see below), and then the wanted hold lasts until that one goes.
   2. Take the stop's `base`, and its `growth × behind` as `backlog`, each to the nearest second. Then `halfway = (behind + base + backlog - ahead) × behind / (2 × behind + backlog)`, rounded down, but at most the limit and `behind - 1`, and at least 0. So it's 0 if `behind` is 0, which it is whenever another vehicle is behind at the stop.
   3. Count the vehicles in front at the stop that haven't been advised, and call that `n`, or 1 if there are none. Then `turn = n × target - ahead`, and at least 0. The bunch is *spread out* if all of these hold:
      - This is the loop's only control stop.
@@ -52,6 +52,7 @@
 - A `ready` from a vehicle that was last at another stop, or on the road from one, counts as its arrival at that time and then its request. Neither its trip nor its visit teaches anything, even with a load. If the arrival turns up afterwards, it's stale or a repeat.
 - The same goes for a `ready` at the stop that the vehicle last left, or where it already has advice, once more than half of a lap's travel time has passed since it left or its hold ended. Until then it fails with `not_at_stop` or `repeated_report`.
 - Such a vehicle may have come first, and so only waits its turn, if another that's still on record at the stop, missing or not, arrived from the time of its last report to that of its `ready`. It leaves with the last of those in front. If they leave at different times, the earlier ones may pass it, and it waits even if it's really late.
+- A vehicle is *tied* with a held one whose `ready` stood for its arrival, if its own arrival there is reported after that `ready`, and is dated before it but not before that one's previous report. A `join`, or a `ready` that stands for an arrival, counts as one. It's given no hold to even out the gaps, even if the other has gone by the time that it asks, and the other counts as in front for its gap ahead and for `stale_request`. For all else the order is by the times on record, so its gap behind is 0 while the other is there, and step 5 still cuts its hold for one that certainly came behind it. The tie ends when the held one reports from another stop or a later lap, or leaves service.
 - When a vehicle that was at a stop reports from further on, its lost departure is put at the end of its hold, or at its arrival if it didn't call `ready`, but never after the new report.
 - A follower that's overdue is expected at any moment, and holds that it hasn't been given yet aren't predicted.
 - A hold is never revised once it's given, even if a vehicle then joins or leaves.

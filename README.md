@@ -40,6 +40,8 @@ fn main() {
 
 Times are whole seconds on any clock that the fleet shares, such as `Clock.now().seconds()`. Reports may be lost, and different vehicles' may come out of order. One that's repeated, stale or names something unknown fails with a `Problem`. If an arrival is lost, `ready` stands for it, so the vehicle still gets its advice. Call `leave` for a vehicle that parks or breaks down, or the others will be spaced around it until it's missing.
 
+**If an arrival is lost, nobody can tell which of two vehicles came first,** only that it came between its previous report and its `ready`. When another's arrival is dated in that stretch, whichever asks second waits for the other's hold to end, and gets no more. The route can't tell them which goes first, and a vehicle that's really late may be made to wait. With three or more at a stop, leaving at different times, one whose arrival was lost may still be passed.
+
 A departure may be reported ahead of time, as in the example. The vehicle keeps its turn until its hold ends, or until the time that you gave if that's earlier. But report it when it happens if you can, since the gaps count from it straight away, and a late vehicle that's still at work in front then seems early.
 
 **A time far in the future is believed,** since the package has no clock. That vehicle's later reports are then refused as stale. If it was a departure, every vehicle at that stop seems early, and may be held to the limit however late it is. To put it right, call `leave` and then `join` for the vehicle that sent it. A trip or a visit that was learned from that time is outvoted by the next few.

@@ -2,24 +2,30 @@
 // The vehicles in `missing` are left out, as if they had just been taken out of service.
 
 import ./policy { Bunch, Gap, Seconds, max_seconds }
-import ./queue { Visit }
+import ./queue { Turn, Visit }
 import ./station { Spot, Station }
 
 // The time since the vehicle ahead of `place` left the station, which is none if no vehicle that's
-// in service has been there. If some are still in front, this counts from when the last should go.
+// in service has been there. If some are still in front, or are tied with it, this counts from when
+// the last should go.
 pub fn gap_ahead(station: Station, place: Size, now: Seconds, missing: Set<Text>) -> Gap? {
   require place < station.queue.visits.size
 
   claim is_gap_ahead(station, place, now, missing, result)
 
   var gap: Gap? = station.last_departure(missing).map(left => now - left)
-  for visit in station.queue.visits[..place] {
-    if missing.has(visit.vehicle) { continue }
+  turn = station.queue.visits[place].turn()
+  for visit in station.queue.visits {
+    if not counts_as_ahead(visit, turn, missing) { continue }
     since = time_since_leaving(station, visit, now)
     gap = min(gap else since, since)
   }
 
   gap
+}
+
+fn counts_as_ahead(visit: Visit, turn: Turn, missing: Set<Text>) -> Bool {
+  (visit.turn().is_before(turn) or visit.is_tied_with(turn)) and not missing.has(visit.vehicle)
 }
 
 // Whether a gap begins with the last to go, of those that have left and those that are in front.
@@ -31,7 +37,11 @@ pub spec fn is_gap_ahead(
   gap: Int?,
 ) -> Bool {
   if not 0 <= place < station.queue.visits.size { return false }
-  fronts = station.queue.visits[..place].filter(front => not missing.has(front.vehicle))
+  turn = station.queue.visits[place].turn()
+  fronts = station.queue.visits.filter(
+    front => (front.turn().is_before(turn) or front.is_tied_with(turn))
+      and not missing.has(front.vehicle)
+  )
   departures = station.departures.filter(departure => not missing.has(departure.vehicle))
   seconds = gap else return fronts.is_empty() and departures.is_empty()
   start = now - seconds

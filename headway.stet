@@ -328,16 +328,20 @@ pub fn Route.ready(edit self, vehicle: Str, stop: Str, at: Seconds, is_full: Boo
   // A lost arrival may have been at any time since the vehicle's last report. If it was before that
   // of one that's now counted as in front, any longer hold than that one's would let it be passed.
   is_in_doubt = known_place is none and queue.has_others_since(vehicle, @last_report(from), at)
-  prove is_free == (not is_full and not is_in_doubt)
+
+  // The other way round, the one whose arrival was lost has its hold already, so this goes with it.
+  tied_time = queue.tied_time(own_turn)
+  may_even_out = not is_full and not is_in_doubt and tied_time is none
+  prove is_free == may_even_out
   place = known_place else @fill_in_arrival(vehicle, from, here, at)
 
   gap_ahead = forecast.gap_ahead(@stations[here], place, at, missing)
   gap_behind = forecast.gap_behind(@stations, here, place, at, missing)
 
   // Without both gaps, there's nothing to even out. A full vehicle can pick nobody up meanwhile.
-  var wanted: Seconds = 0
+  var wanted: Seconds = max((tied_time else 0) - at, 0)
   spec var used: Spacing? = none
-  if gap_ahead is some(ahead) and gap_behind is some(behind) and not is_in_doubt and not is_full {
+  if gap_ahead is some(ahead) and gap_behind is some(behind) and may_even_out {
     stop_time = @stations[here].stop_time
     follower_base = forecast.whole_seconds(stop_time.base)
     follower_backlog = forecast.whole_seconds(stop_time.growth * F64(behind))
@@ -593,8 +597,13 @@ fn Route.fill_in_arrival(edit self, vehicle: Str, from: Position, here: Size, at
   claim has_moved_on(old @stations, @stations, from, at)
   claim every name: Text { listings(@stations, name) == listings(old @stations, name) }
   claim result < @stations[here].queue.visits.size
-  claim @stations[here].queue.visits[result]
-    == Visit { vehicle, arrived: at, number: old @stations[here].queue.arrivals }
+  claim @stations[here].queue.visits[result] == Visit {
+    vehicle,
+    arrived: at,
+    number: old @stations[here].queue.arrivals,
+    lost_after: (old self).last_report(from),
+  }
+
   claim every index, other in @stations[here].queue.visits {
     (index <= result) == (other.arrived <= at)
   }
@@ -603,13 +612,14 @@ fn Route.fill_in_arrival(edit self, vehicle: Str, from: Position, here: Size, at
     index == result or (old @stations[here].queue.visits).has(other)
   }
 
+  lost_after = @last_report(from)
   @stations[from.station].move_on(from.spot, at)
   prove every name: Text {
     listings(@stations, name) == if name == vehicle { 0 } else { listings(old @stations, name) }
   }
 
   place = @stations[here].queue.place_for(at)
-  @stations[here].queue.enter(vehicle, at)
+  @stations[here].queue.enter(vehicle, at, lost_after: lost_after)
   place
 }
 

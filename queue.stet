@@ -14,6 +14,8 @@ pub data Visit {
   number: Int,
   // How long the stop had gone unserved when the vehicle arrived, if that's known.
   gap: Seconds? = none,
+  // If its arrival was lost, the time of its report before. It really came at some time since then.
+  lost_after: Seconds? = none,
   // A vehicle has no hold until its work at the stop is done.
   hold: Hold? = none,
 }
@@ -33,6 +35,13 @@ pub fn Visit.turn(self) -> Turn { Turn { arrived: @arrived, number: @number } }
 // When the vehicle's hold ends, or 0 if it isn't being held.
 pub fn Visit.held_until(self) -> Int {
   if @hold is some(hold) and hold.seconds > 0 { hold.until() } else { 0 }
+}
+
+// Whether it's behind that turn on record, but was held without knowing of it, and may really have
+// come first. Nobody can tell, so the two leave together.
+pub fn Visit.is_tied_with(self, turn: Turn) -> Bool {
+  first = @lost_after else return false
+  @held_until() > 0 and @number < turn.number and first <= turn.arrived < @arrived
 }
 
 // A held vehicle that has reported leaving. That may have been ahead of time, so it keeps its turn.
@@ -95,10 +104,23 @@ pub fn Queue.place_for(self, arrived: Seconds) -> Size {
   @visits.find_where(visit => visit.arrived > arrived) else @visits.size
 }
 
-pub fn Queue.enter(edit self, vehicle: Str, arrived: Seconds, gap: Seconds? = none) {
+pub fn Queue.enter(
+  edit self,
+  vehicle: Str,
+  arrived: Seconds,
+  gap: Seconds? = none,
+  lost_after: Seconds? = none,
+) {
   claim @others(vehicle) == (old self).others(vehicle)
 
-  @visits.insert(@place_for(arrived), Visit { vehicle, arrived, number: @arrivals, gap })
+  @visits.insert(@place_for(arrived), Visit {
+    vehicle,
+    arrived,
+    number: @arrivals,
+    gap,
+    lost_after,
+  })
+
   @arrivals += 1
 }
 
@@ -159,11 +181,26 @@ pub fn Queue.turn_time(self, turn: Turn) -> Int {
   last
 }
 
-// This is only false if a vehicle in front was given its hold at a later time than `now`.
+// When the last of the vehicles that are tied with this turn goes, if there are any.
+pub fn Queue.tied_time(self, turn: Turn) -> Int? {
+  var last: Int? = none
+  for visit in @visits {
+    if visit.is_tied_with(turn) { last = max(last else 0, visit.held_until()) }
+  }
+
+  for leaver in @leavers {
+    if leaver.visit.is_tied_with(turn) { last = max(last else 0, leaver.until()) }
+  }
+
+  last
+}
+
+// This is only false if a vehicle that it has to wait for was given its hold at a later time than
+// `now`.
 pub fn Queue.can_wait_for_turn(self, turn: Turn, now: Seconds) -> Bool {
   claim result or @has_hold_after(now)
 
-  @turn_time(turn) <= now + @limit
+  max(@turn_time(turn), @tied_time(turn) else 0) <= now + @limit
 }
 
 pub spec fn Queue.has_hold_after(self, now: Int) -> Bool {

@@ -38,6 +38,53 @@ test "one that came after the held one's request is held as usual" {
   expect route.ready("B", "north", 620).hold == 300
 }
 
+test "one that came before the held one's previous report certainly came first, and doesn't wait" {
+  var route = held_in_doubt()
+  route.leave("A")
+  route.join("A", "south", 606)
+  expect route.ready("A", "north", 610).hold > 15
+  var tied = copy route
+  tied.arrive("B", "north", 606)
+  expect tied.ready("B", "north", 620).hold > 0
+  route.arrive("B", "north", 605)
+  expect route.ready("B", "north", 620).hold == 0
+}
+
+test "the two leave together when the held one's departure is reported ahead of time" {
+  (departs, until) = each((647, 647), (630, 630), (615, 620))
+  var route = held_in_doubt()
+  route.depart("A", "north", departs)
+  route.arrive("B", "north", 605)
+  advice = route.ready("B", "north", 620)
+  expect advice.until == until and advice.gap_ahead == 620 - departs
+}
+
+test "a request that's reported late, and stands for an arrival too, goes with the held one" {
+  var route = held_in_doubt()
+  expect route.ready("B", "north", 346) fails :stale_request
+  expect route.ready("B", "north", 347).until == 647
+}
+
+test "nobody waits for a held one that has left service" {
+  var route = held_in_doubt()
+  route.arrive("B", "north", 605)
+  route.leave("A")
+  expect route.ready("B", "north", 620, is_full: true).hold == 0
+}
+
+test "a vehicle that certainly came behind still isn't made to pass" {
+  // C is sent on at once, and A waits with D. If B waited for A, it would be held past C's time.
+  var route = on_their_way()
+  route.leave("X")
+  route.join("C", "north", 400)
+  route.join("D", "north", 401)
+  expect route.ready("C", "north", 405).until == 405
+  expect route.ready("D", "north", 405).until == 502
+  expect route.ready("A", "north", 410).until == 502
+  route.arrive("B", "north", 399)
+  expect route.ready("B", "north", 400).until == 405
+}
+
 // What a vehicle really does at north, and how far its reports have got.
 data Caller {
   name: Text,
