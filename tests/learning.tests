@@ -325,3 +325,38 @@ test "a held vehicle leaves halfway between the departures of its neighbors" (
   // The prediction is rounded to a second, and one more second of holding would be too much.
   expect -0.5 <= excess < 2.0 + growth + 0.5
 }
+
+// A cart on a loop of one stop, whose visits take 60 s with a load of 4, but for a jam on visit 41.
+fn with_jam(trips: [Seconds], has_loads: Bool) -> Route {
+  var route = Route.new([Stop { name: "dock", travel: 10, stop_time: 30 }], patience: 60), now = 0
+  route.join("cart", "dock", now)
+  route.depart("cart", "dock", now)
+  for index, trip in trips {
+    (time, load) = if index == 40 { (600, 5) } else { (60, 4) }
+    route.arrive("cart", "dock", now + trip)
+    now += trip + time
+    route.depart("cart", "dock", now, if has_loads { load } else { none })
+  }
+
+  route
+}
+
+fn trips_in_turn(visits: Size) -> List<Seconds> { List.filled_by(visits, n => 5 + 5 * (n % 3)) }
+
+test "one jam with an unusual load doesn't change a stop's estimate" {
+  estimate = with_jam(trips_in_turn(each(41..=80)), has_loads: true).estimate("dock")
+  expect estimate.base == 60.0 and estimate.growth == 0.0
+}
+
+test "nor does one after an unusual gap" {
+  trips = List.filled_by(each(41..=80), n => Seconds(if n == 40 { 11 } else { 10 }))
+  estimate = with_jam(trips, has_loads: false).estimate("dock")
+  expect estimate.base == 60.0 and estimate.growth == 0.0
+}
+
+test "a breakdown after a jam is noticed on time" {
+  var route = with_jam(trips_in_turn(60), has_loads: true)
+  route.arrive("cart", "dock", 5040)
+  expect route.missing(5170).is_empty()
+  expect route.missing(5171).map(each => each.due) == [5110]
+}
