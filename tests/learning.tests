@@ -360,3 +360,51 @@ test "a breakdown after a jam is noticed on time" {
   expect route.missing(5170).is_empty()
   expect route.missing(5171).map(each => each.due) == [5110]
 }
+
+type VisitIndex = Int where 0 <= it < 40
+
+// A visit's gap is one more than `away`, or its arrival would be refused as a repeat.
+data Circumstances { away: u16, load: u8? }
+
+test "one odd visit doesn't outweigh 39 that took the same time" (
+  time: u16,
+  usual: Circumstances,
+  unusual: [(VisitIndex, Circumstances)],
+  odd: (VisitIndex, Circumstances),
+  odd_time: u32,
+) {
+  // The fewer visits that differ in gap or load, the more say the odd one has.
+  var visits = List.filled(40, usual), rounds = Rounds.new()
+  for (index, visit) in unusual.first_items(each(0, 1, 2, 40)) { visits[index] = visit }
+  visits[odd.0] = odd.1
+  for index, visit in visits {
+    load = visit.load.map(n => Size(n))
+    rounds.visit(Int(visit.away) + 1, if index == odd.0 { odd_time } else { time }, load)
+  }
+
+  estimate = rounds.route.estimate("south")
+  expect estimate.base == F64(time) and estimate.growth == 0.0
+}
+
+test "nor does it outweigh 39 that nearly did" {
+  var rounds = Rounds.new()
+  has_other_load = each(false, true)
+  for n in 0..39 {
+    rounds.visit(gap: 100, time: 59 + n % 3, load: if has_other_load and n == 20 { 5 } else { 4 })
+  }
+
+  rounds.visit(gap: 100, time: 600, load: 5)
+  estimate = rounds.route.estimate("south")
+  expect estimate.base > 50.0 and estimate.growth < 0.1
+}
+
+test "growth that just two of 40 visits show is learned" {
+  var rounds = Rounds.new()
+  has_loads = each(false, true)
+  for gap in List.filled(38, 200) + [each(40, 400), each(40, 400, 800)] {
+    rounds.visit(gap, time: 5 + gap / 4, load: if has_loads { gap / 8 } else { none })
+  }
+
+  estimate = rounds.route.estimate("south")
+  expect estimate.base == 5.0 and estimate.growth == 0.25
+}
