@@ -16,6 +16,7 @@
 10. A full vehicle is never held just to even out the gaps.
 11. Saying that a vehicle is full never lengthens its hold, or changes the gaps or the target in its advice.
 12. A vehicle is only treated as full on a request that says so. A program that never says so gets the answers for vehicles with room.
+13. If 39 of a stop's last 40 visits took the same time, that's its base and its growth is 0, whatever the other's time, gap or load.
 
 ## Other rules
 - A hold is worked out as follows, where `ahead`, `behind` and `target` are those in the advice. Steps 2 to 4 leave out every missing vehicle. Steps 5 and 6 keep the order, and so count them, and apply to a full vehicle too.
@@ -43,6 +44,7 @@
 - For both gaps and for learning, a silent vehicle that has called `ready` is taken to leave when its hold ends. But it stays on record at the stop, so one in front of it has a gap behind of 0 and isn't held past that time, by steps 2 and 5. One that hasn't called `ready` is taken to be still at work. So a late vehicle behind it may be held, until it reports again or goes missing, if its `ready` and its departure were both lost, or it has joined and is waiting to start.
 - "Never reorders" means that no hold makes a vehicle leave a stop after one that arrived behind it. Vehicles may still pass each other on the road, or by finishing their work sooner, and the advice then follows their new order. A vehicle that gets no advice, because its request was lost, may pass one that's holding. So may one whose every report was lost from its arrival at a stop until its `ready` there a lap later, since it keeps its old turn. A vehicle that may have come first, below, is one more case.
 - A second `ready` on one visit is refused, so a dispatcher has to keep the answer, in case it has to send it again.
+- Once a stop has 40 visits, it takes two of them to show growth. If just two differ from the rest in gap, or in load, the lesser growth is learned. Before that one visit is enough, since it may be the head of a bunch, so an early jam can mislead until the 40th.
 - The growth has no limit. Until a stop has seen a long gap, a bunch can teach it a growth of 6 where the truth is 0.1, which makes gaps behind and the target too long.
 - A time, a limit or a patience is from 0 to 2^40 seconds, and a load is from 0 to 2^56. Anything else is the caller's bug, and panics where it's passed in.
 - If the fleet can't keep up with the work that has been learned, no gap is even, and the target is 2^40. Holds still even out the gaps on either side.

@@ -1,7 +1,7 @@
 // Statistics of recent measurements, which a breakdown or a night's parking doesn't throw off.
 
 // Enough to average out noise, and few enough to follow a rush hour.
-const memory = 40
+pub const memory = 40
 
 // Adds a sample, and forgets the oldest if there are too many.
 pub fn remember<T: Owned>(edit samples: List<T>, take sample: T) {
@@ -22,7 +22,8 @@ pub data Point { x: F64, y: F64 }
 
 // How much y grows for each unit of x. This is Theil's method: each point in the lower half of x is
 // paired with one in the upper half, and the slopes between them vote. It's none if x never varies.
-pub fn slope(points: [Point]) -> F64? {
+// If it `needs_two`, one point is never enough to show growth, even where x hardly varies.
+pub fn slope(points: [Point], needs_two: Bool = false) -> F64? {
   sorted = points.sorted_by(point => point.x)
   half = (sorted.size + 1) / 2
   var slopes = List<F64>()
@@ -30,6 +31,11 @@ pub fn slope(points: [Point]) -> F64? {
     low = sorted[index - half]
     high = sorted[index]
     if high.x > low.x { slopes.push((high.y - low.y) / (high.x - low.x)) }
+  }
+
+  // With three votes or more, the highest is dropped anyway.
+  if needs_two and slopes.size < 3 {
+    return if slopes.size == 2 { slopes.min() } else { none }
   }
 
   if slopes.is_empty() { none } else { typical(slopes) }
