@@ -1,0 +1,76 @@
+// Fleets of carts, whose trips and work never vary. Noise would hide a state that they're stuck in.
+
+import headway { Route, Seconds, Stop }
+
+// The first guesses are true, and a visit's work also takes `growth` times its gap.
+data Dock { stop: Stop, growth: F64 }
+
+type Phase = driving | working | holding
+
+// Its phase ends at `until`. Those that end in the same second do so in the order that they began.
+data Cart { name: Text, stop: Size, phase: Phase, until: Seconds, began: Int }
+
+// The gaps between the last lap's departures from the first stop, where all the carts join at 0.
+fn last_gaps(docks: [Dock], size: Size, laps: Size = 100) -> List<Int> {
+  var route = Route.new(docks.map(dock => dock.stop)), carts = List<Cart>()
+  for n in 0..size {
+    route.join("{n}", docks[0].stop.name, 0)
+    until = docks[0].stop.stop_time
+    carts.push(Cart { name: "{n}", stop: 0, phase: :working, until, began: n })
+  }
+
+  var departures = List.filled(docks.size, List<Int>()), began = size
+  while departures[0].size <= laps * size {
+    index = carts.find_min_by(cart => (cart.until, cart.began)) else panic("there are carts")
+    cart = carts[index]
+    Dock { stop, growth } = docks[cart.stop]
+    now = cart.until
+    began += 1
+    carts[index] = match cart.phase {
+      :driving => {
+        route.arrive(cart.name, stop.name, now)
+        is_served = carts.any(other => other.stop == cart.stop and other.phase != :driving)
+        gap = if is_served { 0 } else { now - (departures[cart.stop].last() else now) }
+        backlog = (growth * F64(gap)).round().to_int() else panic("it's finite")
+        Cart { ..cart, phase: :working, until: now + stop.stop_time + backlog, began }
+      }
+      :working => {
+        advice = route.ready(cart.name, stop.name, now)
+        Cart { ..cart, phase: :holding, until: advice.until, began }
+      }
+      :holding => {
+        route.depart(cart.name, stop.name, now)
+        departures[cart.stop].push(now)
+        next = (cart.stop + 1) % docks.size
+        Cart { ..cart, stop: next, phase: :driving, until: now + stop.travel, began }
+      }
+    }
+  }
+
+  times = departures[0].last_items(size + 1)
+  List.filled_by(size, n => times[n + 1] - times[n])
+}
+
+// Every stop is a control stop.
+fn alike(count: Size, stop_time: Seconds, growth: F64, travel: Seconds = 300) -> List<Dock> {
+  List.filled_by(count, n => Dock {
+    stop: Stop { name: "{n}", travel, stop_time, hold_limit: 3600 },
+    growth,
+  })
+}
+
+fn expect_near(gaps: [Int], even: Int) { expect gaps.all(gap => 10 * (gap - even).abs() <= even) }
+
+test "a bunch breaks up at two control stops whose work takes longer than the target" {
+  (size, even) = each((8, 105), (12, 70))
+  expect_near(last_gaps(alike(2, stop_time: 120, growth: 0.0), size), even)
+}
+
+test "a fleet evens out at several control stops whose work grows with the gap" {
+  (count, growth, size, even) = each((4, 0.3, 8, 174), (2, 0.1, 12, 52))
+  expect_near(last_gaps(alike(count, stop_time: 10, growth), size), even)
+}
+
+test "a large fleet with no work evens out at two control stops" {
+  expect_near(last_gaps(alike(2, stop_time: 0, growth: 0.0, travel: 600), size: 40), even: 30)
+}
