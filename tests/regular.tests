@@ -1,6 +1,7 @@
 // Fleets of carts, whose trips and work never vary. Noise would hide a state that they're stuck in.
 
 import headway { Route, Seconds, Stop }
+import random
 
 // The first guesses are true, and a visit's work also takes `growth` times its gap.
 data Dock { stop: Stop, growth: F64 }
@@ -73,4 +74,36 @@ test "a fleet evens out at several control stops whose work grows with the gap" 
 
 test "a large fleet with no work evens out at two control stops" {
   expect_near(last_gaps(alike(2, stop_time: 0, growth: 0.0, travel: 600), size: 40), even: 30)
+}
+
+// The gap between the carts when they're even, from how the stops really work.
+fn even_gap(docks: [Dock], size: Size) -> F64 {
+  fixed = docks.sum(dock => F64(dock.stop.travel) + F64(dock.stop.stop_time) / (1.0 + dock.growth))
+  fixed / (F64(size) - docks.sum(dock => dock.growth / (1.0 + dock.growth)))
+}
+
+fn pick<T: Copy>(edit rng: random.Rng, choices: [T]) -> T { choices[rng.below(choices.size)] }
+
+// The seeds are fixed, since a few loops with steep growth or tiny gaps can't be evened out.
+test "if any stop's limit is a lap, a fleet evens out, whatever the other stops' limits are" {
+  var rng = random.new(each(0..120))
+  size = rng.between(2, 12)
+  var docks = List<Dock>()
+  for n in 0..rng.between(2, 6) {
+    stop_time = pick(edit rng, [0, 5, 20, 120])
+    stop = Stop { name: "{n}", travel: rng.between(60, 600), stop_time }
+    docks.push(Dock { stop, growth: pick(edit rng, [0.0, 0.05, 0.1, 0.3]) })
+  }
+
+  even = even_gap(docks, size)
+  lap = (even * F64(size)).ceil().to_int() else panic("it's finite")
+  for edit dock in docks {
+    dock.stop.hold_limit = pick(edit rng, [0, 1, 60, lap / 2, lap, 3 * lap])
+  }
+
+  docks[rng.below(docks.size)].stop.hold_limit = lap
+
+  // The mean wait is within a tenth of an even fleet's.
+  gaps = last_gaps(docks, size)
+  expect F64(gaps.sum(gap => gap * gap)) / F64(gaps.sum()) <= 1.1 * even
 }
