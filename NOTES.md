@@ -1,6 +1,7 @@
 # Notes
 
 ## Open questions
+- **Is it enough that nearly every regular fleet with a limit of a lap evens out?** Of 4,000 drawn loops with several control stops, 3 still had waits 11 to 26% above an even fleet's. Each had a growth of 0.3 at four or more stops, where lateness grows faster in a lap than the holds take it out. Targets of a few seconds, or far shorter than a stop's work, can do the same. Loops with one control stop fail more often, and their holds weren't to change. A cure would have to look further back than the follower.
 - **Should a departure that's reported ahead of time count for the gap ahead of a vehicle that's still in front?** It does, since the gaps were to stay as they were. So the head of a bunch seems early however late it is, and may be held until the one behind it goes, which is against the spirit of rule 3.
 
 ## Rules that must always hold
@@ -8,7 +9,7 @@
 2. Nobody is held anywhere but at a control stop.
 3. A vehicle whose gap ahead already exceeds both the target and its gap behind is never held.
 4. Following the advice never lets a held vehicle be passed by one that came behind it, even if that one's arrival was lost, or a departure was reported ahead of time.
-5. A fleet that follows the advice spreads out evenly, if the limits allow and its vehicles have room, and does so again after a vehicle joins or leaves.
+5. A fleet that follows the advice spreads out evenly, if the limits allow and its vehicles have room, and does so again after a vehicle joins or leaves. For a regular fleet, a limit of a lap at any one control stop is enough, however many others there are (but see the open questions).
 6. A report that's refused changes nothing.
 7. While a vehicle is missing, every other gets the gaps and the target that it would get if that one had just been taken out of service.
 8. Until some vehicle is missing, having a patience changes no answer.
@@ -23,7 +24,7 @@
   1. The *wanted* hold is 0, and steps 2 to 4 are skipped, if the request says that the vehicle is full, or a gap is none, or `ahead` exceeds both `target` and `behind`, or the vehicle's arrival was lost and it may have come first (see below). They're skipped too if it's *tied* with a held vehicle (see below), and then the wanted hold lasts until that one goes.
   2. Take the stop's `base`, and its `growth × behind` as `backlog`, each to the nearest second. Then `halfway = (behind + base + backlog - ahead) × behind / (2 × behind + backlog)`, rounded down, but at most the limit and `behind - 1`, and at least 0. So it's 0 if `behind` is 0, which it is whenever another vehicle is behind at the stop.
   3. Count the vehicles in front at the stop that haven't been advised, and call that `n`, or 1 if there are none. Then `turn = n × target - ahead`, and at least 0. The bunch is *spread out* if all of these hold:
-     - This is the loop's only control stop.
+     - This is the loop's *main* control stop, which is the first in the list of those with the longest limit.
      - A trip has been learned on every road. So it never is if some stop is always skipped or unreported.
      - `target` is above 0, and the limit is at least `2 × target`, and at least a third of `target ×` the number of vehicles in service.
      - `turn`, plus one `target` for each vehicle that's behind at the stop, is within the limit.

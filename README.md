@@ -88,9 +88,9 @@ The others are advised as if each missing vehicle had been taken out of service.
 ## How it decides
 Each road's time is learned from its last 40 trips, and each stop's as `base + growth × gap` from its last 40 visits, ignoring the extremes. From these it predicts when the follower will arrive. It holds a vehicle until it's halfway between its neighbors, but no longer than the limit, and lets it go before the follower is due. If the follower comes anyway, that one is held until the first has gone. Vehicles that are given the same time must leave in the order that they came.
 
-That only holds back the last vehicle of a bunch, which isn't enough on a loop with one control stop. There it holds as many of the bunch as the limit has room for, and lets them go one target apart, provided that the limit is at least two targets and a third of a lap. This starts once every road has been timed. NOTES.md has the exact rule.
+That only holds back the last vehicle of a bunch, which often isn't enough. So the *main* control stop, which is the first of those with the longest limit, does more. It holds as many of the bunch as the limit has room for, and lets them go one target apart, provided that its limit is at least two targets and a third of a lap. This starts once every road has been timed. NOTES.md has the exact rule.
 
-Holding can't beat a loop whose limits are too short. To break up a bunch, a hold has to outlast the extra work that the bunch's head does before the next control stop. If yours stays bunched, raise the limits or add control stops. With one control stop, raise its limit to two targets and a third of a lap, since anything less may not help. With more than one, a long, busy loop needs several, since the bunch can form again between them. Report loads if you can, since without them a long loop may take all day to even out.
+Holding can't beat a loop whose limits are too short. To break up a bunch, a hold has to outlast the extra work that the bunch's head does before the next control stop. **If yours stays bunched, raise one control stop's limit to a lap,** and report every stop. Two targets and a third of a lap is often enough, but anything less may not help, and nor may more control stops with short limits. If the gaps then leave the main stop even but drift apart further on, add control stops along the way. Some loops stay uneven whatever their limits: mostly those where the growth is 0.3 or more at four or more stops, or the target is only a few seconds or far shorter than a stop's work. Report loads if you can, since without them a long loop may take all day to even out.
 
 ## The demo
 demo/main.stet runs a day of simulated shuttles twice, with one leaving and two joining. Riders wait about 13 minutes without the advice, and 2 or 3 with it. Build it with `stet build demo/main.stet -o tmp/demo`, and run `tmp/demo`.

@@ -138,12 +138,12 @@ pub fn bunch(
 ) -> Bunch? {
   require here < stations.size and place < stations[here].queue.visits.size
 
-  // With several control stops, those holds would add up at each of them. And a target that rests
-  // on a first guess may be far off.
+  // Those holds would add up if several stops gave them, so only the main control stop does, which
+  // is the first with the longest limit. And a target that rests on a first guess may be far off.
+  limit = stations[here].queue.limit
   for index, station in stations {
-    if (index != here and station.queue.limit > 0) or not station.travel.is_measured() {
-      return none
-    }
+    outranks = station.queue.limit > limit or (station.queue.limit == limit and index < here)
+    if outranks or not station.travel.is_measured() { return none }
   }
 
   // One that's overdue may be here already, with its arrival lost. It would have to wait for the

@@ -28,7 +28,12 @@ const loops: List<List<Stop>> = [
     Stop { name: "2", travel: 2000, stop_time: 600, hold_limit: 400 },
   ],
   [Stop { name: "0", travel: 500, stop_time: 5, hold_limit: 300 }],
-  // With one control stop, a bunch may be let go one at a time.
+  // A bunch may be let go one at a time at the first stop with the longest limit.
+  [
+    Stop { name: "0", travel: 100, hold_limit: 599 },
+    Stop { name: "1", travel: 100, hold_limit: 600 },
+    Stop { name: "2", travel: 100, hold_limit: 600 },
+  ],
   [Stop { name: "0", travel: 200, stop_time: 5 }, Stop { name: "1", travel: 100, hold_limit: 400 }],
   [Stop { name: "0", travel: 500, stop_time: 5, hold_limit: 1 << 40 }],
 ]
@@ -448,7 +453,8 @@ fn Model.evening_hold(self, me: Tracked, advice: Advice) -> Int {
 // How long it is until the vehicle's turn, if those at the stop are to be let go one target apart.
 fn Model.turn_in_bunch(self, me: Tracked, ahead: Int, target: Int) -> Int? {
   limit = @route.stops[me.stop].hold_limit
-  if @route.stops.count(stop => stop.hold_limit > 0) > 1 { return none }
+  longest = @route.stops.map(stop => stop.hold_limit).max()
+  if @route.stops.find_where(stop => stop.hold_limit == longest) != me.stop { return none }
   if @learned.any(learned => learned.trips.is_empty()) { return none }
   if target == 0 or limit < 2 * target or 3 * limit < @fleet.size * target { return none }
   for _, other in @fleet {

@@ -217,10 +217,14 @@ spec fn Route.spacing_of(
   Spacing { ahead, behind, follower_base, follower_backlog, target: advice.target, bunch }
 }
 
-// No other stop is a control stop, every road has been timed, and nobody is overdue here.
+// This is the first stop with the longest limit, every road has been timed, and nobody is overdue
+// here.
 spec fn Route.lets_go_in_turn(self, here: Size, at: Seconds, missing: Set<Text>) -> Bool {
   before = @stations.get(if here == 0 { @stations.size - 1 } else { here - 1 }) else return false
-  (every index, stop in @stops { index == here or stop.hold_limit == 0 })
+  limit = @stops.get(here)?.hold_limit else return false
+  (every index, stop in @stops {
+    if index < here { stop.hold_limit < limit } else { stop.hold_limit <= limit }
+  })
     and (every station in @stations { station.travel.is_measured() })
     and not forecast.has_overdue(before, at, missing)
 }

@@ -247,6 +247,12 @@ test "with one control stop and a limit of a lap or more, no fleet stays bunched
   expect usual_wait(plan, size) < 1.6 * even_wait(plan, size)
 }
 
+test "several control stops with limits of a lap or more do no worse than by holding to halfway" {
+  (control_every, size, halfway_wait) =
+    each((1, 8, 98.0), (3, 6, 141.0), (3, 20, 52.0), (6, 12, 99.0))
+  expect usual_wait(Plan { control_every, hold_limit: 3600 }, size) <= 1.05 * halfway_wait
+}
+
 test "a fleet that's only held at its terminus keeps its order when reports are lost or late" {
   reception = Reception { loss: each(0.0, 0.05), max_delay: each(0, 20) }
   expect usual_wait(Plan { ..terminus(900), reception }, size: 6) < 300.0

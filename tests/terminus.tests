@@ -1,4 +1,4 @@
-// How a bunch is let go on a loop that only holds at its terminus.
+// How a bunch is let go at a loop's main control stop.
 
 import headway { Route, Seconds, Stop }
 
@@ -48,9 +48,13 @@ test "as many of a bunch are spread out as the limit has room for" {
   expect holds(bunch(hold_limit: 499)) == [0, 0, 100, 200, 300, 450]
 }
 
-test "with a shorter limit, or a second control stop, only the last is held, until halfway" {
+test "with a shorter limit, or a longer one elsewhere, only the last is held, until halfway" {
   expect holds(bunch(hold_limit: 199)) == [0, 0, 0, 0, 0, 199]
-  expect holds(bunch(hold_limit: 500, yard_limit: 1)) == [0, 0, 0, 0, 0, 300]
+  expect holds(bunch(hold_limit: 500, yard_limit: 501)) == [0, 0, 0, 0, 0, 300]
+}
+
+test "a second control stop whose limit is no longer doesn't keep a bunch from being spread out" {
+  expect holds(bunch(hold_limit: 500, yard_limit: each(1, 500))) == [0, 100, 200, 300, 400, 500]
 }
 
 test "a vehicle that's ready early leaves room for the turns of those in front" {
