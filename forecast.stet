@@ -28,7 +28,8 @@ fn counts_as_ahead(visit: Visit, turn: Turn, missing: Set<Text>) -> Bool {
   (visit.turn().is_before(turn) or visit.is_tied_with(turn)) and not missing.has(visit.vehicle)
 }
 
-// Whether a gap begins with the last to go, of those that have left and those that are in front.
+// Whether a gap begins with the last to go, of those that have left, are in front or are tied with
+// it.
 pub spec fn is_gap_ahead(
   station: Station,
   place: Int,
@@ -37,11 +38,7 @@ pub spec fn is_gap_ahead(
   gap: Int?,
 ) -> Bool {
   if not 0 <= place < station.queue.visits.size { return false }
-  turn = station.queue.visits[place].turn()
-  fronts = station.queue.visits.filter(
-    front => (front.turn().is_before(turn) or front.is_tied_with(turn))
-      and not missing.has(front.vehicle)
-  )
+  fronts = those_ahead(station, station.queue.visits[place].turn(), missing)
   departures = station.departures.filter(departure => not missing.has(departure.vehicle))
   seconds = gap else return fronts.is_empty() and departures.is_empty()
   start = now - seconds
@@ -49,6 +46,13 @@ pub spec fn is_gap_ahead(
     and (every front in fronts { leaves_at(station, front, now) <= start })
     and ((any departure in departures { departure.at == start })
       or any front in fronts { leaves_at(station, front, now) == start })
+}
+
+pub spec fn those_ahead(station: Station, turn: Turn, missing: Set<Text>) -> [Visit] {
+  station.queue.visits.filter(
+    front => (front.turn().is_before(turn) or front.is_tied_with(turn))
+      and not missing.has(front.vehicle)
+  )
 }
 
 // This is the end of its hold, or else a prediction, which is never in the past.

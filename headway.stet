@@ -7,7 +7,7 @@ must only panic explicitly
 
 import ./forecast
 import ./policy { Bunch, Spacing }
-import ./queue { Queue, Visit }
+import ./queue { Leaver, Queue, Visit }
 import ./station { Departure, Spot, Station }
 
 part terms
@@ -96,6 +96,9 @@ pub type Route { pub readonly stops: List<Stop>, patience: Seconds?, stations: L
 
   // No vehicle is in two places.
   claim every vehicle: Text { listings(@stations, vehicle) <= 1 }
+
+  // A vehicle only keeps its turn at a stop that it has left while it's on the road from there.
+  claim every station in @stations { station.has_sent_off_leavers() }
 
   // No report loses a vehicle, or brings one back.
   claim every pub method except [join, leave] {
@@ -256,8 +259,10 @@ pub fn Route.ready(edit self, vehicle: Str, stop: Str, at: Seconds, is_full: Boo
     if ahead > result.target and ahead > behind { result.hold == 0 }
   }
 
-  // A full vehicle is only held if it would otherwise pass one that's holding, and goes with that.
-  claim if succeeds and is_full and result.hold > 0 { @is_behind_hold(vehicle, result.until) }
+  // A full vehicle is only held if it could otherwise pass one that's holding, and for no longer.
+  claim if succeeds and is_full and @find(vehicle) is some(now) and now.spot is :in_queue(turn) {
+    only_waits(@stations[now.station].queue, turn, result)
+  }
 
   // The advice is the hold that the stop's queue has on record, so the queue's order applies to it.
   claim if succeeds {
@@ -283,11 +288,24 @@ pub fn Route.ready(edit self, vehicle: Str, stop: Str, at: Seconds, is_full: Boo
     }
   }
 
+  // The same goes for a held one whose departure was reported ahead of time. And a vehicle waits
+  // for any that's tied with it, unless one behind it has been told to go sooner.
+  claim if succeeds and @find(vehicle) is some(now) and now.spot is :in_queue(turn) {
+    queue_now = @stations[now.station].queue
+    own = queue_now.visits[turn].turn()
+    queue_now.keeps_leavers_order(own, at, result.until)
+      and (queue_now.ties_go_by(own, result.until) or queue_now.has_back_by(own, at, result.until))
+  }
+
   // A vehicle with a longer gap behind than ahead is held at a control stop, unless it's full. But
   // a missing one keeps its turn, and if it's behind, it may have been told to go already.
   claim if succeeds and result.gap_ahead is some(ahead) and result.gap_behind is some(behind) {
     if behind > max(ahead, 0) + 1 and @stops.first_where(each => each.name == stop) is some(found) {
-      found.hold_limit == 0 or not is_free or @is_before_advised(vehicle, absent) or result.hold > 0
+      found.hold_limit == 0
+        or not is_free
+        or @is_tied(vehicle)
+        or @is_before_advised(vehicle, absent)
+        or result.hold > 0
     }
   }
 
@@ -314,6 +332,7 @@ pub fn Route.ready(edit self, vehicle: Str, stop: Str, at: Seconds, is_full: Boo
   target = forecast.even_gap(@stations, fleet_size)
   queue = @stations[here].queue
   proof missing_holds_are_over(self, here, at)
+  proof missing_leavers_are_gone(self, here, at)
   known_place = @known_turn(from, here, at)
 
   // Any answer would break either the limit or the order.
@@ -327,21 +346,18 @@ pub fn Route.ready(edit self, vehicle: Str, stop: Str, at: Seconds, is_full: Boo
 
   // A lost arrival may have been at any time since the vehicle's last report. If it was before that
   // of one that's now counted as in front, any longer hold than that one's would let it be passed.
-  is_in_doubt = known_place is none and queue.has_others_since(vehicle, @last_report(from), at)
-
-  // The other way round, the one whose arrival was lost has its hold already, so this goes with it.
-  tied_time = queue.tied_time(own_turn)
-  may_even_out = not is_full and not is_in_doubt and tied_time is none
-  prove is_free == may_even_out
-  place = known_place else @fill_in_arrival(vehicle, from, here, at)
+  since = @last_report(from)
+  is_in_doubt = known_place is none and queue.has_others_since(vehicle, since, at)
+  prove is_free == (not is_full and not is_in_doubt)
+  place = known_place else @fill_in_arrival(vehicle, from, here, since, at)
 
   gap_ahead = forecast.gap_ahead(@stations[here], place, at, missing)
   gap_behind = forecast.gap_behind(@stations, here, place, at, missing)
 
   // Without both gaps, there's nothing to even out. A full vehicle can pick nobody up meanwhile.
-  var wanted: Seconds = max((tied_time else 0) - at, 0)
+  var wanted: Seconds = 0
   spec var used: Spacing? = none
-  if gap_ahead is some(ahead) and gap_behind is some(behind) and may_even_out {
+  if gap_ahead is some(ahead) and gap_behind is some(behind) and not is_in_doubt and not is_full {
     stop_time = @stations[here].stop_time
     follower_base = forecast.whole_seconds(stop_time.base)
     follower_backlog = forecast.whole_seconds(stop_time.growth * F64(behind))
@@ -352,8 +368,10 @@ pub fn Route.ready(edit self, vehicle: Str, stop: Str, at: Seconds, is_full: Boo
     prove (bunch is not none) == @lets_go_in_turn(here, at, missing)
   }
 
+  prove @stations[here].queue.visits[place].turn() == own_turn
   prove if gap_ahead is some(ahead) and ahead > 0 {
-    @stations[here].queue.turn_time(own_turn) <= at
+    @stations[here].queue.fronts_go_by(own_turn, at)
+      and @stations[here].queue.ties_go_by(own_turn, at)
   }
 
   spec before = self
@@ -364,6 +382,10 @@ pub fn Route.ready(edit self, vehicle: Str, stop: Str, at: Seconds, is_full: Boo
   }
 
   proof is_found_at(self, vehicle, here, place)
+  prove @stations[here].queue.visits[place].turn() == own_turn
+  prove forecast.those_ahead(@stations[here], own_turn, missing)
+    == forecast.those_ahead(before.stations[here], own_turn, missing)
+  prove forecast.is_gap_ahead(@stations[here], place, at, missing, gap_ahead)
   prove has_right_length(@stations[here].queue, place, advice, used)
   prove @stations[here].queue.visits[..place] == before.stations[here].queue.visits[..place]
   prove every i in 0..@stations.size {
@@ -372,6 +394,16 @@ pub fn Route.ready(edit self, vehicle: Str, stop: Str, at: Seconds, is_full: Boo
   }
 
   prove @lets_go_in_turn(here, at, missing) == before.lets_go_in_turn(here, at, missing)
+  prove @stations[here].queue.visits[place + 1..] == before.stations[here].queue.visits[place + 1..]
+  prove @spacing_of(here, place, fleet_size, at, missing, advice)
+    == before.spacing_of(here, place, fleet_size, at, missing, advice)
+  prove used
+    == if is_free {
+      before.spacing_of(here, place, fleet_size, at, missing, advice)
+    } else {
+      none
+    }
+
   prove used
     == if is_free { @spacing_of(here, place, fleet_size, at, missing, advice) } else { none }
   prove identical(missing, absent)
@@ -392,22 +424,27 @@ pub fn Route.depart(edit self, vehicle: Str, stop: Str, at: Seconds, load: Size?
       or @stations[was.station].records_leaving(old @stations[was.station].queue.visits[place], at)
   }
 
+  // If it was held here, it keeps its turn.
+  claim if succeeds and (old self).find(vehicle) is some(was) and was.spot is :in_queue(place) {
+    visit = old @stations[was.station].queue.visits[place]
+    if @stops[was.station].name == stop and visit.held_until() > 0 {
+      @stations[was.station].queue.leavers.has(Leaver { visit, departs: at })
+    }
+  }
+
   // It's accepted from a vehicle that's at the stop, or whose arrival there was lost.
   claim if (old self).is_standing(vehicle, stop, at) { succeeds }
   claim if @has_stop(stop) and (old self).was_elsewhere(vehicle, stop, at) { succeeds }
 
   here = @index_of(stop)
   from = @position_before(vehicle, at)
-  if from.station == here {
-    match from.spot {
-      :in_queue(place) => {
-        @stations[here].learn_from_visit(place, at, load)
-        @stations[here].queue.keep_turn(place, at)
-      }
-      :on_road(_) => if not @may_be_back(from, at) { fail :repeated_report }
-    }
+  if from.station == here and from.spot is :in_queue(place) {
+    @stations[here].learn_from_visit(place, at, load)
+    @stations[here].let_go(place, at)
+    return
   }
 
+  if from.station == here and not @may_be_back(from, at) { fail :repeated_report }
   @stations[from.station].move_on(from.spot, at)
   @stations[here].send_off(vehicle, at)
 }
@@ -585,9 +622,17 @@ fn Route.known_turn(self, from: Position, here: Size, at: Seconds) -> Size? fail
   fail if from.spot is :on_road(_) { Problem.not_at_stop } else { Problem.repeated_report }
 }
 
-// Records an arrival that was lost, and returns its place in the queue. The real time isn't known,
-// so the trip isn't learned, and the visit gets no gap to be learned from.
-fn Route.fill_in_arrival(edit self, vehicle: Str, from: Position, here: Size, at: Seconds) -> Size {
+// Records an arrival that was lost, and returns its place in the queue. It may have been at any
+// time from `since` to `at`, so the trip isn't learned, and the visit gets no gap to be learned
+// from.
+fn Route.fill_in_arrival(
+  edit self,
+  vehicle: Str,
+  from: Position,
+  here: Size,
+  since: Seconds,
+  at: Seconds,
+) -> Size {
   proved require here < @stations.size and from.station < @stations.size
   proved require @stations[from.station].is_at(vehicle, from.spot)
 
@@ -597,13 +642,11 @@ fn Route.fill_in_arrival(edit self, vehicle: Str, from: Position, here: Size, at
   claim has_moved_on(old @stations, @stations, from, at)
   claim every name: Text { listings(@stations, name) == listings(old @stations, name) }
   claim result < @stations[here].queue.visits.size
-  claim @stations[here].queue.visits[result] == Visit {
-    vehicle,
-    arrived: at,
-    number: old @stations[here].queue.arrivals,
-    lost_after: (old self).last_report(from),
-  }
-
+  claim @stations[here].queue.visits[result].vehicle == vehicle
+    and @stations[here].queue.visits[result].gap is none
+    and @stations[here].queue.visits[result].hold is none
+  claim @stations[here].queue.visits[result].turn() == (old @stations[here].queue).turn_for(at)
+  claim @stations[here].queue.visits[result].lost_after == since
   claim every index, other in @stations[here].queue.visits {
     (index <= result) == (other.arrived <= at)
   }
@@ -612,14 +655,17 @@ fn Route.fill_in_arrival(edit self, vehicle: Str, from: Position, here: Size, at
     index == result or (old @stations[here].queue.visits).has(other)
   }
 
-  lost_after = @last_report(from)
+  claim every leaver in @stations[here].queue.leavers {
+    (old @stations[here].queue.leavers).has(leaver)
+  }
+
   @stations[from.station].move_on(from.spot, at)
   prove every name: Text {
     listings(@stations, name) == if name == vehicle { 0 } else { listings(old @stations, name) }
   }
 
   place = @stations[here].queue.place_for(at)
-  @stations[here].queue.enter(vehicle, at, lost_after: lost_after)
+  @stations[here].queue.enter(vehicle, at, lost_after: since)
   place
 }
 

@@ -130,11 +130,11 @@ pub fn Queue.remove(edit self, place: Size) {
   _ = @visits.remove(place)
 }
 
-// Keeps the turn of a vehicle that has reported leaving, if it was held.
-pub fn Queue.keep_turn(edit self, place: Size, departs: Seconds) {
+// Removes a vehicle that has reported leaving, but keeps its turn if it was held.
+pub fn Queue.let_go(edit self, place: Size, departs: Seconds) {
   require place < @visits.size
 
-  visit = @visits[place]
+  visit = @visits.remove(place)
   if visit.held_until() > 0 { @leavers.push(Leaver { visit, departs }) }
 }
 
@@ -152,22 +152,9 @@ pub fn Queue.has_others_since(self, vehicle: Str, first: Seconds, now: Seconds) 
 }
 
 // When the last of the held vehicles in front goes, or 0 if there are none.
-pub fn Queue.turn_time(self, turn: Turn) -> Int {
-  claim every visit in @visits {
-    if visit.turn().is_before(turn) { visit.held_until() <= result }
-  }
-
-  claim every leaver in @leavers {
-    if leaver.visit.turn().is_before(turn) { leaver.until() <= result }
-  }
-
-  claim result == 0
-    or (any visit in @visits {
-      visit.turn().is_before(turn) and visit.held_until() == result
-    })
-    or any leaver in @leavers {
-      leaver.visit.turn().is_before(turn) and leaver.until() == result
-    }
+fn Queue.turn_time(self, turn: Turn) -> Int {
+  claim @fronts_go_by(turn, result)
+  claim result == 0 or @has_front_until(turn, result)
 
   var last = 0
   for visit in @visits {
@@ -182,7 +169,10 @@ pub fn Queue.turn_time(self, turn: Turn) -> Int {
 }
 
 // When the last of the vehicles that are tied with this turn goes, if there are any.
-pub fn Queue.tied_time(self, turn: Turn) -> Int? {
+fn Queue.tied_time(self, turn: Turn) -> Int? {
+  claim (result is not none) == @has_tie(turn)
+  claim if result is some(time) { @ties_go_by(turn, time) and @has_tie_until(turn, time) }
+
   var last: Int? = none
   for visit in @visits {
     if visit.is_tied_with(turn) { last = max(last else 0, visit.held_until()) }
@@ -195,41 +185,36 @@ pub fn Queue.tied_time(self, turn: Turn) -> Int? {
   last
 }
 
-// This is only false if a vehicle that it has to wait for was given its hold at a later time than
-// `now`.
+// This is only false if a vehicle that it waits for was given its hold later than `now`.
 pub fn Queue.can_wait_for_turn(self, turn: Turn, now: Seconds) -> Bool {
+  claim result == (@fronts_go_by(turn, now + @limit) and @ties_go_by(turn, now + @limit))
   claim result or @has_hold_after(now)
 
   max(@turn_time(turn), @tied_time(turn) else 0) <= now + @limit
 }
 
-pub spec fn Queue.has_hold_after(self, now: Int) -> Bool {
-  (any visit in @visits { visit.hold is some(hold) and hold.from > now })
-    or any leaver in @leavers { leaver.visit.hold is some(hold) and hold.from > now }
-}
-
 // Gives a vehicle the hold that's nearest to the one wanted and keeps it in its turn. It waits for
 // those that are holding in front of it, and goes no later than any behind it has been told to.
+// If it's tied with a held vehicle, all that it wants is to go with that one.
 pub fn Queue.give_hold(edit self, place: Size, now: Seconds, wanted: Seconds) -> Hold {
   require place < @visits.size and @visits[place].arrived <= now and wanted <= @limit
   proved require @visits[place].hold is none and @can_wait_for_turn(@visits[place].turn(), now)
 
+  spec own = (old @visits[place]).turn()
+
   claim @visits == (old @visits).with_item_at(place, Visit { ..old @visits[place], hold: result })
   claim @others(@visits[place].vehicle) == (old self).others(@visits[place].vehicle)
   claim result.from == now
+  claim @keeps_leavers_order(own, now, result.until())
 
-  // It only gets more than it wants for one in front, and only less for one behind.
-  claim result.seconds <= wanted or any i in 0..place {
-    @visits[i].hold is some(theirs) and theirs.seconds > 0 and theirs.until() == result.until()
-  }
-
-  claim result.seconds >= wanted or any i in place + 1..@visits.size {
-    @visits[i].hold is some(theirs) and theirs.until() <= result.until()
-  }
+  // It only gets more than it wants for one that it waits for, and only less for one behind.
+  claim (result.seconds <= wanted and not @has_tie(own)) or @only_waits(own, now, result.until())
+  claim result.seconds >= wanted or @has_tie(own) or @has_back_by(own, now, result.until())
+  claim @ties_go_by(own, result.until()) or @has_back_by(own, now, result.until())
 
   turn = @visits[place].turn()
   wait = max(@turn_time(turn) - now, 0)
-  var end = now + wanted
+  var end = @tied_time(turn) else (now + wanted)
   for visit in @visits[place + 1..] {
     if visit.hold is some(theirs) { end = min(end, theirs.until()) }
   }
@@ -243,4 +228,75 @@ pub fn Queue.give_hold(edit self, place: Size, now: Seconds, wanted: Seconds) ->
   hold = Hold { from: now, seconds: max(wait, end - now) }
   @visits[place].hold = hold
   hold
+}
+
+// The rest are terms for claims, about the vehicles around one turn.
+
+pub spec fn Queue.has_hold_after(self, now: Int) -> Bool {
+  (any visit in @visits { visit.hold is some(hold) and hold.from > now })
+    or any leaver in @leavers { leaver.visit.hold is some(hold) and hold.from > now }
+}
+
+// Every held vehicle in front goes by this time.
+pub spec fn Queue.fronts_go_by(self, turn: Turn, time: Int) -> Bool {
+  (every visit in @visits {
+    if visit.turn().is_before(turn) { visit.held_until() <= time }
+  })
+    and every leaver in @leavers {
+      if leaver.visit.turn().is_before(turn) { leaver.until() <= time }
+    }
+}
+
+// One of them goes just then.
+pub spec fn Queue.has_front_until(self, turn: Turn, time: Int) -> Bool {
+  (any visit in @visits { visit.turn().is_before(turn) and visit.held_until() == time })
+    or any leaver in @leavers {
+      leaver.visit.turn().is_before(turn) and leaver.until() == time
+    }
+}
+
+pub spec fn Queue.has_tie(self, turn: Turn) -> Bool {
+  (any visit in @visits { visit.is_tied_with(turn) })
+    or any leaver in @leavers { leaver.visit.is_tied_with(turn) }
+}
+
+pub spec fn Queue.ties_go_by(self, turn: Turn, time: Int) -> Bool {
+  (every visit in @visits {
+    if visit.is_tied_with(turn) { visit.held_until() <= time }
+  })
+    and every leaver in @leavers {
+      if leaver.visit.is_tied_with(turn) { leaver.until() <= time }
+    }
+}
+
+spec fn Queue.has_tie_until(self, turn: Turn, time: Int) -> Bool {
+  (any visit in @visits { visit.is_tied_with(turn) and visit.held_until() == time })
+    or any leaver in @leavers { leaver.visit.is_tied_with(turn) and leaver.until() == time }
+}
+
+// One that's behind, and is still on record or still here, has been told to go by this time.
+pub spec fn Queue.has_back_by(self, turn: Turn, now: Int, time: Int) -> Bool {
+  (any visit in @visits {
+    turn.is_before(visit.turn()) and visit.hold is some(hold) and hold.until() <= time
+  })
+    or any leaver in @leavers {
+      turn.is_before(leaver.visit.turn()) and now < leaver.until() <= time
+    }
+}
+
+// A stay from `now` until `end` is no hold, or ends with that of a vehicle in front, or is no
+// longer than that of one that's tied with it.
+pub spec fn Queue.only_waits(self, turn: Turn, now: Int, end: Int) -> Bool {
+  end == now or @has_front_until(turn, end) or not @ties_go_by(turn, end - 1)
+}
+
+// It passes no held vehicle that has reported leaving. Nor is it held past one that's behind it and
+// still here, unless that one is going early, and so passes another in front as well.
+pub spec fn Queue.keeps_leavers_order(self, turn: Turn, now: Int, end: Int) -> Bool {
+  every leaver in @leavers {
+    (if leaver.visit.turn().is_before(turn) { leaver.until() <= end })
+      and if turn.is_before(leaver.visit.turn()) and now < leaver.until() < end {
+        @has_front_until(turn, end)
+      }
+  }
 }

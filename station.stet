@@ -1,7 +1,7 @@
 // What's known about one stop, and the road from there to the next.
 
 import ./policy { Seconds }
-import ./queue { Queue, Visit }
+import ./queue { Leaver, Queue, Visit }
 import ./stopping { StopTime }
 import ./travel { TravelTime }
 
@@ -68,9 +68,22 @@ pub spec fn Station.is_at(self, vehicle: Str, spot: Spot) -> Bool {
   }
 }
 
+// Each of the queue's leavers is on the road, and its departure is on record.
+pub spec fn Station.has_sent_off_leavers(self) -> Bool {
+  every leaver in @queue.leavers {
+    has_departure(@road, leaver.visit.vehicle, leaver.departs)
+      and has_departure(@departures, leaver.visit.vehicle, leaver.departs)
+  }
+}
+
+spec fn has_departure(departures: [Departure], vehicle: Str, at: Int) -> Bool {
+  any entry in departures { entry.vehicle == vehicle and entry.at == at }
+}
+
 // The other vehicles have kept their places, their order, their holds and their past departures.
 pub spec fn Station.keeps_others(self, before: Station, vehicle: Str) -> Bool {
   @queue.others(vehicle) == before.queue.others(vehicle)
+    and @queue.other_leavers(vehicle) == before.queue.other_leavers(vehicle)
     and others(@road, vehicle) == others(before.road, vehicle)
     and others(@departures, vehicle) == others(before.departures, vehicle)
 }
@@ -120,6 +133,7 @@ pub fn Station.stays_until(self, spot: Spot) -> Int {
 pub fn Station.remove(edit self, spot: Spot) {
   require @has(spot)
 
+  claim if (old self).has_sent_off_leavers() { @has_sent_off_leavers() }
   claim every vehicle: Text {
     if (old self).is_at(vehicle, spot) { @keeps_others(old self, vehicle) }
   }
@@ -140,6 +154,7 @@ pub fn Station.remove(edit self, spot: Spot) {
 pub fn Station.move_on(edit self, spot: Spot, at: Seconds) {
   require @has(spot)
 
+  claim if (old self).has_sent_off_leavers() { @has_sent_off_leavers() }
   claim every vehicle: Text {
     if (old self).is_at(vehicle, spot) { @keeps_others(old self, vehicle) }
   }
@@ -214,7 +229,24 @@ fn load_before_hold(load: Size, before: Size, held: Seconds) -> Size {
   if held == 0 { load } else { load.mul_div(before, before + held, :half_even) else never }
 }
 
+// Puts a vehicle that's at the stop on the road. If it was held, it keeps its turn.
+pub fn Station.let_go(edit self, place: Size, at: Seconds) {
+  require place < @queue.visits.size
+
+  spec visit = old @queue.visits[place]
+
+  claim if (old self).has_sent_off_leavers() { @has_sent_off_leavers() }
+  claim @keeps_others(old self, visit.vehicle)
+  claim every vehicle: Text { @listings(vehicle) == (old self).listings(vehicle) }
+  claim has_departure(@road, visit.vehicle, at) and has_departure(@departures, visit.vehicle, at)
+  claim visit.held_until() == 0 or @queue.leavers.has(Leaver { visit, departs: at })
+
+  @send_off(@queue.visits[place].vehicle, at)
+  @queue.let_go(place, at)
+}
+
 pub fn Station.send_off(edit self, vehicle: Str, at: Seconds) {
+  claim if (old self).has_sent_off_leavers() { @has_sent_off_leavers() }
   claim @keeps_others(old self, vehicle)
 
   @record(vehicle, at)
@@ -222,13 +254,19 @@ pub fn Station.send_off(edit self, vehicle: Str, at: Seconds) {
 }
 
 fn Station.record(edit self, vehicle: Str, at: Seconds) {
+  claim if (old self).has_sent_off_leavers() { @has_sent_off_leavers() }
   claim others(@departures, vehicle) == others(old @departures, vehicle)
 
   @forget(vehicle)
   insert_by_time(edit @departures, Departure { vehicle, at })
 }
 
+// Forgets a vehicle's last departure, and any turn that it has kept since.
 pub fn Station.forget(edit self, vehicle: Str) {
+  claim if (old self).has_sent_off_leavers() { @has_sent_off_leavers() }
+  claim @keeps_others(old self, vehicle)
+
+  @queue.release_turn(vehicle)
   @departures.retain(departure => departure.vehicle != vehicle)
 }
 

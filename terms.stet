@@ -58,9 +58,9 @@ spec fn Route.is_standing(self, vehicle: Str, stop: Str, at: Int) -> Bool {
 // It's standing at the stop with no hold, and nobody there was given one later than `at`.
 spec fn Route.is_at_work(self, vehicle: Str, stop: Str, at: Int) -> Bool {
   was = @find(vehicle) else return false
-  @is_standing(vehicle, stop, at) and every visit in @stations[was.station].queue.visits {
-    if visit.hold is some(hold) { visit.vehicle != vehicle and hold.from <= at }
-  }
+  @is_standing(vehicle, stop, at)
+    and @awaits_advice(vehicle, stop)
+    and not @stations[was.station].queue.has_hold_after(at)
 }
 
 // It's known to be at the stop, and has yet to be advised there.
@@ -74,9 +74,14 @@ spec fn Route.awaits_advice(self, vehicle: Str, stop: Str) -> Bool {
 spec fn Route.may_have_come_first(self, vehicle: Str, stop: Str, at: Int) -> Bool {
   was = @find(vehicle) else return false
   not @awaits_advice(vehicle, stop) and any index, station in @stations {
-    @stops[index].name == stop and any other in station.queue.visits {
-      other.vehicle != vehicle and @last_report(was) <= other.arrived <= at
-    }
+    @stops[index].name == stop
+      and ((any other in station.queue.visits {
+        other.vehicle != vehicle and @last_report(was) <= other.arrived <= at
+      })
+        or any other in station.queue.leavers {
+          other.visit.vehicle != vehicle
+            and @last_report(was) <= other.visit.arrived <= at < other.until()
+        })
   }
 }
 
@@ -89,13 +94,12 @@ spec fn Route.is_before_advised(self, vehicle: Str, missing: Set<Text>) -> Bool 
   }
 }
 
-// One that's in front of it at its stop is being held until this time.
-spec fn Route.is_behind_hold(self, vehicle: Str, until: Int) -> Bool {
+// A held vehicle whose arrival was lost may have come before it, though that's behind it on record.
+spec fn Route.is_tied(self, vehicle: Str) -> Bool {
   now = @find(vehicle) else return false
   :in_queue(turn) = now.spot else return false
-  any index, front in @stations[now.station].queue.visits {
-    index < turn and front.hold is some(hold) and hold.seconds > 0 and hold.until() == until
-  }
+  queue = @stations[now.station].queue
+  queue.has_tie(queue.visits[turn].turn())
 }
 
 // It's on record as arriving at `at`, after any others that did, and with no gap.
@@ -111,9 +115,7 @@ spec fn Route.has_come_last(self, vehicle: Str, at: Int) -> Bool {
 // There's such a stop, and nobody there was given a hold later than `at`.
 spec fn Route.can_ask(self, stop: Str, at: Int) -> Bool {
   @has_stop(stop) and every index, station in @stations {
-    @stops[index].name != stop or every visit in station.queue.visits {
-      if visit.hold is some(hold) { hold.from <= at }
-    }
+    @stops[index].name != stop or not station.queue.has_hold_after(at)
   }
 }
 
@@ -165,27 +167,25 @@ spec fn keeps_estimates(before: [Station], after: [Station]) -> Bool {
   }
 }
 
-// With no spacing to go by, a vehicle only waits its turn.
-spec fn has_right_length(queue: Queue, turn: Int, advice: Advice, spacing: Spacing?) -> Bool {
+// With no spacing to go by, or if it's tied with a held one, a vehicle only waits its turn.
+spec fn has_right_length(queue: Queue, turn: Size, advice: Advice, spacing: Spacing?) -> Bool {
+  visit = queue.visits.get(turn) else return false
   known = spacing else return only_waits(queue, turn, advice)
+  if queue.has_tie(visit.turn()) { return only_waits(queue, turn, advice) }
   (policy.fits(known, queue.limit, advice.hold) or only_waits(queue, turn, advice))
-    and is_long_enough(queue, turn, advice, known)
+    and is_long_enough(queue, visit, advice, known)
 }
 
-// There's no hold, or it ends with that of a vehicle in front.
-spec fn only_waits(queue: Queue, turn: Int, advice: Advice) -> Bool {
-  advice.hold == 0 or any index, front in queue.visits {
-    index < turn and front.hold is some(hold) and hold.from + hold.seconds == advice.until
-  }
+spec fn only_waits(queue: Queue, turn: Size, advice: Advice) -> Bool {
+  visit = queue.visits.get(turn) else return false
+  queue.only_waits(visit.turn(), advice.until - advice.hold, advice.until)
 }
 
 // Unless the vehicle is late, one more second wouldn't fit, or would let one behind it go first.
-spec fn is_long_enough(queue: Queue, turn: Int, advice: Advice, spacing: Spacing) -> Bool {
+spec fn is_long_enough(queue: Queue, visit: Visit, advice: Advice, spacing: Spacing) -> Bool {
   (spacing.ahead > spacing.target and spacing.ahead > spacing.behind)
     or not policy.fits(spacing, queue.limit, advice.hold + 1)
-    or any index, back in queue.visits {
-      index > turn and back.hold is some(hold) and hold.from + hold.seconds <= advice.until
-    }
+    or queue.has_back_by(visit.turn(), advice.until - advice.hold, advice.until)
 }
 
 // This is none without both gaps.
@@ -304,6 +304,21 @@ proof fn missing_holds_are_over(route: Route, here: Size, at: Int) {
     }
   } by {
     is_only_at(route, visit.vehicle, here, place)
+  }
+}
+
+// Nor is one that has reported leaving missing before it goes.
+proof fn missing_leavers_are_gone(route: Route, here: Size, at: Int) {
+  require here < route.stations.size
+
+  claim every leaver in route.stations[here].queue.leavers {
+    if route.is_missing(leaver.visit.vehicle, at) { leaver.departs < at }
+  }
+
+  prove every departure in route.stations[here].road {
+    if route.is_missing(departure.vehicle, at) { departure.at < at }
+  } by {
+    prove listings(route.stations, departure.vehicle) <= 1
   }
 }
 
