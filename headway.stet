@@ -660,10 +660,6 @@ fn Route.fill_in_arrival(
   }
 
   @stations[from.station].move_on(from.spot, at)
-  prove every name: Text {
-    listings(@stations, name) == if name == vehicle { 0 } else { listings(old @stations, name) }
-  }
-
   place = @stations[here].queue.place_for(at)
   @stations[here].queue.enter(vehicle, at, lost_after: since)
   place

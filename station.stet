@@ -265,6 +265,7 @@ fn Station.record(edit self, vehicle: Str, at: Seconds) {
 pub fn Station.forget(edit self, vehicle: Str) {
   claim if (old self).has_sent_off_leavers() { @has_sent_off_leavers() }
   claim @keeps_others(old self, vehicle)
+  claim every departure in @departures { departure.vehicle != vehicle }
 
   @queue.release_turn(vehicle)
   @departures.retain(departure => departure.vehicle != vehicle)
