@@ -21,7 +21,7 @@
 
 ## Other rules
 - A hold is worked out as follows, where `ahead`, `behind` and `target` are those in the advice. Steps 2 to 4 leave out every missing vehicle. Steps 5 and 6 keep the order, and so count them, and apply to a full vehicle too.
-  1. The *wanted* hold is 0, and steps 2 to 4 are skipped, if the request says that the vehicle is full, or a gap is none, or `ahead` exceeds both `target` and `behind`, or the vehicle's arrival was lost and it may have come first (see below). They're skipped too if it's *tied* with a held vehicle (see below), and then the wanted hold lasts until that one goes.
+  1. The *wanted* hold is 0, and steps 2 to 4 are skipped, if the request says that the vehicle is full, or a gap is none, or `ahead` exceeds both `target` and `behind`, or the vehicle's arrival was lost and it may have come first (see below). They're skipped too if it's *tied* with a held vehicle (see below), and then the wanted hold lasts until that one goes, even if it's full.
   2. Take the stop's `base`, and its `growth × behind` as `backlog`, each to the nearest second. Then `halfway = (behind + base + backlog - ahead) × behind / (2 × behind + backlog)`, rounded down, but at most the limit and `behind - 1`, and at least 0. So it's 0 if `behind` is 0, which it is whenever another vehicle is behind at the stop.
   3. Count the vehicles in front at the stop that haven't been advised, and call that `n`, or 1 if there are none. Then `turn = n × target - ahead`, and at least 0. The bunch is *spread out* if all of these hold:
      - This is the loop's *main* control stop, which is the first in the list of those with the longest limit.

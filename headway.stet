@@ -297,8 +297,9 @@ pub fn Route.ready(edit self, vehicle: Str, stop: Str, at: Seconds, is_full: Boo
       and (queue_now.ties_go_by(own, result.until) or queue_now.has_back_by(own, at, result.until))
   }
 
-  // A vehicle with a longer gap behind than ahead is held at a control stop, unless it's full. But
-  // a missing one keeps its turn, and if it's behind, it may have been told to go already.
+  // A vehicle with a longer gap behind than ahead is held at a control stop, unless it's full or
+  // tied. But a missing one keeps its turn, and if it's behind, it may have been told to go
+  // already.
   claim if succeeds and result.gap_ahead is some(ahead) and result.gap_behind is some(behind) {
     if behind > max(ahead, 0) + 1 and @stops.first_where(each => each.name == stop) is some(found) {
       found.hold_limit == 0
