@@ -1,4 +1,4 @@
-// How the order is kept when a held vehicle's departure is reported ahead of time.
+// How the others are advised when a held vehicle's departure is reported ahead of time.
 
 import headway { Advice, Route, Seconds }
 import ./loops { compass }
@@ -84,4 +84,57 @@ test "a request that's too old to wait for the held vehicle within the limit has
   route.join("C", "north", 20)
   expect route.ready("C", "north", 49) fails :stale_request
   expect route.ready("C", "north", 50).until == 350
+}
+
+// X left north at 0, and A has been at work there since 500. B came behind it, is held until 660,
+// and has already reported leaving at `departs`.
+fn late_before_held(departs: Seconds = 660) -> Route {
+  var route = compass(patience: none)
+  route.join("X", "north", 0)
+  route.depart("X", "north", 0)
+  route.join("A", "north", 500)
+  route.join("B", "north", 505)
+  expect route.ready("B", "north", 510).until == 660
+  route.depart("B", "north", departs)
+  route
+}
+
+test "a late vehicle isn't held for one behind it whose departure has already been reported" {
+  var route = late_before_held()
+  expect route.ready("A", "north", 530, is_full: each(false, true))
+    == Advice { hold: 0, until: 530, gap_ahead: 530, gap_behind: 0, target: 133 }
+}
+
+test "the held one is behind it until its hold ends or it departs, whichever is earlier" {
+  (departs, at) = each((660, 659), (550, 530), (550, 549), (100_000, 659))
+  var route = late_before_held(departs)
+  expect route.ready("A", "north", at)
+    == Advice { hold: 0, until: at, gap_ahead: at, gap_behind: 0, target: 133 }
+}
+
+test "from the second that the held one departs, the gaps count from that" {
+  departs = each(660, 550)
+  var route = late_before_held(departs)
+  expect route.ready("A", "north", departs)
+    == Advice { hold: 150, until: departs + 150, gap_ahead: 0, gap_behind: 300, target: 133 }
+}
+
+test "a vehicle has no gap ahead if the only departure is that of a held one behind it" {
+  var route = before_held()
+  expect route.ready("A", "north", 30)
+    == Advice { hold: 0, until: 30, gap_ahead: none, gap_behind: 0, target: 200 }
+}
+
+test "the held one's departure on an earlier lap still counts" {
+  var route = compass(patience: none)
+  route.join("A", "north", 0)
+  route.join("B", "north", 0)
+  route.depart("A", "north", 0)
+  route.depart("B", "north", 20)
+  route.arrive("A", "north", 400)
+  route.arrive("B", "north", 420)
+  expect route.ready("B", "north", 420).until == 620
+  route.depart("B", "north", 620)
+  advice = route.ready("A", "north", 440)
+  expect advice.hold == 0 and advice.gap_ahead == 420 and advice.gap_behind == 0
 }

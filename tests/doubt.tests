@@ -59,6 +59,14 @@ test "the two leave together when the held one's departure is reported ahead of 
   expect advice.until == until and advice.gap_ahead == 620 - departs
 }
 
+test "the held one is still its follower, though that departure has been reported" {
+  var route = held_in_doubt()
+  route.depart("A", "north", 647)
+  route.arrive("B", "north", 605)
+  advice = route.ready("B", "north", 620)
+  expect advice.hold == 27 and advice.gap_ahead == -27 and advice.gap_behind == 0
+}
+
 test "a request that's reported late, and stands for an arrival too, goes with the held one" {
   var route = held_in_doubt()
   expect route.ready("B", "north", 346) fails :stale_request

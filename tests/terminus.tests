@@ -61,6 +61,22 @@ test "a vehicle that's ready early leaves room for the turns of those in front" 
   expect holds(bunch(hold_limit: 500), ["d", "a", "b", "c"]) == [300, 0, 100, 200]
 }
 
+test "a bunch is let go in the same way if each departure is reported before the next one asks" {
+  (order, expected) = each<(List<Text>, List<Int>)>(
+    (fleet.reversed(), [500, 400, 300, 200, 100, 0]),
+    (["d", "a", "b", "c"], [300, 0, 100, 200]),
+  )
+
+  var route = bunch(hold_limit: 500), given = List<Int>()
+  for vehicle in order {
+    advice = route.ready(vehicle, "terminus", 600)
+    route.depart(vehicle, "terminus", advice.until)
+    given.push(advice.hold)
+  }
+
+  expect given == expected
+}
+
 test "a bunch isn't spread out while a vehicle is overdue, since its arrival may have been lost" {
   expect holds(bunch(hold_limit: 500, arrivals: 5)) == [0, 0, 0, 0, 0, 0]
 }
