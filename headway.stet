@@ -259,6 +259,16 @@ pub fn Route.ready(edit self, vehicle: Str, stop: Str, at: Seconds, is_full: Boo
     if ahead > result.target and ahead > behind { result.hold == 0 }
   }
 
+  // A held one that's still behind it leaves it no gap behind, even if that has reported leaving.
+  claim if succeeds and @find(vehicle) is some(now) and now.spot is :in_queue(turn) {
+    queue_now = @stations[now.station].queue
+    every leaver in queue_now.leavers {
+      if queue_now.visits[turn].turn().is_before(leaver.visit.turn()) and at < leaver.until() {
+        result.gap_behind == 0
+      }
+    }
+  }
+
   // A full vehicle is only held if it could otherwise pass one that's holding, and for no longer.
   claim if succeeds and is_full and @find(vehicle) is some(now) and now.spot is :in_queue(turn) {
     only_waits(@stations[now.station].queue, turn, result)

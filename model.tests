@@ -53,6 +53,8 @@ data Tracked {
   lost_after: Int? = none,
   // If it's moving, and was held at the stop that it has reported leaving.
   was_held: Stay? = none,
+  // If it's moving, when it had left that stop the time before.
+  left_before: Int? = none,
 }
 
 // A held vehicle's turn at a stop, and when it's taken to leave.
@@ -217,8 +219,17 @@ fn Model.apply(edit self, step: Step, at: Seconds) -> Advice? {
         was_held = Stay { ..stay, until: min(stay.until, at) }
       }
 
+      left_before = @departures.get((vehicle, stop))
       @move_on(vehicle, at)
-      @fleet[vehicle] = Tracked { stop, state: :moving, last_report: at, turn, was_held }
+      @fleet[vehicle] = Tracked {
+        stop,
+        state: :moving,
+        last_report: at,
+        turn,
+        was_held,
+        left_before,
+      }
+
       @departures[(vehicle, stop)] = at
     }
     :proceed(_, _) => panic("the step has been resolved")
@@ -275,7 +286,26 @@ fn Model.missing_at(self, at: Int) -> List<Vehicle> {
 fn Model.as_seen_by(self, vehicle: Vehicle, at: Int) -> Model {
   var model = copy self
   for other in @missing_at(at).filter(other => other != vehicle) { model.take_out(other) }
+  me = @fleet.get(vehicle) else panic("it's in the fleet")
+  for name, other in @fleet {
+    if other.stop == me.stop and other.was_held is some(stay) {
+      if me.turn < stay.turn and at < stay.until { model.take_back_departure(name, me) }
+    }
+  }
+
   model
+}
+
+// A held vehicle is put back behind `me`, as if it hadn't reported leaving. If they're tied, that
+// report still counts for the gap ahead.
+fn Model.take_back_departure(edit self, vehicle: Vehicle, me: Tracked) {
+  was = @fleet.get(vehicle) else panic("it isn't missing before it goes")
+  stay = was.was_held else panic("it was held")
+  state = State.holding(stay.until)
+  @fleet[vehicle] = Tracked { stop: me.stop, state, last_report: me.last_report, turn: stay.turn }
+  if stay.is_tied_with(me.turn) { return }
+  _ = @departures.swap_remove((vehicle, me.stop))
+  if was.left_before is some(at) { @departures[(vehicle, me.stop)] = at }
 }
 
 fn Model.take_out(edit self, vehicle: Vehicle) {
@@ -376,13 +406,18 @@ fn Model.in_line_at(self, stop: Place, at: Int) -> List<Tracked> {
   line
 }
 
-// The end of the hold of any whose request stood for its arrival, if this arrival was reported
-// afterward, and is dated before that request but not before that vehicle's previous report.
+// Its request stood for its arrival, and this arrival was reported afterward, and is dated before
+// that request but not before its previous report.
+fn Stay.is_tied_with(self, turn: (Int, Int)) -> Bool {
+  @lost_after is some(previous) and turn.1 > @turn.1 and previous <= turn.0 < @turn.0
+}
+
+// The end of the hold of any that's tied with this turn.
 fn Model.goes_with(self, stop: Place, turn: (Int, Int)) -> Int? {
   var ends = List<Int>()
   for _, other in @fleet {
-    if other.stop == stop and other.stay() is some(stay) and stay.lost_after is some(previous) {
-      if turn.1 > stay.turn.1 and previous <= turn.0 < stay.turn.0 { ends.push(stay.until) }
+    if other.stop == stop and other.stay() is some(stay) and stay.is_tied_with(turn) {
+      ends.push(stay.until)
     }
   }
 
@@ -408,6 +443,7 @@ fn Model.expect_rules(self, vehicle: Vehicle, advice: Advice, only_waits: Bool) 
   seen.expect_target(advice.target, seen.fleet.size)
   expect advice.target == @route.target(me.last_report)
   expect (advice.gap_behind is none) == (seen.fleet.size == 1)
+  if seen.standing_at(me.stop).any(other => other.turn > me.turn) { expect advice.gap_behind == 0 }
   if advice.gap_ahead is some(ahead) and advice.gap_behind is some(behind) {
     if ahead > advice.target and ahead > behind { expect advice.hold == 0 }
   }
@@ -636,6 +672,23 @@ test "the rules hold when departures are reported ahead of time" (
       now += 10
       step = model.resolve(planned)
       _ = model.apply(step, if step is :depart(_, _, _) { now + lead } else { now })
+    }
+  }
+}
+
+// Few generated scripts leave a vehicle at work in front of a held one that has reported leaving.
+test "the rules hold through a long run, in which each departure is reported with the advice" {
+  var model = each_model(), rng = random.new(each(0..2)), now = 100
+  for _ in 0..600 {
+    now += rng.below(60)
+    vehicle = rng.choice(Vehicle.all) else panic("there are vehicles")
+    var step = model.resolve(:proceed(vehicle, none))
+    if step is :arrive(_, stop) and rng.chance(0.3) { step = :ready(vehicle, stop, false) }
+    at = now - if rng.chance(0.3) { rng.below(100) } else { 0 }
+    if model.apply(step, at) is some(advice) and step is :ready(_, stop, _) {
+      // It may plan to leave before its hold ends, or after.
+      departs = max(at, advice.until + 50 * rng.between(-1, 1))
+      _ = model.apply(:depart(vehicle, stop, none), departs)
     }
   }
 }

@@ -256,8 +256,11 @@ fn Town.is_late(self, index: Size, at: Seconds, advice: Advice) -> Bool {
   here = @shuttles.filter(other => other.stop == me.stop and other.activity is not :driving(_))
   if here.any(other => other.name != me.name and other.arrived <= me.arrived) { return false }
 
-  // The gap ahead counts from a departure that's reported ahead of time, even by one that's behind.
-  if @plan.reports_ahead and here.any(other => other.activity is :holding(_)) { return false }
+  // The route knows where these are. One whose hold ends this second has gone, and the rest are
+  // right behind.
+  reported = here.filter(other => @plan.reports_ahead and other.activity is :holding(_))
+  if reported.any(other => other.activity is :holding(until) and until <= at) { return false }
+  behind = if reported.is_empty() { advice.gap_behind else 0 } else { 0 }
 
   // If a shuttle's `ready` and departure are both lost, nothing tells that from a long stop until
   // it goes missing. The same goes for a spare that has joined.
@@ -270,5 +273,5 @@ fn Town.is_late(self, index: Size, at: Seconds, advice: Advice) -> Bool {
   if at_work.any(report => report.shuttle != me.name and report.at <= me.arrived) { return false }
 
   left = @platforms[me.stop].last_departure else return false
-  at - left > max(advice.target, advice.gap_behind else 0)
+  at - left > max(advice.target, behind)
 }

@@ -177,11 +177,11 @@ test "what's learned is close to how the town really works" {
   expect (growth - busy / (1.0 - busy)).abs() < 0.015
 }
 
-// The mean wait in the two hours after the first three, over eight days. Each shuttle starts this
+// The mean wait in the two hours after the first three, over several days. Each shuttle starts this
 // many stops after the one before it.
-fn usual_wait(plan: Plan, size: Size, apart: Size = 0) -> F64 {
+fn usual_wait(plan: Plan, size: Size, apart: Size = 0, days: Size = 8) -> F64 {
   var total = 0.0
-  for seed in 0..8 {
+  for seed in 0..days {
     var town = Town.new(seed, follows_advice: true, plan)
     for n in 0..size { town.add_shuttle("shuttle {n}", stop: apart * n) }
     settling = town.run(3h)
@@ -191,7 +191,7 @@ fn usual_wait(plan: Plan, size: Size, apart: Size = 0) -> F64 {
     total += settled.mean_wait()
   }
 
-  total / 8.0
+  total / F64(days)
 }
 
 // The demo's town, with only stop 0 as a control stop.
@@ -266,6 +266,14 @@ test "no held shuttle is passed when departures are reported as soon as the advi
     expect record.passed_while_held == 0 and record.held_while_late == 0
     expect record.refused_reports == 0
   }
+}
+
+test "reporting departures ahead of time gets no late shuttle held, and costs riders little" {
+  (shape, size) = each((terminus(900), 6), (terminus(900), 12), (Plan {}, 6))
+  plan = Plan { ..shape, reports_loads: false }
+  punctual = usual_wait(plan, size, days: 32)
+  early = usual_wait(Plan { ..plan, reports_ahead: true }, size, days: 32)
+  expect (early - punctual).abs() <= 0.1 * punctual
 }
 
 type Mishap = breakdown | idle_spare
