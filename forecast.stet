@@ -13,8 +13,8 @@ pub fn gap_ahead(station: Station, place: Size, now: Seconds, missing: Set<Text>
 
   claim is_gap_ahead(station, place, now, missing, result)
 
-  var gap: Gap? = station.last_departure(missing).map(left => now - left)
   turn = station.queue.visits[place].turn()
+  var gap: Gap? = station.last_departure_for(turn, now, missing).map(left => now - left)
   for visit in station.queue.visits {
     if not counts_as_ahead(visit, turn, missing) { continue }
     since = time_since_leaving(station, visit, now)
@@ -84,10 +84,10 @@ pub fn gap_behind(
   claim result == 0
     or every visit in stations[here].queue.visits[place + 1..] { missing.has(visit.vehicle) }
 
-  visits = stations[here].queue.visits
-  if visits[place + 1..].any(visit => not missing.has(visit.vehicle)) { return 0 }
+  if stations[here].queue.count_behind(place, now, missing) > 0 { return 0 }
 
   // Those in front are a lap behind as well, which matters when there's nobody else.
+  visits = stations[here].queue.visits
   var soonest = visits[..place]
     .filter_map(visit => if missing.has(visit.vehicle) {
       none
@@ -157,7 +157,7 @@ pub fn bunch(
   visits = stations[here].queue.visits
   at_work_ahead =
     visits[..place].count(visit => visit.hold is none and not missing.has(visit.vehicle))
-  queued_behind = visits[place + 1..].count(visit => not missing.has(visit.vehicle))
+  queued_behind = stations[here].queue.count_behind(place, now, missing)
   Bunch { at_work_ahead, queued_behind, fleet_size }
 }
 

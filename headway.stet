@@ -439,7 +439,7 @@ pub fn Route.depart(edit self, vehicle: Str, stop: Str, at: Seconds, load: Size?
   claim if succeeds and (old self).find(vehicle) is some(was) and was.spot is :in_queue(place) {
     visit = old @stations[was.station].queue.visits[place]
     if @stops[was.station].name == stop and visit.held_until() > 0 {
-      @stations[was.station].queue.leavers.has(Leaver { visit, departs: at })
+      @stations[was.station].queue.leavers.has((old @stations[was.station]).leaver(visit, at))
     }
   }
 

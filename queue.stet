@@ -45,16 +45,26 @@ pub fn Visit.is_tied_with(self, turn: Turn) -> Bool {
 }
 
 // A held vehicle that has reported leaving. That may have been ahead of time, so it keeps its turn.
-pub data Leaver { visit: Visit, departs: Seconds }
+pub data Leaver {
+  visit: Visit,
+  departs: Seconds,
+  // Its departure from this stop on an earlier lap, which this one has replaced on record.
+  left_before: Seconds?,
+}
 
 // It's at the stop until its hold ends or it departs, whichever is earlier.
 pub fn Leaver.until(self) -> Int { min(@visit.held_until(), @departs) }
+
+// Whether it's still at the stop, and behind that turn.
+pub fn Leaver.is_behind(self, turn: Turn, now: Seconds) -> Bool {
+  turn.is_before(@visit.turn()) and now < @until()
+}
 
 pub type Queue {
   pub readonly limit: Seconds,
   // Those that haven't reported leaving, in their turns.
   pub readonly visits: List<Visit> = [],
-  // These only count for keeping the order. Each is on the road from this stop.
+  // These count for the order, and for the gaps of those in front. Each is on the road from here.
   pub readonly leavers: List<Leaver> = [],
   pub readonly arrivals: Int = 0,
 }
@@ -131,11 +141,11 @@ pub fn Queue.remove(edit self, place: Size) {
 }
 
 // Removes a vehicle that has reported leaving, but keeps its turn if it was held.
-pub fn Queue.let_go(edit self, place: Size, departs: Seconds) {
+pub fn Queue.let_go(edit self, place: Size, departs: Seconds, left_before: Seconds?) {
   require place < @visits.size
 
   visit = @visits.remove(place)
-  if visit.held_until() > 0 { @leavers.push(Leaver { visit, departs }) }
+  if visit.held_until() > 0 { @leavers.push(Leaver { visit, departs, left_before }) }
 }
 
 pub fn Queue.release_turn(edit self, vehicle: Str) {
@@ -149,6 +159,16 @@ pub fn Queue.has_others_since(self, vehicle: Str, first: Seconds, now: Seconds) 
       leaver => leaver.visit.vehicle != vehicle
         and first <= leaver.visit.arrived <= now < leaver.until()
     )
+}
+
+// How many vehicles are behind the one at `place`, counting held ones that have reported leaving
+// but have yet to go. One of those can't be missing.
+pub fn Queue.count_behind(self, place: Size, now: Seconds, missing: Set<Text>) -> Size {
+  require place < @visits.size
+
+  turn = @visits[place].turn()
+  @visits[place + 1..].count(visit => not missing.has(visit.vehicle))
+    + @leavers.count(leaver => leaver.is_behind(turn, now))
 }
 
 // When the last of the held vehicles in front goes, or 0 if there are none.
@@ -220,9 +240,7 @@ pub fn Queue.give_hold(edit self, place: Size, now: Seconds, wanted: Seconds) ->
   }
 
   for leaver in @leavers {
-    if turn.is_before(leaver.visit.turn()) and leaver.until() > now {
-      end = min(end, leaver.until())
-    }
+    if leaver.is_behind(turn, now) { end = min(end, leaver.until()) }
   }
 
   hold = Hold { from: now, seconds: max(wait, end - now) }

@@ -1,7 +1,7 @@
 // What's known about one stop, and the road from there to the next.
 
 import ./policy { Seconds }
-import ./queue { Leaver, Queue, Visit }
+import ./queue { Leaver, Queue, Turn, Visit }
 import ./stopping { StopTime }
 import ./travel { TravelTime }
 
@@ -74,6 +74,12 @@ pub spec fn Station.has_sent_off_leavers(self) -> Bool {
     has_departure(@road, leaver.visit.vehicle, leaver.departs)
       and has_departure(@departures, leaver.visit.vehicle, leaver.departs)
   }
+}
+
+// What's kept of a held vehicle's visit, once it has reported leaving.
+pub spec fn Station.leaver(self, visit: Visit, departs: Seconds) -> Leaver {
+  left_before = @departures.first_where(departure => departure.vehicle == visit.vehicle)?.at
+  Leaver { visit, departs, left_before }
 }
 
 spec fn has_departure(departures: [Departure], vehicle: Str, at: Int) -> Bool {
@@ -208,6 +214,28 @@ pub inline fn Station.last_departure(self, missing: Set<Text>) -> Seconds? {
   @departures.last_where(departure => not missing.has(departure.vehicle))?.at
 }
 
+// The same for the vehicle with this turn. A held one that's still behind it hasn't left, whatever
+// it has reported, so its departure on an earlier lap counts. But one that's tied may be in front.
+pub fn Station.last_departure_for(self, turn: Turn, now: Seconds, missing: Set<Text>) -> Seconds? {
+  var followers = Set<Str>(), earlier: Seconds? = none
+  for leaver in @queue.leavers {
+    if not leaver.is_behind(turn, now) or leaver.visit.is_tied_with(turn) { continue }
+    followers.add(leaver.visit.vehicle)
+    earlier = later(earlier, leaver.left_before)
+  }
+
+  last = @departures.last_where(
+    departure => not missing.has(departure.vehicle) and not followers.has(departure.vehicle)
+  )
+
+  later(earlier, last?.at)
+}
+
+fn later(a: Seconds?, b: Seconds?) -> Seconds? {
+  time = b else return a
+  max(a else time, time)
+}
+
 // Learns from the visit of a vehicle that's leaving at `at`. Time spent holding isn't work, and if
 // it were counted, each hold would lengthen the target and so call for longer holds.
 pub fn Station.learn_from_visit(edit self, place: Size, at: Seconds, load: Size?) {
@@ -239,10 +267,12 @@ pub fn Station.let_go(edit self, place: Size, at: Seconds) {
   claim @keeps_others(old self, visit.vehicle)
   claim every vehicle: Text { @listings(vehicle) == (old self).listings(vehicle) }
   claim has_departure(@road, visit.vehicle, at) and has_departure(@departures, visit.vehicle, at)
-  claim visit.held_until() == 0 or @queue.leavers.has(Leaver { visit, departs: at })
+  claim visit.held_until() == 0 or @queue.leavers.has((old self).leaver(visit, at))
 
-  @send_off(@queue.visits[place].vehicle, at)
-  @queue.let_go(place, at)
+  vehicle = @queue.visits[place].vehicle
+  left_before = @departures.first_where(departure => departure.vehicle == vehicle)?.at
+  @send_off(vehicle, at)
+  @queue.let_go(place, at, left_before)
 }
 
 pub fn Station.send_off(edit self, vehicle: Str, at: Seconds) {

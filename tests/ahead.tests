@@ -45,11 +45,6 @@ fn before_held() -> Route {
   route
 }
 
-test "a vehicle isn't held past a held one behind it whose departure has already been reported" {
-  var route = before_held()
-  expect route.ready("A", "north", 30).until == 215
-}
-
 test "once the held vehicle has gone, one that was in front of it is held as usual" {
   var route = before_held()
   expect route.ready("A", "north", each(215, 300)).hold > 0

@@ -77,6 +77,13 @@ test "a bunch is let go in the same way if each departure is reported before the
   expect given == expected
 }
 
+test "a vehicle isn't held past a held one behind it whose departure has already been reported" {
+  var route = bunch(hold_limit: 500)
+  expect route.ready("d", "terminus", 600).hold == 300
+  route.depart("d", "terminus", 650)
+  expect holds(route, ["a", "b"]) == [0, 50]
+}
+
 test "a bunch isn't spread out while a vehicle is overdue, since its arrival may have been lost" {
   expect holds(bunch(hold_limit: 500, arrivals: 5)) == [0, 0, 0, 0, 0, 0]
 }
