@@ -22,10 +22,23 @@ fn Twins.share_learning(edit self) {
   }
 }
 
-// Returns when the vehicle leaves, which is at once if its request is refused.
+fn Twins.arrive(edit self, vehicle: Str, stop: Str, at: Seconds) {
+  @early.arrive(vehicle, stop, at)
+  @punctual.arrive(vehicle, stop, at)
+}
+
+// Returns when the vehicle leaves, which is at once if its request is too old to be answered.
 fn Twins.ready(edit self, vehicle: Str, stop: Str, at: Seconds, is_full: Bool) -> Int {
   advice = @punctual.ready(vehicle, stop, at, is_full) catch problem {
     expect @early.ready(vehicle, stop, at, is_full) fails problem
+
+    // A quick lap of a loop with one stop can't be told from a repeat without its arrival.
+    if problem == :not_at_stop {
+      @arrive(vehicle, stop, at)
+      return @ready(vehicle, stop, at, is_full)
+    }
+
+    expect problem == :stale_request
     @early.depart(vehicle, stop, at)
     return at
   }
@@ -73,11 +86,7 @@ test "reporting a departure ahead of time changes nobody's advice, except by wha
     twins.share_learning()
     fleet[index] = match shuttle.phase {
       :driving => {
-        if rng.chance(0.8) {
-          twins.early.arrive(name, stop.name, at)
-          twins.punctual.arrive(name, stop.name, at)
-        }
-
+        if rng.chance(0.8) { twins.arrive(name, stop.name, at) }
         Shuttle { ..shuttle, phase: :working, at: at + rng.below(100), delay }
       }
       :working => {
