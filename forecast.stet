@@ -38,13 +38,13 @@ pub spec fn is_gap_ahead(
   gap: Int?,
 ) -> Bool {
   if not 0 <= place < station.queue.visits.size { return false }
-  fronts = those_ahead(station, station.queue.visits[place].turn(), missing)
-  departures = station.departures.filter(departure => not missing.has(departure.vehicle))
-  seconds = gap else return fronts.is_empty() and departures.is_empty()
+  turn = station.queue.visits[place].turn()
+  fronts = those_ahead(station, turn, missing)
+  seconds = gap else return fronts.is_empty() and station.has_all_left_by(turn, now, missing, -1)
   start = now - seconds
-  (every departure in departures { departure.at <= start })
+  station.has_all_left_by(turn, now, missing, start)
     and (every front in fronts { leaves_at(station, front, now) <= start })
-    and ((any departure in departures { departure.at == start })
+    and (station.has_one_left_at(turn, now, missing, start)
       or any front in fronts { leaves_at(station, front, now) == start })
 }
 
@@ -83,6 +83,8 @@ pub fn gap_behind(
 
   claim result == 0
     or every visit in stations[here].queue.visits[place + 1..] { missing.has(visit.vehicle) }
+  claim result == 0
+    or not stations[here].queue.has_leaver_behind(stations[here].queue.visits[place].turn(), now)
 
   if stations[here].queue.count_behind(place, now, missing) > 0 { return 0 }
 

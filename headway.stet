@@ -262,10 +262,18 @@ pub fn Route.ready(edit self, vehicle: Str, stop: Str, at: Seconds, is_full: Boo
   // A held one that's still behind it leaves it no gap behind, even if that has reported leaving.
   claim if succeeds and @find(vehicle) is some(now) and now.spot is :in_queue(turn) {
     queue_now = @stations[now.station].queue
-    every leaver in queue_now.leavers {
-      if queue_now.visits[turn].turn().is_before(leaver.visit.turn()) and at < leaver.until() {
-        result.gap_behind == 0
-      }
+    if queue_now.has_leaver_behind(queue_now.visits[turn].turn(), at) { result.gap_behind == 0 }
+  }
+
+  // Nor does that report get a late one held, if it's first at the stop and nobody has really left
+  // there for more than a target.
+  claim if succeeds and @find(vehicle) is some(now) and now.spot is :in_queue(turn) {
+    station = @stations[now.station]
+    own = station.queue.visits[turn].turn()
+    if station.queue.has_leaver_behind(own, at)
+        and forecast.those_ahead(station, own, absent).is_empty()
+        and station.has_all_left_by(own, at, absent, at - result.target - 1) {
+      result.hold == 0
     }
   }
 
@@ -380,7 +388,7 @@ pub fn Route.ready(edit self, vehicle: Str, stop: Str, at: Seconds, is_full: Boo
   }
 
   prove @stations[here].queue.visits[place].turn() == own_turn
-  prove if gap_ahead is some(ahead) and ahead > 0 {
+  prove if not (gap_ahead is some(ahead) and ahead <= 0) {
     @stations[here].queue.fronts_go_by(own_turn, at)
       and @stations[here].queue.ties_go_by(own_turn, at)
   }
@@ -392,8 +400,10 @@ pub fn Route.ready(edit self, vehicle: Str, stop: Str, at: Seconds, is_full: Boo
     if ahead > target and ahead > behind { hold.seconds == 0 }
   }
 
+  prove if gap_ahead is none { hold.seconds == 0 }
   proof is_found_at(self, vehicle, here, place)
   prove @stations[here].queue.visits[place].turn() == own_turn
+  prove if @stations[here].queue.has_leaver_behind(own_turn, at) { gap_behind == 0 }
   prove forecast.those_ahead(@stations[here], own_turn, missing)
     == forecast.those_ahead(before.stations[here], own_turn, missing)
   prove forecast.is_gap_ahead(@stations[here], place, at, missing, gap_ahead)

@@ -78,6 +78,11 @@ pub type Queue {
   claim every leaver in @leavers {
     leaver.visit.hold is some(hold) and 0 < hold.seconds <= @limit
   }
+  claim every first in @leavers {
+    every second in @leavers {
+      first.visit.vehicle != second.visit.vehicle or first == second
+    }
+  }
 
   // Nobody is held past the time at which a vehicle behind it has been told to leave.
   claim every j in 0..@visits.size {
@@ -143,6 +148,7 @@ pub fn Queue.remove(edit self, place: Size) {
 // Removes a vehicle that has reported leaving, but keeps its turn if it was held.
 pub fn Queue.let_go(edit self, place: Size, departs: Seconds, left_before: Seconds?) {
   require place < @visits.size
+  proved require every leaver in @leavers { leaver.visit.vehicle != @visits[place].vehicle }
 
   visit = @visits.remove(place)
   if visit.held_until() > 0 { @leavers.push(Leaver { visit, departs, left_before }) }
@@ -290,6 +296,11 @@ pub spec fn Queue.ties_go_by(self, turn: Turn, time: Int) -> Bool {
 spec fn Queue.has_tie_until(self, turn: Turn, time: Int) -> Bool {
   (any visit in @visits { visit.is_tied_with(turn) and visit.held_until() == time })
     or any leaver in @leavers { leaver.visit.is_tied_with(turn) and leaver.until() == time }
+}
+
+// A held one that's behind has reported leaving, but is still here.
+pub spec fn Queue.has_leaver_behind(self, turn: Turn, now: Int) -> Bool {
+  any leaver in @leavers { turn.is_before(leaver.visit.turn()) and now < leaver.until() }
 }
 
 // One that's behind, and is still on record or still here, has been told to go by this time.

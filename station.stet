@@ -82,6 +82,55 @@ pub spec fn Station.leaver(self, visit: Visit, departs: Seconds) -> Leaver {
   Leaver { visit, departs, left_before }
 }
 
+// Whether the departures that count for this turn's gap ahead were all by `time`. For a held
+// vehicle that's certainly still behind it, that's the one before the one that it has reported.
+pub spec fn Station.has_all_left_by(
+  self,
+  turn: Turn,
+  now: Int,
+  missing: Set<Text>,
+  time: Int,
+) -> Bool {
+  (every departure in @departures {
+    missing.has(departure.vehicle)
+      or @is_follower(departure.vehicle, turn, now)
+      or departure.at <= time
+  })
+    and every leaver in @queue.leavers {
+      if follows(leaver, turn, now) and leaver.left_before is some(at) { at <= time }
+    }
+}
+
+// One of them was just then.
+pub spec fn Station.has_one_left_at(
+  self,
+  turn: Turn,
+  now: Int,
+  missing: Set<Text>,
+  time: Int,
+) -> Bool {
+  (any departure in @departures {
+    not missing.has(departure.vehicle)
+      and not @is_follower(departure.vehicle, turn, now)
+      and departure.at == time
+  })
+    or any leaver in @queue.leavers {
+      follows(leaver, turn, now) and leaver.left_before is some(at) and at == time
+    }
+}
+
+spec fn Station.is_follower(self, vehicle: Str, turn: Turn, now: Int) -> Bool {
+  any leaver in @queue.leavers {
+    leaver.visit.vehicle == vehicle and follows(leaver, turn, now)
+  }
+}
+
+spec fn follows(leaver: Leaver, turn: Turn, now: Int) -> Bool {
+  turn.is_before(leaver.visit.turn())
+    and now < leaver.until()
+    and not leaver.visit.is_tied_with(turn)
+}
+
 spec fn has_departure(departures: [Departure], vehicle: Str, at: Int) -> Bool {
   any entry in departures { entry.vehicle == vehicle and entry.at == at }
 }
@@ -217,8 +266,27 @@ pub inline fn Station.last_departure(self, missing: Set<Text>) -> Seconds? {
 // The same for the vehicle with this turn. A held one that's still behind it hasn't left, whatever
 // it has reported, so its departure on an earlier lap counts. But one that's tied may be in front.
 pub fn Station.last_departure_for(self, turn: Turn, now: Seconds, missing: Set<Text>) -> Seconds? {
+  claim (result is none) == @has_all_left_by(turn, now, missing, -1)
+  claim if result is some(time) {
+    @has_all_left_by(turn, now, missing, time) and @has_one_left_at(turn, now, missing, time)
+  }
+
   var followers = Set<Str>(), earlier: Seconds? = none
-  for leaver in @queue.leavers {
+  for index, leaver in @queue.leavers {
+    invariant every name: Text {
+      followers.has(name) == any each in @queue.leavers[..index] {
+        each.visit.vehicle == name and follows(each, turn, now)
+      }
+    }
+
+    invariant every each in @queue.leavers[..index] {
+      if follows(each, turn, now) and each.left_before is some(at) { at <= (earlier else -1) }
+    }
+
+    invariant earlier is none or any each in @queue.leavers[..index] {
+      follows(each, turn, now) and each.left_before == earlier
+    }
+
     if not leaver.is_behind(turn, now) or leaver.visit.is_tied_with(turn) { continue }
     followers.add(leaver.visit.vehicle)
     earlier = later(earlier, leaver.left_before)

@@ -209,6 +209,9 @@ spec fn Route.spacing_of(
     at_work_ahead =
       visits[..turn].count(visit => visit.hold is none and not missing.has(visit.vehicle))
     queued_behind = visits[turn + 1..].count(visit => not missing.has(visit.vehicle))
+      + station.queue.leavers.count(
+        leaver => visits[turn].turn().is_before(leaver.visit.turn()) and at < leaver.until()
+      )
     Bunch { at_work_ahead, queued_behind, fleet_size }
   } else {
     none
