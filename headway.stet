@@ -400,31 +400,13 @@ pub fn Route.ready(edit self, vehicle: Str, stop: Str, at: Seconds, is_full: Boo
     if ahead > target and ahead > behind { hold.seconds == 0 }
   }
 
-  prove if gap_ahead is none { hold.seconds == 0 }
   proof is_found_at(self, vehicle, here, place)
   prove @stations[here].queue.visits[place].turn() == own_turn
-  prove if @stations[here].queue.has_leaver_behind(own_turn, at) { gap_behind == 0 }
-  prove forecast.those_ahead(@stations[here], own_turn, missing)
-    == forecast.those_ahead(before.stations[here], own_turn, missing)
   prove forecast.is_gap_ahead(@stations[here], place, at, missing, gap_ahead)
   prove has_right_length(@stations[here].queue, place, advice, used)
   prove @stations[here].queue.visits[..place] == before.stations[here].queue.visits[..place]
-  prove every i in 0..@stations.size {
-    forecast.has_overdue(@stations[i], at, missing)
-      == forecast.has_overdue(before.stations[i], at, missing)
-  }
-
-  prove @lets_go_in_turn(here, at, missing) == before.lets_go_in_turn(here, at, missing)
-  prove @stations[here].queue.visits[place + 1..] == before.stations[here].queue.visits[place + 1..]
   prove @spacing_of(here, place, fleet_size, at, missing, advice)
     == before.spacing_of(here, place, fleet_size, at, missing, advice)
-  prove used
-    == if is_free {
-      before.spacing_of(here, place, fleet_size, at, missing, advice)
-    } else {
-      none
-    }
-
   prove used
     == if is_free { @spacing_of(here, place, fleet_size, at, missing, advice) } else { none }
   prove identical(missing, absent)

@@ -279,6 +279,7 @@ pub fn Station.last_departure_for(self, turn: Turn, now: Seconds, missing: Set<T
       }
     }
 
+    // `earlier` is the last of those followers' earlier departures.
     invariant every each in @queue.leavers[..index] {
       if follows(each, turn, now) and each.left_before is some(at) { at <= (earlier else -1) }
     }
