@@ -2,7 +2,8 @@
 
 ## Open questions
 - **Is it enough that nearly every regular fleet with a limit of a lap evens out?** Of 4,000 drawn loops with several control stops, 3 still had waits 11 to 26% above an even fleet's. Each had a growth of 0.3 at four or more stops, where lateness grows faster in a lap than the holds take it out. Targets of a few seconds, or far shorter than a stop's work, can do the same. Loops with one control stop fail more often, and their holds weren't to change. A cure would have to look further back than the follower.
-- **Should a departure that's reported ahead of time count for the gap ahead of a vehicle that's still in front?** It does, since the gaps were to stay as they were. So the head of a bunch seems early however late it is, and may be held until the one behind it goes, which is against the spirit of rule 3.
+- **Should rule 15 hold when other reports are late too?** It doesn't quite, since learning and the advice at other stops were to stay as they were. An early report counts at once against any arrival at that stop that's dated or predicted before the held vehicle's own. That one then has a gap of 0, and so less work is expected of it. Where work grows with the gap, this moves others' gaps and holds, by 2 to 5 s in the cases seen.
+- **Should a departure that's reported for after the hold's end be left out until it happens?** It counts from the end of the hold, when the vehicle loses its turn. So a late one in front that asks between the two seems early, and may be held.
 
 ## Rules that must always hold
 1. A hold is a whole number of seconds, from zero to the stop's limit.
@@ -18,6 +19,8 @@
 11. Saying that a vehicle is full never lengthens its hold, or changes the gaps or the target in its advice.
 12. A vehicle is only treated as full on a request that says so. A program that never says so gets the answers for vehicles with room.
 13. If 39 of a stop's last 40 visits took the same time, that's its base and its growth is 0, whatever the other's time, gap or load.
+14. A late vehicle is never held because one behind it, whose hold has yet to end, reported its departure ahead of time.
+15. Reporting a held vehicle's departure ahead of time, for the end of its hold, changes nobody's advice, except through what's learned (but see the open questions).
 
 ## Other rules
 - A hold is worked out as follows, where `ahead`, `behind` and `target` are those in the advice. Steps 2 to 4 leave out every missing vehicle. Steps 5 and 6 keep the order, and so count them, and apply to a full vehicle too.
@@ -32,7 +35,8 @@
   4. If the bunch is spread out, the wanted hold is `halfway`, but at least `turn`, and at most `turn` plus half of `target`, rounded up. Otherwise it's `halfway`.
   5. If a vehicle behind at the stop has been advised, the hold is cut to end no later than its `until`, but not below 0.
   6. If a vehicle in front at the stop was given a hold above 0, the hold is stretched to end no sooner than that one.
-- A vehicle that was given a hold above 0 keeps its turn after it reports leaving, until its hold ends or its reported departure, whichever is earlier. Before that second, it counts as at the stop, with that time as its `until`, for steps 5 and 6, for `stale_request`, and for whether another may have come first. That ends when it reports from another stop or a later lap, or leaves service. For the gaps, the target, a bunch and learning, it has left.
+- A vehicle that was given a hold above 0 keeps its turn after it reports leaving, until its hold ends or its reported departure, whichever is earlier. Before that second, it counts as at the stop, with that time as its `until`, for steps 5 and 6, for `stale_request`, and for whether another may have come first. That ends when it reports from another stop or a later lap, or leaves service. For the target, learning, the lists of vehicles, and the gaps and bunch of any vehicle that's behind it or at another stop, it has left.
+- Before that second, a vehicle in front of it at the stop has a gap behind of 0, and counts it as behind in a bunch. That one's gap ahead leaves out the reported departure, and counts the held one's departure on an earlier lap, if there was one. But if the two are tied, the gap ahead counts the reported departure.
 - A vehicle is *due* at its next stop one road's `travel` after it's taken to leave its last. That's at its departure, if reported, or else when its hold ends, if it has been advised. Otherwise it's at its arrival or joining, plus `base + growth × gap` for that visit's gap, or just `base` if it has none. The estimates are those that stand when the call begins, and the work and the travel are each rounded to the nearest second.
 - A vehicle is *missing* at any time that's more than the loop's patience after it's due, and never without a patience. Each call judges that afresh by its own time, and no vehicle is missing for its own report.
 - A missing vehicle's reports are accepted, refused and learned from like any other's. Once it's no longer missing it counts in full, past departures included.

@@ -42,7 +42,7 @@ Times are whole seconds on any clock that the fleet shares, such as `Clock.now()
 
 **If an arrival is lost, nobody can tell which of two vehicles came first,** only that it came between its previous report and its `ready`. If another's arrival is dated in that stretch, and one of the two is held, the other waits until that hold ends and gets no more. The route can't tell them which goes first, and a vehicle that's really late may be made to wait. If several others at the stop are told to leave at different times, the one whose arrival was lost may still be passed. So may a held vehicle whose follower's request is lost.
 
-A departure may be reported ahead of time, as in the example. The vehicle keeps its turn until its hold ends, or until the time that you gave if that's earlier. But report it when it happens if you can, since the gaps count from it straight away, and a late vehicle that's still at work in front then seems early.
+A departure may be reported ahead of time, as in the example. The vehicle keeps its turn until its hold ends, or until the time that you gave if that's earlier. Until then, one that's still at work in front is advised as if you hadn't reported it, so a late one isn't held for it. Give the end of the hold as the time. If you give a later one, it counts once the hold has ended, and a late vehicle then seems early.
 
 **A time far in the future is believed,** since the package has no clock. That vehicle's later reports are then refused as stale. If it was a departure, every vehicle at that stop seems early, and may be held to the limit however late it is. To put it right, call `leave` and then `join` for the vehicle that sent it. A trip or a visit that was learned from that time is outvoted by the next few.
 
@@ -98,13 +98,14 @@ demo/main.stet runs a day of simulated shuttles twice, with one leaving and two 
 ## What's proved
 These rules hold whatever is reported, with two limits. They call a vehicle *tied* with a held one whose `ready` stood for its arrival, if its own arrival was reported afterward, and dated before that `ready` but not before that one's previous report. Working out who is tied is only tested.
 - **They go by what the route has been told.** A vehicle whose arrival was lost counts as arriving when it calls `ready`, and a silent one as being where it was last heard of. So with lost or late reports, a vehicle that's really late may be held, and a held one may be passed.
-- **They take the predictions as given.** These are only tested: the gap behind (even whether there is one, and that it leaves out the missing), the target's value, the expected work and travel and their rounding, whether a road has been timed, and whether a vehicle is overdue at a bunch's stop. That the holds even out a fleet is only tested too.
+- **They take the predictions as given.** These are only tested: the gap behind (even whether there is one, and that it leaves out the missing), unless it's 0 for a follower at the stop, the target's value, the expected work and travel and their rounding, whether a road has been timed, and whether a vehicle is overdue at a bunch's stop. That the holds even out a fleet is only tested too.
 
 **Holds**
 - A hold is a whole number of seconds from zero to the limit that you gave the stop, so there's none at an ordinary stop.
 - A vehicle isn't held if its advice's gap ahead exceeds both the target and the gap behind.
 - Of the vehicles on record at a stop, none is held past the time at which one behind it is told to leave, however wrong the predictions are.
 - A held vehicle that reports leaving keeps its turn until its hold ends or it departs, whichever is earlier, and only while it's on the road from that stop. None behind it is told to leave sooner. One in front that asks before then isn't held past it, except to wait for another that's further in front.
+- One in front that asks before then has a gap behind of 0, and counts the held one in its bunch. It gets no hold if it's first at the stop, isn't tied, and nobody has left there for more than a target, apart from the reports of held ones that are still behind it.
 - A vehicle waits for any that's tied with it, unless one behind it has been told to go sooner, and gets no more to even out the gaps.
 - A full vehicle is only held until the hold of one in front of it at the stop ends, or for no longer than one that's tied with it. That it gets the same gaps and target as it would with room is only tested.
 - A vehicle that has room and both gaps, and isn't late or tied, gets exactly the hold that NOTES.md gives:
@@ -112,7 +113,7 @@ These rules hold whatever is reported, with two limits. They call a vehicle *tie
   - A bunch is spread out just when NOTES.md says, not counting the missing. A hold then ends at the vehicle's turn, or at most half a target later.
   - The hold is only stretched to end with that of a vehicle in front, and only cut because one behind has been told to go. Missing vehicles count for both.
   - If its arrival was lost, and it may have come before another that's there, it only waits for those in front.
-- The gap ahead counts from the last departure on record at the stop, or from when the last vehicle that's in front or tied with it should go, if that's later. The gap ahead and the target leave out any other vehicle that's missing.
+- The gap ahead counts from the last departure on record at the stop, or from when the last vehicle that's in front or tied with it should go, if that's later. For a held one that's still behind it and isn't tied with it, the departure that counts is the one before the one that it has reported. The gap ahead and the target leave out any other vehicle that's missing.
 
 **Missing vehicles**
 - `missing(at)` lists the vehicles that are more than the patience past due, and no others, with the earliest due first. Each has the right stop, due time and `has_left`. Without a patience it lists none.
@@ -137,6 +138,7 @@ A time, a limit or a patience has to be from 0 to 2^40 seconds, and a load from 
 - **Against a plain model** (model.tests), on generated reports for up to four vehicles and three stops, some of them late or ahead of time: which vehicles are tied, which `Problem` a call fails with, the order of `vehicles()`, each hold, the target, the travel times, and which visits are learned from. The gap behind is compared too, when the reports are in time order. One example has 1,000 stops and 500 vehicles.
 - **Against that model, with a patience:** all of that, and that `missing` lists each vehicle once, with ties in the fleet's order, and the gap that a visit is learned with. Each advice's gaps and target are also compared with those of a route from which the missing vehicles really were taken out. And until one is missing, every answer is compared with that of a route with no patience.
 - **Against that model, with full vehicles:** each request is tried both full and with room. The two have to be accepted or refused alike, with the same gaps and target. The full one's hold is never longer, and if it's the same, so is all that the route has on record.
+- **Against a route that hears of each departure when it happens** (headway.tests), with 2 to 8 vehicles on 1 to 3 stops: that reporting each one with its advice changes no advice, if both routes are given the same stopping times. Some arrivals are lost. Late reports are only tried with work that doesn't grow with the gap, and NOTES.md says why.
 - **By examples and generated lines** (tests/learning.tests): fitting a stop's base and growth, that one odd visit doesn't outweigh 39 that agree, that holds don't change what's learned, and that a held vehicle ends up halfway once its follower's work is done.
 - **With a fleet that runs like clockwork** (tests/losses.tests): that lost departures don't change its advice, and that a lost arrival or departure gets no other refused and teaches no wrong time.
 - **With two vehicles whose real order is known** (tests/doubt.tests): that the second never passes the first while it's held, whichever arrivals are lost and however their reports are interleaved.
@@ -144,5 +146,6 @@ A time, a limit or a patience has to be from 0 to 2^40 seconds, and a load from 
 - **In the simulated town** (demo/town.tests), with fixed seeds: that a fleet evens out, and does so again after a vehicle joins or leaves. The towns have 1 to 12 stops, from one control stop to all of them, and 2 to 8 vehicles, with loads and without. Fleets also have to even out, with no report refused, when reports are up to 20 s late, and when one in 20 is lost. Heavier losses aren't tested, and with one in five lost, a long loop with one control stop stays uneven.
 - **In towns with one control stop:** that with a limit of a lap or more, 3 to 12 shuttles on 4 to 12 stops have a mean wait within 1.6 times that of a perfectly even fleet. On 12 stops with a limit of 900 s, six shuttles give under 240 s, or 300 s with lost and late reports, and twelve give under 110 s. Five give under 240 s too, as do six with a limit of 600 s. Nine other towns, with up to 32 shuttles, mustn't be more than a tenth worse than by holding to halfway, nor four with several long limits more than a twentieth.
 - **In towns with a patience of 300 s:** that six shuttles on that loop with a limit of 900 s give under 240 s after one vanishes, and under 200 s after a spare joins and never moves. The towns with lost and late reports have to even out with that patience too.
+- **In towns where each departure is reported with its advice,** over 32 days: that the mean wait is within a tenth of that with departures reported when they happen. There are six or twelve shuttles with one control stop, or six with the demo's.
 - **In crowded towns,** with five shuttles of 50 seats: that sending the full ones on cuts the wait by more than a tenth, and beats giving no advice, with or without lost and late reports.
-- **Also in the town:** that no vehicle is held when its real gap ahead exceeds the advice's target and gap behind, and that none is told to pass one that's holding, even when departures are reported ahead of time. NOTES.md has the cases in which lost, late or early reports hide that from the route.
+- **Also in the town:** that no vehicle is held when its real gap ahead exceeds the advice's target and gap behind, and that none is told to pass one that's holding, even when departures are reported ahead of time. NOTES.md has the cases in which lost or late reports hide that from the route.

@@ -415,6 +415,7 @@ pub fn Route.ready(edit self, vehicle: Str, stop: Str, at: Seconds, is_full: Boo
 
 // Reports that a vehicle has left a stop, even if its arrival there was never reported. The load,
 // if it was counted, is how many riders or items it took on here, including during its hold.
+// A held vehicle may report this ahead of time, and is still behind those in front until it goes.
 pub fn Route.depart(edit self, vehicle: Str, stop: Str, at: Seconds, load: Size? = none)
     fails Problem {
   claim if fails { identical(self, old self) }
