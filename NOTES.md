@@ -1,7 +1,6 @@
 # Notes
 
 ## Open questions
-- **Is it enough that nearly every regular fleet with a limit of a lap evens out?** Of 4,000 drawn loops with several control stops, 3 still had waits 11 to 26% above an even fleet's. Each had a growth of 0.3 at four or more stops, where lateness grows faster in a lap than the holds take it out. Targets of a few seconds, or far shorter than a stop's work, can do the same. Loops with one control stop fail more often, and their holds weren't to change. A cure would have to look further back than the follower.
 - **Should rule 15 hold when other reports are late too?** It doesn't quite, since learning and the advice at other stops were to stay as they were. An early report counts at once against any arrival at that stop that's dated or predicted before the held vehicle's own. That one then has a gap of 0, and so less work is expected of it. Where work grows with the gap, this moves others' gaps and holds, by 2 to 5 s in the cases seen.
 - **Should a departure that's reported for after the hold's end be left out until it happens?** It counts from the end of the hold, when the vehicle loses its turn. So a late one in front that asks between the two seems early, and may be held.
 
@@ -10,7 +9,7 @@
 2. Nobody is held anywhere but at a control stop.
 3. A vehicle whose gap ahead already exceeds both the target and its gap behind is never held.
 4. Following the advice never lets a held vehicle be passed by one that came behind it, even if that one's arrival was lost, or a departure was reported ahead of time.
-5. A fleet that follows the advice spreads out evenly, if the limits allow and its vehicles have room, and does so again after a vehicle joins or leaves. For a regular fleet, a limit of a lap at any one control stop is enough, however many others there are (but see the open questions).
+5. A fleet that follows the advice spreads out evenly, if the limits allow and its vehicles have room, and does so again after a vehicle joins or leaves. For nearly every regular fleet, a limit of a lap at any one control stop is enough, however many others there are. The exceptions are a few loops, mostly with a growth of 0.3 or more at four or more stops, or a target that's only a few seconds or far shorter than a stop's work. They're likelier with only one control stop.
 6. A report that's refused changes nothing.
 7. While a vehicle is missing, every other gets the gaps and the target that it would get if that one had just been taken out of service.
 8. Until some vehicle is missing, having a patience changes no answer.

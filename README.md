@@ -90,7 +90,9 @@ Each road's time is learned from its last 40 trips, and each stop's as `base + g
 
 That only holds back the last vehicle of a bunch, which often isn't enough. So the *main* control stop, which is the first of those with the longest limit, does more. It holds as many of the bunch as the limit has room for, and lets them go one target apart, provided that its limit is at least two targets and a third of a lap. This starts once every road has been timed. NOTES.md has the exact rule.
 
-Holding can't beat a loop whose limits are too short. To break up a bunch, a hold has to outlast the extra work that the bunch's head does before the next control stop. **If yours stays bunched, raise one control stop's limit to a lap,** and report every stop. Two targets and a third of a lap is often enough, but anything less may not help, and nor may more control stops with short limits. If the gaps then leave the main stop even but drift apart further on, add control stops along the way. A few loops stay uneven even so, mostly those where the growth is 0.3 or more at four or more stops, or the target is only a few seconds or far shorter than a stop's work. Report loads if you can, since without them a long loop may take all day to even out.
+Holding can't beat a loop whose limits are too short. To break up a bunch, a hold has to outlast the extra work that the bunch's head does before the next control stop. **If yours stays bunched, raise one control stop's limit to a lap,** and report every stop. Two targets and a third of a lap is often enough, but anything less may not help, and nor may more control stops with short limits. If the gaps then leave the main stop even but drift apart further on, add control stops along the way. Report loads if you can, since without them a long loop may take all day to even out.
+
+**A limit of a lap evens out nearly every regular fleet, but not all.** A few loops stay uneven, mostly those where the growth is 0.3 or more at four or more stops, or the target is only a few seconds or far shorter than a stop's work. Of 4,000 drawn loops with several control stops, 3 kept waits 11 to 26% above an even fleet's. It's likelier with only one control stop.
 
 ## The demo
 demo/main.stet runs a day of simulated shuttles twice, with one leaving and two joining. Riders wait about 13 minutes without the advice, and 2 or 3 with it. Build it with `stet build demo/main.stet -o tmp/demo`, and run `tmp/demo`.
