@@ -100,7 +100,7 @@ demo/main.stet runs a day of simulated shuttles twice, with one leaving and two 
 ## What's proved
 These rules hold whatever is reported, with two limits. They call a vehicle *tied* with a held one whose `ready` stood for its arrival, if its own arrival was reported afterward, and dated before that `ready` but not before that one's previous report. Working out who is tied is only tested.
 - **They go by what the route has been told.** A vehicle whose arrival was lost counts as arriving when it calls `ready`, and a silent one as being where it was last heard of. So with lost or late reports, a vehicle that's really late may be held, and a held one may be passed.
-- **They take the predictions as given.** These are only tested: the gap behind (even whether there is one, and that it leaves out the missing), unless it's 0 for a follower at the stop, the target's value, the expected work and travel and their rounding, whether a road has been timed, and whether a vehicle is overdue at a bunch's stop. That the holds even out a fleet is only tested too.
+- **They take the predictions as given.** These are only tested: the gap behind (even whether there is one, and that it leaves out the missing) in all but the one case below, the target's value, the expected work and travel and their rounding, whether a road has been timed, and whether a vehicle is overdue at a bunch's stop. That the holds even out a fleet is only tested too.
 
 **Holds**
 - A hold is a whole number of seconds from zero to the limit that you gave the stop, so there's none at an ordinary stop.
