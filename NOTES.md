@@ -1,9 +1,5 @@
 # Notes
 
-## Open questions
-- **Should rule 15 hold when other reports are late too?** It doesn't quite, since learning and the advice at other stops were to stay as they were. An early report counts at once against any arrival at that stop that's dated or predicted before the held vehicle's own. That one then has a gap of 0, and so less work is expected of it. Where work grows with the gap, this moves others' gaps and holds, by 2 to 5 s in the cases seen.
-- **Should a departure that's reported for after the hold's end be left out until it happens?** It counts from the end of the hold, when the vehicle loses its turn. So a late one in front that asks between the two seems early, and may be held.
-
 ## Rules that must always hold
 1. A hold is a whole number of seconds, from zero to the stop's limit.
 2. Nobody is held anywhere but at a control stop.
@@ -19,7 +15,7 @@
 12. A vehicle is only treated as full on a request that says so. A program that never says so gets the answers for vehicles with room.
 13. If 39 of a stop's last 40 visits took the same time, that's its base and its growth is 0, whatever the other's time, gap or load.
 14. A late vehicle is never held because one behind it, whose hold has yet to end, reported its departure ahead of time.
-15. Reporting a held vehicle's departure ahead of time, for the end of its hold, changes nobody's advice, except through what's learned (but see the open questions).
+15. Reporting a held vehicle's departure ahead of time, for the end of its hold, changes nobody's advice, except through what's learned, or a little if other reports are late.
 
 ## Other rules
 - A hold is worked out as follows, where `ahead`, `behind` and `target` are those in the advice. Steps 2 to 4 leave out every missing vehicle. Steps 5 and 6 keep the order, and so count them, and apply to a full vehicle too.

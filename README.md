@@ -42,7 +42,7 @@ Times are whole seconds on any clock that the fleet shares, such as `Clock.now()
 
 **If an arrival is lost, nobody can tell which of two vehicles came first,** only that it came between its previous report and its `ready`. If another's arrival is dated in that stretch, and one of the two is held, the other waits until that hold ends and gets no more. The route can't tell them which goes first, and a vehicle that's really late may be made to wait. If several others at the stop are told to leave at different times, the one whose arrival was lost may still be passed. So may a held vehicle whose follower's request is lost.
 
-A departure may be reported ahead of time, as in the example. The vehicle keeps its turn until its hold ends, or until the time that you gave if that's earlier. Until then, one that's still at work in front is advised as if you hadn't reported it, so a late one isn't held for it. Give the end of the hold as the time. If you give a later one, it counts once the hold has ended, and a late vehicle then seems early.
+A departure may be reported ahead of time, as in the example. The vehicle keeps its turn until its hold ends, or until the time that you gave if that's earlier. Until then, one that's still at work in front is advised as if you hadn't reported it, so a late one isn't held for it. Give the end of the hold as the time. If you give a later one, it counts from the end of the hold, and a late vehicle then seems early. If other reports are late, an early departure report may move others' advice a little.
 
 **A time far in the future is believed,** since the package has no clock. That vehicle's later reports are then refused as stale. If it was a departure, every vehicle at that stop seems early, and may be held to the limit however late it is. To put it right, call `leave` and then `join` for the vehicle that sent it. A trip or a visit that was learned from that time is outvoted by the next few.
 
@@ -140,7 +140,7 @@ A time, a limit or a patience has to be from 0 to 2^40 seconds, and a load from 
 - **Against a plain model** (model.tests), on generated reports for up to four vehicles and three stops, some of them late or ahead of time: which vehicles are tied, which `Problem` a call fails with, the order of `vehicles()`, each hold, the target, the travel times, and which visits are learned from. The gap behind is compared too, when the reports are in time order. One example has 1,000 stops and 500 vehicles.
 - **Against that model, with a patience:** all of that, and that `missing` lists each vehicle once, with ties in the fleet's order, and the gap that a visit is learned with. Each advice's gaps and target are also compared with those of a route from which the missing vehicles really were taken out. And until one is missing, every answer is compared with that of a route with no patience.
 - **Against that model, with full vehicles:** each request is tried both full and with room. The two have to be accepted or refused alike, with the same gaps and target. The full one's hold is never longer, and if it's the same, so is all that the route has on record.
-- **Against a route that hears of each departure when it happens** (headway.tests), with 2 to 8 vehicles on 1 to 3 stops: that reporting each one with its advice changes no advice, if both routes are given the same stopping times. Some arrivals are lost. Late reports are only tried with work that doesn't grow with the gap, and NOTES.md says why.
+- **Against a route that hears of each departure when it happens** (headway.tests), with 2 to 8 vehicles on 1 to 3 stops: that reporting each one with its advice changes no advice, if both routes are given the same stopping times. Some arrivals are lost. Late reports are only tried with work that doesn't grow with the gap.
 - **By examples and generated lines** (tests/learning.tests): fitting a stop's base and growth, that one odd visit doesn't outweigh 39 that agree, that holds don't change what's learned, and that a held vehicle ends up halfway once its follower's work is done.
 - **With a fleet that runs like clockwork** (tests/losses.tests): that lost departures don't change its advice, and that a lost arrival or departure gets no other refused and teaches no wrong time.
 - **With two vehicles whose real order is known** (tests/doubt.tests): that the second never passes the first while it's held, whichever arrivals are lost and however their reports are interleaved.
