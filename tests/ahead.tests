@@ -114,6 +114,19 @@ test "from the second that the held one departs, the gaps count from that" {
     == Advice { hold: 150, until: departs + 150, gap_ahead: 0, gap_behind: 300, target: 133 }
 }
 
+test "a departure that's reported for after the hold's end counts from the end of the hold" {
+  var route = late_before_held(departs: 700)
+  expect route.ready("A", "north", 670)
+    == Advice { hold: 165, until: 835, gap_ahead: -30, gap_behind: 300, target: 133 }
+}
+
+test "a held one that leaves service is no longer behind it, and its departure is forgotten" {
+  var route = late_before_held()
+  route.leave("B")
+  expect route.ready("A", "north", 530)
+    == Advice { hold: 0, until: 530, gap_ahead: 530, gap_behind: 300, target: 200 }
+}
+
 test "a vehicle has no gap ahead if the only departure is that of a held one behind it" {
   var route = before_held()
   expect route.ready("A", "north", 30)

@@ -1,7 +1,7 @@
 // What a lost report may cost, and what it mustn't.
 
 import headway { Advice, Estimate, Route, Seconds, Stop }
-import ./loops { square }
+import ./loops { compass, square }
 
 fn one_gate() -> Route {
   Route.new([Stop { name: "gate", travel: 1000, hold_limit: 600 }])
@@ -61,6 +61,19 @@ test "an early vehicle is held, though the one ahead was next heard of at anothe
   route.join("b", "north", 100)
   advice = route.ready("b", "north", 110)
   expect advice.gap_ahead == 100 and advice.hold == 60
+}
+
+test "an even fleet that only reports at the control stop is held" {
+  var route = compass(patience: none)
+  for (vehicle, at) in [("A", 0), ("B", 200)] {
+    route.join(vehicle, "north", at)
+    route.depart(vehicle, "north", at)
+  }
+
+  // B is really 200 s behind, but seems to be overdue at east.
+  route.arrive("A", "north", 400)
+  expect route.ready("A", "north", 400)
+    == Advice { hold: 50, until: 450, gap_ahead: 200, gap_behind: 300, target: 200 }
 }
 
 test "the gap that's learned from counts from the end of a hold whose departure was lost" {

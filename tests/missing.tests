@@ -190,19 +190,16 @@ test "who is missing for an arrival is judged before its trip is learned" {
   expect estimate.base == 0.0 and estimate.growth == 0.1
 }
 
-test "README's example" {
-  stops: List<Stop> = [
-    Stop { name: "station", travel: 120, hold_limit: 90 },
-    Stop { name: "library", travel: 200 },
-    Stop { name: "harbor", travel: 160 },
-  ]
+test "a vehicle that leaves service and joins again starts afresh, but what it taught is kept" {
+  var route = compass(patience: 60)
+  route.join("A", "north", 0)
+  route.depart("A", "north", 0)
+  route.arrive("A", "east", 150)
+  route.leave("A")
+  expect route.target() is none and route.estimate("north").travel == 150.0
 
-  var route = Route.new(stops, patience: 300)
-  route.join("red", "station", at: 0)
-  route.join("blue", "harbor", at: 0)
-  route.depart("blue", "harbor", at: 0)
-  route.depart("red", "station", at: 400)
-  expect route.missing(at: 500)
-    == [Missing { vehicle: "blue", stop: "harbor", has_left: true, due: 160 }]
-  expect route.target(at: 500) == 480 and route.target() == 240
+  route.join("A", "south", 10)
+  expect route.target() == 450
+  expect route.missing(170).is_empty()
+  expect route.missing(171) == [Missing { vehicle: "A", stop: "south", has_left: false, due: 110 }]
 }

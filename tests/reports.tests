@@ -69,4 +69,12 @@ test "repeated and stale reports are refused" {
 test "a problem's message names what was wrong" {
   expect "{Problem.unknown_stop("moon")}" == "there's no stop called moon"
   expect "{Problem.already_joined("red")}" == "vehicle red is already in service"
+  expect "{Problem.no_stops}" == "a loop needs at least one stop"
+  expect "{Problem.repeated_stop("gate")}" == "two stops are called gate"
+  expect "{Problem.unknown_vehicle("red")}" == "vehicle red isn't in service"
+  expect "{Problem.not_at_stop}" == "the vehicle isn't known to be at that stop"
+  expect "{Problem.repeated_report}" == "the vehicle has already reported that"
+  expect "{Problem.stale_report}" == "the report is older than the vehicle's last one"
+  expect "{Problem.stale_request}"
+    == "the request is older than the hold of the vehicle in front, so ask again"
 }

@@ -61,6 +61,20 @@ test "a vehicle that's ready early leaves room for the turns of those in front" 
   expect holds(bunch(hold_limit: 500), ["d", "a", "b", "c"]) == [300, 0, 100, 200]
 }
 
+test "a bunch that asks out of order may not leave one target apart" {
+  var route = Route.new([Stop { name: "terminus", travel: 600, hold_limit: 900 }])
+  for vehicle in fleet[..4] {
+    route.join(vehicle, "terminus", 0)
+    route.depart(vehicle, "terminus", 0)
+  }
+
+  for vehicle in fleet[..4] { route.arrive(vehicle, "terminus", 600) }
+  for (vehicle, hold) in [("a", 0), ("d", 300), ("c", 150), ("b", 150)] {
+    advice = route.ready(vehicle, "terminus", 600)
+    expect advice.hold == hold and advice.target == 150
+  }
+}
+
 test "a bunch is let go in the same way if each departure is reported before the next one asks" {
   (order, expected) = each<(List<Text>, List<Int>)>(
     (fleet.reversed(), [500, 400, 300, 200, 100, 0]),
