@@ -109,7 +109,7 @@ pub fn gap_behind(
 // The time until a vehicle leaves the station, counting one that's `arrival` seconds from it.
 fn next_departure(station: Station, arrival: F64?, now: Seconds, missing: Set<Text>) -> F64? {
   var soonest = arrival.map(wait => {
-    gap = station.gap_without(whole_seconds(F64(now) + wait), missing)
+    gap = station.gap_for_predicting(whole_seconds(F64(now) + wait), missing)
     wait + station.stop_time.expected(gap)
   })
 

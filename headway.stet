@@ -211,7 +211,7 @@ pub fn Route.arrive(edit self, vehicle: Str, stop: Str, at: Seconds) fails Probl
     listings(@stations, name) == if name == vehicle { 0 } else { listings(old @stations, name) }
   }
 
-  @stations[here].queue.enter(vehicle, at, @stations[here].gap_before(at, missing))
+  @stations[here].queue.enter(vehicle, at, @stations[here].gap_for_learning(at, missing))
 }
 
 // Reports that a vehicle has finished its work at a stop, and returns how long it should hold
@@ -260,16 +260,18 @@ pub fn Route.ready(edit self, vehicle: Str, stop: Str, at: Seconds, is_full: Boo
   }
 
   // A held one that's still behind it leaves it no gap behind, even if that has reported leaving.
-  claim if succeeds and @find(vehicle) is some(now) and now.spot is :in_queue(turn) {
-    queue_now = @stations[now.station].queue
-    if queue_now.has_leaver_behind(queue_now.visits[turn].turn(), at) { result.gap_behind == 0 }
+  claim if succeeds and @find(vehicle) is some(position) and position.spot is :in_queue(place) {
+    queue_after = @stations[position.station].queue
+    if queue_after.has_leaver_behind(queue_after.visits[place].turn(), at) {
+      result.gap_behind == 0
+    }
   }
 
   // Nor does that report get a late one held, if it's first at the stop and nobody has really left
   // there for more than a target.
-  claim if succeeds and @find(vehicle) is some(now) and now.spot is :in_queue(turn) {
-    station = @stations[now.station]
-    own = station.queue.visits[turn].turn()
+  claim if succeeds and @find(vehicle) is some(position) and position.spot is :in_queue(place) {
+    station = @stations[position.station]
+    own = station.queue.visits[place].turn()
     if station.queue.has_leaver_behind(own, at)
         and forecast.those_ahead(station, own, absent).is_empty()
         and station.has_all_left_by(own, at, absent, at - result.target - 1) {
@@ -278,26 +280,29 @@ pub fn Route.ready(edit self, vehicle: Str, stop: Str, at: Seconds, is_full: Boo
   }
 
   // A full vehicle is only held if it could otherwise pass one that's holding, and for no longer.
-  claim if succeeds and is_full and @find(vehicle) is some(now) and now.spot is :in_queue(turn) {
-    only_waits(@stations[now.station].queue, turn, result)
+  claim if succeeds
+      and is_full
+      and @find(vehicle) is some(position)
+      and position.spot is :in_queue(place) {
+    only_waits(@stations[position.station].queue, place, result)
   }
 
   // The advice is the hold that the stop's queue has on record, so the queue's order applies to it.
   claim if succeeds {
-    @find(vehicle) is some(now)
-      and now.spot is :in_queue(turn)
-      and @stops[now.station].name == stop
-      and @stations[now.station].queue.visits[turn].hold is some(given)
+    @find(vehicle) is some(position)
+      and position.spot is :in_queue(place)
+      and @stops[position.station].name == stop
+      and @stations[position.station].queue.visits[place].hold is some(given)
       and given.seconds == result.hold
       and given.until() == result.until
   }
 
   // A vehicle is never told to leave before one that came first has finished holding, nor held past
   // the time at which one that came later has been told to leave.
-  claim if succeeds and @find(vehicle) is some(now) and now.spot is :in_queue(turn) {
-    every index, other in @stations[now.station].queue.visits {
+  claim if succeeds and @find(vehicle) is some(position) and position.spot is :in_queue(place) {
+    every index, other in @stations[position.station].queue.visits {
       if other.hold is some(theirs) {
-        if index < turn {
+        if index < place {
           theirs.seconds == 0 or theirs.until() <= result.until
         } else {
           result.hold == 0 or result.until <= theirs.until()
@@ -308,11 +313,12 @@ pub fn Route.ready(edit self, vehicle: Str, stop: Str, at: Seconds, is_full: Boo
 
   // The same goes for a held one whose departure was reported ahead of time. And a vehicle waits
   // for any that's tied with it, unless one behind it has been told to go sooner.
-  claim if succeeds and @find(vehicle) is some(now) and now.spot is :in_queue(turn) {
-    queue_now = @stations[now.station].queue
-    own = queue_now.visits[turn].turn()
-    queue_now.keeps_leavers_order(own, at, result.until)
-      and (queue_now.ties_go_by(own, result.until) or queue_now.has_back_by(own, at, result.until))
+  claim if succeeds and @find(vehicle) is some(position) and position.spot is :in_queue(place) {
+    queue_after = @stations[position.station].queue
+    own = queue_after.visits[place].turn()
+    queue_after.keeps_leavers_order(own, at, result.until)
+      and (queue_after.ties_go_by(own, result.until)
+        or queue_after.has_back_by(own, at, result.until))
   }
 
   // A vehicle with a longer gap behind than ahead is held at a control stop, unless it's full or
@@ -330,17 +336,22 @@ pub fn Route.ready(edit self, vehicle: Str, stop: Str, at: Seconds, is_full: Boo
 
   // The gap ahead is the one on record, and the target is the route's, without those missing.
   claim if succeeds {
-    @find(vehicle) is some(now)
-      and now.spot is :in_queue(turn)
-      and forecast.is_gap_ahead(@stations[now.station], turn, at, absent, result.gap_ahead)
+    @find(vehicle) is some(position)
+      and position.spot is :in_queue(place)
+      and forecast.is_gap_ahead(@stations[position.station], place, at, absent, result.gap_ahead)
       and (old self).target_for((old self).vehicles().count(name => not absent.has(name)))
         == result.target
   }
 
   // The hold has exactly the length that evens out the gaps, as far as its turn allows.
-  claim if succeeds and @find(vehicle) is some(now) and now.spot is :in_queue(turn) {
-    gaps = @spacing_of(now.station, turn, (old self).fleet_size(absent), at, absent, result)
-    has_right_length(@stations[now.station].queue, turn, result, if is_free { gaps } else { none })
+  claim if succeeds and @find(vehicle) is some(position) and position.spot is :in_queue(place) {
+    gaps = @spacing_of(position.station, place, (old self).fleet_size(absent), at, absent, result)
+    has_right_length(
+      @stations[position.station].queue,
+      place,
+      result,
+      if is_free { gaps } else { none },
+    )
   }
 
   here = @index_of(stop)
@@ -352,23 +363,19 @@ pub fn Route.ready(edit self, vehicle: Str, stop: Str, at: Seconds, is_full: Boo
   queue = @stations[here].queue
   proof missing_holds_are_over(self, here, at)
   proof missing_leavers_are_gone(self, here, at)
-  known_place = @known_turn(from, here, at)
+  known = @known_place(from, here, at)
 
   // Any answer would break either the limit or the order.
-  own_turn = if known_place is some(known) {
-    queue.visits[known].turn()
-  } else {
-    queue.turn_for(at)
-  }
+  own_turn = if known is some(index) { queue.visits[index].turn() } else { queue.turn_for(at) }
 
   if not queue.can_wait_for_turn(own_turn, at) { fail :stale_request }
 
   // A lost arrival may have been at any time since the vehicle's last report. If it was before that
   // of one that's now counted as in front, any longer hold than that one's would let it be passed.
   since = @last_report(from)
-  is_in_doubt = known_place is none and queue.has_others_since(vehicle, since, at)
+  is_in_doubt = known is none and queue.has_others_since(vehicle, since, at)
   prove is_free == (not is_full and not is_in_doubt)
-  place = known_place else @fill_in_arrival(vehicle, from, here, since, at)
+  place = known else @fill_in_arrival(vehicle, from, here, since, at)
 
   gap_ahead = forecast.gap_ahead(@stations[here], place, at, missing)
   gap_behind = forecast.gap_behind(@stations, here, place, at, missing)
@@ -510,7 +517,7 @@ pub fn Route.vehicles(self) -> List<Text> {
 // The vehicles that are missing at `at`, starting with the one that was due first. Ties are in the
 // fleet's order. They're still in service, and count again when they report.
 pub fn Route.missing(self, at: Seconds) -> List<Missing> {
-  claim every entry in result { @is_overdue(entry, at) }
+  claim every entry in result { @describes_missing(entry, at) }
   claim every vehicle: Text {
     if @is_missing(vehicle, at) { lists(result, vehicle) }
   }
@@ -524,7 +531,7 @@ pub fn Route.missing(self, at: Seconds) -> List<Missing> {
   for index, station in reverse @stations {
     stop = @stops[index].name
     for place, departure in station.road {
-      invariant every entry in found { @is_overdue(entry, at) }
+      invariant every entry in found { @describes_missing(entry, at) }
 
       due = forecast.due(station, :on_road(place))
       if at > due + patience {
@@ -534,7 +541,7 @@ pub fn Route.missing(self, at: Seconds) -> List<Missing> {
 
     for place, visit in station.queue.visits {
       invariant every i in index + 1..@stations.size {
-        lists_overdue(found, @stations[i], at - patience)
+        lists_all_due_before(found, @stations[i], at - patience)
       }
 
       invariant every each in station.road {
@@ -614,7 +621,7 @@ fn Route.position_before(self, vehicle: Str, at: Seconds) -> Position fails Prob
 
 // The place in the queue of a vehicle that asks for advice at `here`, or none if this is a visit
 // whose arrival was lost.
-fn Route.known_turn(self, from: Position, here: Size, at: Seconds) -> Size? fails Problem {
+fn Route.known_place(self, from: Position, here: Size, at: Seconds) -> Size? fails Problem {
   require from.station < @stations.size and @stations[from.station].has(from.spot)
 
   if from.station != here { return none }

@@ -187,7 +187,7 @@ fn Model.apply(edit self, step: Step, at: Seconds) -> Advice? {
     :arrive(vehicle, stop) => {
       @measure_trip(vehicle, stop, at)
       @move_on(vehicle, at)
-      gap = @unserved(stop, at, missing)
+      gap = @time_since_served(stop, at, missing)
       @fleet[vehicle] = Tracked { stop, state: :working, last_report: at, turn, gap }
     }
     :ready(vehicle, stop, is_full) => {
@@ -424,7 +424,7 @@ fn Model.goes_with(self, stop: Place, turn: (Int, Int)) -> Int? {
   ends.max()
 }
 
-fn Model.unserved(self, stop: Place, at: Int, missing: [Vehicle] = []) -> Int? {
+fn Model.time_since_served(self, stop: Place, at: Int, missing: [Vehicle] = []) -> Int? {
   var served = @departures.filter_map((key, left) => if key.1 == stop { left } else { none })
   for vehicle, other in @fleet {
     if other.stop != stop or other.turn.0 > at { continue }
@@ -482,12 +482,12 @@ fn Model.evening_hold(self, me: Tracked, advice: Advice) -> Int {
   behind = advice.gap_behind else return 0
   if ahead > advice.target and ahead > behind { return 0 }
   halfway = @halfway_hold(me, ahead, behind)
-  turn = @turn_in_bunch(me, ahead, advice.target) else return halfway
-  max(turn, min(halfway, turn + (advice.target + 1) / 2))
+  wait = @wait_in_bunch(me, ahead, advice.target) else return halfway
+  max(wait, min(halfway, wait + (advice.target + 1) / 2))
 }
 
 // How long it is until the vehicle's turn, if those at the stop are to be let go one target apart.
-fn Model.turn_in_bunch(self, me: Tracked, ahead: Int, target: Int) -> Int? {
+fn Model.wait_in_bunch(self, me: Tracked, ahead: Int, target: Int) -> Int? {
   limit = @route.stops[me.stop].hold_limit
   longest = @route.stops.map(stop => stop.hold_limit).max()
   if @route.stops.find_where(stop => stop.hold_limit == longest) != me.stop { return none }
@@ -500,9 +500,9 @@ fn Model.turn_in_bunch(self, me: Tracked, ahead: Int, target: Int) -> Int? {
 
   queue = @standing_at(me.stop)
   at_work = queue.count(other => other.turn < me.turn and other.state == :working)
-  turn = max(max(at_work, 1) * target - ahead, 0)
-  last_turn = turn + target * queue.count(other => other.turn > me.turn)
-  if last_turn <= limit { turn } else { none }
+  wait = max(max(at_work, 1) * target - ahead, 0)
+  last_wait = wait + target * queue.count(other => other.turn > me.turn)
+  if last_wait <= limit { wait } else { none }
 }
 
 // Searches for the longest hold that's allowed, and doesn't take the vehicle past the midpoint.
@@ -564,7 +564,7 @@ fn Model.time_to_reach(self, tracked: Tracked, goal: Place, now: Int) -> F64 {
     stop = @after(stop)
     if stop == goal { return time }
     arrival = (F64(now) + time).round().to_int() else panic("times are small")
-    time += @stop_time(stop, @unserved(stop, arrival))
+    time += @stop_time(stop, @time_since_served(stop, arrival))
   }
 }
 

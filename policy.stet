@@ -38,7 +38,7 @@ pub data Bunch {
 // Whether a hold isn't too long. If one fits, so does a shorter one.
 pub spec fn fits(spacing: Spacing, limit: Int, hold: Int) -> Bool {
   if spacing.bunch is some(bunch) and can_spread(spacing, bunch, limit) {
-    past_turn = hold - max(turn(spacing, bunch), 0)
+    past_turn = hold - max(wait_for_turn(spacing, bunch), 0)
     return past_turn <= 0
       or (2 * past_turn <= spacing.target + 1 and stops_by_halfway(spacing, limit, hold))
   }
@@ -47,7 +47,7 @@ pub spec fn fits(spacing: Spacing, limit: Int, hold: Int) -> Bool {
 }
 
 // How long it is until the vehicle's turn, if the bunch leaves one target apart.
-spec fn turn(spacing: Spacing, bunch: Bunch) -> Int {
+spec fn wait_for_turn(spacing: Spacing, bunch: Bunch) -> Int {
   max(bunch.at_work_ahead, 1) * spacing.target - spacing.ahead
 }
 
@@ -56,7 +56,7 @@ spec fn turn(spacing: Spacing, bunch: Bunch) -> Int {
 spec fn can_spread(spacing: Spacing, bunch: Bunch, limit: Int) -> Bool {
   0 < 2 * spacing.target <= limit
     and bunch.fleet_size * spacing.target <= 3 * limit
-    and max(turn(spacing, bunch), 0) + bunch.queued_behind * spacing.target <= limit
+    and max(wait_for_turn(spacing, bunch), 0) + bunch.queued_behind * spacing.target <= limit
 }
 
 // Whether a hold is within the limit, ends before the follower is due, and leaves the departure no

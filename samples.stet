@@ -20,10 +20,25 @@ pub fn typical(values: [F64]) -> F64 {
 
 pub data Point { x: F64, y: F64 }
 
-// How much y grows for each unit of x. This is Theil's method: each point in the lower half of x is
-// paired with one in the upper half, and the slopes between them vote. It's none if x never varies.
-// If it `needs_two`, one point is never enough to show growth, even where x hardly varies.
-pub fn slope(points: [Point], needs_two: Bool = false) -> F64? {
+// How much y grows for each unit of x. It's none if x never varies.
+pub fn slope(points: [Point]) -> F64? {
+  slopes = paired_slopes(points)
+  if slopes.is_empty() { none } else { typical(slopes) }
+}
+
+// The same, but one point is never enough to show growth, even where x hardly varies.
+pub fn confirmed_slope(points: [Point]) -> F64? {
+  slopes = paired_slopes(points)
+  match slopes.size {
+    0 | 1 => none
+    2 => slopes.min()
+    else => typical(slopes)  // This drops the highest anyway.
+  }
+}
+
+// This is Theil's method: each point in the lower half of x is paired with one in the upper half,
+// and the slopes between them vote.
+fn paired_slopes(points: [Point]) -> List<F64> {
   sorted = points.sorted_by(point => point.x)
   half = (sorted.size + 1) / 2
   var slopes = List<F64>()
@@ -33,10 +48,5 @@ pub fn slope(points: [Point], needs_two: Bool = false) -> F64? {
     if high.x > low.x { slopes.push((high.y - low.y) / (high.x - low.x)) }
   }
 
-  // With three votes or more, the highest is dropped anyway.
-  if needs_two and slopes.size < 3 {
-    return if slopes.size == 2 { slopes.min() } else { none }
-  }
-
-  if slopes.is_empty() { none } else { typical(slopes) }
+  slopes
 }

@@ -232,20 +232,27 @@ pub fn Station.move_on(edit self, spot: Spot, at: Seconds) {
   @remove(spot)
 }
 
-// How long work has been piling up for a vehicle that arrives at `at`. It's none if no vehicle
-// that's in service has been here. A missing one isn't at work, but the work that it did counts.
-pub fn Station.gap_before(self, at: Seconds, missing: Set<Text>) -> Seconds? {
+// The gap that the visit of a vehicle which arrives at `at` is learned with. A missing vehicle
+// isn't at work, but the work that it did counts.
+pub fn Station.gap_for_learning(self, at: Seconds, missing: Set<Text>) -> Seconds? {
   left = @departures.last()?.at
-  @unserved(at, left, visit => visit.hold is none and missing.has(visit.vehicle))
+  @time_since_served(at, left, visit => visit.hold is none and missing.has(visit.vehicle))
 }
 
-// The same, if the missing vehicles had been taken out of service.
-pub fn Station.gap_without(self, at: Seconds, missing: Set<Text>) -> Seconds? {
-  @unserved(at, @last_departure(missing), visit => missing.has(visit.vehicle))
+// The gap that its work is predicted from, which is as if the missing had been taken out of
+// service.
+pub fn Station.gap_for_predicting(self, at: Seconds, missing: Set<Text>) -> Seconds? {
+  @time_since_served(at, @last_departure(missing), visit => missing.has(visit.vehicle))
 }
 
-// The time since the departure at `left`, or since a visit served the stop, if that's less.
-fn Station.unserved(self, at: Seconds, left: Seconds?, is_ignored: fn(Visit) -> Bool) -> Seconds? {
+// How long work has been piling up at `at`. That's since the departure at `left`, or since a visit
+// served the stop, if that's less. It's none if there's been neither.
+fn Station.time_since_served(
+  self,
+  at: Seconds,
+  left: Seconds?,
+  is_ignored: fn(Visit) -> Bool,
+) -> Seconds? {
   var gap: Seconds? = left.map(time => max(at - time, 0))
   for visit in @queue.visits {
     if visit.arrived > at { break }

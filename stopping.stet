@@ -4,7 +4,7 @@
 // vehicle arrived.
 
 import ./policy { Seconds }
-import ./samples { Point, memory, remember, slope, typical }
+import ./samples { Point, confirmed_slope, memory, remember, slope, typical }
 
 data Sample { gap: F64, time: F64, load: Size? }
 
@@ -17,10 +17,7 @@ pub fn StopTime.new(guess: Seconds) -> StopTime {
 
 pub fn StopTime.learn(edit self, gap: Seconds, time: Seconds, load: Size?) {
   remember(edit @samples, Sample { gap: F64(gap), time: F64(time), load })
-
-  // At first, the head of a bunch may be the only visit to show the growth. Later, it's an odd one.
-  needs_two = @samples.size == memory
-  measured = growth_by_load(@samples, needs_two) else growth_by_gap(@samples, needs_two) else 0.0
+  measured = @growth_by_load() else @growth_by_gap() else 0.0
 
   // Noise can tilt the line either way, but a longer gap never leaves less work.
   growth = max(measured, 0.0)
@@ -36,24 +33,30 @@ pub fn StopTime.learn(edit self, gap: Seconds, time: Seconds, load: Size?) {
   }
 }
 
-fn growth_by_gap(samples: [Sample], needs_two: Bool) -> F64? {
-  slope(samples.map(sample => Point { x: sample.gap, y: sample.time }), needs_two)
+fn StopTime.growth_by_gap(self) -> F64? {
+  @trusted_slope(@samples.map(sample => Point { x: sample.gap, y: sample.time }))
 }
 
 // The better the holds work, the less the gaps vary, and the less they say about growth. Loads vary
 // anyway, so this multiplies the time that each item takes by the rate at which items turn up.
-fn growth_by_load(samples: [Sample], needs_two: Bool) -> F64? {
-  points = samples.filter_map(sample => Point { x: F64(try sample.load), y: sample.time })
-  if points.size * 2 < samples.size { return none }
-  time_per_item = try slope(points, needs_two)
+fn StopTime.growth_by_load(self) -> F64? {
+  points = @samples.filter_map(sample => Point { x: F64(try sample.load), y: sample.time })
+  if points.size * 2 < @samples.size { return none }
+  time_per_item = try @trusted_slope(points)
 
   // A vehicle that finds another at the stop shares the items that turned up in that one's gap. In
   // a bunch most visits are like that, and their items would seem to have come in no time at all.
-  piles = samples
+  piles = @samples
     .filter(sample => sample.gap > 0.0)
     .filter_map(sample => Point { x: sample.gap, y: F64(try sample.load) })
   if piles.is_empty() { return none }
   time_per_item * typical(piles.map(pile => pile.y)) / typical(piles.map(pile => pile.x))
+}
+
+// At first, the head of a bunch may be the only visit to show the growth. Once the memory is full,
+// a lone visit that shows it is an odd one.
+fn StopTime.trusted_slope(self, points: [Point]) -> F64? {
+  if @samples.size == memory { confirmed_slope(points) } else { slope(points) }
 }
 
 // The stopping time after this gap, or the shortest if the gap isn't known.

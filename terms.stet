@@ -87,29 +87,29 @@ spec fn Route.may_have_come_first(self, vehicle: Str, stop: Str, at: Int) -> Boo
 
 // One of the missing is behind it at its stop, and has been advised there.
 spec fn Route.is_before_advised(self, vehicle: Str, missing: Set<Text>) -> Bool {
-  now = @find(vehicle) else return false
-  :in_queue(turn) = now.spot else return false
-  any index, back in @stations[now.station].queue.visits {
-    index > turn and missing.has(back.vehicle) and back.hold is not none
+  position = @find(vehicle) else return false
+  :in_queue(place) = position.spot else return false
+  any index, back in @stations[position.station].queue.visits {
+    index > place and missing.has(back.vehicle) and back.hold is not none
   }
 }
 
 // A held vehicle whose arrival was lost may have come before it, though that's behind it on record.
 spec fn Route.is_tied(self, vehicle: Str) -> Bool {
-  now = @find(vehicle) else return false
-  :in_queue(turn) = now.spot else return false
-  queue = @stations[now.station].queue
-  queue.has_tie(queue.visits[turn].turn())
+  position = @find(vehicle) else return false
+  :in_queue(place) = position.spot else return false
+  queue = @stations[position.station].queue
+  queue.has_tie(queue.visits[place].turn())
 }
 
 // It's on record as arriving at `at`, after any others that did, and with no gap.
 spec fn Route.has_come_last(self, vehicle: Str, at: Int) -> Bool {
-  now = @find(vehicle) else return false
-  :in_queue(turn) = now.spot else return false
-  visits = @stations[now.station].queue.visits
-  visits[turn].arrived == at
-    and visits[turn].gap is none
-    and every index, other in visits { (index <= turn) == (other.arrived <= at) }
+  position = @find(vehicle) else return false
+  :in_queue(place) = position.spot else return false
+  visits = @stations[position.station].queue.visits
+  visits[place].arrived == at
+    and visits[place].gap is none
+    and every index, other in visits { (index <= place) == (other.arrived <= at) }
 }
 
 // There's such a stop, and nobody there was given a hold later than `at`.
@@ -168,16 +168,16 @@ spec fn keeps_estimates(before: [Station], after: [Station]) -> Bool {
 }
 
 // With no spacing to go by, or if it's tied with a held one, a vehicle only waits its turn.
-spec fn has_right_length(queue: Queue, turn: Size, advice: Advice, spacing: Spacing?) -> Bool {
-  visit = queue.visits.get(turn) else return false
-  known = spacing else return only_waits(queue, turn, advice)
-  if queue.has_tie(visit.turn()) { return only_waits(queue, turn, advice) }
-  (policy.fits(known, queue.limit, advice.hold) or only_waits(queue, turn, advice))
+spec fn has_right_length(queue: Queue, place: Size, advice: Advice, spacing: Spacing?) -> Bool {
+  visit = queue.visits.get(place) else return false
+  known = spacing else return only_waits(queue, place, advice)
+  if queue.has_tie(visit.turn()) { return only_waits(queue, place, advice) }
+  (policy.fits(known, queue.limit, advice.hold) or only_waits(queue, place, advice))
     and is_long_enough(queue, visit, advice, known)
 }
 
-spec fn only_waits(queue: Queue, turn: Size, advice: Advice) -> Bool {
-  visit = queue.visits.get(turn) else return false
+spec fn only_waits(queue: Queue, place: Size, advice: Advice) -> Bool {
+  visit = queue.visits.get(place) else return false
   queue.only_waits(visit.turn(), advice.until - advice.hold, advice.until)
 }
 
@@ -192,7 +192,7 @@ spec fn is_long_enough(queue: Queue, visit: Visit, advice: Advice, spacing: Spac
 spec fn Route.spacing_of(
   self,
   here: Size,
-  turn: Size,
+  place: Size,
   fleet_size: Size,
   at: Seconds,
   missing: Set<Text>,
@@ -204,13 +204,13 @@ spec fn Route.spacing_of(
   follower_base = forecast.whole_seconds(station.stop_time.base)
   follower_backlog = forecast.whole_seconds(station.stop_time.growth * F64(behind))
   visits = station.queue.visits
-  if turn >= visits.size { return none }
+  if place >= visits.size { return none }
   bunch: Bunch? = if @lets_go_in_turn(here, at, missing) {
     at_work_ahead =
-      visits[..turn].count(visit => visit.hold is none and not missing.has(visit.vehicle))
-    queued_behind = visits[turn + 1..].count(visit => not missing.has(visit.vehicle))
+      visits[..place].count(visit => visit.hold is none and not missing.has(visit.vehicle))
+    queued_behind = visits[place + 1..].count(visit => not missing.has(visit.vehicle))
       + station.queue.leavers.count(
-        leaver => visits[turn].turn().is_before(leaver.visit.turn()) and at < leaver.until()
+        leaver => visits[place].turn().is_before(leaver.visit.turn()) and at < leaver.until()
       )
     Bunch { at_work_ahead, queued_behind, fleet_size }
   } else {
@@ -260,7 +260,7 @@ spec fn Route.is_missing(self, vehicle: Str, at: Int) -> Bool {
 }
 
 // The entry says where a vehicle is and when it was due, which was more than the patience ago.
-spec fn Route.is_overdue(self, entry: Missing, at: Int) -> Bool {
+spec fn Route.describes_missing(self, entry: Missing, at: Int) -> Bool {
   patience = @patience else return false
   at > entry.due + patience and any index, station in @stations {
     @stops[index].name == entry.stop
@@ -281,7 +281,7 @@ spec fn lists(entries: [Missing], vehicle: Str) -> Bool {
 }
 
 // The entries include every vehicle at the station, or on its road, that was due before `time`.
-spec fn lists_overdue(entries: [Missing], station: Station, time: Int) -> Bool {
+spec fn lists_all_due_before(entries: [Missing], station: Station, time: Int) -> Bool {
   (every each in station.road {
     if due_from_road(station, each) < time { lists(entries, each.vehicle) }
   })
@@ -290,7 +290,7 @@ spec fn lists_overdue(entries: [Missing], station: Station, time: Int) -> Bool {
     }
 }
 
-// No vehicle is in two places, so one that's missing is overdue from the stop where it stands.
+// No vehicle is in two places, so one that's missing is past due from the stop where it stands.
 proof fn missing_holds_are_over(route: Route, here: Size, at: Int) {
   require here < route.stations.size
 
@@ -301,8 +301,8 @@ proof fn missing_holds_are_over(route: Route, here: Size, at: Int) {
   prove every place, visit in route.stations[here].queue.visits {
     every index, station in route.stations {
       (every each in station.road { each.vehicle != visit.vehicle })
-        and every turn, each in station.queue.visits {
-          if each.vehicle == visit.vehicle { index == here and turn == place }
+        and every its_place, each in station.queue.visits {
+          if each.vehicle == visit.vehicle { index == here and its_place == place }
         }
     }
   } by {
@@ -333,8 +333,8 @@ proof fn is_only_at(route: Route, vehicle: Str, here: Size, place: Size) {
   }
 
   claim every index, station in route.stations {
-    every turn, each in station.queue.visits {
-      if each.vehicle == vehicle { index == here and turn == place }
+    every its_place, each in station.queue.visits {
+      if each.vehicle == vehicle { index == here and its_place == place }
     }
   }
 
