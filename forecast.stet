@@ -2,8 +2,8 @@
 // The vehicles in `missing` are left out, as if they had just been taken out of service.
 
 import ./policy { Bunch, Gap, Seconds, max_seconds }
-import ./queue { Turn, Visit }
 import ./station { Spot, Station }
+import ./visit { Turn, Visit }
 
 // The time since the vehicle ahead of `place` left the station, which is none if no vehicle that's
 // in service has been there. If some are still in front, or are tied with it, this counts from when
@@ -84,7 +84,7 @@ pub fn gap_behind(
   claim result == 0
     or every visit in stations[here].queue.visits[place + 1..] { missing.has(visit.vehicle) }
   claim result == 0
-    or not stations[here].queue.has_leaver_behind(stations[here].queue.visits[place].turn(), now)
+    or not stations[here].queue.has_departing_behind(stations[here].queue.visits[place].turn(), now)
 
   if stations[here].queue.count_behind(place, now, missing) > 0 { return 0 }
 

@@ -7,8 +7,9 @@ must only panic explicitly
 
 import ./forecast
 import ./policy { Bunch, Spacing }
-import ./queue { Leaver, Queue, Visit }
+import ./queue { Queue }
 import ./station { Departure, Spot, Station }
+import ./visit { Visit }
 
 part terms
 
@@ -98,7 +99,7 @@ pub type Route { pub readonly stops: List<Stop>, patience: Seconds?, stations: L
   claim every vehicle: Text { listings(@stations, vehicle) <= 1 }
 
   // A vehicle only keeps its turn at a stop that it has left while it's on the road from there.
-  claim every station in @stations { station.has_sent_off_leavers() }
+  claim every station in @stations { station.has_sent_off_departing() }
 
   // No report loses a vehicle, or brings one back.
   claim every pub method except [join, leave] {
@@ -262,7 +263,7 @@ pub fn Route.ready(edit self, vehicle: Str, stop: Str, at: Seconds, is_full: Boo
   // A held one that's still behind it leaves it no gap behind, even if that has reported leaving.
   claim if succeeds and @find(vehicle) is some(position) and position.spot is :in_queue(place) {
     queue_after = @stations[position.station].queue
-    if queue_after.has_leaver_behind(queue_after.visits[place].turn(), at) {
+    if queue_after.has_departing_behind(queue_after.visits[place].turn(), at) {
       result.gap_behind == 0
     }
   }
@@ -272,7 +273,7 @@ pub fn Route.ready(edit self, vehicle: Str, stop: Str, at: Seconds, is_full: Boo
   claim if succeeds and @find(vehicle) is some(position) and position.spot is :in_queue(place) {
     station = @stations[position.station]
     own = station.queue.visits[place].turn()
-    if station.queue.has_leaver_behind(own, at)
+    if station.queue.has_departing_behind(own, at)
         and forecast.those_ahead(station, own, absent).is_empty()
         and station.has_all_left_by(own, at, absent, at - result.target - 1) {
       result.hold == 0
@@ -316,7 +317,7 @@ pub fn Route.ready(edit self, vehicle: Str, stop: Str, at: Seconds, is_full: Boo
   claim if succeeds and @find(vehicle) is some(position) and position.spot is :in_queue(place) {
     queue_after = @stations[position.station].queue
     own = queue_after.visits[place].turn()
-    queue_after.keeps_leavers_order(own, at, result.until)
+    queue_after.keeps_departing_order(own, at, result.until)
       and (queue_after.ties_go_by(own, result.until)
         or queue_after.has_back_by(own, at, result.until))
   }
@@ -362,7 +363,7 @@ pub fn Route.ready(edit self, vehicle: Str, stop: Str, at: Seconds, is_full: Boo
   target = forecast.even_gap(@stations, fleet_size)
   queue = @stations[here].queue
   proof missing_holds_are_over(self, here, at)
-  proof missing_leavers_are_gone(self, here, at)
+  proof missing_departing_are_gone(self, here, at)
   known = @known_place(from, here, at)
 
   // Any answer would break either the limit or the order.
@@ -438,8 +439,10 @@ pub fn Route.depart(edit self, vehicle: Str, stop: Str, at: Seconds, load: Size?
   // If it was held here, it keeps its turn.
   claim if succeeds and (old self).find(vehicle) is some(was) and was.spot is :in_queue(place) {
     visit = old @stations[was.station].queue.visits[place]
-    if @stops[was.station].name == stop and visit.held_until() > 0 {
-      @stations[was.station].queue.leavers.has((old @stations[was.station]).leaver(visit, at))
+    if @stops[was.station].name == stop and visit.is_held() {
+      @stations[was.station].queue.departing.has(
+        (old @stations[was.station]).as_departing(visit, at)
+      )
     }
   }
 
@@ -666,8 +669,8 @@ fn Route.fill_in_arrival(
     index == result or (old @stations[here].queue.visits).has(other)
   }
 
-  claim every leaver in @stations[here].queue.leavers {
-    (old @stations[here].queue.leavers).has(leaver)
+  claim every visit in @stations[here].queue.departing {
+    (old @stations[here].queue.departing).has(visit)
   }
 
   @stations[from.station].move_on(from.spot, at)

@@ -1,9 +1,10 @@
 // What's known about one stop, and the road from there to the next.
 
 import ./policy { Seconds }
-import ./queue { Leaver, Queue, Turn, Visit }
+import ./queue { Queue }
 import ./stopping { StopTime }
 import ./travel { TravelTime }
+import ./visit { Turn, Visit }
 
 pub data Departure { vehicle: Text, at: Seconds }
 
@@ -68,22 +69,22 @@ pub spec fn Station.is_at(self, vehicle: Str, spot: Spot) -> Bool {
   }
 }
 
-// Each of the queue's leavers is on the road, and its departure is on record.
-pub spec fn Station.has_sent_off_leavers(self) -> Bool {
-  every leaver in @queue.leavers {
-    has_departure(@road, leaver.visit.vehicle, leaver.departs)
-      and has_departure(@departures, leaver.visit.vehicle, leaver.departs)
+// Each departing vehicle is on the road, and its departure is on record.
+pub spec fn Station.has_sent_off_departing(self) -> Bool {
+  every visit in @queue.departing {
+    visit.departs is some(at)
+      and has_departure(@road, visit.vehicle, at)
+      and has_departure(@departures, visit.vehicle, at)
   }
 }
 
 // What's kept of a held vehicle's visit, once it has reported leaving.
-pub spec fn Station.leaver(self, visit: Visit, departs: Seconds) -> Leaver {
+pub spec fn Station.as_departing(self, visit: Visit, departs: Seconds) -> Visit {
   left_before = @departures.first_where(departure => departure.vehicle == visit.vehicle)?.at
-  Leaver { visit, departs, left_before }
+  Visit { ..visit, departs, left_before }
 }
 
-// Whether the departures that count for this turn's gap ahead were all by `time`. For a held
-// vehicle that's certainly still behind it, that's the one before the one that it has reported.
+// Whether the departures that count for this turn's gap ahead were all by `time`.
 pub spec fn Station.has_all_left_by(
   self,
   turn: Turn,
@@ -93,11 +94,11 @@ pub spec fn Station.has_all_left_by(
 ) -> Bool {
   (every departure in @departures {
     missing.has(departure.vehicle)
-      or @is_follower(departure.vehicle, turn, now)
+      or @queue.has_yet_to_leave_for(departure.vehicle, turn, now)
       or departure.at <= time
   })
-    and every leaver in @queue.leavers {
-      if follows(leaver, turn, now) and leaver.left_before is some(at) { at <= time }
+    and every visit in @queue.departing {
+      if visit.has_yet_to_leave_for(turn, now) and visit.left_before is some(at) { at <= time }
     }
 }
 
@@ -111,24 +112,12 @@ pub spec fn Station.has_one_left_at(
 ) -> Bool {
   (any departure in @departures {
     not missing.has(departure.vehicle)
-      and not @is_follower(departure.vehicle, turn, now)
+      and not @queue.has_yet_to_leave_for(departure.vehicle, turn, now)
       and departure.at == time
   })
-    or any leaver in @queue.leavers {
-      follows(leaver, turn, now) and leaver.left_before is some(at) and at == time
+    or any visit in @queue.departing {
+      visit.has_yet_to_leave_for(turn, now) and visit.left_before is some(at) and at == time
     }
-}
-
-spec fn Station.is_follower(self, vehicle: Str, turn: Turn, now: Int) -> Bool {
-  any leaver in @queue.leavers {
-    leaver.visit.vehicle == vehicle and follows(leaver, turn, now)
-  }
-}
-
-spec fn follows(leaver: Leaver, turn: Turn, now: Int) -> Bool {
-  turn.is_before(leaver.visit.turn())
-    and now < leaver.until()
-    and not leaver.visit.is_tied_with(turn)
 }
 
 spec fn has_departure(departures: [Departure], vehicle: Str, at: Int) -> Bool {
@@ -138,7 +127,7 @@ spec fn has_departure(departures: [Departure], vehicle: Str, at: Int) -> Bool {
 // The other vehicles have kept their places, their order, their holds and their past departures.
 pub spec fn Station.keeps_others(self, before: Station, vehicle: Str) -> Bool {
   @queue.others(vehicle) == before.queue.others(vehicle)
-    and @queue.other_leavers(vehicle) == before.queue.other_leavers(vehicle)
+    and @queue.others_departing(vehicle) == before.queue.others_departing(vehicle)
     and others(@road, vehicle) == others(before.road, vehicle)
     and others(@departures, vehicle) == others(before.departures, vehicle)
 }
@@ -188,7 +177,7 @@ pub fn Station.stays_until(self, spot: Spot) -> Int {
 pub fn Station.remove(edit self, spot: Spot) {
   require @has(spot)
 
-  claim if (old self).has_sent_off_leavers() { @has_sent_off_leavers() }
+  claim if (old self).has_sent_off_departing() { @has_sent_off_departing() }
   claim every vehicle: Text {
     if (old self).is_at(vehicle, spot) { @keeps_others(old self, vehicle) }
   }
@@ -209,7 +198,7 @@ pub fn Station.remove(edit self, spot: Spot) {
 pub fn Station.move_on(edit self, spot: Spot, at: Seconds) {
   require @has(spot)
 
-  claim if (old self).has_sent_off_leavers() { @has_sent_off_leavers() }
+  claim if (old self).has_sent_off_departing() { @has_sent_off_departing() }
   claim every vehicle: Text {
     if (old self).is_at(vehicle, spot) { @keeps_others(old self, vehicle) }
   }
@@ -242,7 +231,8 @@ pub fn Station.gap_for_learning(self, at: Seconds, missing: Set<Text>) -> Second
 // The gap that its work is predicted from, which is as if the missing had been taken out of
 // service.
 pub fn Station.gap_for_predicting(self, at: Seconds, missing: Set<Text>) -> Seconds? {
-  @time_since_served(at, @last_departure(missing), visit => missing.has(visit.vehicle))
+  left = @departures.last_where(departure => not missing.has(departure.vehicle))?.at
+  @time_since_served(at, left, visit => missing.has(visit.vehicle))
 }
 
 // How long work has been piling up at `at`. That's since the departure at `left`, or since a visit
@@ -265,43 +255,40 @@ fn Station.time_since_served(
   gap
 }
 
-// When a vehicle that isn't missing last left.
-pub inline fn Station.last_departure(self, missing: Set<Text>) -> Seconds? {
-  @departures.last_where(departure => not missing.has(departure.vehicle))?.at
-}
-
-// The same for the vehicle with this turn. A held one that's still behind it hasn't left, whatever
-// it has reported, so its departure on an earlier lap counts. But one that's tied may be in front.
+// The last departure that counts for this turn's gap ahead. A departing vehicle that's certainly
+// behind it hasn't left, whatever it has reported, so its departure on an earlier lap counts.
 pub fn Station.last_departure_for(self, turn: Turn, now: Seconds, missing: Set<Text>) -> Seconds? {
   claim (result is none) == @has_all_left_by(turn, now, missing, -1)
   claim if result is some(time) {
     @has_all_left_by(turn, now, missing, time) and @has_one_left_at(turn, now, missing, time)
   }
 
-  var followers = Set<Str>(), earlier: Seconds? = none
-  for index, leaver in @queue.leavers {
+  var still_here = Set<Str>(), earlier: Seconds? = none
+  for index, visit in @queue.departing {
     invariant every name: Text {
-      followers.has(name) == any each in @queue.leavers[..index] {
-        each.visit.vehicle == name and follows(each, turn, now)
+      still_here.has(name) == any each in @queue.departing[..index] {
+        each.vehicle == name and each.has_yet_to_leave_for(turn, now)
       }
     }
 
-    // `earlier` is the last of those followers' earlier departures.
-    invariant every each in @queue.leavers[..index] {
-      if follows(each, turn, now) and each.left_before is some(at) { at <= (earlier else -1) }
+    // `earlier` is the last of those vehicles' earlier departures.
+    invariant every each in @queue.departing[..index] {
+      if each.has_yet_to_leave_for(turn, now) and each.left_before is some(at) {
+        at <= (earlier else -1)
+      }
     }
 
-    invariant earlier is none or any each in @queue.leavers[..index] {
-      follows(each, turn, now) and each.left_before == earlier
+    invariant earlier is none or any each in @queue.departing[..index] {
+      each.has_yet_to_leave_for(turn, now) and each.left_before == earlier
     }
 
-    if not leaver.is_behind(turn, now) or leaver.visit.is_tied_with(turn) { continue }
-    followers.add(leaver.visit.vehicle)
-    earlier = later(earlier, leaver.left_before)
+    if not visit.is_certainly_behind(turn, now) { continue }
+    still_here.add(visit.vehicle)
+    earlier = later(earlier, visit.left_before)
   }
 
   last = @departures.last_where(
-    departure => not missing.has(departure.vehicle) and not followers.has(departure.vehicle)
+    departure => not missing.has(departure.vehicle) and not still_here.has(departure.vehicle)
   )
 
   later(earlier, last?.at)
@@ -339,11 +326,11 @@ pub fn Station.let_go(edit self, place: Size, at: Seconds) {
 
   spec visit = old @queue.visits[place]
 
-  claim if (old self).has_sent_off_leavers() { @has_sent_off_leavers() }
+  claim if (old self).has_sent_off_departing() { @has_sent_off_departing() }
   claim @keeps_others(old self, visit.vehicle)
   claim every vehicle: Text { @listings(vehicle) == (old self).listings(vehicle) }
   claim has_departure(@road, visit.vehicle, at) and has_departure(@departures, visit.vehicle, at)
-  claim visit.held_until() == 0 or @queue.leavers.has((old self).leaver(visit, at))
+  claim if visit.is_held() { @queue.departing.has((old self).as_departing(visit, at)) }
 
   vehicle = @queue.visits[place].vehicle
   left_before = @departures.first_where(departure => departure.vehicle == vehicle)?.at
@@ -352,7 +339,7 @@ pub fn Station.let_go(edit self, place: Size, at: Seconds) {
 }
 
 pub fn Station.send_off(edit self, vehicle: Str, at: Seconds) {
-  claim if (old self).has_sent_off_leavers() { @has_sent_off_leavers() }
+  claim if (old self).has_sent_off_departing() { @has_sent_off_departing() }
   claim @keeps_others(old self, vehicle)
 
   @record(vehicle, at)
@@ -360,7 +347,7 @@ pub fn Station.send_off(edit self, vehicle: Str, at: Seconds) {
 }
 
 fn Station.record(edit self, vehicle: Str, at: Seconds) {
-  claim if (old self).has_sent_off_leavers() { @has_sent_off_leavers() }
+  claim if (old self).has_sent_off_departing() { @has_sent_off_departing() }
   claim others(@departures, vehicle) == others(old @departures, vehicle)
 
   @forget(vehicle)
@@ -369,7 +356,7 @@ fn Station.record(edit self, vehicle: Str, at: Seconds) {
 
 // Forgets a vehicle's last departure, and any turn that it has kept since.
 pub fn Station.forget(edit self, vehicle: Str) {
-  claim if (old self).has_sent_off_leavers() { @has_sent_off_leavers() }
+  claim if (old self).has_sent_off_departing() { @has_sent_off_departing() }
   claim @keeps_others(old self, vehicle)
   claim every departure in @departures { departure.vehicle != vehicle }
 

@@ -74,14 +74,11 @@ spec fn Route.awaits_advice(self, vehicle: Str, stop: Str) -> Bool {
 spec fn Route.may_have_come_first(self, vehicle: Str, stop: Str, at: Int) -> Bool {
   was = @find(vehicle) else return false
   not @awaits_advice(vehicle, stop) and any index, station in @stations {
-    @stops[index].name == stop
-      and ((any other in station.queue.visits {
-        other.vehicle != vehicle and @last_report(was) <= other.arrived <= at
-      })
-        or any other in station.queue.leavers {
-          other.visit.vehicle != vehicle
-            and @last_report(was) <= other.visit.arrived <= at < other.until()
-        })
+    @stops[index].name == stop and any other in station.queue.all() {
+      other.vehicle != vehicle
+        and @last_report(was) <= other.arrived <= at
+        and not other.has_gone(at)
+    }
   }
 }
 
@@ -209,9 +206,7 @@ spec fn Route.spacing_of(
     at_work_ahead =
       visits[..place].count(visit => visit.hold is none and not missing.has(visit.vehicle))
     queued_behind = visits[place + 1..].count(visit => not missing.has(visit.vehicle))
-      + station.queue.leavers.count(
-        leaver => visits[place].turn().is_before(leaver.visit.turn()) and at < leaver.until()
-      )
+      + station.queue.departing.count(visit => visit.waits_behind(visits[place].turn(), at))
     Bunch { at_work_ahead, queued_behind, fleet_size }
   } else {
     none
@@ -311,11 +306,11 @@ proof fn missing_holds_are_over(route: Route, here: Size, at: Int) {
 }
 
 // Nor is one that has reported leaving missing before it goes.
-proof fn missing_leavers_are_gone(route: Route, here: Size, at: Int) {
+proof fn missing_departing_are_gone(route: Route, here: Size, at: Int) {
   require here < route.stations.size
 
-  claim every leaver in route.stations[here].queue.leavers {
-    if route.is_missing(leaver.visit.vehicle, at) { leaver.departs < at }
+  claim every visit in route.stations[here].queue.departing {
+    if route.is_missing(visit.vehicle, at) and visit.departs is some(departs) { departs < at }
   }
 
   prove every departure in route.stations[here].road {
