@@ -6,12 +6,11 @@ pub module
 must only panic explicitly
 
 import ./forecast
-import ./policy { Bunch, Spacing }
-import ./queue { Queue }
+import ./policy { Bunch, Gap, Spacing }
 import ./station { Departure, Spot, Station }
-import ./visit { Visit }
+import ./visit { Hold, Turn, Visit }
 
-part terms
+part lemmas, terms
 
 // A length of time, or a time on any clock that the whole fleet shares, such as Unix time.
 pub type Seconds = policy.Seconds
@@ -108,6 +107,9 @@ pub type Route { pub readonly stops: List<Stop>, patience: Seconds?, stations: L
 
 // Where a vehicle is.
 data Position { station: Size, spot: Spot }
+
+// The fleet that a vehicle is spaced among. The size and the target leave out the missing.
+data Fleet { missing: Set<Text>, size: Size, target: Seconds }
 
 // The stops are in the order that they're visited, and the last leads back to the first. A vehicle
 // is missing once it's more than `patience` overdue at its next stop, and never if there's none.
@@ -222,8 +224,8 @@ pub fn Route.arrive(edit self, vehicle: Str, stop: Str, at: Seconds) fails Probl
 pub fn Route.ready(edit self, vehicle: Str, stop: Str, at: Seconds, is_full: Bool = false) -> Advice
     fails Problem {
   spec was_expected = (old self).awaits_advice(vehicle, stop)
-  spec is_free = not is_full and not (old self).may_have_come_first(vehicle, stop, at)
-  spec absent = (old self).missing_besides(vehicle, at)
+  spec must_only_wait = is_full or (old self).may_have_come_first(vehicle, stop, at)
+  spec missing = (old self).missing_besides(vehicle, at)
 
   claim if fails { identical(self, old self) }
   claim keeps_others(old @stations, @stations, vehicle)
@@ -244,15 +246,16 @@ pub fn Route.ready(edit self, vehicle: Str, stop: Str, at: Seconds, is_full: Boo
     if was_expected {
       @find(vehicle) == was and keeps_departures(old @stations, @stations)
     } else {
-      has_moved_on(old @stations, @stations, was, at) and @has_come_last(vehicle, at)
+      has_moved_on(old @stations, @stations, was, at) and @standing(vehicle).has_come_last(at)
     }
   }
 
+  // The advice is the hold that the stop's queue has on record, so the queue's order applies to it.
+  claim if succeeds { @has_been_advised(vehicle, stop, result) }
+
   // The hold is within this stop's limit, which is 0 if it isn't a control stop.
   claim if succeeds {
-    @stops.first_where(each => each.name == stop) is some(found)
-      and 0 <= result.hold <= found.hold_limit
-      and result.until == at + result.hold
+    0 <= result.hold <= @limit_at(stop) and result.until == at + result.hold
   }
 
   // A late vehicle is never held.
@@ -260,164 +263,75 @@ pub fn Route.ready(edit self, vehicle: Str, stop: Str, at: Seconds, is_full: Boo
     if ahead > result.target and ahead > behind { result.hold == 0 }
   }
 
-  // A held one that's still behind it leaves it no gap behind, even if that has reported leaving.
-  claim if succeeds and @find(vehicle) is some(position) and position.spot is :in_queue(place) {
-    queue_after = @stations[position.station].queue
-    if queue_after.has_departing_behind(queue_after.visits[place].turn(), at) {
-      result.gap_behind == 0
-    }
-  }
-
-  // Nor does that report get a late one held, if it's first at the stop and nobody has really left
-  // there for more than a target.
-  claim if succeeds and @find(vehicle) is some(position) and position.spot is :in_queue(place) {
-    station = @stations[position.station]
-    own = station.queue.visits[place].turn()
-    if station.queue.has_departing_behind(own, at)
-        and forecast.those_ahead(station, own, absent).is_empty()
-        and station.has_all_left_by(own, at, absent, at - result.target - 1) {
-      result.hold == 0
-    }
+  // A departing one that's still behind it leaves it no gap behind. Nor does that one's report get
+  // it held, if it's first at the stop and nobody has really left there for more than a target.
+  claim if succeeds and @standing(vehicle).has_departing_behind(at) { result.gap_behind == 0 }
+  claim if succeeds and @standing(vehicle).has_departing_behind(at) {
+    if @standing(vehicle).is_first_and_late(at, missing, result.target) { result.hold == 0 }
   }
 
   // A full vehicle is only held if it could otherwise pass one that's holding, and for no longer.
-  claim if succeeds
-      and is_full
-      and @find(vehicle) is some(position)
-      and position.spot is :in_queue(place) {
-    only_waits(@stations[position.station].queue, place, result)
-  }
+  claim if succeeds and is_full { @standing(vehicle).only_waits(result) }
 
-  // The advice is the hold that the stop's queue has on record, so the queue's order applies to it.
-  claim if succeeds {
-    @find(vehicle) is some(position)
-      and position.spot is :in_queue(place)
-      and @stops[position.station].name == stop
-      and @stations[position.station].queue.visits[place].hold is some(given)
-      and given.seconds == result.hold
-      and given.until() == result.until
-  }
+  // It's never told to leave before one that came first has finished holding, nor held past the
+  // time at which one that came later has been told to leave.
+  claim if succeeds { @standing(vehicle).keeps_order(result) }
 
-  // A vehicle is never told to leave before one that came first has finished holding, nor held past
-  // the time at which one that came later has been told to leave.
-  claim if succeeds and @find(vehicle) is some(position) and position.spot is :in_queue(place) {
-    every index, other in @stations[position.station].queue.visits {
-      if other.hold is some(theirs) {
-        if index < place {
-          theirs.seconds == 0 or theirs.until() <= result.until
-        } else {
-          result.hold == 0 or result.until <= theirs.until()
-        }
-      }
-    }
-  }
+  // The same goes for those that are departing. And it waits for any that's tied with it.
+  claim if succeeds { @standing(vehicle).keeps_departing_order(result) }
+  claim if succeeds { @standing(vehicle).waits_for_ties(result) }
 
-  // The same goes for a held one whose departure was reported ahead of time. And a vehicle waits
-  // for any that's tied with it, unless one behind it has been told to go sooner.
-  claim if succeeds and @find(vehicle) is some(position) and position.spot is :in_queue(place) {
-    queue_after = @stations[position.station].queue
-    own = queue_after.visits[place].turn()
-    queue_after.keeps_departing_order(own, at, result.until)
-      and (queue_after.ties_go_by(own, result.until)
-        or queue_after.has_back_by(own, at, result.until))
-  }
-
-  // A vehicle with a longer gap behind than ahead is held at a control stop, unless it's full or
-  // tied. But a missing one keeps its turn, and if it's behind, it may have been told to go
-  // already.
-  claim if succeeds and result.gap_ahead is some(ahead) and result.gap_behind is some(behind) {
-    if behind > max(ahead, 0) + 1 and @stops.first_where(each => each.name == stop) is some(found) {
-      found.hold_limit == 0
-        or not is_free
-        or @is_tied(vehicle)
-        or @is_before_advised(vehicle, absent)
-        or result.hold > 0
-    }
+  // With a longer gap behind than ahead, it's held at a control stop, unless it only waits its
+  // turn. But a missing one that's behind it may have been told to go already.
+  claim if succeeds and is_closing_up(result) and @limit_at(stop) > 0 and not must_only_wait {
+    result.hold > 0 or @standing(vehicle).is_tied() or @standing(vehicle).is_before_advised(missing)
   }
 
   // The gap ahead is the one on record, and the target is the route's, without those missing.
   claim if succeeds {
-    @find(vehicle) is some(position)
-      and position.spot is :in_queue(place)
-      and forecast.is_gap_ahead(@stations[position.station], place, at, absent, result.gap_ahead)
-      and (old self).target_for((old self).vehicles().count(name => not absent.has(name)))
-        == result.target
+    @standing(vehicle).has_gap_ahead(at, missing, result.gap_ahead)
+  }
+
+  claim if succeeds {
+    result.target
+      == (old self).target_for((old self).vehicles().count(name => not missing.has(name)))
   }
 
   // The hold has exactly the length that evens out the gaps, as far as its turn allows.
-  claim if succeeds and @find(vehicle) is some(position) and position.spot is :in_queue(place) {
-    gaps = @spacing_of(position.station, place, (old self).fleet_size(absent), at, absent, result)
-    has_right_length(
-      @stations[position.station].queue,
-      place,
-      result,
-      if is_free { gaps } else { none },
-    )
+  claim if succeeds {
+    standing = @standing(vehicle)
+    counted = Fleet { missing, size: (old self).fleet_size(missing), target: result.target }
+    gaps =
+      @spacing_of(standing.here, standing.place, at, counted, result.gap_ahead, result.gap_behind)
+    standing.has_right_length(result, if must_only_wait { none } else { gaps })
   }
 
   here = @index_of(stop)
   from = @position_before(vehicle, at)
-  missing = @missing_besides(vehicle, at)
-  fleet_size = @fleet_size(missing)
-  if fleet_size == 0 { panic("this vehicle is in service") }
-  target = forecast.even_gap(@stations, fleet_size)
-  queue = @stations[here].queue
-  proof missing_holds_are_over(self, here, at)
-  proof missing_departing_are_gone(self, here, at)
-  known = @known_place(from, here, at)
+  fleet = @fleet_around(vehicle, at)
+  (place, may_be_first) = @accept_request(vehicle, from, here, at)
+  gap_ahead = forecast.gap_ahead(@stations[here], place, at, fleet.missing)
+  gap_behind = forecast.gap_behind(@stations, here, place, at, fleet.missing)
 
-  // Any answer would break either the limit or the order.
-  own_turn = if known is some(index) { queue.visits[index].turn() } else { queue.turn_for(at) }
-
-  if not queue.can_wait_for_turn(own_turn, at) { fail :stale_request }
-
-  // A lost arrival may have been at any time since the vehicle's last report. If it was before that
-  // of one that's now counted as in front, any longer hold than that one's would let it be passed.
-  since = @last_report(from)
-  is_in_doubt = known is none and queue.has_others_since(vehicle, since, at)
-  prove is_free == (not is_full and not is_in_doubt)
-  place = known else @fill_in_arrival(vehicle, from, here, since, at)
-
-  gap_ahead = forecast.gap_ahead(@stations[here], place, at, missing)
-  gap_behind = forecast.gap_behind(@stations, here, place, at, missing)
-
-  // Without both gaps, there's nothing to even out. A full vehicle can pick nobody up meanwhile.
-  var wanted: Seconds = 0
-  spec var used: Spacing? = none
-  if gap_ahead is some(ahead) and gap_behind is some(behind) and not is_in_doubt and not is_full {
-    stop_time = @stations[here].stop_time
-    follower_base = forecast.whole_seconds(stop_time.base)
-    follower_backlog = forecast.whole_seconds(stop_time.growth * F64(behind))
-    bunch = forecast.bunch(@stations, here, place, fleet_size, at, missing)
-    spacing = Spacing { ahead, behind, follower_base, follower_backlog, target, bunch }
-    wanted = policy.choose_hold(spacing, @stops[here].hold_limit)
-    spec used = spacing
-    prove (bunch is not none) == @lets_go_in_turn(here, at, missing)
-  }
-
-  prove @stations[here].queue.visits[place].turn() == own_turn
-  prove if not (gap_ahead is some(ahead) and ahead <= 0) {
-    @stations[here].queue.fronts_go_by(own_turn, at)
-      and @stations[here].queue.ties_go_by(own_turn, at)
-  }
-
+  // A full vehicle can pick nobody up while it holds. One that may have come first could be passed,
+  // if it were held for longer than those in front.
+  only_waits = is_full or may_be_first
+  spacing = if only_waits { none } else { @spacing(here, place, at, fleet, gap_ahead, gap_behind) }
+  limit = @stops[here].hold_limit
+  wanted = if spacing is some(known) { policy.choose_hold(known, limit) } else { 0 }
   spec before = self
   hold = @stations[here].queue.give_hold(place, at, wanted)
-  advice = Advice { hold: hold.seconds, until: hold.until(), gap_ahead, gap_behind, target }
-  prove if gap_ahead is some(ahead) and gap_behind is some(behind) {
-    if ahead > target and ahead > behind { hold.seconds == 0 }
-  }
+  until = hold.until()
+  advice = Advice { hold: hold.seconds, until, gap_ahead, gap_behind, target: fleet.target }
 
+  prove only_waits == must_only_wait
+  proof missing_have_gone(old self, here, at)
+  proof gap_ahead_counts_holds(before.stations[here], place, at, fleet.missing, gap_ahead)
   proof is_found_at(self, vehicle, here, place)
-  prove @stations[here].queue.visits[place].turn() == own_turn
-  prove forecast.is_gap_ahead(@stations[here], place, at, missing, gap_ahead)
-  prove has_right_length(@stations[here].queue, place, advice, used)
-  prove @stations[here].queue.visits[..place] == before.stations[here].queue.visits[..place]
-  prove @spacing_of(here, place, fleet_size, at, missing, advice)
-    == before.spacing_of(here, place, fleet_size, at, missing, advice)
-  prove used
-    == if is_free { @spacing_of(here, place, fleet_size, at, missing, advice) } else { none }
-  prove identical(missing, absent)
+  proof hold_keeps_spacing(before, self, here, place, hold, at, fleet)
+  proof places_follow_turns(@standing(vehicle), advice)
+  proof nearest_hold_is_right(@standing(vehicle), advice, spacing, wanted)
+  proof late_gap_exceeds_target(@standing(vehicle), at, fleet.missing, advice)
   advice
 }
 
@@ -593,6 +507,17 @@ fn Route.fleet_size(self, missing: Set<Text>) -> Size {
   Size.of(size) else panic("the fleet fits in memory")
 }
 
+// The fleet as it counts for the request of a vehicle that's in service.
+fn Route.fleet_around(self, vehicle: Str, at: Seconds) -> Fleet {
+  claim identical(result.missing, @missing_besides(vehicle, at))
+  claim result.size == @fleet_size(result.missing) and result.target == @target_for(result.size)
+
+  missing = @missing_besides(vehicle, at)
+  size = @fleet_size(missing)
+  if size == 0 { panic("this vehicle is in service") }
+  Fleet { missing, size, target: forecast.even_gap(@stations, size) }
+}
+
 fn Route.index_of(self, name: Str) -> Size fails Problem {
   claim if succeeds { result < @stops.size and @stops[result].name == name }
 
@@ -620,6 +545,63 @@ fn Route.position_before(self, vehicle: Str, at: Seconds) -> Position fails Prob
   position = @find(vehicle) else fail :unknown_vehicle(vehicle)
   if at < @last_report(position) { fail :stale_report }
   position
+}
+
+// Returns the place in the queue at `here` of a vehicle that asks for advice, and puts it there if
+// its arrival was lost. It also says whether that may have been before one that's now in front.
+fn Route.accept_request(
+  edit self,
+  vehicle: Str,
+  from: Position,
+  here: Size,
+  at: Seconds,
+) -> (Size, Bool) fails Problem {
+  proved require here < @stations.size and from.station < @stations.size
+  proved require @stations[from.station].is_at(vehicle, from.spot)
+  proved require @stations[from.station].last_report(from.spot) <= at
+
+  claim if succeeds { @stations[here].is_at(vehicle, :in_queue(result.0)) }
+  claim if succeeds { @stations[here].queue.can_give_hold(result.0, at) }
+  claim every other in @stations[here].queue.all() {
+    other.vehicle == vehicle or (old @stations[here].queue).all().has(other)
+  }
+
+  queue = @stations[here].queue
+  known = @known_place(from, here, at)
+  turn = if known is some(place) { queue.visits[place].turn() } else { queue.turn_for(at) }
+
+  // Any answer would break either the limit or the order.
+  if not queue.can_wait_for_turn(turn, at) { fail :stale_request }
+  if known is some(place) { return (place, false) }
+
+  // A lost arrival may have been at any time since the vehicle's last report.
+  since = @last_report(from)
+  may_be_first = queue.has_others_since(vehicle, since, at)
+  (@fill_in_arrival(vehicle, from, here, since, at), may_be_first)
+}
+
+// What the policy needs to know of the vehicle at `place`, which is none without both gaps.
+fn Route.spacing(
+  self,
+  here: Size,
+  place: Size,
+  at: Seconds,
+  fleet: Fleet,
+  gap_ahead: Gap?,
+  gap_behind: Seconds?,
+) -> Spacing? {
+  require here < @stations.size and place < @stations[here].queue.visits.size
+
+  claim result == @spacing_of(here, place, at, fleet, gap_ahead, gap_behind)
+
+  ahead = try gap_ahead
+  behind = try gap_behind
+  stop_time = @stations[here].stop_time
+  follower_base = forecast.whole_seconds(stop_time.base)
+  follower_backlog = forecast.whole_seconds(stop_time.growth * F64(behind))
+  bunch = forecast.bunch(@stations, here, place, fleet.size, at, fleet.missing)
+  prove (bunch is not none) == @lets_go_in_turn(here, at, fleet.missing)
+  Spacing { ahead, behind, follower_base, follower_backlog, target: fleet.target, bunch }
 }
 
 // The place in the queue of a vehicle that asks for advice at `here`, or none if this is a visit

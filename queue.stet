@@ -170,8 +170,8 @@ pub fn Queue.can_wait_for_turn(self, turn: Turn, now: Seconds) -> Bool {
 // those that are holding in front of it, and goes no later than any behind it has been told to.
 // If it's tied with a held vehicle, all that it wants is to go with that one.
 pub fn Queue.give_hold(edit self, place: Size, now: Seconds, wanted: Seconds) -> Hold {
-  require place < @visits.size and @visits[place].arrived <= now and wanted <= @limit
-  proved require @visits[place].hold is none and @can_wait_for_turn(@visits[place].turn(), now)
+  require place < @visits.size and wanted <= @limit
+  proved require @can_give_hold(place, now)
 
   spec own = (old @visits[place]).turn()
 
@@ -194,6 +194,15 @@ pub fn Queue.give_hold(edit self, place: Size, now: Seconds, wanted: Seconds) ->
 }
 
 // The rest are terms for claims, about the vehicles around one turn.
+
+// The vehicle at `place` has come, has yet to be advised, and can wait its turn within the limit.
+pub spec fn Queue.can_give_hold(self, place: Int, now: Int) -> Bool {
+  visit = @visits.get(place) else return false
+  visit.arrived <= now
+    and visit.hold is none
+    and @fronts_go_by(visit.turn(), now + @limit)
+    and @ties_go_by(visit.turn(), now + @limit)
+}
 
 pub spec fn Queue.has_hold_after(self, now: Int) -> Bool {
   any visit in @all() { visit.hold is some(hold) and hold.from > now }

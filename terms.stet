@@ -20,15 +20,13 @@ spec fn counts_match(names: [Text], stations: [Station], missing: Set<Text>) -> 
 
 spec fn Route.is_in_service(self, vehicle: Str) -> Bool { listings(@stations, vehicle) > 0 }
 
-// No vehicle is in two places, so `find` returns any place where it is.
-proof fn is_found_at(route: Route, vehicle: Str, here: Size, place: Size) {
-  require here < route.stations.size and route.stations[here].is_at(vehicle, :in_queue(place))
-
-  claim route.find(vehicle) == Position { station: here, spot: :in_queue(place) }
-}
-
 spec fn Route.has_stop(self, name: Str) -> Bool {
   any stop in @stops { stop.name == name }
+}
+
+// This is -1 if there's no such stop.
+spec fn Route.limit_at(self, name: Str) -> Int {
+  @stops.first_where(stop => stop.name == name)?.hold_limit else -1
 }
 
 spec fn Route.has_arrived(self, vehicle: Str, stop: Str, at: Int) -> Bool {
@@ -82,31 +80,21 @@ spec fn Route.may_have_come_first(self, vehicle: Str, stop: Str, at: Int) -> Boo
   }
 }
 
-// One of the missing is behind it at its stop, and has been advised there.
-spec fn Route.is_before_advised(self, vehicle: Str, missing: Set<Text>) -> Bool {
+// It's at the stop, and has this advice's hold on record there.
+spec fn Route.has_been_advised(self, vehicle: Str, stop: Str, advice: Advice) -> Bool {
   position = @find(vehicle) else return false
   :in_queue(place) = position.spot else return false
-  any index, back in @stations[position.station].queue.visits {
-    index > place and missing.has(back.vehicle) and back.hold is not none
-  }
+  given = @stations[position.station].queue.visits[place].hold else return false
+  @stops[position.station].name == stop
+    and given.seconds == advice.hold
+    and given.until() == advice.until
 }
 
-// A held vehicle whose arrival was lost may have come before it, though that's behind it on record.
-spec fn Route.is_tied(self, vehicle: Str) -> Bool {
-  position = @find(vehicle) else return false
-  :in_queue(place) = position.spot else return false
-  queue = @stations[position.station].queue
-  queue.has_tie(queue.visits[place].turn())
-}
-
-// It's on record as arriving at `at`, after any others that did, and with no gap.
-spec fn Route.has_come_last(self, vehicle: Str, at: Int) -> Bool {
-  position = @find(vehicle) else return false
-  :in_queue(place) = position.spot else return false
-  visits = @stations[position.station].queue.visits
-  visits[place].arrived == at
-    and visits[place].gap is none
-    and every index, other in visits { (index <= place) == (other.arrived <= at) }
+// The gap behind is longer than the gap ahead, by enough for a hold of a second.
+spec fn is_closing_up(advice: Advice) -> Bool {
+  ahead = advice.gap_ahead else return false
+  behind = advice.gap_behind else return false
+  behind > max(ahead, 0) + 1
 }
 
 // There's such a stop, and nobody there was given a hold later than `at`.
@@ -164,25 +152,96 @@ spec fn keeps_estimates(before: [Station], after: [Station]) -> Bool {
   }
 }
 
-// With no spacing to go by, or if it's tied with a held one, a vehicle only waits its turn.
-spec fn has_right_length(queue: Queue, place: Size, advice: Advice, spacing: Spacing?) -> Bool {
-  visit = queue.visits.get(place) else return false
-  known = spacing else return only_waits(queue, place, advice)
-  if queue.has_tie(visit.turn()) { return only_waits(queue, place, advice) }
-  (policy.fits(known, queue.limit, advice.hold) or only_waits(queue, place, advice))
-    and is_long_enough(queue, visit, advice, known)
+// Where a vehicle stands, in the queue of the station with the index `here`. The terms that follow
+// are about one that has just been advised.
+spec data Standing { here: Int, station: Station, place: Int }
+
+// The place is -1 if it isn't in a queue, which `has_been_advised` rules out.
+spec fn Route.standing(self, vehicle: Str) -> Standing {
+  if @find(vehicle) is some(position) and position.spot is :in_queue(place) {
+    return Standing { here: position.station, station: @stations[position.station], place }
+  }
+
+  Standing { here: 0, station: @stations[0], place: -1 }
 }
 
-spec fn only_waits(queue: Queue, place: Size, advice: Advice) -> Bool {
-  visit = queue.visits.get(place) else return false
-  queue.only_waits(visit.turn(), advice.until - advice.hold, advice.until)
+spec fn Standing.turn(self) -> Turn { @station.queue.visits[@place].turn() }
+
+// It's on record as arriving at `at`, after any others that did, and with no gap.
+spec fn Standing.has_come_last(self, at: Int) -> Bool {
+  visits = @station.queue.visits
+  visits[@place].arrived == at
+    and visits[@place].gap is none
+    and every index, other in visits { (index <= @place) == (other.arrived <= at) }
+}
+
+spec fn Standing.has_departing_behind(self, at: Int) -> Bool {
+  @station.queue.has_departing_behind(@turn(), at)
+}
+
+// Nobody is in front of it or tied with it, or has really left in the last `target` seconds.
+spec fn Standing.is_first_and_late(self, at: Int, missing: Set<Text>, target: Int) -> Bool {
+  forecast.those_ahead(@station, @turn(), missing).is_empty()
+    and @station.has_all_left_by(@turn(), at, missing, at - target - 1)
+}
+
+// A held vehicle whose arrival was lost may have come before it, though that's behind it on record.
+spec fn Standing.is_tied(self) -> Bool { @station.queue.has_tie(@turn()) }
+
+// One of the missing is behind it, and has been advised.
+spec fn Standing.is_before_advised(self, missing: Set<Text>) -> Bool {
+  any index, back in @station.queue.visits {
+    index > @place and missing.has(back.vehicle) and back.hold is not none
+  }
+}
+
+spec fn Standing.has_gap_ahead(self, at: Seconds, missing: Set<Text>, gap: Int?) -> Bool {
+  forecast.is_gap_ahead(@station, @place, at, missing, gap)
+}
+
+spec fn Standing.keeps_order(self, advice: Advice) -> Bool {
+  every index, other in @station.queue.visits {
+    if other.hold is some(theirs) {
+      if index < @place {
+        theirs.seconds == 0 or theirs.until() <= advice.until
+      } else {
+        advice.hold == 0 or advice.until <= theirs.until()
+      }
+    }
+  }
+}
+
+spec fn Standing.keeps_departing_order(self, advice: Advice) -> Bool {
+  @station.queue.keeps_departing_order(@turn(), advice.until - advice.hold, advice.until)
+}
+
+// It goes no sooner than those that are tied with it, unless one behind it has been told to.
+spec fn Standing.waits_for_ties(self, advice: Advice) -> Bool {
+  @station.queue.ties_go_by(@turn(), advice.until) or @is_cut_short(advice)
+}
+
+// One more second would let one behind it go first.
+spec fn Standing.is_cut_short(self, advice: Advice) -> Bool {
+  @station.queue.has_back_by(@turn(), advice.until - advice.hold, advice.until)
+}
+
+spec fn Standing.only_waits(self, advice: Advice) -> Bool {
+  @station.queue.only_waits(@turn(), advice.until - advice.hold, advice.until)
+}
+
+// With no spacing to go by, or if it's tied with a held one, a vehicle only waits its turn.
+spec fn Standing.has_right_length(self, advice: Advice, spacing: Spacing?) -> Bool {
+  known = spacing else return @only_waits(advice)
+  if @is_tied() { return @only_waits(advice) }
+  (policy.fits(known, @station.queue.limit, advice.hold) or @only_waits(advice))
+    and @is_long_enough(advice, known)
 }
 
 // Unless the vehicle is late, one more second wouldn't fit, or would let one behind it go first.
-spec fn is_long_enough(queue: Queue, visit: Visit, advice: Advice, spacing: Spacing) -> Bool {
+spec fn Standing.is_long_enough(self, advice: Advice, spacing: Spacing) -> Bool {
   (spacing.ahead > spacing.target and spacing.ahead > spacing.behind)
-    or not policy.fits(spacing, queue.limit, advice.hold + 1)
-    or queue.has_back_by(visit.turn(), advice.until - advice.hold, advice.until)
+    or not policy.fits(spacing, @station.queue.limit, advice.hold + 1)
+    or @is_cut_short(advice)
 }
 
 // This is none without both gaps.
@@ -190,29 +249,35 @@ spec fn Route.spacing_of(
   self,
   here: Size,
   place: Size,
+  at: Seconds,
+  fleet: Fleet,
+  gap_ahead: Int?,
+  gap_behind: Seconds?,
+) -> Spacing? {
+  station = @stations[here]
+  ahead = Gap.of(try gap_ahead) else return none
+  behind = try gap_behind
+  follower_base = forecast.whole_seconds(station.stop_time.base)
+  follower_backlog = forecast.whole_seconds(station.stop_time.growth * F64(behind))
+  bunch = @bunch_of(here, place, fleet.size, at, fleet.missing)
+  Spacing { ahead, behind, follower_base, follower_backlog, target: fleet.target, bunch }
+}
+
+spec fn Route.bunch_of(
+  self,
+  here: Size,
+  place: Size,
   fleet_size: Size,
   at: Seconds,
   missing: Set<Text>,
-  advice: Advice,
-) -> Spacing? {
-  station = try @stations.get(here)
-  ahead = policy.Gap.of(try advice.gap_ahead) else return none
-  behind = try advice.gap_behind
-  follower_base = forecast.whole_seconds(station.stop_time.base)
-  follower_backlog = forecast.whole_seconds(station.stop_time.growth * F64(behind))
-  visits = station.queue.visits
-  if place >= visits.size { return none }
-  bunch: Bunch? = if @lets_go_in_turn(here, at, missing) {
-    at_work_ahead =
-      visits[..place].count(visit => visit.hold is none and not missing.has(visit.vehicle))
-    queued_behind = visits[place + 1..].count(visit => not missing.has(visit.vehicle))
-      + station.queue.departing.count(visit => visit.waits_behind(visits[place].turn(), at))
-    Bunch { at_work_ahead, queued_behind, fleet_size }
-  } else {
-    none
-  }
-
-  Spacing { ahead, behind, follower_base, follower_backlog, target: advice.target, bunch }
+) -> Bunch? {
+  if not @lets_go_in_turn(here, at, missing) { return none }
+  queue = @stations[here].queue
+  at_work_ahead =
+    queue.visits[..place].count(visit => visit.hold is none and not missing.has(visit.vehicle))
+  queued_behind = queue.visits[place + 1..].count(visit => not missing.has(visit.vehicle))
+    + queue.departing.count(visit => visit.waits_behind(queue.visits[place].turn(), at))
+  Bunch { at_work_ahead, queued_behind, fleet_size }
 }
 
 // This is the first stop with the longest limit, every road has been timed, and nobody is overdue
@@ -283,55 +348,4 @@ spec fn lists_all_due_before(entries: [Missing], station: Station, time: Int) ->
     and every each in station.queue.visits {
       if due_from_stop(station, each) < time { lists(entries, each.vehicle) }
     }
-}
-
-// No vehicle is in two places, so one that's missing is past due from the stop where it stands.
-proof fn missing_holds_are_over(route: Route, here: Size, at: Int) {
-  require here < route.stations.size
-
-  claim every visit in route.stations[here].queue.visits {
-    if route.is_missing(visit.vehicle, at) and visit.hold is some(hold) { hold.until() < at }
-  }
-
-  prove every place, visit in route.stations[here].queue.visits {
-    every index, station in route.stations {
-      (every each in station.road { each.vehicle != visit.vehicle })
-        and every its_place, each in station.queue.visits {
-          if each.vehicle == visit.vehicle { index == here and its_place == place }
-        }
-    }
-  } by {
-    is_only_at(route, visit.vehicle, here, place)
-  }
-}
-
-// Nor is one that has reported leaving missing before it goes.
-proof fn missing_departing_are_gone(route: Route, here: Size, at: Int) {
-  require here < route.stations.size
-
-  claim every visit in route.stations[here].queue.departing {
-    if route.is_missing(visit.vehicle, at) and visit.departs is some(departs) { departs < at }
-  }
-
-  prove every departure in route.stations[here].road {
-    if route.is_missing(departure.vehicle, at) { departure.at < at }
-  } by {
-    prove listings(route.stations, departure.vehicle) <= 1
-  }
-}
-
-proof fn is_only_at(route: Route, vehicle: Str, here: Size, place: Size) {
-  require here < route.stations.size and route.stations[here].is_at(vehicle, :in_queue(place))
-
-  claim every station in route.stations {
-    every each in station.road { each.vehicle != vehicle }
-  }
-
-  claim every index, station in route.stations {
-    every its_place, each in station.queue.visits {
-      if each.vehicle == vehicle { index == here and its_place == place }
-    }
-  }
-
-  prove listings(route.stations, vehicle) <= 1
 }
