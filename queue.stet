@@ -98,6 +98,11 @@ pub fn Queue.let_go(edit self, place: Size, departs: Seconds, left_before: Secon
   require place < @visits.size
   proved require every other in @departing { other.vehicle != @visits[place].vehicle }
 
+  spec vehicle = (old @visits[place]).vehicle
+
+  claim @others(vehicle) == (old self).others(vehicle)
+  claim @others_departing(vehicle) == (old self).others_departing(vehicle)
+
   visit = @visits.remove(place)
   if visit.is_held() { @departing.push(Visit { ..visit, departs, left_before }) }
 }
@@ -145,13 +150,12 @@ fn Queue.neighbors(self, turn: Turn, now: Seconds) -> Neighbors {
   var in_front = 0, tied: Int? = none, behind: Int? = none
   @for_each(other => {
     time = other.goes_at() else return
-    if other.is_behind(turn, now) {
-      behind = min(behind else time, time)
-    } else if other.turn().is_before(turn) and other.is_held() {
-      in_front = max(in_front, time)
+    if other.turn().is_before(turn) {
+      in_front = max(in_front, other.held_until())
+    } else {
+      if other.is_tied_with(turn) { tied = max(tied else time, time) }
+      if other.is_behind(turn, now) { behind = min(behind else time, time) }
     }
-
-    if other.is_tied_with(turn) { tied = max(tied else time, time) }
   })
 
   Neighbors { in_front, tied, behind }

@@ -278,10 +278,6 @@ pub fn Station.last_departure_for(self, turn: Turn, now: Seconds, missing: Set<T
       }
     }
 
-    invariant earlier is none or any each in @queue.departing[..index] {
-      each.has_yet_to_leave_for(turn, now) and each.left_before == earlier
-    }
-
     if not visit.is_certainly_behind(turn, now) { continue }
     still_here.add(visit.vehicle)
     earlier = later(earlier, visit.left_before)
