@@ -1,51 +1,75 @@
 // These run whole fleets in the simulated town. The seeds are fixed, since what's expected of a
 // fleet is likely and not certain.
 
-fn town_with_six(seed: Int, follows_advice: Bool, apart: Int, hold_limit: Seconds = 180) -> Town {
-  var town = Town.new(seed, follows_advice, Plan { hold_limit })
-  for n in 0..6 { town.add_shuttle("shuttle {n}", stop: apart * n) }
+// Each shuttle starts `apart` stops after the one before it, so by default they're in one bunch.
+fn town_with(
+  size: Size,
+  seed: Int,
+  plan: Plan = Plan {},
+  apart: Size = 0,
+  follows_advice: Bool = true,
+) -> Town {
+  var town = Town.new(seed, follows_advice, plan)
+  for n in 0..size { town.add_shuttle("shuttle {n}", stop: apart * n) }
   town
 }
 
-// Gives the fleet three hours to settle, and checks the two after that.
-fn expect_to_even_out(edit town: Town) {
-  settling = town.run(3h)
-  settled = town.run(2h)
-  expect settling.passed_while_held == 0 and settled.passed_while_held == 0
-  expect settling.held_while_late == 0 and settled.held_while_late == 0
-  expect settling.refused_reports == 0 and settled.refused_reports == 0
-  expect settled.unevenness() < 0.3
+// Runs the town, and expects the rules that hold however even the fleet is.
+fn Town.run_by_the_rules(edit self, time: Duration) -> Record {
+  record = @run(time)
+  expect record.passed_while_held == 0 and record.held_while_late == 0
+
+  // A shuttle whose request was refused would leave without waiting its turn.
+  expect record.refused_reports == 0
+  record
+}
+
+// Gives the fleet time to settle, and returns the record of the two hours after that.
+fn Town.settle(edit self, time: Duration = 3h) -> Record {
+  _ = @run_by_the_rules(time)
+  @run_by_the_rules(2h)
+}
+
+// How the reports get through, with the bounds on an even fleet's unevenness, and on its mean gap
+// in targets. A bunch of two has an unevenness of 1, and a larger one has more. With lost or late
+// reports the gaps vary more, and the wait for an answer adds to each lap.
+table Link | unevenness: F64 | stretch: F64 {
+  good     | 0.3             | 1.2
+  poor     | 0.45            | 1.3
+}
+
+fn expect_to_even_out(edit town: Town, link: Link = :good) {
+  settled = town.settle()
+  expect settled.unevenness() < link.unevenness
 
   // The holds add little to the lap that the target is a share of.
   target = town.route.target() else panic("the fleet is in service")
-  expect 0.95 < settled.mean_gap() / F64(target) < 1.2
+  expect 0.95 < settled.mean_gap() / F64(target) < link.stretch
+}
+
+// The mean of a wait over several days, each of which has its own seed.
+fn mean_of_days(days: Size, wait_on: fn(Int) -> F64) -> F64 {
+  List.filled_by(days, seed => wait_on(seed)).sum() / F64(days)
 }
 
 test "without the advice, an even fleet bunches" {
-  var town = town_with_six(each(0..3), follows_advice: false, apart: 2)
-  _ = town.run(3h)
-  expect town.run(2h).unevenness() > 1.5
+  var town = town_with(size: 6, seed: each(0..3), apart: 2, follows_advice: false)
+  expect town.settle().unevenness() > 1.5
 }
 
 test "with the advice, a fleet evens out, whether it starts spread out or in one bunch" {
-  var town = town_with_six(each(0..3), follows_advice: true, apart: each(0, 2))
+  var town = town_with(size: 6, seed: each(0..3), apart: each(0, 2))
   expect_to_even_out(edit town)
 }
 
 test "the fleet is respaced when a shuttle leaves, and when two join" {
-  var town = town_with_six(each(0..3), follows_advice: true, apart: 2)
+  var town = town_with(size: 6, seed: each(0..3), apart: 2)
   _ = town.run(2h)
   town.remove_shuttle("shuttle 2")
   expect_to_even_out(edit town)
   town.add_shuttle("shuttle 6", stop: 0)
   town.add_shuttle("shuttle 7", stop: 0)
   expect_to_even_out(edit town)
-}
-
-fn town_with_bunch(seed: Int, follows_advice: Bool, plan: Plan, size: Size) -> Town {
-  var town = Town.new(seed, follows_advice, plan)
-  for n in 0..size { town.add_shuttle("shuttle {n}", stop: 0) }
-  town
 }
 
 // Shapes of town, each with the size of its fleet.
@@ -68,17 +92,16 @@ const fleets: List<(Plan, Size)> = [
 test "in each shape of town, a bunch only breaks up with the advice" {
   seed = each(0..3)
   (plan, size) = fleets[each(0..fleets.size)]
-  var unadvised = town_with_bunch(seed, follows_advice: false, plan, size)
-  _ = unadvised.run(3h)
-  expect unadvised.run(2h).unevenness() > 0.9
+  var unadvised = town_with(size, seed, plan, follows_advice: false)
+  expect unadvised.settle().unevenness() > 0.9
 
-  var advised = town_with_bunch(seed, follows_advice: true, plan, size)
+  var advised = town_with(size, seed, plan)
   expect_to_even_out(edit advised)
 }
 
 test "in each shape of town, the fleet is respaced when a shuttle joins, and when one leaves" {
   (plan, size) = fleets[each(0..fleets.size)]
-  var town = town_with_bunch(each(0..3), follows_advice: true, plan, size)
+  var town = town_with(size, seed: each(0..3), plan)
   _ = town.run(3h)
   town.add_shuttle("extra", stop: 0)
   expect_to_even_out(edit town)
@@ -86,63 +109,44 @@ test "in each shape of town, the fleet is respaced when a shuttle joins, and whe
   expect_to_even_out(edit town)
 }
 
-// With lost or late reports the gaps vary more, and the wait for an answer adds to each lap. A
-// bunch of two measures 1, and a larger one measures more.
-fn expect_to_cope(edit town: Town) {
-  settling = town.run(3h)
-  settled = town.run(2h)
-  expect settling.passed_while_held == 0 and settled.passed_while_held == 0
-  expect settling.held_while_late == 0 and settled.held_while_late == 0
-  expect settled.unevenness() < 0.45
-  target = town.route.target() else panic("the fleet is in service")
-  expect 0.95 < settled.mean_gap() / F64(target) < 1.3
-
-  // A shuttle whose request was refused would leave without waiting its turn.
-  expect settling.refused_reports == 0 and settled.refused_reports == 0
-}
-
 test "a fleet evens out, and is respaced, when its reports are up to 20 s late" {
   (plan, size) = fleets[each(0..fleets.size)]
   delayed = Plan { ..plan, reception: Reception { max_delay: 20 } }
-  var town = town_with_bunch(each(0..3), follows_advice: true, delayed, size)
-  expect_to_cope(edit town)
+  var town = town_with(size, seed: each(0..3), delayed)
+  expect_to_even_out(edit town, :poor)
   town.add_shuttle("extra", stop: 0)
-  expect_to_cope(edit town)
+  expect_to_even_out(edit town, :poor)
 }
 
 test "a fleet evens out when one report in 20 is lost, whether or not the rest are late" {
   (plan, size) = fleets[each(0..fleets.size)]
   lossy = Plan { ..plan, reception: Reception { loss: 0.05, max_delay: each(0, 20) } }
-  var town = town_with_bunch(each(0..3), follows_advice: true, lossy, size)
-  expect_to_cope(edit town)
+  var town = town_with(size, seed: each(0..3), lossy)
+  expect_to_even_out(edit town, :poor)
 }
 
 test "on a loop of one stop, the advice still halves the unevenness when reports are lost" {
   seed = each(0..3)
   plan = Plan { stop_count: 1, shortest_road: 1200, reception: Reception { loss: 0.05 } }
-  var advised = town_with_bunch(seed, follows_advice: true, plan, size: 4)
-  var unadvised = town_with_bunch(seed, follows_advice: false, plan, size: 4)
-  _ = advised.run(3h)
-  _ = unadvised.run(3h)
-  expect advised.run(2h).unevenness() < unadvised.run(2h).unevenness() / 2.0
+  var advised = town_with(size: 4, seed, plan)
+  var unadvised = town_with(size: 4, seed, plan, follows_advice: false)
+  expect advised.settle().unevenness() < unadvised.settle().unevenness() / 2.0
 }
 
 // The shuttles of a bunch board riders side by side, so all but its head have a load and no gap.
-// When those loads counted toward the growth, it came out hundreds of times too large. Each hold
-// then ran to the limit, the rest of the bunch caught up, and a longer limit made things worse.
+// Those loads mustn't count toward the growth, or every hold would run to the limit.
 test "a generous limit doesn't keep a bunch together" {
   plan = Plan { stop_count: 4, control_every: 4, hold_limit: 900 }
-  var town = town_with_bunch(each(0..3), follows_advice: true, plan, size: 6)
-  _ = town.run(3h)
+  var town = town_with(size: 6, seed: each(0..3), plan)
 
   // Six shuttles that are about 80 s apart drift a good deal in a lap with one control stop. A
   // single bunch of them would measure 2.2.
-  expect town.run(2h).unevenness() < 0.6
+  expect town.settle().unevenness() < 0.6
 }
 
 test "a fleet that stays in one bunch doesn't learn a wild growth or target" {
   plan = Plan { reports_loads: each(true, false) }
-  var town = town_with_bunch(each(0..3), follows_advice: false, plan, size: each(3, 6))
+  var town = town_with(size: each(3, 6), seed: each(0..3), plan, follows_advice: false)
   for _ in 0..5 {
     _ = town.run(1h)
 
@@ -156,15 +160,15 @@ test "a fleet that stays in one bunch doesn't learn a wild growth or target" {
 // a hold of 90 s can give back. The bunch may then never break up.
 test "with limits too short to break up a bunch, the advice still helps, and keeps the order" {
   seed = each(0..3)
-  var advised = town_with_six(seed, follows_advice: true, apart: 0, hold_limit: 90)
-  var unadvised = town_with_six(seed, follows_advice: false, apart: 0, hold_limit: 90)
+  var advised = town_with(size: 6, seed, Plan { hold_limit: 90 })
+  var unadvised = town_with(size: 6, seed, Plan { hold_limit: 90 }, follows_advice: false)
   record = advised.run(5h)
   expect record.mean_wait() < unadvised.run(5h).mean_wait()
   expect record.passed_while_held == 0 and record.holds.max() == 90
 }
 
 test "what's learned is close to how the town really works" {
-  var town = town_with_six(each(0..3), follows_advice: true, apart: 2)
+  var town = town_with(size: 6, seed: each(0..3), apart: 2)
   _ = town.run(5h)
   estimates = town.route.stops.map(stop => town.route.estimate(stop.name))
   for stop, estimate in estimates {
@@ -177,21 +181,12 @@ test "what's learned is close to how the town really works" {
   expect (growth - busy / (1.0 - busy)).abs() < 0.015
 }
 
-// The mean wait in the two hours after the first three, over several days. Each shuttle starts this
-// many stops after the one before it.
+// The mean wait once the fleet has settled.
 fn usual_wait(plan: Plan, size: Size, apart: Size = 0, days: Size = 8) -> F64 {
-  var total = 0.0
-  for seed in 0..days {
-    var town = Town.new(seed, follows_advice: true, plan)
-    for n in 0..size { town.add_shuttle("shuttle {n}", stop: apart * n) }
-    settling = town.run(3h)
-    settled = town.run(2h)
-    expect settling.passed_while_held == 0 and settled.passed_while_held == 0
-    expect settling.held_while_late == 0 and settled.held_while_late == 0
-    total += settled.mean_wait()
-  }
-
-  total / F64(days)
+  mean_of_days(days, seed => {
+    var town = town_with(size, seed, plan, apart)
+    town.settle().mean_wait()
+  })
 }
 
 // The demo's town, with only stop 0 as a control stop.
@@ -211,8 +206,8 @@ test "twelve shuttles spread out on a loop that only holds at its terminus" {
   expect usual_wait(terminus(900), size: 12) < 110.0
 }
 
-// Each is within a tenth of the wait that holding to halfway gives.
-test "no other fleet pays for spreading out those" {
+// The last column is the wait if no bunch is ever let go one target apart.
+test "short limits or many control stops do at most a tenth worse than holding to halfway" {
   (plan, size, apart, halfway_wait) = each(
     (Plan {}, 6, 0, 138.0),
     (Plan {}, 12, 1, 67.0),
@@ -261,10 +256,8 @@ test "a fleet that's only held at its terminus keeps its order when reports are 
 test "no held shuttle is passed when departures are reported as soon as the advice is given" {
   (plan, size) = (fleets + [(terminus(900), 6), (terminus(900), 12)])[each(0..fleets.size + 2)]
   for seed in 0..8 {
-    var town = town_with_bunch(seed, true, Plan { ..plan, reports_ahead: true }, size)
-    record = town.run(5h)
-    expect record.passed_while_held == 0 and record.held_while_late == 0
-    expect record.refused_reports == 0
+    var town = town_with(size, seed, Plan { ..plan, reports_ahead: true })
+    _ = town.run_by_the_rules(5h)
   }
 }
 
@@ -280,26 +273,17 @@ type Mishap = breakdown | idle_spare
 
 // The mean wait of six shuttles, over eight days, from one hour after the mishap until three.
 fn wait_after(mishap: Mishap, plan: Plan) -> F64 {
-  var total = 0.0
-  for seed in 0..8 {
-    var town = town_with_bunch(seed, follows_advice: true, plan, size: 6)
-    before = town.run(3h)
+  mean_of_days(8, seed => {
+    var town = town_with(size: 6, seed, plan)
+    _ = town.run_by_the_rules(3h)
     if mishap == :idle_spare { town.add_shuttle("spare", stop: 0) }
     lost = if mishap == :idle_spare { "spare" } else { "shuttle 1" }
     town.lose_shuttle(lost)
-    settling = town.run(1h)
-    settled = town.run(2h)
-    for record in [before, settling, settled] {
-      expect record.passed_while_held == 0 and record.held_while_late == 0
-      expect record.refused_reports == 0
-    }
-
+    settled = town.settle(1h)
     expect town.route.missing(town.now).map(each => each.vehicle) == [Text(lost)]
     expect town.route.vehicles().has(lost)
-    total += settled.mean_wait()
-  }
-
-  total / 8.0
+    settled.mean_wait()
+  })
 }
 
 test "the fleet is respaced without a shuttle that vanishes" {
@@ -314,27 +298,17 @@ test "a fleet with a patience copes with lost and late reports, which can look l
   (plan, size) = fleets[each(0..fleets.size)]
   reception = Reception { loss: 0.05, max_delay: each(0, 20) }
   patient = Plan { ..plan, reception, patience: 300 }
-  var town = town_with_bunch(each(0..3), follows_advice: true, patient, size)
-  expect_to_cope(edit town)
+  var town = town_with(size, seed: each(0..3), patient)
+  expect_to_even_out(edit town, :poor)
 }
 
-// The counted wait of five shuttles' riders, in the two hours after the first three, over eight
-// days. With 50 seats each, they can barely carry everyone.
+// The counted wait of five shuttles' riders, over eight days. With 50 seats each, they can barely
+// carry everyone.
 fn crowded_wait(plan: Plan, follows_advice: Bool = true) -> F64 {
-  var total = 0.0
-  for seed in 0..8 {
-    var town = town_with_bunch(seed, follows_advice, Plan { ..plan, seats: 50 }, size: 5)
-    settling = town.run(3h)
-    settled = town.run(2h)
-    for record in [settling, settled] {
-      expect record.passed_while_held == 0 and record.held_while_late == 0
-      expect record.refused_reports == 0
-    }
-
-    total += settled.counted_wait()
-  }
-
-  total / 8.0
+  mean_of_days(8, seed => {
+    var town = town_with(size: 5, seed, Plan { ..plan, seats: 50 }, follows_advice: follows_advice)
+    town.settle().counted_wait()
+  })
 }
 
 test "on a crowded loop, sending full shuttles on beats both holding them and giving no advice" {
