@@ -143,7 +143,7 @@ A time, a limit or a patience has to be from 0 to 2^40 seconds, and a load from 
 - **Against a route that hears of each departure when it happens** (headway.tests), with 2 to 8 vehicles on 1 to 3 stops: that reporting each one with its advice changes no advice, if both routes are given the same stopping times. Some arrivals are lost. Late reports are only tried with work that doesn't grow with the gap.
 - **By examples and generated lines** (tests/learning.tests): fitting a stop's base and growth, that one odd visit doesn't outweigh 39 that agree, that holds don't change what's learned, and that a held vehicle ends up halfway once its follower's work is done.
 - **With a fleet that runs like clockwork** (tests/losses.tests): that lost departures don't change its advice, and that a lost arrival or departure gets no other refused and teaches no wrong time.
-- **With two vehicles whose real order is known** (tests/doubt.tests): that the second never passes the first while it's held, whichever arrivals are lost and however their reports are interleaved.
+- **With two vehicles whose real order is known** (tests/unknown_order.tests): that the second never passes the first while it's held, whichever arrivals are lost and however their reports are interleaved.
 - **With regular fleets** (tests/regular.tests), with fixed seeds: that 2 to 12 vehicles on 120 loops of 2 to 6 stops, one of them with a limit of a lap and the rest with any limit, have a mean wait within a tenth of an even fleet's after 100 laps.
 - **In the simulated town** (demo/town.tests), with fixed seeds: that a fleet evens out, and does so again after a vehicle joins or leaves. The towns have 1 to 12 stops, from one control stop to all of them, and 2 to 8 vehicles, with loads and without. Fleets also have to even out, with no report refused, when reports are up to 20 s late, and when one in 20 is lost. Heavier losses aren't tested, and with one in five lost, a long loop with one control stop stays uneven.
 - **In towns with one control stop:** that with a limit of a lap or more, 3 to 12 shuttles on 4 to 12 stops have a mean wait within 1.6 times that of a perfectly even fleet. On 12 stops with a limit of 900 s, six shuttles give under 240 s, or 300 s with lost and late reports, and twelve give under 110 s. Five give under 240 s too, as do six with a limit of 600 s. Nine other towns, with up to 32 shuttles, mustn't be more than a tenth worse than by holding to halfway, nor four with several long limits more than a twentieth.

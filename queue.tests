@@ -1,23 +1,23 @@
 // Three vehicles have arrived a second apart, at a stop whose limit is 60 s.
-fn bunch() -> Queue {
+fn three_in_line() -> Queue {
   var queue = Queue.new(60)
   for arrived, vehicle in ["a", "b", "c"] { queue.enter(vehicle, arrived) }
   queue
 }
 
 test "a late report takes its place by the time of arrival, and a tie goes behind" {
-  var queue = bunch()
+  var queue = three_in_line()
   queue.enter("d", 1)
   expect queue.visits.map(visit => visit.vehicle) == ["a", "b", "d", "c"]
 }
 
 test "a vehicle gets the hold that it wants, unless one behind it has been told to go sooner" {
-  var queue = bunch()
+  var queue = three_in_line()
   expect queue.give_hold(0, now: 10, wanted: 20).until() == 30
   expect queue.give_hold(2, now: 10, wanted: 40).until() == 50
   expect queue.give_hold(1, now: 12, wanted: 60).until() == 50
 
-  queue = bunch()
+  queue = three_in_line()
   expect queue.give_hold(2, now: 10, wanted: 0).seconds == 0
   expect queue.give_hold(1, now: 12, wanted: 30).seconds == 0
 }

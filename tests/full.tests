@@ -1,20 +1,11 @@
 // How a vehicle that says it's full is advised, and the others after it.
 
 import headway { Advice, Missing, Route, Seconds, Stop }
-import ./loops { compass }
+import ./loops { bunch, close_pair, compass }
 
-// A has left north at 0, and B is still there.
-fn close_pair(patience: Seconds? = none) -> Route {
-  var route = compass(patience)
-  route.join("A", "north", 0)
-  route.join("B", "north", 0)
-  route.depart("A", "north", 0)
-  route
-}
-
-// The same, with C due at north at 100.
+// A has left north at 0, B is still there, and C is due there at 100.
 fn with_follower() -> Route {
-  var route = close_pair()
+  var route = close_pair(compass(patience: none))
   route.join("C", "west", 0)
   route.depart("C", "west", 0)
   route
@@ -26,14 +17,14 @@ fn with_room(take route: Route, vehicle: Str, stop: Str, at: Seconds) -> Advice 
 }
 
 test "a full vehicle isn't held, and is given the same gaps and target" {
-  var route = close_pair()
+  var route = close_pair(compass(patience: none))
   expected = Advice { hold: 0, until: 10, gap_ahead: 10, gap_behind: 390, target: 200 }
   expect with_room(route, "B", "north", 10) == Advice { ..expected, hold: 190, until: 200 }
   expect route.ready("B", "north", 10, is_full: true) == expected
 }
 
 test "being full isn't remembered for the next lap, or guessed from a load" {
-  var route = close_pair()
+  var route = close_pair(compass(patience: none))
   _ = route.ready("B", "north", 10, is_full: true)
   route.depart("B", "north", 10, load: 50)
   for (stop, at) in [("east", 100), ("south", 200), ("west", 300)] {
@@ -51,7 +42,7 @@ test "being full isn't remembered for the next lap, or guessed from a load" {
 }
 
 test "a vehicle that fills up during its hold can't ask again" {
-  var route = close_pair(patience: 60)
+  var route = close_pair(compass(patience: 60))
   expect route.ready("B", "north", 10).until == 200
   expect route.ready("B", "north", 20, is_full: true) fails :repeated_report
   expect route.missing(1000).map(each => each.due) == [100, 300]
@@ -78,7 +69,7 @@ test "a full vehicle's request stands for its lost arrival" {
 }
 
 test "a full vehicle is due one road after it was told to go" {
-  var route = close_pair(patience: 60)
+  var route = close_pair(compass(patience: 60))
   _ = route.ready("B", "north", 10, is_full: true)
   a = Missing { vehicle: "A", stop: "north", has_left: true, due: 100 }
   b = Missing { vehicle: "B", stop: "north", has_left: false, due: 110 }
@@ -87,27 +78,15 @@ test "a full vehicle is due one road after it was told to go" {
 }
 
 // A, B and C are back at the terminus at 600, in that order, and A has left again.
-fn bunch() -> Route {
-  var route = Route.new([
-    Stop { name: "terminus", travel: 300, hold_limit: 500 },
-    Stop { name: "yard", travel: 300 },
-  ])
-
-  for vehicle in ["A", "B", "C"] {
-    route.join(vehicle, "terminus", 0)
-    route.depart(vehicle, "terminus", 0)
-    route.arrive(vehicle, "yard", 300)
-    route.depart(vehicle, "yard", 300)
-    route.arrive(vehicle, "terminus", 600)
-  }
-
+fn headless_bunch() -> Route {
+  var route = bunch(hold_limit: 500, size: 3)
   expect route.ready("A", "terminus", 600).hold == 0
   route.depart("A", "terminus", 600)
   route
 }
 
 test "a full vehicle isn't held to let a bunch go one target apart" {
-  var route = bunch()
+  var route = headless_bunch()
   expect with_room(route, "B", "terminus", 600).hold == 200
   full = Advice { hold: 0, until: 600, gap_ahead: 0, gap_behind: 0, target: 200 }
   expect route.ready("B", "terminus", 600, is_full: true) == full
@@ -117,7 +96,7 @@ test "a full vehicle isn't held to let a bunch go one target apart" {
 }
 
 test "a full vehicle waits for one that's holding in front, and no longer" {
-  var route = bunch()
+  var route = headless_bunch()
   expect route.ready("B", "terminus", 600).until == 800
   expect with_room(route, "C", "terminus", 610).until == 1000
   expect route.ready("C", "terminus", 610, is_full: true).until == 800
@@ -130,7 +109,7 @@ test "so does one whose arrival was lost" {
 }
 
 test "a vehicle isn't held past a full one behind it that has been told to go" {
-  var route = bunch()
+  var route = headless_bunch()
   expect route.ready("C", "terminus", 600, is_full: true).hold == 0
   expect route.ready("B", "terminus", 600).hold == 0
 }

@@ -93,13 +93,7 @@ test "the gap that's learned from counts from the end of a hold whose departure 
 
 // B is holding at north until 135. C left west at 90, and A left north at 80.
 fn held_at_north() -> Route {
-  var route = Route.new([
-    Stop { name: "north", travel: 100, hold_limit: 120 },
-    Stop { name: "east", travel: 100 },
-    Stop { name: "south", travel: 100 },
-    Stop { name: "west", travel: 100 },
-  ])
-
+  var route = compass(patience: none, hold_limit: 120)
   route.join("A", "north", 0)
   route.join("B", "west", 0)
   route.join("C", "west", 0)

@@ -1,33 +1,7 @@
 // How a bunch is let go at a loop's main control stop.
 
 import headway { Route, Seconds, Stop }
-
-const fleet: List<Text> = ["a", "b", "c", "d", "e", "f"]
-
-// Six vehicles have driven a lap of 600 s, so the target is 100 s. The first `arrivals` of them got
-// back to the terminus at 600, and the rest are due then.
-fn bunch(
-  hold_limit: Seconds,
-  arrivals: Size = 6,
-  yard_limit: Seconds = 0,
-  patience: Seconds? = none,
-) -> Route {
-  stops: List<Stop> = [
-    Stop { name: "terminus", travel: 300, hold_limit },
-    Stop { name: "yard", travel: 300, hold_limit: yard_limit },
-  ]
-
-  var route = Route.new(stops, patience)
-  for index, vehicle in fleet {
-    route.join(vehicle, "terminus", 0)
-    route.depart(vehicle, "terminus", 0)
-    route.arrive(vehicle, "yard", 300)
-    route.depart(vehicle, "yard", 300)
-    if index < arrivals { route.arrive(vehicle, "terminus", 600) }
-  }
-
-  route
-}
+import ./loops { bunch, fleet }
 
 // The holds of these vehicles, if they ask in this order.
 fn holds(take route: Route, vehicles: [Text] = fleet, at: Seconds = 600) -> List<Int> {
@@ -58,7 +32,7 @@ test "a second control stop whose limit is no longer doesn't keep a bunch from b
 }
 
 test "a vehicle that's ready early leaves room for the turns of those in front" {
-  expect holds(bunch(hold_limit: 500), ["d", "a", "b", "c"]) == [300, 0, 100, 200]
+  expect holds(bunch(hold_limit: 500), ["D", "A", "B", "C"]) == [300, 0, 100, 200]
 }
 
 test "a bunch that asks out of order may not leave one target apart" {
@@ -69,7 +43,7 @@ test "a bunch that asks out of order may not leave one target apart" {
   }
 
   for vehicle in fleet[..4] { route.arrive(vehicle, "terminus", 600) }
-  for (vehicle, hold) in [("a", 0), ("d", 300), ("c", 150), ("b", 150)] {
+  for (vehicle, hold) in [("A", 0), ("D", 300), ("C", 150), ("B", 150)] {
     advice = route.ready(vehicle, "terminus", 600)
     expect advice.hold == hold and advice.target == 150
   }
@@ -78,7 +52,7 @@ test "a bunch that asks out of order may not leave one target apart" {
 test "a bunch is let go in the same way if each departure is reported before the next one asks" {
   (order, expected) = each<(List<Text>, List<Int>)>(
     (fleet.reversed(), [500, 400, 300, 200, 100, 0]),
-    (["d", "a", "b", "c"], [300, 0, 100, 200]),
+    (["D", "A", "B", "C"], [300, 0, 100, 200]),
   )
 
   var route = bunch(hold_limit: 500), given = List<Int>()
@@ -93,17 +67,17 @@ test "a bunch is let go in the same way if each departure is reported before the
 
 test "a vehicle isn't held past a held one behind it whose departure has already been reported" {
   var route = bunch(hold_limit: 500)
-  expect route.ready("d", "terminus", 600).hold == 300
-  route.depart("d", "terminus", 650)
-  expect holds(route, ["a", "b"]) == [0, 50]
+  expect route.ready("D", "terminus", 600).hold == 300
+  route.depart("D", "terminus", 650)
+  expect holds(route, ["A", "B"]) == [0, 50]
 }
 
 test "a bunch isn't spread out while a vehicle is overdue, since its arrival may have been lost" {
-  expect holds(bunch(hold_limit: 500, arrivals: 5)) == [0, 0, 0, 0, 0, 0]
+  expect holds(bunch(hold_limit: 500, overdue: 1)) == [0, 0, 0, 0, 0, 0]
 }
 
 test "once the overdue vehicle is missing, the rest are spread out without it" {
-  route = bunch(hold_limit: 500, arrivals: 5, patience: 60)
+  route = bunch(hold_limit: 500, overdue: 1, patience: 60)
   expect holds(route, fleet[..5], at: 660) == [0, 0, 0, 0, 0]
   expect holds(route, fleet[..5], at: 661) == [0, 120, 240, 360, 480]
 }

@@ -1,15 +1,12 @@
 // How the others are advised when a held vehicle's departure is reported ahead of time.
 
 import headway { Advice, Route, Seconds }
-import ./loops { compass }
+import ./loops { close_pair, compass }
 
 // A has left north at 0. B is held there until 200, and has already reported leaving at `departs`.
 // C has come at 20.
 fn behind_held(departs: Seconds = 200) -> Route {
-  var route = compass(patience: none)
-  route.join("A", "north", 0)
-  route.join("B", "north", 0)
-  route.depart("A", "north", 0)
+  var route = close_pair(compass(patience: none))
   expect route.ready("B", "north", 10).until == 200
   route.depart("B", "north", departs)
   route.join("C", "north", 20)
@@ -71,10 +68,7 @@ test "a vehicle whose arrival was lost, and that may have come before the held o
 }
 
 test "a request that's too old to wait for the held vehicle within the limit has to be made again" {
-  var route = compass(patience: none)
-  route.join("A", "north", 0)
-  route.join("B", "north", 0)
-  route.depart("A", "north", 150)
+  var route = close_pair(compass(patience: none), a_left: 150)
   route.depart("B", "north", route.ready("B", "north", 160).until)
   route.join("C", "north", 20)
   expect route.ready("C", "north", 49) fails :stale_request
@@ -134,10 +128,7 @@ test "a vehicle has no gap ahead if the only departure is that of a held one beh
 }
 
 test "the held one's departure on an earlier lap still counts" {
-  var route = compass(patience: none)
-  route.join("A", "north", 0)
-  route.join("B", "north", 0)
-  route.depart("A", "north", 0)
+  var route = close_pair(compass(patience: none))
   route.depart("B", "north", 20)
   route.arrive("A", "north", 400)
   route.arrive("B", "north", 420)
