@@ -140,7 +140,7 @@ A time, a limit or a patience has to be from 0 to 2^40 seconds, and a load from 
 - **Against a plain model** (model.tests), on generated reports for up to four vehicles and three stops, some of them late or ahead of time: which vehicles are tied, which `Problem` a call fails with, the order of `vehicles()`, each hold, the target, the travel times, and which visits are learned from. The gap behind is compared too, when the reports are in time order. One example has 1,000 stops and 500 vehicles.
 - **Against that model, with a patience:** all of that, and that `missing` lists each vehicle once, with ties in the fleet's order, and the gap that a visit is learned with. Each advice's gaps and target are also compared with those of a route from which the missing vehicles really were taken out. And until one is missing, every answer is compared with that of a route with no patience.
 - **Against that model, with full vehicles:** each request is tried both full and with room. The two have to be accepted or refused alike, with the same gaps and target. The full one's hold is never longer, and if it's the same, so is all that the route has on record.
-- **Against a route that hears of each departure when it happens** (headway.tests), with 2 to 8 vehicles on 1 to 3 stops: that reporting each one with its advice changes no advice, if both routes are given the same stopping times. Some arrivals are lost. Late reports are only tried with work that doesn't grow with the gap.
+- **Against a route that hears of each departure when it happens** (tests/early_against_punctual.tests), with 2 to 8 vehicles on 1 to 3 stops: that reporting each one with its advice changes no advice, if both routes are given the same stopping times. Some arrivals are lost. Late reports are only tried with work that doesn't grow with the gap.
 - **By examples and generated lines** (tests/learning.tests): fitting a stop's base and growth, that one odd visit doesn't outweigh 39 that agree, that holds don't change what's learned, and that a held vehicle ends up halfway once its follower's work is done.
 - **With a fleet that runs like clockwork** (tests/losses.tests): that lost departures don't change its advice, and that a lost arrival or departure gets no other refused and teaches no wrong time.
 - **With two vehicles whose real order is known** (tests/unknown_order.tests): that the second never passes the first while it's held, whichever arrivals are lost and however their reports are interleaved.

@@ -1,103 +1,14 @@
-// Tells two routes about one fleet. One hears of each held vehicle's departure as soon as it's
-// advised, and the other when it happens. They have to give the same advice.
+// Helpers for the tests in tests/ that have to reach inside a Route.
 
-import random
 import ./stopping { StopTime }
 
-type Phase = driving | working | holding
-
-// Its phase ends at `at`, and that's reported `delay` later.
-data Shuttle { name: Text, stop: Size, phase: Phase, at: Seconds, delay: Seconds = 0 }
-
-data Twins { early: Route, punctual: Route, is_learning: Bool }
-
-// One route learns from a visit sooner than the other, so both are given the same stopping times.
-fn Twins.share_learning(edit self) {
-  for index, stop in @early.stops {
-    if not @is_learning {
-      @early.stations[index].stop_time = StopTime.new(stop.stop_time)
-    }
-
-    @punctual.stations[index].stop_time = @early.stations[index].stop_time
+// Goes back to the first guesses at how long the stops take.
+pub fn forget_stop_times(edit route: Route) {
+  for index, stop in route.stops {
+    route.stations[index].stop_time = StopTime.new(stop.stop_time)
   }
 }
 
-fn Twins.arrive(edit self, vehicle: Str, stop: Str, at: Seconds) {
-  @early.arrive(vehicle, stop, at)
-  @punctual.arrive(vehicle, stop, at)
-}
-
-// Returns when the vehicle leaves, which is at once if its request is too old to be answered.
-fn Twins.ready(edit self, vehicle: Str, stop: Str, at: Seconds, is_full: Bool) -> Int {
-  advice = @punctual.ready(vehicle, stop, at, is_full) catch problem {
-    expect @early.ready(vehicle, stop, at, is_full) fails problem
-
-    // A quick lap of a loop with one stop can't be told from a repeat without its arrival.
-    if problem == :not_at_stop {
-      @arrive(vehicle, stop, at)
-      return @ready(vehicle, stop, at, is_full)
-    }
-
-    expect problem == :stale_request
-    @early.depart(vehicle, stop, at)
-    return at
-  }
-
-  expect @early.ready(vehicle, stop, at, is_full) == advice
-  @early.depart(vehicle, stop, advice.until)
-  advice.until
-}
-
-fn draw_stops(edit rng: random.Rng) -> List<Stop> {
-  var stops = List<Stop>()
-  for n in 0..rng.between(1, 3) {
-    hold_limit = rng.choice([0, 40, 300, 2000]) else panic("there are limits")
-    stops.push(Stop { name: "{n}", travel: rng.between(100, 300), stop_time: 20, hold_limit })
-  }
-
-  stops
-}
-
-// The vehicles start in a bunch, and their work varies so much that they often finish out of turn.
-// A late report can be given a different gap to learn from, so with those no work is learned.
-test "reporting a departure ahead of time changes nobody's advice, except by what's learned" (
-  seed: Int,
-  has_late_reports: Bool,
-) {
-  var rng = random.new(seed)
-  stops = draw_stops(edit rng)
-  route = Route.new(stops, patience: if rng.chance(0.5) { 60 } else { none })
-  var twins = Twins { early: route, punctual: route, is_learning: not has_late_reports }
-  var fleet = List<Shuttle>()
-  for n in 0..rng.between(2, 8) {
-    twins.early.join("{n}", "0", 0)
-    twins.punctual.join("{n}", "0", 0)
-    fleet.push(Shuttle { name: "{n}", stop: 0, phase: :working, at: rng.below(100) })
-  }
-
-  for _ in 0..300 {
-    // A vehicle whose hold ends in the second that another asks has gone by then.
-    index = fleet.find_min_by(each => (each.at + each.delay, each.phase != :holding))
-      else panic("there are vehicles")
-    shuttle = fleet[index]
-    Shuttle { name, at, .. } = shuttle
-    stop = stops[shuttle.stop]
-    delay = if has_late_reports { rng.below(40) } else { 0 }
-    twins.share_learning()
-    fleet[index] = match shuttle.phase {
-      :driving => {
-        if rng.chance(0.8) { twins.arrive(name, stop.name, at) }
-        Shuttle { ..shuttle, phase: :working, at: at + rng.below(100), delay }
-      }
-      :working => {
-        until = twins.ready(name, stop.name, at, is_full: rng.chance(0.1))
-        Shuttle { ..shuttle, phase: :holding, at: until, delay: 0 }
-      }
-      :holding => {
-        twins.punctual.depart(name, stop.name, at)
-        next = (shuttle.stop + 1) % stops.size
-        Shuttle { name, stop: next, phase: :driving, at: at + stop.travel + rng.below(200), delay }
-      }
-    }
-  }
+pub fn copy_stop_times(from: Route, edit to: Route) {
+  for index, station in from.stations { to.stations[index].stop_time = station.stop_time }
 }

@@ -2,6 +2,7 @@
 
 import headway { Advice, Estimate, Route, Seconds, Stop }
 import ./loops { compass, square }
+import ./schedule { Report, Schedule, send }
 
 fn one_gate() -> Route {
   Route.new([Stop { name: "gate", travel: 1000, hold_limit: 600 }])
@@ -163,23 +164,9 @@ test "a request that's too old to wait its turn records no arrival" {
   expect route.arrive("c", "north", 52) succeeds
 }
 
-type Event = arrival | request | departure
-data Report { vehicle: Text, stop: Size, event: Event, at: Seconds }
-
-fn send(edit route: Route, report: Report) -> Advice? {
-  stop = route.stops[report.stop].name
-  match report.event {
-    :arrival => route.arrive(report.vehicle, stop, report.at)
-    :request => return route.ready(report.vehicle, stop, report.at)
-    :departure => route.depart(report.vehicle, stop, report.at)
-  }
-
-  none
-}
-
 // A fleet that follows its advice, on a loop where everything takes exactly as long as was guessed.
 // The route hears every report, so a second route that misses some can be compared with it.
-data Clockwork { route: Route, coming: List<Report> }
+data Clockwork { route: Route, schedule: Schedule }
 
 type StopCount = Int where 1 <= it <= 3
 
@@ -192,37 +179,29 @@ fn Clockwork.new(stop_count: StopCount, spacings: [u8]) -> Clockwork {
     hold_limit: if n == 1 { 0 } else { 200 },
   }))
 
-  var coming = List<Report>(), at = 0
+  var schedule = Schedule { stop_count }, at = 0
   for n, spacing in [u8(0)] + spacings.first_items(3) {
     at += spacing
     route.join("{n}", "0", at)
     route.depart("{n}", "0", at)
-    coming.push(Report { vehicle: "{n}", stop: 0, event: :departure, at }.next(route))
+    departure = Report { vehicle: "{n}", stop: 0, event: :departure, at }
+    schedule.follow(departure, wait: route.stops[0].travel)
   }
 
-  Clockwork { route, coming }
-}
-
-// The report that the vehicle makes after this one.
-fn Report.next(self, route: Route, hold: Seconds = 0) -> Report {
-  here = route.stops[@stop]
-  match @event {
-    :arrival => Report { ..self, event: :request, at: @at + here.stop_time }
-    :request => Report { ..self, event: :departure, at: @at + hold }
-    :departure => Report {
-      vehicle: @vehicle,
-      stop: (@stop + 1) % route.stops.size,
-      event: :arrival,
-      at: @at + here.travel,
-    }
-  }
+  Clockwork { route, schedule }
 }
 
 // Makes the next report, and returns it with any advice that it got.
 fn Clockwork.step(edit self) -> (Report, Advice?) {
-  report = @coming.remove(@coming.find_min_by(each => each.at) else panic("there's a vehicle"))
+  report = @schedule.take_next()
   advice = send(edit @route, report)
-  @coming.push(report.next(@route, advice?.hold else 0))
+  wait = match report.event {
+    :arrival => @route.stops[report.stop].stop_time
+    :request => advice?.hold else panic("a request gets advice")
+    :departure => @route.stops[report.stop].travel
+  }
+
+  @schedule.follow(report, wait)
   (report, advice)
 }
 

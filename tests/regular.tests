@@ -2,50 +2,43 @@
 
 import headway { Route, Seconds, Stop }
 import random
+import ./schedule { Report, Schedule, send }
 
 // The first guesses are true, and a visit's work also takes `growth` times its gap.
 data Dock { stop: Stop, growth: F64 }
 
-type Phase = driving | working | holding
-
-// Its phase ends at `until`. Those that end in the same second do so in the order that they began.
-data Cart { name: Text, stop: Size, phase: Phase, until: Seconds, began: Int }
-
 // The gaps between the last lap's departures from the first stop, where all the carts join at 0.
 fn last_gaps(docks: [Dock], size: Size, laps: Size = 100) -> List<Int> {
-  var route = Route.new(docks.map(dock => dock.stop)), carts = List<Cart>()
+  var route = Route.new(docks.map(dock => dock.stop))
+  var schedule = Schedule { stop_count: docks.size }
   for n in 0..size {
     route.join("{n}", docks[0].stop.name, 0)
-    until = docks[0].stop.stop_time
-    carts.push(Cart { name: "{n}", stop: 0, phase: :working, until, began: n })
+    arrival = Report { vehicle: "{n}", stop: 0, event: :arrival, at: 0 }
+    schedule.follow(arrival, wait: docks[0].stop.stop_time)
   }
 
-  var departures = List.filled(docks.size, List<Int>()), began = size
+  var departures = List.filled(docks.size, List<Int>())
   while departures[0].size <= laps * size {
-    index = carts.find_min_by(cart => (cart.until, cart.began)) else panic("there are carts")
-    cart = carts[index]
-    Dock { stop, growth } = docks[cart.stop]
-    now = cart.until
-    began += 1
-    carts[index] = match cart.phase {
-      :driving => {
-        route.arrive(cart.name, stop.name, now)
-        is_served = carts.any(other => other.stop == cart.stop and other.phase != :driving)
-        gap = if is_served { 0 } else { now - (departures[cart.stop].last() else now) }
+    report = schedule.take_next()
+    advice = send(edit route, report)
+    Dock { stop, growth } = docks[report.stop]
+    now = report.at
+    wait = match report.event {
+      :arrival => {
+        is_served =
+          schedule.coming.any(other => other.stop == report.stop and other.event != :arrival)
+        gap = if is_served { 0 } else { now - (departures[report.stop].last() else now) }
         backlog = (growth * F64(gap)).round().to_int() else panic("it's finite")
-        Cart { ..cart, phase: :working, until: now + stop.stop_time + backlog, began }
+        stop.stop_time + backlog
       }
-      :working => {
-        advice = route.ready(cart.name, stop.name, now)
-        Cart { ..cart, phase: :holding, until: advice.until, began }
-      }
-      :holding => {
-        route.depart(cart.name, stop.name, now)
-        departures[cart.stop].push(now)
-        next = (cart.stop + 1) % docks.size
-        Cart { ..cart, stop: next, phase: :driving, until: now + stop.travel, began }
+      :request => advice?.hold else panic("a request gets advice")
+      :departure => {
+        departures[report.stop].push(now)
+        stop.travel
       }
     }
+
+    schedule.follow(report, wait)
   }
 
   times = departures[0].last_items(size + 1)
