@@ -51,19 +51,24 @@ data Tracked {
   gap: Int? = none,
   // The time of its report before this visit, if its request stood for its arrival.
   lost_after: Int? = none,
-  // If it's moving, and was held at the stop that it has reported leaving.
-  was_held: Stay? = none,
-  // If it's moving, when it had left that stop the time before.
-  left_before: Int? = none,
+  // Whether it was given a hold above 0 on this visit.
+  is_held: Bool = false,
 }
 
-// A held vehicle's turn at a stop, and when it's taken to leave.
-data Stay { turn: (Int, Int), until: Int, lost_after: Int? }
+// The visit of a held vehicle that has reported leaving, with its hold cut short if that's for an
+// earlier time. It had last left that stop at `left_before`.
+data KeptVisit { visit: Tracked, left_before: Int? }
 
-// The hold that it was given at its stop, if any, even if it has reported leaving since.
-fn Tracked.stay(self) -> Stay? {
-  :holding(until) = @state else return @was_held
-  if until > @last_report { Stay { turn: @turn, until, lost_after: @lost_after } } else { none }
+fn Tracked.held_until(self) -> Int? {
+  if @is_held and @state is :holding(until) { until } else { none }
+}
+
+fn Tracked.is_held_past(self, at: Int) -> Bool { @held_until() is some(until) and at < until }
+
+// Its request stood for its arrival, and this arrival was reported afterward, and is dated before
+// that request but not before its previous report.
+fn Tracked.is_tied_with(self, turn: (Int, Int)) -> Bool {
+  @lost_after is some(previous) and turn.1 > @turn.1 and previous <= turn.0 < @turn.0
 }
 
 fn Tracked.is_working_at(self, stop: Place) -> Bool { @stop == stop and @state == :working }
@@ -77,6 +82,7 @@ data Model {
   patience: Seconds?,
   learned: List<Learned>,
   fleet: Map<Vehicle, Tracked> = Map(),
+  kept: Map<Vehicle, KeptVisit> = Map(),
   departures: Map<(Vehicle, Place), Int> = Map(),
   steps: Int = 0,
 }
@@ -137,16 +143,9 @@ fn Model.is_same_lap(self, tracked: Tracked, at: Int) -> Bool {
 }
 
 fn Model.would_wait_too_long(self, stop: Place, turn: (Int, Int), at: Int) -> Bool {
-  if @goes_with(stop, turn) is some(until) and until - at > @route.stops[stop].hold_limit {
-    return true
-  }
-
-  @in_line_at(stop, at).any(
-    other => other.turn < turn
-      and other.state is :holding(until)
-      and until > other.last_report
-      and until - at > @route.stops[stop].hold_limit
-  )
+  latest = at + @route.stops[stop].hold_limit
+  (@goes_with(stop, turn) is some(until) and until > latest)
+    or @in_line_at(stop, at).any(other => other.turn < turn and other.is_held_past(latest))
 }
 
 fn send(edit route: Route, step: Step, at: Seconds) -> Advice? {
@@ -166,7 +165,7 @@ fn send(edit route: Route, step: Step, at: Seconds) -> Advice? {
 fn Model.apply(edit self, step: Step, at: Seconds) -> Advice? {
   refusal = @refusal(step, at)
   missing = @missing_at(at)
-  var after_leaving = copy @route
+  before = @route
   if step is :ready(vehicle, stop, _) { @expect_full_to_match(vehicle, stop, at, refusal) }
   advice = send(edit @route, step, at) catch problem {
     expect refusal == problem
@@ -175,71 +174,90 @@ fn Model.apply(edit self, step: Step, at: Seconds) -> Advice? {
 
   expect refusal is none
   @steps += 1
-  turn = (Int(at), @steps)
   match step {
-    :join(vehicle, stop) => @fleet[vehicle] = Tracked {
-      stop,
-      state: :working,
-      last_report: at,
-      turn,
-    }
+    :join(vehicle, stop) => @fleet[vehicle] = @reported(stop, :working, at)
     :leave(vehicle) => @take_out(vehicle)
-    :arrive(vehicle, stop) => {
-      @measure_trip(vehicle, stop, at)
-      @move_on(vehicle, at)
-      gap = @time_since_served(stop, at, missing)
-      @fleet[vehicle] = Tracked { stop, state: :working, last_report: at, turn, gap }
-    }
+    :arrive(vehicle, stop) => @arrive(vehicle, stop, at, missing)
     :ready(vehicle, stop, is_full) => {
       given = advice else panic("ready returns advice")
-      was = @fleet.get(vehicle) else panic("it wasn't refused")
-      var may_be_first = false
-      if not was.is_working_at(stop) {
-        @move_on(vehicle, at)
-        may_be_first = @in_line_at(stop, at).any(other => was.last_report <= other.turn.0 <= at)
-        lost_after = was.last_report
-        @fleet[vehicle] = Tracked { stop, state: :working, last_report: at, turn, lost_after }
-      }
-
-      edit tracked = @fleet.get(vehicle) else panic("it wasn't refused")
-      tracked.state = :holding(given.until)
-      tracked.last_report = at
+      may_be_first = @ask(vehicle, stop, at, given)
       @expect_rules(vehicle, given, only_waits: may_be_first or is_full)
-
-      // Really taking the missing out of service makes no difference to the gaps or the target.
-      for other in missing.filter(other => other != vehicle) { after_leaving.leave(other.name) }
-      same = after_leaving.ready(vehicle.name, "{stop}", at)
-      expect given == Advice { ..same, hold: given.hold, until: given.until }
+      expect_same_without(missing, before, vehicle, stop, at, given)
     }
-    :depart(vehicle, stop, load) => {
-      @measure_visit(vehicle, stop, at, load)
-      was = @fleet.get(vehicle) else panic("it wasn't refused")
-      var was_held: Stay? = none
-      if was.stop == stop and was.state != :moving and was.stay() is some(stay) {
-        was_held = Stay { ..stay, until: min(stay.until, at) }
-      }
-
-      left_before = @departures.get((vehicle, stop))
-      @move_on(vehicle, at)
-      @fleet[vehicle] = Tracked {
-        stop,
-        state: :moving,
-        last_report: at,
-        turn,
-        was_held,
-        left_before,
-      }
-
-      @departures[(vehicle, stop)] = at
-    }
+    :depart(vehicle, stop, load) => @depart(vehicle, stop, at, load)
     :proceed(_, _) => panic("the step has been resolved")
   }
 
+  @expect_route_to_agree(at)
+  advice
+}
+
+fn Model.tracked(self, vehicle: Vehicle) -> Tracked {
+  @fleet.get(vehicle) else panic("it's in the fleet")
+}
+
+// A vehicle that has just been heard of at a stop, in this step.
+fn Model.reported(self, stop: Place, state: State, at: Int) -> Tracked {
+  Tracked { stop, state, last_report: at, turn: (at, @steps) }
+}
+
+fn Model.arrive(edit self, vehicle: Vehicle, stop: Place, at: Int, missing: [Vehicle]) {
+  @measure_trip(vehicle, stop, at)
+  @move_on(vehicle, at)
+  gap = @time_since_served(stop, at, missing)
+  @fleet[vehicle] = Tracked { ..@reported(stop, :working, at), gap }
+}
+
+// Returns whether its arrival was lost, and may have been before that of another at the stop.
+fn Model.ask(edit self, vehicle: Vehicle, stop: Place, at: Int, given: Advice) -> Bool {
+  was = @tracked(vehicle)
+  var visit = was, may_be_first = false
+  if not was.is_working_at(stop) {
+    @move_on(vehicle, at)
+    may_be_first = @in_line_at(stop, at).any(other => was.last_report <= other.turn.0 <= at)
+    visit = Tracked { ..@reported(stop, :working, at), lost_after: was.last_report }
+  }
+
+  is_held = given.until > at
+  @fleet[vehicle] = Tracked { ..visit, state: :holding(given.until), last_report: at, is_held }
+  may_be_first
+}
+
+fn Model.depart(edit self, vehicle: Vehicle, stop: Place, at: Int, load: u8?) {
+  @measure_visit(vehicle, stop, at, load)
+  was = @tracked(vehicle)
+  left_before = @departures.get((vehicle, stop))
+  @move_on(vehicle, at)
+  if was.stop == stop and was.held_until() is some(until) {
+    @kept[vehicle] = KeptVisit {
+      visit: Tracked { ..was, state: :holding(min(until, at)) },
+      left_before,
+    }
+  }
+
+  @fleet[vehicle] = @reported(stop, :moving, at)
+  @departures[(vehicle, stop)] = at
+}
+
+fn Model.expect_route_to_agree(self, at: Seconds) {
   expect @route.vehicles() == @in_order().map(vehicle => Text(vehicle.name))
   for later in [0, 200, 5000] { @expect_missing(min(at + later, 1 << 40)) }
   @expect_estimates()
   @expect_target(@route.target(), @fleet.size)
-  advice
+}
+
+// Really taking the missing out of service makes no difference to the gaps or the target.
+fn expect_same_without(
+  missing: [Vehicle],
+  take route: Route,
+  vehicle: Vehicle,
+  stop: Place,
+  at: Seconds,
+  given: Advice,
+) {
+  for other in missing.filter(other => other != vehicle) { route.leave(other.name) }
+  same = route.ready(vehicle.name, "{stop}", at)
+  expect given == Advice { ..same, hold: given.hold, until: given.until }
 }
 
 // Tries a request both ways. Being full may shorten the hold, and changes nothing else.
@@ -286,10 +304,10 @@ fn Model.missing_at(self, at: Int) -> List<Vehicle> {
 fn Model.as_seen_by(self, vehicle: Vehicle, at: Int) -> Model {
   var model = copy self
   for other in @missing_at(at).filter(other => other != vehicle) { model.take_out(other) }
-  me = @fleet.get(vehicle) else panic("it's in the fleet")
-  for name, other in @fleet {
-    if other.stop == me.stop and other.was_held is some(stay) {
-      if me.turn < stay.turn and at < stay.until { model.take_back_departure(name, me) }
+  me = @tracked(vehicle)
+  for other, kept in @kept {
+    if kept.visit.stop == me.stop and me.turn < kept.visit.turn and kept.visit.is_held_past(at) {
+      model.take_back_departure(other, me)
     }
   }
 
@@ -299,24 +317,23 @@ fn Model.as_seen_by(self, vehicle: Vehicle, at: Int) -> Model {
 // A held vehicle is put back behind `me`, as if it hadn't reported leaving. If they're tied, that
 // report still counts for the gap ahead.
 fn Model.take_back_departure(edit self, vehicle: Vehicle, me: Tracked) {
-  was = @fleet.get(vehicle) else panic("it isn't missing before it goes")
-  stay = was.was_held else panic("it was held")
-  state = State.holding(stay.until)
-  @fleet[vehicle] = Tracked { stop: me.stop, state, last_report: me.last_report, turn: stay.turn }
-  if stay.is_tied_with(me.turn) { return }
+  kept = @kept.swap_remove(vehicle) else panic("it isn't missing before it goes")
+  @fleet[vehicle] = kept.visit
+  if kept.visit.is_tied_with(me.turn) { return }
   _ = @departures.swap_remove((vehicle, me.stop))
-  if was.left_before is some(at) { @departures[(vehicle, me.stop)] = at }
+  if kept.left_before is some(at) { @departures[(vehicle, me.stop)] = at }
 }
 
 fn Model.take_out(edit self, vehicle: Vehicle) {
   _ = @fleet.swap_remove(vehicle)
+  _ = @kept.swap_remove(vehicle)
   @departures.retain((key, _) => key.0 != vehicle)
 }
 
 fn Model.expect_missing(self, at: Seconds) {
   var missing = List<Missing>()
   for vehicle in @in_order() {
-    tracked = @fleet.get(vehicle) else panic("it's in the fleet")
+    tracked = @tracked(vehicle)
     if not @is_missing(tracked, at) { continue }
     has_left = tracked.state == :moving
     due = @due(tracked)
@@ -330,6 +347,7 @@ fn Model.expect_missing(self, at: Seconds) {
 // A vehicle that was standing at a stop has left it, whether or not that was reported.
 fn Model.move_on(edit self, vehicle: Vehicle, at: Int) {
   was = @fleet.swap_remove(vehicle) else panic("it wasn't refused")
+  _ = @kept.swap_remove(vehicle)
   match was.state {
     :working => @departures[(vehicle, was.stop)] = was.last_report
     :holding(until) => @departures[(vehicle, was.stop)] = min(until, at)
@@ -339,7 +357,7 @@ fn Model.move_on(edit self, vehicle: Vehicle, at: Int) {
 
 // Only a trip straight from the stop before is measured, with both ends reported.
 fn Model.measure_trip(edit self, vehicle: Vehicle, stop: Place, at: Int) {
-  was = @fleet.get(vehicle) else panic("it wasn't refused")
+  was = @tracked(vehicle)
   if was.state == :moving and @after(was.stop) == stop {
     @learned[was.stop].trips.push(at - was.last_report)
   }
@@ -348,7 +366,7 @@ fn Model.measure_trip(edit self, vehicle: Vehicle, stop: Place, at: Int) {
 // The work runs from the arrival to the `ready`, or to the departure if there wasn't one. Only the
 // share of the load that had turned up by then counts.
 fn Model.measure_visit(edit self, vehicle: Vehicle, stop: Place, at: Int, load: u8?) {
-  was = @fleet.get(vehicle) else panic("it wasn't refused")
+  was = @tracked(vehicle)
   if was.stop == stop and was.gap is some(gap) {
     finished = if was.state == :working { at } else { was.last_report }
     piling_up = was.turn.0 - gap
@@ -394,34 +412,19 @@ fn Model.standing_at(self, stop: Place) -> List<Tracked> {
   @fleet.values().filter(tracked => tracked.stop == stop and tracked.state != :moving)
 }
 
-// For keeping the order, a held vehicle is at its stop until it goes, whatever it has reported.
-fn Model.in_line_at(self, stop: Place, at: Int) -> List<Tracked> {
-  var line = @standing_at(stop)
-  for _, other in @fleet {
-    if other.stop == stop and other.was_held is some(stay) and stay.until > at {
-      line.push(Tracked { stop, state: :holding(stay.until), last_report: at, turn: stay.turn })
-    }
-  }
-
-  line
+fn Model.kept_at(self, stop: Place) -> List<Tracked> {
+  @kept.filter_map((_, kept) => if kept.visit.stop == stop { kept.visit } else { none })
 }
 
-// Its request stood for its arrival, and this arrival was reported afterward, and is dated before
-// that request but not before its previous report.
-fn Stay.is_tied_with(self, turn: (Int, Int)) -> Bool {
-  @lost_after is some(previous) and turn.1 > @turn.1 and previous <= turn.0 < @turn.0
+// For keeping the order, a held vehicle is at its stop until it goes, whatever it has reported.
+fn Model.in_line_at(self, stop: Place, at: Int) -> List<Tracked> {
+  @standing_at(stop) + @kept_at(stop).filter(visit => visit.is_held_past(at))
 }
 
 // The end of the hold of any that's tied with this turn.
 fn Model.goes_with(self, stop: Place, turn: (Int, Int)) -> Int? {
-  var ends = List<Int>()
-  for _, other in @fleet {
-    if other.stop == stop and other.stay() is some(stay) and stay.is_tied_with(turn) {
-      ends.push(stay.until)
-    }
-  }
-
-  ends.max()
+  tied = (@standing_at(stop) + @kept_at(stop)).filter(other => other.is_tied_with(turn))
+  tied.filter_map(other => other.held_until()).max()
 }
 
 fn Model.time_since_served(self, stop: Place, at: Int, missing: [Vehicle] = []) -> Int? {
@@ -436,7 +439,7 @@ fn Model.time_since_served(self, stop: Place, at: Int, missing: [Vehicle] = []) 
 }
 
 fn Model.expect_rules(self, vehicle: Vehicle, advice: Advice, only_waits: Bool) {
-  me = @fleet.get(vehicle) else panic("it has just been advised")
+  me = @tracked(vehicle)
   expect 0 <= advice.hold <= @route.stops[me.stop].hold_limit
   expect advice.until == me.last_report + advice.hold
   seen = @as_seen_by(vehicle, me.last_report)
@@ -450,7 +453,7 @@ fn Model.expect_rules(self, vehicle: Vehicle, advice: Advice, only_waits: Bool) 
 
   for other in @standing_at(me.stop) {
     :holding(until) = other.state else continue
-    if other.turn < me.turn and until > other.last_report { expect until <= advice.until }
+    if other.turn < me.turn and other.is_held { expect until <= advice.until }
     if other.turn > me.turn { expect advice.hold == 0 or advice.until <= until }
   }
 
@@ -469,7 +472,7 @@ fn Model.expect_rules(self, vehicle: Vehicle, advice: Advice, only_waits: Bool) 
 fn Model.wait_for_turn(self, me: Tracked) -> Int {
   var wait = 0
   for other in @in_line_at(me.stop, me.last_report) {
-    if other.turn < me.turn and other.state is :holding(until) and until > other.last_report {
+    if other.turn < me.turn and other.held_until() is some(until) {
       wait = max(wait, until - me.last_report)
     }
   }
@@ -569,10 +572,15 @@ fn Model.time_to_reach(self, tracked: Tracked, goal: Place, now: Int) -> F64 {
 }
 
 fn Model.gap_behind(self, vehicle: Vehicle, now: Int) -> Int? {
-  me = @fleet.get(vehicle) else panic("it has just been advised")
+  me = @tracked(vehicle)
   if @standing_at(me.stop).any(other => other.turn > me.turn) { return 0 }
   others = @fleet.values().filter(other => other.turn != me.turn)
   (try others.map(other => @time_to_reach(other, me.stop, now)).min()).round().to_int()
+}
+
+// This only holds while the reports are in time order.
+fn Model.expect_gap_behind(self, vehicle: Vehicle, now: Int, advice: Advice) {
+  expect advice.gap_behind == @as_seen_by(vehicle, now).gap_behind(vehicle, now)
 }
 
 fn each_model() -> Model {
@@ -595,7 +603,7 @@ test "the gap behind is the soonest that any other vehicle could come" (
       now += pause
       step = model.resolve(planned)
       if model.apply(step, now) is some(advice) and step is :ready(vehicle, _, _) {
-        expect advice.gap_behind == model.as_seen_by(vehicle, now).gap_behind(vehicle, now)
+        model.expect_gap_behind(vehicle, now, advice)
       }
     }
   }
@@ -637,31 +645,6 @@ test "until some vehicle is missing, a patience changes no answer" (
   }
 }
 
-// Generated scripts are too short to fill the memory of 40 trips and visits, and few of their
-// requests are full.
-test "the rules hold through a long run, in which one report in ten is lost" {
-  var model = each_model(), rng = random.new(each(0..3)), now = 0
-  is_crowded = each(false, true)
-  for _ in 0..1000 {
-    now += rng.below(60)
-    vehicle = rng.choice(Vehicle.all) else panic("there are vehicles")
-    var step = model.resolve(:proceed(vehicle, u8(rng.below(20))))
-    if rng.chance(0.1) {
-      step = match step {
-        :arrive(_, stop) if rng.chance(0.5) => :ready(vehicle, stop, false)
-        :arrive(_, stop) | :ready(_, stop, _) => :depart(vehicle, stop, none)
-        :depart(_, stop, _) => :arrive(vehicle, model.after(stop))
-        else => step
-      }
-    }
-
-    if is_crowded and step is :ready(_, stop, _) { step = :ready(vehicle, stop, rng.chance(0.4)) }
-    if model.apply(step, now) is some(advice) {
-      expect advice.gap_behind == model.as_seen_by(vehicle, now).gap_behind(vehicle, now)
-    }
-  }
-}
-
 // Each departure is dated up to 255 s after it's reported, so before its hold ends or after.
 test "the rules hold when departures are reported ahead of time" (
   script: [(Step, u8, List<Vehicle>)],
@@ -676,32 +659,77 @@ test "the rules hold when departures are reported ahead of time" (
   }
 }
 
-// Few generated scripts leave a vehicle at work in front of a held one that has reported leaving.
-test "the rules hold through a long run, in which each departure is reported with the advice" {
-  var model = each_model(), rng = random.new(each(0..2)), now = 100
-  for _ in 0..600 {
-    now += rng.below(60)
-    vehicle = rng.choice(Vehicle.all) else panic("there are vehicles")
-    var step = model.resolve(:proceed(vehicle, none))
-    if step is :arrive(_, stop) and rng.chance(0.3) { step = :ready(vehicle, stop, false) }
-    at = now - if rng.chance(0.3) { rng.below(100) } else { 0 }
-    if model.apply(step, at) is some(advice) and step is :ready(_, stop, _) {
-      // It may plan to leave before its hold ends, or after.
-      departs = max(at, advice.until + 50 * rng.between(-1, 1))
-      _ = model.apply(:depart(vehicle, stop, none), departs)
+// A long run of ordinary reports, with some mishaps. Each F64 is the chance of one.
+data Run {
+  steps: Size = 1000,
+  longest_pause: Seconds = 60,
+  has_loads: Bool = false,
+  // A report of any kind is lost, so the vehicle makes a later one in its place.
+  lost_report: F64 = 0.0,
+  lost_arrival: F64 = 0.0,
+  full: F64 = 0.0,
+  // A report is dated up to 100 s before it's made.
+  late: F64 = 0.0,
+  // Whether each departure is reported with the advice.
+  reports_ahead: Bool = false,
+}
+
+// Nothing is drawn for what's certain.
+fn happens(edit rng: random.Rng, chance: F64) -> Bool {
+  chance == 1.0 or (chance > 0.0 and rng.chance(chance))
+}
+
+fn Run.draw_step(self, model: Model, vehicle: Vehicle, edit rng: random.Rng) -> Step {
+  var step = model.resolve(:proceed(vehicle, if @has_loads { u8(rng.below(20)) } else { none }))
+  if happens(edit rng, @lost_report) {
+    step = match step {
+      :arrive(_, stop) if rng.chance(0.5) => :ready(vehicle, stop, false)
+      :arrive(_, stop) | :ready(_, stop, _) => :depart(vehicle, stop, none)
+      :depart(_, stop, _) => :arrive(vehicle, model.after(stop))
+      else => step
     }
   }
+
+  if step is :arrive(_, stop) and happens(edit rng, @lost_arrival) {
+    step = :ready(vehicle, stop, false)
+  }
+
+  if step is :ready(_, stop, _) { :ready(vehicle, stop, happens(edit rng, @full)) } else { step }
+}
+
+fn expect_rules_through(run: Run, seed: Int) {
+  is_in_order = run.late == 0.0 and not run.reports_ahead
+  var model = each_model(), rng = random.new(seed), now = if is_in_order { 0 } else { 100 }
+  for _ in 0..run.steps {
+    now += rng.below(run.longest_pause)
+    vehicle = rng.choice(Vehicle.all) else panic("there are vehicles")
+    step = run.draw_step(model, vehicle, edit rng)
+    at = now - if happens(edit rng, run.late) { rng.below(100) } else { 0 }
+    advice = model.apply(step, at) else continue
+    if is_in_order { model.expect_gap_behind(vehicle, at, advice) }
+    if run.reports_ahead {
+      // It may plan to leave before its hold ends, or after.
+      departs = max(at, advice.until + 50 * rng.between(-1, 1))
+      _ = model.apply(:depart(vehicle, model.tracked(vehicle).stop, none), departs)
+    }
+  }
+}
+
+// Generated scripts are too short to fill the memory of 40 trips and visits, and few of their
+// requests are full.
+test "the rules hold through a long run, in which one report in ten is lost" {
+  run = Run { has_loads: true, lost_report: 0.1, full: each(0.0, 0.4) }
+  expect_rules_through(run, seed: each(0..3))
+}
+
+// Few generated scripts leave a vehicle at work in front of a held one that has reported leaving.
+test "the rules hold through a long run, in which each departure is reported with the advice" {
+  run = Run { steps: 600, lost_arrival: 0.3, late: 0.3, reports_ahead: true }
+  expect_rules_through(run, seed: each(0..2))
 }
 
 // Few generated scripts lose an arrival, hold that vehicle, and then date another's arrival
 // earlier.
 test "the rules hold through a long run, in which arrivals are lost and reports are late" {
-  var model = each_model(), rng = random.new(each(0..2)), now = 100
-  for _ in 0..1000 {
-    now += rng.below(30)
-    vehicle = rng.choice(Vehicle.all) else panic("there are vehicles")
-    var step = model.resolve(:proceed(vehicle, none))
-    if step is :arrive(_, stop) and rng.chance(0.4) { step = :ready(vehicle, stop, false) }
-    _ = model.apply(step, now - rng.below(100))
-  }
+  expect_rules_through(Run { longest_pause: 30, lost_arrival: 0.4, late: 1.0 }, seed: each(0..2))
 }
