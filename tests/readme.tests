@@ -1,4 +1,4 @@
-// The examples in README.md, with the answers that it shows.
+// README.md's example, and the same loop with a full vehicle and with a patience.
 
 import headway { Advice, Missing, Route, Stop }
 
