@@ -324,6 +324,7 @@ pub fn Route.ready(edit self, vehicle: Str, stop: Str, at: Seconds, is_full: Boo
   until = hold.until()
   advice = Advice { hold: hold.seconds, until, gap_ahead, gap_behind, target: fleet.target }
 
+  // The rest only proves the claims.
   prove only_waits == must_only_wait
   proof missing_have_gone(old self, here, at)
   proof gap_ahead_counts_holds(before.stations[here], place, at, fleet.missing, gap_ahead)

@@ -24,9 +24,8 @@ pub type Queue {
     every second in @departing { first.vehicle != second.vehicle or first == second }
   }
 
-  // Nobody is held past the time at which a vehicle behind it has been told to leave. But one
-  // that's departing may have said that it's going sooner, so it's only counted as the one in
-  // front.
+  // Nobody is held past the time at which a vehicle behind it has been told to leave. That leaves
+  // out a departing one behind, which may have chosen to go sooner.
   claim every front in @all() {
     every back in @visits {
       if front.turn().is_before(back.turn()) { keeps_order(front, back) }
